@@ -1,11 +1,13 @@
 // Who is calling, and which rows they may reach. A statement takes each table from one of these
-// functions, and the library adds the owner's condition, so a handler can't forget it.
+// functions. Everyone in the hall may read about its work, and a function that allows a write asks
+// for the kind of caller who may make it.
 
 import json { Json }
 import keys
 import sql { Row }
 import server/auth
-import server/http { Staff }
+import server/http { SignedIn, Staff }
+import server/row_ids
 import server/tables
 
 // ## Callers
@@ -15,6 +17,7 @@ pub type Role = trainee | inspector | supervisor
 pub Role is Json
 pub Role is Row
 
+pub type Worker = SignedIn<Text>  // anyone with an account
 pub type Supervisor = Staff<Text>
 
 // The first migration adds this account, which is a supervisor.
@@ -50,3 +53,29 @@ Accounts is tables.OfMember {
 pub fn accounts(supervisor: Supervisor) -> sql.Writable<Accounts, sql.Everyone> {
   Accounts.whole().for_staff(supervisor)
 }
+
+pub type Lines {}
+Lines is tables.Shared { name = "line" }
+
+pub Lines is row_ids.Table {
+  Key = Int
+  fn column() -> row_ids.Column { Lines.whole().ids_in("id") }
+}
+
+pub fn lines() -> sql.Rows<Lines> { Lines.rows().read_only() }
+pub fn lines_to_add(_: Supervisor) -> sql.Writable<Lines, sql.Everyone> { Lines.rows() }
+
+pub type Stages {}
+
+Stages is tables.Shared {
+  name = "stage"
+  fixed = ["line_id", "position", "next_position"]
+}
+
+pub Stages is row_ids.Table {
+  Key = Int
+  fn column() -> row_ids.Column { Stages.whole().ids_in("id") }
+}
+
+pub fn stages() -> sql.Rows<Stages> { Stages.rows().read_only() }
+pub fn stages_to_change(_: Supervisor) -> sql.Writable<Stages, sql.Everyone> { Stages.rows() }

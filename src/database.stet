@@ -21,5 +21,19 @@ pub Migrations is db.Schema {
         insert into account (name, role) values ('admin', 'supervisor')
         """,
     ),
+    db.step(
+      "create_line",
+      """
+        create table line (id bigserial primary key, name text not null unique);
+        create table stage (
+          id bigserial primary key,
+          line_id bigint not null references line,
+          position int not null,
+          name text not null,
+          seconds int check (seconds between 1 and 86400),
+          next_position int not null check (next_position > position),
+          unique (line_id, position))
+        """,
+    ),
   ]
 }

@@ -2,6 +2,7 @@
 import json
 import keys { FakeKeys }
 import server/scenarios { TestClient, as_user }
+import ./flow
 
 const admin_token: Str = "the admin's token for tests"
 
@@ -19,8 +20,34 @@ pub fn admin() -> TestClient { with_token("admin", admin_token) }
 pub data Person { id: Int, client: TestClient }
 
 pub fn add_person(name: Str, role: Str = "trainee") -> Person {
-  body = json.object().text("name", name).text("role", role).finish()
-  id = admin().post("/accounts", body).int_at("id")
+  account = json.object().text("name", name).text("role", role).finish()
+  id = admin().post("/accounts", account).int_at("id")
   token = admin().post("/accounts/{id}/token", "").text_at("token")
   Person { id, client: with_token(name, token) }
+}
+
+// The ids that the stages of a hall's first line get, if that's the shirt line.
+pub const sleeve = 1
+pub const body = 2
+pub const collar = 3
+pub const hem = 4
+pub const run_collar = 5
+pub const set_sleeves = 6
+pub const attach_collar = 7
+
+pub fn shirt_line(name: Str = "shirts") -> Text {
+  json.object()
+    .text("name", name)
+    .put("parts", ["sleeve", "body", "collar"])
+    .put("operations", [
+      flow.Operation { name: "hem", seconds: 60, takes: ["sleeve"] },
+      flow.Operation { name: "run collar", seconds: 20, takes: ["collar"] },
+      flow.Operation { name: "set sleeves", seconds: 30, takes: ["body", "hem"] },
+      flow.Operation { name: "attach collar", seconds: 40, takes: ["set sleeves", "run collar"] },
+    ])
+    .finish()
+}
+
+pub fn add_shirt_line(name: Str = "shirts") -> Int {
+  admin().post("/lines", shirt_line(name)).int_at("id")
 }

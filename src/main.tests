@@ -2,7 +2,7 @@
 import server/db { Schema }
 import server/scenarios { anonymous }
 import server/test_db
-import ./hall { add_person, admin }
+import ./hall { add_person, add_shirt_line, admin, hem, sleeve }
 
 with scenarios
 with Keys, KeyChecks = hall.test_keys()
@@ -20,5 +20,45 @@ test "only supervisors hand out tokens, and a new token ends the last one" {
     expect add_person("sue", "supervisor").client.post(path, "").status() == 201
     expect ida.client.post(path, "").status() == 401
     expect admin().post("/accounts/99/token", "").status() == 404
+  })
+}
+
+// ## Lines
+
+test "a supervisor sets up a line, and anyone in the hall can read it" {
+  with_server(() => {
+    ann = add_person("ann").client
+    expect ann.post("/lines", hall.shirt_line()).status() == 403
+    expect add_shirt_line() == 1
+    expect admin().post("/lines", hall.shirt_line()).text_at("code") == "name_taken"
+    expect ann.get("/lines").json_at("items") == `[{"id":1,"name":"shirts"}]`
+
+    line = ann.get("/lines/1")
+    expect line.json_at("parts.2") == `{"id":3,"name":"collar"}`
+    expect line.text_at("operations.2.name") == "set sleeves"
+    expect line.json_at("operations.2.takes") == `[{"id":2,"name":"body"},{"id":4,"name":"hem"}]`
+    expect ann.get("/lines/2").status() == 404
+  })
+}
+
+test "a line whose parts never meet is refused" {
+  with_server(() => {
+    refused = admin().post(
+      "/lines",
+      `{"name":"x","parts":["a","b"],"operations":[{"name":"sew","seconds":5,"takes":["a"]}]}`,
+    )
+    expect refused.status() == 400
+    expect refused.text_at("error") == "b: isn't taken by any operation"
+    expect admin().get("/lines").int_at("items.size") == 0
+  })
+}
+
+test "an operation's time can be changed, and a part has none" {
+  with_server(() => {
+    _ = add_shirt_line()
+    expect admin().patch("/operations/{hem}", `{"seconds":75}`).status() == 204
+    expect admin().patch("/operations/{hem}", `{"seconds":0}`).status() == 400
+    expect admin().patch("/operations/{sleeve}", `{"seconds":75}`).status() == 404
+    expect admin().get("/lines/1").int_at("operations.0.seconds") == 75
   })
 }
