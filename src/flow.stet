@@ -43,6 +43,14 @@ pub spec fn Flow.passes(self, from: Int, to: Int) -> Bool {
   from == to or (0 <= from < @next.size and @passes(@next[from], to))
 }
 
+pub proof fn path_goes_on(flow: Flow, from: Int, to: Int) {
+  require 0 <= to < flow.next.size, flow.passes(from, to)
+  decreases to - from
+  claim flow.passes(from, flow.next[to])
+
+  if from != to { path_goes_on(flow, flow.next[from], to) }
+}
+
 pub fn Flow.leads_to(self, from: Size, to: Size) -> Bool {
   require to <= @size()
   claim result == @passes(from, to)

@@ -1,0 +1,163 @@
+// What has happened to the pieces of one garment, and what may happen to them next. A garment is
+// the pieces that have one number in one bundle, so those are the only ones that can be joined.
+import json { Json }
+import sql { Row }
+import ./flow { Flow, path_goes_on }
+
+// A garment has a mark for each stage. The database keeps the letters, so don't change them.
+pub table Mark | letter: Ascii {
+  done         | 'd'  // The part is in hand, or the operation is sewn.
+  unsewn       | 'u'
+  sent_back    | 's'  // The operation has to repair its work.
+  missing      | 'm'
+  recutting    | 'r'
+}
+
+pub fn newly_cut(flow: Flow) -> List<Mark> {
+  List.filled_by(flow.size(), stage => if flow.is_part(stage) { Mark.done } else { :unsewn })
+}
+
+// ## Matching sets
+
+// Everything that goes into `stage`, from the cut parts on, is in hand, sewn and free of faults.
+pub spec fn is_complete_set(flow: Flow, marks: [Mark], stage: Int) -> Bool {
+  every earlier in 0..marks.size {
+    if earlier != stage and flow.passes(earlier, stage) { marks[earlier] == :done }
+  }
+}
+
+// Returns whether each stage has a complete set. The last entry is for the rack, so it says whether
+// the garment is finished.
+pub fn complete_sets(flow: Flow, marks: [Mark]) -> List<Bool> {
+  require marks.size == flow.size()
+  claim result.size == flow.size() + 1
+  claim every stage in 0..result.size { result[stage] == is_complete_set(flow, marks, stage) }
+
+  var is_complete = List.filled(flow.size() + 1, true)
+  for stage, mark in marks {
+    invariant is_complete.size == flow.size() + 1
+    invariant gaps_are_passed_on(flow, marks, is_complete, stage)
+    invariant every other in 0..is_complete.size {
+      is_complete[other] or not is_complete_set(flow, marks, other)
+    }
+
+    if mark != :done or not is_complete[stage] {
+      proof gap_reaches_next(flow, marks, stage)
+      is_complete[flow.next[stage]] = false
+    }
+  }
+
+  prove every from in 0..marks.size, to in 0..is_complete.size {
+    if from != to and flow.passes(from, to) and marks[from] != :done { not is_complete[to] }
+  } by {
+    gap_reaches_all(flow, marks, is_complete, from, to)
+  }
+
+  is_complete
+}
+
+spec fn gaps_are_passed_on(flow: Flow, marks: [Mark], is_complete: [Bool], end: Int) -> Bool {
+  require end <= marks.size == flow.next.size, is_complete.size == marks.size + 1
+
+  every stage in 0..end {
+    if marks[stage] != :done or not is_complete[stage] { not is_complete[flow.next[stage]] }
+  }
+}
+
+proof fn gap_reaches_next(flow: Flow, marks: [Mark], stage: Int) {
+  require 0 <= stage < marks.size == flow.next.size
+  require marks[stage] != :done or not is_complete_set(flow, marks, stage)
+  claim not is_complete_set(flow, marks, flow.next[stage])
+
+  prove every from in 0..marks.size {
+    if flow.passes(from, stage) { flow.passes(from, flow.next[stage]) }
+  } by {
+    if flow.passes(from, stage) { path_goes_on(flow, from, stage) }
+  }
+}
+
+proof fn gap_reaches_all(flow: Flow, marks: [Mark], is_complete: [Bool], from: Int, to: Int) {
+  require 0 <= from < marks.size == flow.next.size,
+    is_complete.size == marks.size + 1,
+    0 <= to <= marks.size
+  require gaps_are_passed_on(flow, marks, is_complete, marks.size)
+  decreases marks.size - from
+  claim if from != to
+      and flow.passes(from, to)
+      and (marks[from] != :done or not is_complete[from]) {
+    not is_complete[to]
+  }
+
+  if flow.next[from] < to {
+    gap_reaches_all(flow, marks, is_complete, flow.next[from], to)
+  }
+}
+
+// ## Actions
+
+pub type Action = sew | repair | send_back | report_missing | recut | arrive
+pub Action is Json
+pub Action is Row
+
+pub table Action.is_for_parts(self) -> Bool {
+  :sew or :repair or :send_back        => false
+  :report_missing or :recut or :arrive => true
+}
+
+// Returns the mark that an action leaves, or none if it can't follow `mark`.
+table mark_after(action: Action, mark: Mark) -> Mark? {
+  :sew            | :unsewn                => :done
+  :repair         | :sent_back             => :done
+  :send_back      | :done                  => :sent_back
+  :report_missing | :done                  => :missing
+  :recut          | :done or :missing      => :recutting
+  :arrive         | :missing or :recutting => :done
+  _               | _                      => none
+}
+
+pub type Refusal = wrong_kind_of_stage | marked(Mark) | incomplete_set
+
+pub fn refusal(flow: Flow, marks: [Mark], action: Action, stage: Size) -> Refusal? {
+  require stage < marks.size == flow.size()
+
+  if action.is_for_parts() != flow.is_part(stage) { return :wrong_kind_of_stage }
+  if mark_after(action, marks[stage]) is none { return :marked(marks[stage]) }
+  if action is :sew | :repair and not complete_sets(flow, marks)[stage] { return :incomplete_set }
+  none
+}
+
+// Fails with a Refusal, and then changes nothing.
+pub fn apply(flow: Flow, edit marks: List<Mark>, action: Action, stage: Size) {
+  require stage < marks.size == flow.size()
+  claim marks.size == flow.size()
+  claim if fails { marks == old marks }
+
+  // Work is only ever done on a complete set.
+  claim if succeeds and action is :sew | :repair { is_complete_set(flow, old marks, stage) }
+
+  // A piece that's waiting to be sewn can be, and no other.
+  claim if action == :sew and stage >= flow.part_count and is_complete_set(flow, old marks, stage) {
+    succeeds == ((old marks)[stage] == :unsewn)
+  }
+
+  claim if succeeds { mark_after(action, (old marks)[stage]) == marks[stage] }
+
+  // Only a recut touches another stage, and it undoes just the operations that its part goes
+  // through.
+  claim every other in 0..marks.size {
+    if succeeds and other != stage {
+      is_undone = action == :recut and flow.passes(stage, other)
+      marks[other] == if is_undone { :unsewn } else { (old marks)[other] }
+    }
+  }
+
+  if refusal(flow, marks, action, stage) is some(reason) { fail reason }
+  marks[stage] = mark_after(action, marks[stage]) else panic("the action wasn't refused")
+
+  // The new piece has to go the whole way. What the old one was joined to is unpicked, and waits.
+  if action == :recut {
+    for later in stage + 1..marks.size {
+      if flow.leads_to(stage, later) { marks[later] = :unsewn }
+    }
+  }
+}
