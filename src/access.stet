@@ -79,3 +79,29 @@ pub Stages is row_ids.Table {
 
 pub fn stages() -> sql.Rows<Stages> { Stages.rows().read_only() }
 pub fn stages_to_change(_: Supervisor) -> sql.Writable<Stages, sql.Everyone> { Stages.rows() }
+
+pub type Bundles {}
+
+Bundles is tables.Shared {
+  name = "bundle"
+  fixed = ["line_id", "size"]
+}
+
+pub Bundles is row_ids.Table {
+  Key = Int
+  fn column() -> row_ids.Column { Bundles.whole().ids_in("id") }
+}
+
+pub fn bundles() -> sql.Rows<Bundles> { Bundles.rows().read_only() }
+pub fn bundles_to_change(_: Supervisor) -> sql.Writable<Bundles, sql.Everyone> { Bundles.rows() }
+
+// No update can move a garment's pieces to another bundle.
+pub type Garments {}
+
+Garments is tables.Shared {
+  name = "garment"
+  fixed = ["bundle_id", "line_id", "number"]
+}
+
+pub fn garments() -> sql.Rows<Garments> { Garments.rows().read_only() }
+pub fn garments_to_add(_: Supervisor) -> sql.Writable<Garments, sql.Everyone> { Garments.rows() }

@@ -35,5 +35,25 @@ pub Migrations is db.Schema {
           unique (line_id, position))
         """,
     ),
+    db.step(
+      "create_bundle",
+      """
+        create table bundle (
+          id bigserial primary key,
+          line_id bigint not null references line,
+          size int not null check (size > 0),
+          cut_at timestamptz not null default now(),
+          unique (line_id, id));
+        create table garment (
+          bundle_id bigint not null,
+          line_id bigint not null,
+          number int not null check (number > 0),
+          marks text not null check (marks ~ '^[dusmr]+$'),
+          is_finished boolean not null generated always as (marks ~ '^d+$') stored,
+          primary key (bundle_id, number),
+          foreign key (line_id, bundle_id) references bundle (line_id, id) on delete cascade);
+        create index garment_by_line on garment (line_id, is_finished)
+        """,
+    ),
   ]
 }

@@ -17,6 +17,19 @@ pub fn newly_cut(flow: Flow) -> List<Mark> {
   List.filled_by(flow.size(), stage => if flow.is_part(stage) { Mark.done } else { :unsewn })
 }
 
+pub fn spell(marks: [Mark]) -> Text {
+  var letters = ""
+  for mark in marks { letters.push(mark.letter) }
+  letters
+}
+
+pub fn read_marks(letters: Str) -> List<Mark> {
+  letters.bytes.map(letter => {
+    Mark.all.first_where(mark => mark.letter == letter)
+      else panic("the database checks the letters")
+  })
+}
+
 // ## Matching sets
 
 // Everything that goes into `stage`, from the cut parts on, is in hand, sewn and free of faults.

@@ -51,3 +51,9 @@ test "a recut piece starts again, and the other parts keep their work" {
   apply(shirt_flow(), edit marks, :arrive, body)
   expect marks == sewn_at([hem, run_collar])
 }
+
+test "marks read back from their letters" (marks: List<Mark>) {
+  expect read_marks(spell(marks)) == marks
+}
+
+expect spell(Mark.all) == "dusmr"

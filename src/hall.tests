@@ -51,3 +51,7 @@ pub fn shirt_line(name: Str = "shirts") -> Text {
 pub fn add_shirt_line(name: Str = "shirts") -> Int {
   admin().post("/lines", shirt_line(name)).int_at("id")
 }
+
+pub fn cut_bundle(size: Int, line_id: Int = 1) -> Int {
+  admin().post("/lines/{line_id}/bundles", json.object().put("size", size).finish()).int_at("id")
+}

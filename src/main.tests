@@ -2,7 +2,7 @@
 import server/db { Schema }
 import server/scenarios { anonymous }
 import server/test_db
-import ./hall { add_person, add_shirt_line, admin, hem, sleeve }
+import ./hall { add_person, add_shirt_line, admin, cut_bundle, hem, sleeve }
 
 with scenarios
 with Keys, KeyChecks = hall.test_keys()
@@ -60,5 +60,37 @@ test "an operation's time can be changed, and a part has none" {
     expect admin().patch("/operations/{hem}", `{"seconds":0}`).status() == 400
     expect admin().patch("/operations/{sleeve}", `{"seconds":75}`).status() == 404
     expect admin().get("/lines/1").int_at("operations.0.seconds") == 75
+  })
+}
+
+// ## Bundles
+
+test "a new bundle has a ticket for each part, and waits at the first operations" {
+  with_server(() => {
+    _ = add_shirt_line()
+    ann = add_person("ann").client
+    expect ann.post("/lines/1/bundles", `{"size":3}`).status() == 403
+    expect admin().post("/lines/2/bundles", `{"size":3}`).status() == 404
+    expect admin().post("/lines/1/bundles", `{"size":0}`).status() == 400
+
+    cut = admin().post("/lines/1/bundles", `{"size":3}`)
+    expect cut.status() == 201 and cut.text_at("parts.2.ticket") == "1-3"
+    expect cut.json_at("operations.0.ready") == "[1,2,3]"
+    expect cut.json_at("operations.2.ready") == "[]" and cut.json_at("finished") == "[]"
+    expect ann.get("/bundles/1").body == cut.body
+  })
+}
+
+test "bundles are listed newest first, and a mistaken one can be deleted" {
+  with_server(() => {
+    _ = add_shirt_line()
+    for size in [10, 20, 30] { _ = cut_bundle(size) }
+    expect add_person("ida", "inspector").client.delete("/bundles/2").status() == 403
+    expect admin().delete("/bundles/2").status() == 204
+    expect admin().get("/bundles/2").status() == 404
+
+    listed = admin().get("/lines/1/bundles")
+    expect listed.int_at("items.size") == 2
+    expect listed.int_at("items.0.size") == 30 and listed.int_at("items.1.size") == 10
   })
 }
