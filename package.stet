@@ -8,3 +8,6 @@ limits src/main.stet
   // One file says which rows a statement can reach. Plain SQL can reach any.
   only src/access may use server/tables
   nobody may use db.unchecked
+
+  // Only one module changes the marks of pieces, and it applies the rules.
+  only src/events may use src/access.garments_to_mark

@@ -41,6 +41,8 @@ pub fn sign_in(request: http.SignInRequest, admin_token: keys.Key) -> auth.SignI
   })
 }
 
+pub fn account_id(worker: Worker) -> Int { worker.id.to_int() else panic("sign_in gives a number") }
+
 // ## Tables
 
 pub type Accounts {}
@@ -93,6 +95,7 @@ pub Bundles is row_ids.Table {
 }
 
 pub fn bundles() -> sql.Rows<Bundles> { Bundles.rows().read_only() }
+pub fn bundles_to_lock(_: Worker) -> sql.Writable<Bundles, sql.Everyone> { Bundles.rows() }
 pub fn bundles_to_change(_: Supervisor) -> sql.Writable<Bundles, sql.Everyone> { Bundles.rows() }
 
 // No update can move a garment's pieces to another bundle.
@@ -104,4 +107,16 @@ Garments is tables.Shared {
 }
 
 pub fn garments() -> sql.Rows<Garments> { Garments.rows().read_only() }
+pub fn garments_to_mark(_: Worker) -> sql.Writable<Garments, sql.Everyone> { Garments.rows() }
 pub fn garments_to_add(_: Supervisor) -> sql.Writable<Garments, sql.Everyone> { Garments.rows() }
+
+pub type Events {}
+Events is tables.Shared { name = "event" }
+
+pub Events is row_ids.Table {
+  Key = Int
+  fn column() -> row_ids.Column { Events.whole().ids_in("id") }
+}
+
+pub fn events() -> sql.Rows<Events> { Events.rows().read_only() }
+pub fn events_to_add(_: Worker) -> sql.Writable<Events, sql.Everyone> { Events.rows() }

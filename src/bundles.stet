@@ -38,6 +38,13 @@ fn load(edit tx: Tx, heading: Heading) -> Bundle {
   Bundle { id: heading.id, line, garments: spellings.map(letters => garment.read_marks(letters)) }
 }
 
+// Locks the bundle, so that changes to its pieces take turns.
+pub fn load_to_change(edit tx: Tx, worker: Worker, id: Int) -> Bundle {
+  heading = tx.find_for_update<Heading>(access.bundles_to_lock(worker), id)
+    else fail error.not_found("there's no bundle {id}")
+  load(edit tx, heading)
+}
+
 // ## Routes
 
 data NewBundle is Json { size: BundleSize }
@@ -93,6 +100,10 @@ fn show_bundle(_: Worker, edit tx: Tx, id: Int) -> BundleView {
 
 // This is for a bundle that was entered by mistake.
 fn delete_bundle(supervisor: Supervisor, edit tx: Tx, id: Int) {
+  if tx.one<Int>("select id from {access.events()} where bundle_id = {id} limit 1") is not none {
+    fail error.conflict("work on that bundle has begun", code: "bundle_in_use")
+  }
+
   tx.must_change("delete from {access.bundles_to_change(supervisor)} where id = {id}")
 }
 

@@ -55,5 +55,20 @@ pub Migrations is db.Schema {
         create index garment_by_line on garment (line_id, is_finished)
         """,
     ),
+    db.step(
+      "create_event",
+      """
+        create table event (
+          id bigserial primary key,
+          bundle_id bigint not null references bundle,
+          stage_id bigint not null references stage,
+          action text not null,
+          pieces bigint[] not null,
+          account_id bigint not null references account,
+          note text,
+          at timestamptz not null default now());
+        create index event_by_bundle on event (bundle_id, id)
+        """,
+    ),
   ]
 }

@@ -1,7 +1,7 @@
 // Helpers for the tests that run the real server beside an empty database.
 import json
 import keys { FakeKeys }
-import server/scenarios { TestClient, as_user }
+import server/scenarios { Reply, TestClient, as_user }
 import ./flow
 
 const admin_token: Str = "the admin's token for tests"
@@ -54,4 +54,30 @@ pub fn add_shirt_line(name: Str = "shirts") -> Int {
 
 pub fn cut_bundle(size: Int, line_id: Int = 1) -> Int {
   admin().post("/lines/{line_id}/bundles", json.object().put("size", size).finish()).int_at("id")
+}
+
+data ScanBody is json.Json {
+  operation_id: Int,
+  tickets: List<Text>,
+  pieces: List<Int>?,
+  repair: Bool,
+}
+
+// Scans the tickets that an operation of the shirt line needs.
+pub fn Person.scan(
+  self,
+  bundle: Int,
+  operation_id: Int,
+  pieces: List<Int>? = none,
+  repair: Bool = false,
+) -> Reply {
+  parts: List<Int> = match operation_id {
+    hall.hem => [sleeve]
+    hall.run_collar => [collar]
+    hall.set_sleeves => [sleeve, body]
+    else => [body, collar]
+  }
+
+  tickets = parts.map(part => "{bundle}-{part}")
+  @client.post("/scans", json.encode(ScanBody { operation_id, tickets, pieces, repair }))
 }

@@ -36,6 +36,17 @@ pub fn load(edit tx: Tx, id: Int) -> Line {
   Line { id: heading.id, name: heading.name, flow: paths, stages }
 }
 
+// These return the position of the stage that has this id, or fail with 404.
+pub fn Line.find_part(self, id: Int) -> Size {
+  @stages.find_where(stage => stage.id.value == id and stage.seconds is none)
+    else fail error.not_found("the line has no part {id}")
+}
+
+pub fn Line.find_operation(self, id: Int) -> Size {
+  @stages.find_where(stage => stage.id.value == id and stage.seconds is not none)
+    else fail error.not_found("the line has no operation {id}")
+}
+
 // ## Routes
 
 type Parts = List<Name> where 1 <= it.size <= 50

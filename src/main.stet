@@ -13,12 +13,16 @@ import ./access { Role }
 import ./accounts
 import ./bundles
 import ./database
+import ./events
 import ./lines
+import ./scans
 
 fn add_routes(edit router: http.Router<Text>) {
   accounts.add_routes(edit router)
   lines.add_routes(edit router)
   bundles.add_routes(edit router)
+  events.add_routes(edit router)
+  scans.add_routes(edit router)
   router.health("/healthz", () => true)
 }
 

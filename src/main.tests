@@ -1,8 +1,12 @@
 // These tests run the real server beside an empty database, on a simulated network and clock.
+import tasks
 import server/db { Schema }
 import server/scenarios { anonymous }
 import server/test_db
-import ./hall { add_person, add_shirt_line, admin, cut_bundle, hem, sleeve }
+import ./hall {
+  Person, add_person, add_shirt_line, admin, attach_collar, cut_bundle, hem, run_collar,
+  set_sleeves, sleeve,
+}
 
 with scenarios
 with Keys, KeyChecks = hall.test_keys()
@@ -92,5 +96,91 @@ test "bundles are listed newest first, and a mistaken one can be deleted" {
     listed = admin().get("/lines/1/bundles")
     expect listed.int_at("items.size") == 2
     expect listed.int_at("items.0.size") == 30 and listed.int_at("items.1.size") == 10
+  })
+}
+
+// ## Scans
+
+// Runs a scene with the shirt line, bundles 1 and 2 of three garments each, and a trainee.
+fn with_shirts(scene: fn(Person)) {
+  with_server(() => {
+    _ = add_shirt_line()
+    for _ in 0..2 { _ = cut_bundle(3) }
+    scene(add_person("ann"))
+  })
+}
+
+test "scans take a bundle through the line, and a join gets only matching sets" {
+  with_shirts(ann => {
+    expect ann.scan(1, set_sleeves).text_at("code") == "nothing_waiting"
+    expect ann.scan(1, hem, [3, 1]).json_at("pieces") == "[1,3]"
+    expect ann.scan(1, set_sleeves, [1, 2]).text_at("code") == "not_ready"
+    expect ann.scan(1, set_sleeves).json_at("pieces") == "[1,3]"
+    expect ann.scan(1, run_collar, [2, 3]).status() == 201
+    expect ann.scan(1, attach_collar).json_at("pieces") == "[3]"
+    expect admin().get("/bundles/1").json_at("finished") == "[3]"
+    expect admin().get("/lines/1/bundles").int_at("items.1.finished") == 1
+
+    history = admin().get("/bundles/1/events")
+    expect history.int_at("items.size") == 4 and history.int_at("items.3.account_id") == ann.id
+    expect admin().delete("/bundles/1").text_at("code") == "bundle_in_use"
+  })
+}
+
+test "a join needs a ticket for each input, all from one bundle" {
+  with_shirts(ann => {
+    for bundle in [1, 2] { _ = ann.scan(bundle, hem) }
+    for (tickets, code) in [
+      (`["1-1","2-2"]`, "mixed_bundles"),
+      (`["1-1"]`, "ticket_needed"),
+      (`["1-1","1-1"]`, "ticket_needed"),
+      (`["1-1","1-2","1-3"]`, "wrong_part"),
+    ] {
+      reply = ann.client.post("/scans", `{"operation_id":6,"tickets":` + tickets + `}`)
+      expect reply.status() == 409 and reply.text_at("code") == code
+    }
+
+    expect admin().get("/bundles/1").json_at("operations.2.done") == "[]"
+  })
+}
+
+test "a scan of what doesn't exist is refused" {
+  with_shirts(ann => {
+    _ = add_shirt_line("blouses")
+    expect ann.scan(3, hem).status() == 404
+    for scan in [
+      `{"operation_id":1,"tickets":["1-1"]}`,   // a part
+      `{"operation_id":11,"tickets":["1-1"]}`,  // the other line's operation
+      `{"operation_id":4,"tickets":["1-8"]}`,   // the other line's part
+    ] {
+      expect ann.client.post("/scans", scan).status() == 404
+    }
+
+    bad_lists: List<List<Int>> = [[], [0], [1, 4], [2, 2]]
+    for pieces in bad_lists { expect ann.scan(1, hem, pieces).status() == 400 }
+  })
+}
+
+test "of several scans at once, each piece counts in one" {
+  with_shirts(ann => {
+    bo = add_person("bo")
+    scans = [(ann, hem), (bo, hem), (bo, run_collar), (ann, run_collar)]
+    statuses = tasks.map_index(scans.size, i => scans[i].0.scan(1, scans[i].1).status())
+    expect statuses[..2].sorted() == [201, 409] and statuses[2..].sorted() == [201, 409]
+
+    bundle = admin().get("/bundles/1")
+    expect bundle.json_at("operations.0.done") == "[1,2,3]"
+    expect bundle.json_at("operations.1.done") == "[1,2,3]"
+  })
+}
+
+test "a retried scan counts once, whatever fails" {
+  set_time_limit(5m)
+  with_shirts(ann => {
+    scanner = Person { ..ann, client: ann.client.with_header("idempotency-key", "k") }
+    _ = simulate(() => scanner.scan(1, hem))
+    expect scanner.scan(1, hem).json_at("pieces") == "[1,2,3]"
+    expect admin().get("/bundles/1/events").int_at("items.size") == 1
+    expect admin().get("/bundles/1").json_at("operations.0.done") == "[1,2,3]"
   })
 }

@@ -15,4 +15,18 @@ pub Ticket is FromText {
   }
 }
 
+// Returns the bundle that the tickets are from, or none unless there's exactly one.
+pub fn common_bundle(tickets: [Ticket]) -> Int? {
+  claim if result is some(id) {
+    every shown in tickets { shown.bundle_id == id }
+  }
+
+  claim if result is none {
+    tickets.is_empty() or any shown in tickets { shown.bundle_id != tickets[0].bundle_id }
+  }
+
+  first = try tickets.first()
+  if tickets.all(shown => shown.bundle_id == first.bundle_id) { first.bundle_id } else { none }
+}
+
 fn read_id(digits: Str) -> Int? { Int.of(try digits.to_u64()) }

@@ -1,0 +1,80 @@
+// Every change to a bundle's pieces goes through `record`, which also adds it to their history.
+import error
+import json { Json }
+import sql { Row }
+import server/db { Page, Tx }
+import server/http
+import server/owned
+import server/row
+import server/row_ids { Id }
+import server/verbs { Verbs }
+import ./access { Events, Worker }
+import ./bundles { Bundle }
+import ./garment { Action, Refusal }
+
+pub fn add_routes(edit router: http.Router<Text>) {
+  router.query("GET /bundles/:id/events", list_events)
+}
+
+pub type Pieces = List<Int>
+  where not it.is_empty() and Set.of(it).size == it.size, "must list one or more different pieces"
+
+pub data Event is Json, Row {
+  id: Id<Events>,
+  bundle_id: Int,
+  stage_id: Int,
+  action: Action,
+  pieces: List<Int>,
+  account_id: Int,
+  note: Text?,
+  at: Moment,
+}
+
+// Takes the action on all of the pieces, or fails if any of them refuses it.
+pub fn record(
+  edit tx: Tx,
+  worker: Worker,
+  bundle: Bundle,
+  position: Size,
+  action: Action,
+  pieces: [Int],
+  note: Text? = none,
+) -> Event {
+  size = bundle.garments.size
+  if not pieces.all(piece => 1 <= piece <= size) {
+    fail error.with_field(error.bad_request("this bundle's are numbered 1 to {size}"), "pieces")
+  }
+
+  for piece in pieces {
+    var marks = copy bundle.garments[piece - 1]
+    garment.apply(bundle.line.flow, edit marks, action, position) catch reason {
+      fail explain(reason, piece)
+    }
+
+    tx.must_change("""
+      update {access.garments_to_mark(worker)} set marks = {garment.spell(marks)}
+      where bundle_id = {bundle.id} and number = {piece}
+      """)
+  }
+
+  (stage_id, account_id) = (bundle.line.stages[position].id, access.account_id(worker))
+  row.required(tx.execute_one<Event>("""
+    insert into {access.events_to_add(worker)} (bundle_id, stage_id, action, pieces, account_id, note)
+    values ({bundle.id}, {stage_id}, {action}, {pieces.sorted()}::bigint[], {account_id}, {note})
+    returning *
+    """))
+}
+
+fn explain(reason: Refusal, piece: Int) -> error.Error {
+  match reason {
+    :wrong_kind_of_stage => panic("each route looks up the kind of stage that its action is for")
+    :incomplete_set =>
+      error.conflict("piece {piece} is waiting for earlier work", code: "not_ready")
+    :marked(mark) => error.conflict("piece {piece} is marked {mark} there", code: "wrong_state")
+  }
+}
+
+fn list_events(_: Worker, edit tx: Tx, id: Int, paging: owned.Wanted<100>) -> Page<Event> {
+  _ = error.found(tx.one<Int>("select id from {access.bundles()} where id = {id}"))
+  tx.page<Event>(access.events().where("bundle_id = {id}"), "id", paging.page())
+}
