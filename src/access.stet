@@ -9,6 +9,7 @@ import server/auth
 import server/http { SignedIn, Staff }
 import server/row_ids
 import server/tables
+import server/verbs
 
 // ## Callers
 
@@ -17,7 +18,8 @@ pub type Role = trainee | inspector | supervisor
 pub Role is Json
 pub Role is Row
 
-pub type Worker = SignedIn<Text>  // anyone with an account
+pub type Worker = SignedIn<Text>             // anyone with an account
+pub type Inspector = verbs.HasRole<Text, 1>  // or a supervisor
 pub type Supervisor = Staff<Text>
 
 // The first migration adds this account, which is a supervisor.

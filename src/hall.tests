@@ -81,3 +81,14 @@ pub fn Person.scan(
   tickets = parts.map(part => "{bundle}-{part}")
   @client.post("/scans", json.encode(ScanBody { operation_id, tickets, pieces, repair }))
 }
+
+pub fn Person.send_back(self, bundle: Int, operation_id: Int, pieces: List<Int>) -> Reply {
+  rework = json.object().put("operation_id", operation_id).put("pieces", pieces).finish()
+  @client.post("/bundles/{bundle}/rework", rework)
+}
+
+// `kind` is missing, recuts or arrivals.
+pub fn Person.report(self, kind: Str, bundle: Int, part_id: Int, pieces: List<Int>) -> Reply {
+  sent = json.object().put("part_id", part_id).put("pieces", pieces).finish()
+  @client.post("/bundles/{bundle}/{kind}", sent)
+}

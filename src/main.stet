@@ -14,6 +14,7 @@ import ./accounts
 import ./bundles
 import ./database
 import ./events
+import ./faults
 import ./lines
 import ./scans
 
@@ -23,6 +24,7 @@ fn add_routes(edit router: http.Router<Text>) {
   bundles.add_routes(edit router)
   events.add_routes(edit router)
   scans.add_routes(edit router)
+  faults.add_routes(edit router)
   router.health("/healthz", () => true)
 }
 

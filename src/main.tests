@@ -4,7 +4,7 @@ import server/db { Schema }
 import server/scenarios { anonymous }
 import server/test_db
 import ./hall {
-  Person, add_person, add_shirt_line, admin, attach_collar, cut_bundle, hem, run_collar,
+  Person, add_person, add_shirt_line, admin, attach_collar, collar, cut_bundle, hem, run_collar,
   set_sleeves, sleeve,
 }
 
@@ -182,5 +182,69 @@ test "a retried scan counts once, whatever fails" {
     expect scanner.scan(1, hem).json_at("pieces") == "[1,2,3]"
     expect admin().get("/bundles/1/events").int_at("items.size") == 1
     expect admin().get("/bundles/1").json_at("operations.0.done") == "[1,2,3]"
+  })
+}
+
+// ## Faults
+
+fn finish_bundle(trainee: Person, bundle: Int) {
+  for operation in hem..=attach_collar { expect trainee.scan(bundle, operation).status() == 201 }
+}
+
+fn finished_in(bundle: Int) -> Text { admin().get("/bundles/{bundle}").json_at("finished") }
+
+test "a piece that's sent back isn't finished until a scan says that it's repaired" {
+  with_shirts(ann => {
+    ida = add_person("ida", "inspector")
+    expect ida.send_back(1, hem, [2]).text_at("code") == "wrong_state"
+    finish_bundle(ann, 1)
+    expect ann.send_back(1, hem, [2]).status() == 403
+
+    rework = `{"operation_id":4,"pieces":[2],"note":"skipped stitches"}`
+    expect ida.client.post("/bundles/1/rework", rework).text_at("note") == "skipped stitches"
+    expect finished_in(1) == "[1,3]"
+    expect ann.scan(1, hem).text_at("code") == "nothing_waiting"
+    expect ann.scan(1, hem, repair: true).json_at("pieces") == "[2]"
+    expect ann.scan(1, hem, repair: true).text_at("code") == "nothing_waiting"
+    expect finished_in(1) == "[1,2,3]"
+  })
+}
+
+test "a missing piece holds up its garment until it's recut and sewn" {
+  with_shirts(ann => {
+    ida = add_person("ida", "inspector")
+    expect ann.report("missing", 1, collar, [2]).status() == 201
+    finish_bundle(ann, 1)
+    expect finished_in(1) == "[1,3]"
+    expect ann.report(each("recuts", "arrivals"), 1, collar, [2]).status() == 403
+
+    expect ida.report("recuts", 1, collar, [2]).status() == 201
+    expect ann.scan(1, run_collar).text_at("code") == "nothing_waiting"
+    expect ida.report("arrivals", 1, collar, [2]).status() == 201
+    for operation in [run_collar, attach_collar] {
+      expect ann.scan(1, operation).json_at("pieces") == "[2]"
+    }
+
+    expect finished_in(1) == "[1,2,3]"
+  })
+}
+
+test "open faults are listed, and a report that's partly wrong changes nothing" {
+  with_shirts(ann => {
+    ida = add_person("ida", "inspector")
+    _ = ann.scan(2, hem, [1])
+    expect ida.send_back(2, hem, [1, 2]).status() == 409
+    expect ida.send_back(2, sleeve, [1]).status() == 404
+    expect ida.report("recuts", 2, hem, [1]).status() == 404
+    expect ann.client.get("/lines/1/faults").json_at("items") == "[]"
+
+    _ = ida.send_back(2, hem, [1])
+    _ = ida.report("recuts", 1, collar, [3])
+    _ = ida.report("missing", 1, sleeve, [3])
+    faults = ann.client.get("/lines/1/faults")
+    expect faults.int_at("items.size") == 3 and faults.text_at("items.0.mark") == "missing"
+    expect faults.text_at("items.1.mark") == "recutting"
+    expect faults.json_at("items.2")
+      == `{"bundle_id":2,"piece":1,"stage_id":4,"name":"hem","mark":"sent_back"}`
   })
 }
