@@ -1,0 +1,91 @@
+// Counts the pieces at each stage of a line.
+import ./flow { Flow }
+import ./garment { Mark, is_complete_set }
+
+// Some garments of one bundle that have the same marks, and so travel together.
+pub data Lot { count: Size, marks: List<Mark> }
+
+pub data Pile {
+  output: Int = 0,     // have passed this stage, with no fault open here or earlier
+  unmatched: Int = 0,  // the part of `output` that lies at the next join, short of a partner
+  ready: Int = 0,      // complete sets that wait to be sewn here
+  sent_back: Int = 0,
+  missing: Int = 0,
+  recutting: Int = 0,
+}
+
+pub data Piles { by_stage: List<Pile>, finished: Int }
+
+// The garments that have `mark` at a stage, and a complete set there.
+spec fn sets_marked(flow: Flow, lots: [Lot], stage: Int, mark: Mark) -> Int {
+  lots.sum(lot => {
+    is_counted = lot.marks.get(stage) == mark and is_complete_set(flow, lot.marks, stage)
+    if is_counted { lot.count } else { 0 }
+  })
+}
+
+// The pieces of a part that are neither missing nor being recut.
+spec fn in_hand(lots: [Lot], part: Int) -> Int {
+  lots.sum(lot => if lot.marks.get(part) == :done { lot.count } else { 0 })
+}
+
+spec fn wholly_done(lots: [Lot]) -> Int {
+  lots.sum(lot => if lot.marks.all(mark => mark == :done) { lot.count } else { 0 })
+}
+
+pub fn count(flow: Flow, lots: [Lot]) -> Piles {
+  require every lot in lots { lot.marks.size == flow.size() }
+  claim result.by_stage.size == flow.size()
+  claim result.finished == wholly_done(lots)
+  claim every stage, pile in result.by_stage {
+    pile.ready == sets_marked(flow, lots, stage, :unsewn)
+      and pile.output == sets_marked(flow, lots, stage, :done)
+  }
+
+  // Finished garments never outnumber their scarcest part.
+  claim every part in 0..flow.part_count { result.finished <= in_hand(lots, part) }
+
+  // However often pieces were repaired, no stage puts out more than were cut.
+  claim every pile in result.by_stage { pile.output + pile.ready <= lots.sum(lot => lot.count) }
+
+  var piles = Piles { by_stage: List.filled(flow.size(), Pile {}), finished: 0 }
+  for at, lot in lots {
+    invariant piles.by_stage.size == flow.size()
+    invariant piles.finished == wholly_done(lots[..at])
+    invariant every stage, pile in piles.by_stage {
+      pile.ready == sets_marked(flow, lots[..at], stage, :unsewn)
+        and pile.output == sets_marked(flow, lots[..at], stage, :done)
+    }
+
+    add_lot(flow, edit piles.by_stage, lot)
+    if lot.marks.all(mark => mark == :done) { piles.finished += lot.count }
+  }
+
+  piles
+}
+
+fn add_lot(flow: Flow, edit by_stage: List<Pile>, lot: Lot) {
+  require lot.marks.size == by_stage.size == flow.size()
+  claim by_stage.size == flow.size()
+  claim every stage, pile in by_stage {
+    sets = if is_complete_set(flow, lot.marks, stage) { lot.count } else { 0 }
+    pile.ready == (old by_stage)[stage].ready + (if lot.marks[stage] == :unsewn { sets } else { 0 })
+      and pile.output
+        == (old by_stage)[stage].output + (if lot.marks[stage] == :done { sets } else { 0 })
+  }
+
+  has_set = garment.complete_sets(flow, lot.marks)
+  for stage, edit pile in by_stage {
+    match lot.marks[stage] {
+      :unsewn => if has_set[stage] { pile.ready += lot.count }
+      :sent_back => pile.sent_back += lot.count
+      :missing => pile.missing += lot.count
+      :recutting => pile.recutting += lot.count
+      :done => if has_set[stage] {
+        pile.output += lot.count
+        next = flow.next[stage]
+        if lot.marks.get(next) == :unsewn and not has_set[next] { pile.unmatched += lot.count }
+      }
+    }
+  }
+}
