@@ -11,6 +11,7 @@ import server/db { Db, Tx }
 import server/http
 import ./access { Role }
 import ./accounts
+import ./board
 import ./bundles
 import ./database
 import ./events
@@ -25,6 +26,7 @@ fn add_routes(edit router: http.Router<Text>) {
   events.add_routes(edit router)
   scans.add_routes(edit router)
   faults.add_routes(edit router)
+  board.add_routes(edit router)
   router.health("/healthz", () => true)
 }
 

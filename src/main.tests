@@ -248,3 +248,45 @@ test "open faults are listed, and a report that's partly wrong changes nothing" 
       == `{"bundle_id":2,"piece":1,"stage_id":4,"name":"hem","mark":"sent_back"}`
   })
 }
+
+// ## Piles
+
+test "the piles count only sets that match within a bundle" {
+  with_shirts(ann => {
+    _ = ann.scan(1, hem)
+    _ = ann.scan(1, set_sleeves)
+    _ = ann.scan(2, run_collar)
+    join = ann.client.get("/lines/1/piles")
+    expect join.int_at("operations.3.ready") == 0
+    expect join.json_at("operations.3.unmatched")
+      == `[{"id":5,"name":"run collar","pieces":3},{"id":6,"name":"set sleeves","pieces":3}]`
+
+    _ = ann.scan(1, run_collar, [2])
+    expect ann.client.get("/lines/1/piles").int_at("operations.3.ready") == 1
+  })
+}
+
+test "a piece that's repaired again and again is output once" {
+  with_shirts(ann => {
+    finish_bundle(ann, 1)
+    before = admin().get("/lines/1/piles")
+    expect before.int_at("cut") == 6 and before.int_at("finished") == 3
+    expect before.int_at("operations.0.output") == 3
+    for _ in 0..2 {
+      _ = admin().post("/bundles/1/rework", `{"operation_id":4,"pieces":[2]}`)
+      during = admin().get("/lines/1/piles")
+      expect during.int_at("operations.0.output") == 2 and during.int_at("finished") == 2
+      _ = ann.scan(1, hem, repair: true)
+      expect admin().get("/lines/1/piles").body == before.body
+    }
+  })
+}
+
+test "one line's piles have nothing of another's" {
+  with_shirts(ann => {
+    finish_bundle(ann, 1)
+    other = admin().get("/lines/{add_shirt_line("blouses")}/piles")
+    expect other.int_at("cut") == 0 and other.int_at("finished") == 0
+    expect admin().get("/lines/3/piles").status() == 404
+  })
+}
