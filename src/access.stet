@@ -122,3 +122,14 @@ pub Events is row_ids.Table {
 
 pub fn events() -> sql.Rows<Events> { Events.rows().read_only() }
 pub fn events_to_add(_: Worker) -> sql.Writable<Events, sql.Everyone> { Events.rows() }
+
+pub type Approvals {}
+Approvals is tables.Shared { name = "approval" }
+
+pub fn approvals(_: Supervisor) -> sql.Writable<Approvals, sql.Everyone> { Approvals.rows() }
+
+// A trainee has a row here while they're in the hall.
+pub type Places {}
+Places is tables.Shared { name = "place" }
+
+pub fn places(_: Supervisor) -> sql.Writable<Places, sql.Everyone> { Places.rows() }

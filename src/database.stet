@@ -70,5 +70,17 @@ pub Migrations is db.Schema {
         create index event_by_bundle on event (bundle_id, id)
         """,
     ),
+    db.step(
+      "create_approval_and_place",
+      """
+        create table approval (
+          trainee_id bigint not null references account,
+          operation_id bigint not null references stage,
+          primary key (trainee_id, operation_id));
+        create table place (
+          trainee_id bigint primary key references account,
+          operation_id bigint references stage)
+        """,
+    ),
   ]
 }

@@ -92,3 +92,12 @@ pub fn Person.report(self, kind: Str, bundle: Int, part_id: Int, pieces: List<In
   sent = json.object().put("part_id", part_id).put("pieces", pieces).finish()
   @client.post("/bundles/{bundle}/{kind}", sent)
 }
+
+pub fn approve(trainee: Person, operation_id: Int) -> Int {
+  admin().put("/trainees/{trainee.id}/approvals/{operation_id}", "").status()
+}
+
+pub fn place(trainee: Person, operation_id: Int?) -> Int {
+  wanted = json.object().put("operation_id", operation_id).finish()
+  admin().put("/trainees/{trainee.id}/place", wanted).status()
+}

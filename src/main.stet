@@ -18,6 +18,7 @@ import ./events
 import ./faults
 import ./lines
 import ./scans
+import ./trainees
 
 fn add_routes(edit router: http.Router<Text>) {
   accounts.add_routes(edit router)
@@ -27,6 +28,7 @@ fn add_routes(edit router: http.Router<Text>) {
   scans.add_routes(edit router)
   faults.add_routes(edit router)
   board.add_routes(edit router)
+  trainees.add_routes(edit router)
   router.health("/healthz", () => true)
 }
 

@@ -5,8 +5,8 @@ import server/db { Schema }
 import server/scenarios { Reply, anonymous }
 import server/test_db
 import ./hall {
-  Person, add_person, add_shirt_line, admin, attach_collar, collar, cut_bundle, hem, run_collar,
-  set_sleeves, sleeve,
+  Person, add_person, add_shirt_line, admin, approve, attach_collar, collar, cut_bundle, hem, place,
+  run_collar, set_sleeves, sleeve,
 }
 import ./model { Shirt }
 
@@ -290,6 +290,44 @@ test "one line's piles have nothing of another's" {
     other = admin().get("/lines/{add_shirt_line("blouses")}/piles")
     expect other.int_at("cut") == 0 and other.int_at("finished") == 0
     expect admin().get("/lines/3/piles").status() == 404
+  })
+}
+
+// ## Trainees
+
+fn first_trainee() -> Text { admin().get("/trainees").json_at("items.0") }
+
+test "supervisors approve trainees and place them" {
+  with_shirts(ann => {
+    expect first_trainee()
+      == `{"id":2,"name":"ann","is_present":false,"operation_id":null,"approved_for":[]}`
+    for operation in [run_collar, hem, hem] { expect approve(ann, operation) == 204 }
+    for operation in [hem, set_sleeves] { expect place(ann, operation) == 204 }
+    expect first_trainee()
+      == `{"id":2,"name":"ann","is_present":true,"operation_id":6,"approved_for":[4,5]}`
+
+    expect admin().delete("/trainees/2/approvals/4").status() == 204
+    expect admin().delete("/trainees/2/approvals/4").status() == 404
+    expect place(ann, none) == 204
+    expect first_trainee()
+      == `{"id":2,"name":"ann","is_present":true,"operation_id":null,"approved_for":[5]}`
+
+    expect admin().delete("/trainees/2/place").status() == 204
+    expect first_trainee().contains(`"is_present":false`)
+  })
+}
+
+test "only a trainee is approved or placed, only at an operation, and only by a supervisor" {
+  with_shirts(ann => {
+    ida = add_person("ida", "inspector")
+    expect approve(ida, hem) == 404 and place(ida, hem) == 404
+    expect approve(ann, sleeve) == 404 and place(ann, sleeve) == 404
+    expect admin().get("/trainees").int_at("items.size") == 1
+    for client in [ann.client, ida.client] {
+      expect client.put("/trainees/2/approvals/4", "").status() == 403
+      expect client.put("/trainees/2/place", `{}`).status() == 403
+      expect client.get("/trainees").status() == 403
+    }
   })
 }
 
