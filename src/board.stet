@@ -5,13 +5,17 @@ import server/db { Tx }
 import server/http
 import server/row
 import server/verbs { Verbs }
-import ./access { Worker }
+import ./access { Supervisor, Worker }
+import ./forecast { Station }
 import ./garment { Mark }
-import ./lines { Line }
+import ./lines { Label, Line }
+import ./moves { Candidate }
 import ./piles { Lot }
+import ./trainees { Trainee }
 
 pub fn add_routes(edit router: http.Router<Text>) {
   router.query("GET /lines/:id/piles", show_piles)
+  router.query("GET /lines/:id/outlook", show_outlook)
 }
 
 data StoredLot is Row { count: Size, marks: Text }
@@ -93,4 +97,74 @@ fn unmatched_at(line: Line, counted: piles.Piles, operation: Size) -> List<Unmat
     (stage, pieces) = (line.stages[input], counted.by_stage[input].unmatched)
     if pieces == 0 { none } else { Unmatched { id: stage.id.value, name: stage.name, pieces } }
   })
+}
+
+// ## Outlook
+
+data StationView { operation: Label, trainees: Int, runs_out_in_seconds: Int, held_up_by: Label? }
+StationView is Json { writes_null = true }
+
+data Named is Json { id: Int, name: Text }
+data MoveView { trainee: Named, from: Label?, to: Label, reason: moves.Reason }
+MoveView is Json { writes_null = true }
+
+data Outlook {
+  next_to_run_out: Label?,      // of the stations that still have work
+  stations: List<StationView>,  // those that have trainees, starting with the soonest to run out
+  unattended: List<Label>,      // operations that have work and no trainees
+  moves: List<MoveView>,
+}
+
+Outlook is Json { writes_null = true }
+
+fn show_outlook(supervisor: Supervisor, edit tx: Tx, id: Int) -> Outlook {
+  line = lines.load(edit tx, id)
+  available = trainees.all(supervisor).where("""
+    is_present and (
+      operation_id is null or operation_id in (select id from {access.stages()} where line_id = {id}))
+    """)
+  present = tx.all<Trainee>("select * from {available} order by id")
+  outlook(line, load_lots(edit tx, line), present)
+}
+
+fn outlook(line: Line, lots: [Lot], present: [Trainee]) -> Outlook {
+  positions =
+    Map.of_pairs(List.filled_by(line.stages.size, at => (line.stages[at].id.value, Size(at))))
+  candidates = present.map(trainee => Candidate {
+    station: trainee.operation_id.map(id => positions.get(id) else panic("they're on this line")),
+    approved_for: trainee.approved_for.filter_map(id => positions.get(id)),
+  })
+
+  stations = List.filled_by(line.stages.size, position => Station {
+    seconds: line.stages[position].seconds else 0,
+    trainees: candidates.count(candidate => candidate.station == position),
+  })
+
+  prospects = forecast.play(line.flow, stations, lots)
+  var staffed = List<StationView>(), unattended = List<Label>()
+  for position, prospect in prospects {
+    if prospect.runs_out_in is some(seconds) {
+      staffed.push(StationView {
+        operation: line.label(position),
+        trainees: stations[position].trainees,
+        runs_out_in_seconds: seconds,
+        held_up_by: prospect.held_up_by.map(stage => line.label(stage)),
+      })
+    } else if prospect.has_work {
+      unattended.push(line.label(position))
+    }
+  }
+
+  staffed.sort_by(station => station.runs_out_in_seconds)
+  Outlook {
+    next_to_run_out: staffed.first_where(station => station.runs_out_in_seconds > 0)?.operation,
+    stations: staffed,
+    unattended,
+    moves: moves.suggest(stations, prospects, candidates).map(move => MoveView {
+      trainee: Named { id: present[move.candidate].id, name: present[move.candidate].name },
+      from: candidates[move.candidate].station.map(stage => line.label(stage)),
+      to: line.label(move.to),
+      reason: move.reason,
+    }),
+  }
 }

@@ -331,6 +331,77 @@ test "only a trainee is approved or placed, only at an operation, and only by a 
   })
 }
 
+// ## Outlook
+
+fn outlook() -> Reply { admin().get("/lines/1/outlook") }
+
+// Bundle 1 is being set while bundle 2 is hemmed, which takes twice as long.
+fn with_slow_hem(scene: fn(Person)) {
+  with_shirts(ann => {
+    _ = ann.scan(1, hem)
+    for bundle in [1, 2] { _ = ann.scan(bundle, run_collar) }
+    _ = place(ann, hem)
+    _ = place(add_person("bo"), set_sleeves)
+    scene(add_person("cy"))
+  })
+}
+
+test "a supervisor sees who runs out next, and who could relieve the holdup" {
+  with_slow_hem(cy => {
+    expect cy.client.get("/lines/1/outlook").status() == 403
+    _ = approve(cy, hem)
+    _ = place(cy, attach_collar)
+    before = outlook()
+    expect before.text_at("next_to_run_out.name") == "set sleeves"
+    expect before.int_at("stations.0.runs_out_in_seconds") == 0
+    expect before.int_at("stations.1.runs_out_in_seconds") == 90
+    expect before.text_at("stations.1.held_up_by.name") == "hem"
+
+    // Cy is waiting for bundle 1, but isn't approved to set its sleeves.
+    expect before.int_at("moves.size") == 1 and before.text_at("moves.0.reason") == "idle"
+    expect before.json_at("moves.0.trainee") == `{"id":4,"name":"cy"}`
+    expect before.int_at("moves.0.from.id") == attach_collar
+      and before.int_at("moves.0.to.id") == hem
+
+    _ = place(cy, hem)
+    after = outlook()
+    expect after.json_at("stations.1")
+      == `{"operation":{"id":6,"name":"set sleeves"},"trainees":1,"runs_out_in_seconds":180,"held_up_by":null}`
+    expect after.json_at("moves") == "[]"
+  })
+}
+
+test "a trainee is suggested only while approved, in the hall and not on another line" {
+  with_slow_hem(cy => {
+    _ = add_shirt_line("blouses")
+    blouse_hem = hem + 7
+    _ = place(cy, none)
+    for other in [run_collar, blouse_hem] { _ = approve(cy, other) }
+    expect outlook().json_at("moves") == "[]"
+
+    _ = approve(cy, hem)
+    expect outlook().text_at("moves.0.reason") == "free"
+    expect 204 == match each(0..3) {
+      0 => admin().delete("/trainees/{cy.id}/approvals/{hem}").status()
+      1 => admin().delete("/trainees/{cy.id}/place").status()
+      else => place(cy, blouse_hem)
+    }
+
+    expect outlook().json_at("moves") == "[]"
+  })
+}
+
+test "work with nobody at it is a holdup, even if nobody is waiting for it" {
+  with_shirts(ann => {
+    _ = approve(ann, run_collar)
+    _ = place(ann, none)
+    shown = outlook()
+    expect shown.json_at("next_to_run_out") == "null" and shown.json_at("stations") == "[]"
+    expect shown.json_at("unattended") == `[{"id":4,"name":"hem"},{"id":5,"name":"run collar"}]`
+    expect shown.json_at("moves.0.from") == "null" and shown.int_at("moves.0.to.id") == run_collar
+  })
+}
+
 // ## Against a model
 
 type BundleId = Int where 1 <= it <= 2
