@@ -14,8 +14,11 @@ import ./piles { Lot }
 import ./trainees { Trainee }
 
 pub fn add_routes(edit router: http.Router<Text>) {
-  router.query("GET /lines/:id/piles", show_piles)
-  router.query("GET /lines/:id/outlook", show_outlook)
+  // The largest line takes about as long as a request is usually allowed.
+  router.with(http.Options { cpu: 2s }, group => {
+    group.query("GET /lines/:id/piles", show_piles)
+    group.query("GET /lines/:id/outlook", show_outlook)
+  })
 }
 
 data StoredLot is Row { count: Size, marks: Text }

@@ -11,7 +11,8 @@ import ./access { Lines, Stages, Supervisor, Worker }
 import ./flow { Flow, Name, Seconds }
 
 pub fn add_routes(edit router: http.Router<Text>) {
-  router.change("POST /lines", add_line)
+  // The largest line, with the longest names, is about half of this.
+  router.with(http.Options { max_body: 1 << 20 }, group => group.change("POST /lines", add_line))
   router.read("GET /lines", list_lines)
   router.query("GET /lines/:id", show_line)
   router.change("PATCH /operations/:id", retime_operation)

@@ -1,0 +1,120 @@
+#!/usr/bin/env python3
+"""Runs the built server on the largest line that it allows, with many scanners at once."""
+import json, os, subprocess, time, urllib.error, urllib.request
+from concurrent.futures import ThreadPoolExecutor
+
+TOKEN = "the-admin-token-for-this-script"
+PARTS, OPERATIONS, BUNDLES, SIZE = 50, 150, 100, 200
+
+
+def call(method, path, body=None):
+    headers = {"authorization": f"Bearer {TOKEN}", "content-type": "application/json"}
+    data = None if body is None else json.dumps(body).encode()
+    request = urllib.request.Request(os.environ["URL"] + path, data, headers, method=method)
+    try:
+        reply = urllib.request.urlopen(request, timeout=60)
+    except urllib.error.HTTPError as refusal:
+        reply = refusal
+    return reply.status, json.loads(reply.read() or "null")
+
+
+def ok(method, path, body=None):
+    status, reply = call(method, path, body)
+    assert status < 300, (method, path, status, reply)
+    return reply
+
+
+def timed(path):
+    began = time.monotonic()
+    reply = ok("GET", path)
+    print(f"GET {path}: {time.monotonic() - began:.2f} s")
+    return reply
+
+
+def at_once(work, items):
+    with ThreadPoolExecutor(16) as pool:
+        return list(pool.map(work, items))
+
+
+def wait_until_up():
+    for _ in range(600):
+        try:
+            return urllib.request.urlopen(os.environ["URL"] + "/healthz")
+        except OSError:
+            time.sleep(0.1)
+    raise SystemExit("the server didn't start")
+
+
+def add_line():
+    """Each part has an operation, then all are joined, and the rest follow in a row."""
+    def name(n):
+        return f"{n:>03} " + "縫" * 96
+
+    operations = []
+    for n in range(OPERATIONS):
+        takes = [n] if n < PARTS else range(PARTS, 2 * PARTS) if n == PARTS else [PARTS + n - 1]
+        operations.append({"name": name(PARTS + n), "seconds": 10 + n % 7, "takes": list(map(name, takes))})
+    return ok("POST", "/lines", {"name": "coats", "parts": list(map(name, range(PARTS))), "operations": operations})
+
+
+def scan(bundle, operation, parts, **more):
+    tickets = [part["ticket"] for part in bundle["parts"][parts]]
+    return call("POST", "/scans", {"operation_id": bundle["operations"][operation]["id"], "tickets": tickets, **more})
+
+
+def check_hall():
+    line = add_line()
+    operations = [operation["id"] for operation in line["operations"]]
+
+    # More bundles are cut at once than fit, and just those that fit are taken.
+    cuts = at_once(lambda _: call("POST", "/lines/1/bundles", {"size": SIZE}), range(BUNDLES + 8))
+    refusals = [(status, reply.get("code")) for status, reply in cuts if status != 201]
+    assert refusals == [(409, "line_full")] * 8, refusals
+    bundles = [bundle for status, bundle in cuts if status == 201]
+
+    # No two garments of a bundle are left alike, and eight scanners race on each bundle.
+    def with_bit(bit):
+        return [piece for piece in range(1, SIZE + 1) if piece >> bit & 1]
+
+    scans = [(bundle, bit) for bundle in bundles for bit in range(8)]
+    replies = at_once(lambda s: scan(s[0], s[1], slice(s[1], s[1] + 1), pieces=with_bit(s[1])), scans)
+    assert all(status == 201 for status, _ in replies), [r for r in replies if r[0] != 201]
+
+    def add_trainee(n):
+        trainee = ok("POST", "/accounts", {"name": f"trainee {n}", "role": "trainee"})["id"]
+        ok("PUT", f"/trainees/{trainee}/place", {"operation_id": operations[n % OPERATIONS]})
+        ok("PUT", f"/trainees/{trainee}/approvals/{operations[n % PARTS]}")
+
+    at_once(add_trainee, range(2 * OPERATIONS))
+
+    piles = timed("/lines/1/piles")
+    assert piles["cut"] == BUNDLES * SIZE and piles["operations"][PARTS]["ready"] == 0
+    for bit in range(8):
+        assert piles["operations"][bit]["output"] == BUNDLES * len(with_bit(bit))
+
+    outlook = timed("/lines/1/outlook")
+    assert len(outlook["stations"]) == OPERATIONS and outlook["moves"]
+    assert outlook["next_to_run_out"]["id"] == operations[0]  # It has 100 a bundle left, at 10 s each.
+
+    # One bundle goes all the way, and then has a whole part recut.
+    first = bundles[0]
+    for n in range(OPERATIONS):
+        assert scan(first, n, slice(n, n + 1) if n < PARTS else slice(None))[0] == 201
+    assert len(timed(f"/bundles/{first['id']}")["finished"]) == SIZE
+    recut = {"part_id": line["parts"][0]["id"], "pieces": list(range(1, SIZE + 1))}
+    at_once(lambda bundle: ok("POST", f"/bundles/{bundle['id']}/recuts", recut), bundles)
+    assert ok("GET", "/lines/1/piles")["finished"] == 0
+    assert len(timed("/lines/1/faults")["items"]) == 100
+    assert len(timed("/lines/1/bundles")["items"]) == BUNDLES
+
+
+server = subprocess.Popen([os.environ["PROGRAM"]], env={**os.environ, "ADMIN_TOKEN": TOKEN}, stderr=open("server.log", "w"))
+try:
+    wait_until_up()
+    check_hall()
+except BaseException:
+    print("".join(line for line in open("server.log") if "audit:" not in line)[-4000:])
+    raise
+finally:
+    server.terminate()
+    server.wait()
