@@ -9,7 +9,7 @@ import ./access { Inspector, Worker }
 import ./bundles
 import ./events { Event, Pieces }
 import ./garment { Action, Mark }
-import ./lines
+import ./lines { Line }
 
 pub fn add_routes(edit router: http.Router<Text>) {
   router.change("POST /bundles/:id/rework", send_back)
@@ -62,17 +62,30 @@ fn record_for_part(
   Created(events.record(edit tx, worker, bundle, position, action, report.pieces, report.note))
 }
 
-data Fault is Json, Row { bundle_id: Int, piece: Int, stage_id: Int, name: Text, mark: Mark }
+data StoredGarment is Row { bundle_id: Int, number: Int, marks: Text }
+data Fault is Json { id: Int, name: Text, mark: Mark }
+data FaultyGarment is Json { bundle_id: Int, piece: Int, faults: List<Fault> = [] }
 
 // Lists what's still to be repaired, found or recut, starting with the oldest bundle.
-fn list_faults(_: Worker, edit tx: Tx, line_id: Int, paging: owned.Wanted<100>) -> Page<Fault> {
-  _ = lines.load(edit tx, line_id)
-  faults: sql.Rows<Fault> = """
-    select bundle_id, number as piece, stage.id as stage_id, stage.name,
-      substr(marks, stage.position + 1, 1) as mark
-    from {access.garments()} join {access.stages()} on stage.line_id = garment.line_id
-    where garment.line_id = {line_id} and not is_finished and marks ~ '[smr]'
-      and substr(marks, stage.position + 1, 1) in ('s', 'm', 'r')
-    """
-  tx.page<Fault>(faults, "bundle_id, piece, stage_id", paging.page())
+fn list_faults(
+  _: Worker,
+  edit tx: Tx,
+  line_id: Int,
+  paging: owned.Wanted<100>,
+) -> Page<FaultyGarment> {
+  line = lines.load(edit tx, line_id)
+  faulty = access.garments().where("line_id = {line_id} and not is_finished and marks ~ '[^du]'")
+  page = tx.page<StoredGarment>(faulty, "bundle_id, number", paging.page())
+  Page { items: page.items.map(stored => with_faults(line, stored)), next: page.next }
+}
+
+fn with_faults(line: Line, stored: StoredGarment) -> FaultyGarment {
+  var view = FaultyGarment { bundle_id: stored.bundle_id, piece: stored.number }
+  for position, mark in garment.read_marks(stored.marks) {
+    if mark is :done | :unsewn { continue }
+    stage = line.stages[position]
+    view.faults.push(Fault { id: stage.id.value, name: stage.name, mark })
+  }
+
+  view
 }

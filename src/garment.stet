@@ -15,11 +15,6 @@ pub table Mark | letter: Ascii {
 
 pub Mark is Json
 
-pub Mark is Row {
-  Cell = Text
-  fn written_as(self) -> Text { spell([self]) }
-}
-
 pub fn newly_cut(flow: Flow) -> List<Mark> {
   List.filled_by(flow.size(), stage => if flow.is_part(stage) { Mark.done } else { :unsewn })
 }

@@ -244,10 +244,11 @@ test "open faults are listed, and a report that's partly wrong changes nothing" 
     _ = ida.report("recuts", 1, collar, [3])
     _ = ida.report("missing", 1, sleeve, [3])
     faults = ann.client.get("/lines/1/faults")
-    expect faults.int_at("items.size") == 3 and faults.text_at("items.0.mark") == "missing"
-    expect faults.text_at("items.1.mark") == "recutting"
-    expect faults.json_at("items.2")
-      == `{"bundle_id":2,"piece":1,"stage_id":4,"name":"hem","mark":"sent_back"}`
+    expect faults.int_at("items.size") == 2 and faults.int_at("items.0.faults.size") == 2
+    expect faults.text_at("items.0.faults.0.mark") == "missing"
+    expect faults.text_at("items.0.faults.1.mark") == "recutting"
+    expect faults.json_at("items.1")
+      == `{"bundle_id":2,"piece":1,"faults":[{"id":4,"name":"hem","mark":"sent_back"}]}`
   })
 }
 
