@@ -1,8 +1,10 @@
 // These tests run the real server beside an empty database, on a simulated network and clock.
 import json
 import tasks
+import server/access_test { Customer }
 import server/db { Schema }
-import server/scenarios { Reply, anonymous }
+import server/request_search
+import server/scenarios { Reply, anonymous, kill, start }
 import server/test_db
 import ./hall {
   Person, add_person, add_shirt_line, admin, approve, attach_collar, collar, cut_bundle, hem, place,
@@ -173,6 +175,15 @@ test "of several scans at once, each piece counts in one" {
     bundle = admin().get("/bundles/1")
     expect bundle.json_at("operations.0.done") == "[1,2,3]"
     expect bundle.json_at("operations.1.done") == "[1,2,3]"
+  })
+}
+
+test "an accepted scan outlasts a kill" {
+  with_shirts(ann => {
+    expect ann.scan(1, hem).status() == 201
+    kill()
+    start([])
+    expect admin().get("/lines/1/piles").int_at("operations.2.ready") == 3
   })
 }
 
@@ -401,6 +412,51 @@ test "work with nobody at it is a holdup, even if nobody is waiting for it" {
     expect shown.json_at("unattended") == `[{"id":4,"name":"hem"},{"id":5,"name":"run collar"}]`
     expect shown.json_at("moves.0.from") == "null" and shown.int_at("moves.0.to.id") == run_collar
   })
+}
+
+// ## Every route
+
+// The hall shares everything, so a customer here is just a line and some people who have used it.
+fn set_up_line(name: Str) -> Customer {
+  line = admin().post("/lines", hall.shirt_line(name))
+  (part_id, operation_id) = (line.int_at("parts.0.id"), line.int_at("operations.0.id"))
+  (sue, ida, ann) = (
+    add_person("{name}-sue", "supervisor"),
+    add_person("{name}-ida", "inspector"),
+    add_person("{name}-ann"),
+  )
+
+  bundle = cut_bundle(3, line.int_at("id"))
+  _ = cut_bundle(1, line.int_at("id"))
+  _ = approve(ann, operation_id)
+  _ = place(ann, operation_id)
+  scan = json.object().put("operation_id", operation_id).put("tickets", ["{bundle}-{part_id}"])
+  _ = ann.client.post("/scans", scan.finish())
+  _ = ida.send_back(bundle, operation_id, [1])
+  for kind in ["missing", "recuts", "arrivals", "missing"] {
+    _ = ida.report(kind, bundle, part_id, [2])
+  }
+
+  Customer {
+    people: [sue.client, ida.client, ann.client],
+    refused: [
+      (ann.client, "POST PUT PATCH DELETE /* except /scans /bundles/:id/missing"),
+      (
+        ida.client,
+        "POST PUT PATCH DELETE /* except /scans /bundles/:id/missing /bundles/:id/rework /bundles/:id/recuts /bundles/:id/arrivals",
+      ),
+    ],
+  }
+}
+
+test "trainees and inspectors make only their own kinds of change" {
+  set_time_limit(5m)
+  access_test.run(with_server, set_up_line, [:shared("/*")])
+}
+
+test "no request gets a 500" (seed: request_search.Seed) {
+  set_time_limit(5m)
+  request_search.run(with_server, seed, set_up_line)
 }
 
 // ## Against a model
