@@ -13,3 +13,29 @@
 5. A trainee is suggested only for an operation they have been approved to do.
 6. A suggested move never leaves waiting work with nobody to sew it.
 7. A scan that was accepted is never lost, and one that's sent twice counts once.
+
+## Other rules
+**Lines**
+- A line makes one style. Each part and operation is taken by exactly one later operation, and the last one finishes the garment. Only its times can be changed afterward.
+- A part that a garment has two of is either listed twice, as left and right, or handled as a pair.
+- Names within a line have to differ by more than case. Two lines can't have exactly the same name.
+- A line has at most 50 parts and 150 operations, and refuses a bundle that would give it over 20,000 unfinished garments. A bundle has 1 to 200 garments, a piece takes 1 second to a day, a name has up to 100 characters, and a note 500.
+
+**Scans and faults**
+- A scan needs a ticket for each input of its operation, all from one bundle. Once parts have been joined, any one of their tickets stands for them all.
+- With no `pieces`, a scan finishes every piece that's ready, and is refused if none is. It finishes repairs only with `"repair": true`, and then nothing else.
+- A scan or a report that's wrong for any of its pieces changes none of them.
+- Anyone may scan at any operation, and doing so doesn't change their place.
+- A scan can't be withdrawn. To correct one, an inspector sends its pieces back.
+- A piece that's sent back or missing holds up all that it has been joined to. It leaves the output of the operations from there on, and the finished count, until it's repaired or found.
+- A missing piece that's found keeps its work. A recut one is out of hand until it arrives, and then starts again, while the parts that it was joined to keep their own work and wait at the join.
+- A garment can't be written off. It stays unfinished until its pieces are found or recut.
+
+**The outlook**
+- It plays the line forward from now, with everyone staying where they are, and nothing more being cut or found. Each station starts afresh on what's waiting, takes bundles as they reach it, oldest first in a tie, and passes on together the pieces of a bundle that are in the same state. Its trainees share the work evenly, and a repair takes as long as sewing.
+- A station runs out when it first has nothing to sew. One that already has nothing shows 0 seconds, and isn't `next_to_run_out`.
+- Its holdup is the operation where the next work to reach it spends longest. If none will reach it, that's an operation with no trainees, or else a part that's missing or being recut. If it has sewn all that's cut, it has none.
+- Each holdup that has work waiting gets at most one move, starting with the one that starves a station soonest. Any other operation that has work and no trainees comes after those.
+- A free trainee is suggested first, then one whose station has no work, and then one whose station would still be faster without them than the holdup is now. A tie goes to the one with the fewest approvals on that line, and then to the oldest account.
+- Nobody is suggested who is out of the hall, as a new trainee is until they're placed, or who is placed on another line. An approval is for one operation of one line.
+- A suggestion moves nobody. The supervisor does that, by placing the trainee.
