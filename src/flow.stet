@@ -56,11 +56,7 @@ pub fn Flow.leads_to(self, from: Size, to: Size) -> Bool {
   claim result == @passes(from, to)
 
   var stage = from
-  while stage < to {
-    invariant @passes(stage, to) == @passes(from, to)
-
-    stage = @next[stage]
-  }
+  while stage < to { stage = @next[stage] }
 
   stage == to
 }

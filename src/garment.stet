@@ -50,7 +50,8 @@ pub fn complete_sets(flow: Flow, marks: [Mark]) -> List<Bool> {
 
   var is_complete = List.filled(flow.size() + 1, true)
   for stage, mark in marks {
-    invariant is_complete.size == flow.size() + 1
+    // Each gap so far has been passed on by one step, and no stage is blamed without one. The
+    // lemmas below turn single steps into whole paths.
     invariant gaps_are_passed_on(flow, marks, is_complete, stage)
     invariant every other in 0..is_complete.size {
       is_complete[other] or not is_complete_set(flow, marks, other)

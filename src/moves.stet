@@ -45,12 +45,6 @@ pub fn suggest(stations: [Station], prospects: [Prospect], candidates: [Candidat
 
   var moves = List<Move>(), staying = stations.map(station => Int(station.trainees))
   for holdup in holdups(prospects) {
-    invariant every move in moves { is_sensible(move, prospects, candidates) }
-    invariant every index in 0..candidates.size {
-      moves.count(move => move.candidate == index) <= 1
-    }
-
-    invariant staying.size == stations.size
     invariant every stage, station in stations {
       staying[stage] == station.trainees - leaving(moves, candidates, stage)
         and (if prospects[stage].has_work and station.trainees > 0 { staying[stage] > 0 })

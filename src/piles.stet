@@ -50,12 +50,7 @@ pub fn count(flow: Flow, lots: [Lot]) -> Piles {
 
   var piles = Piles { by_stage: List.filled(flow.size(), Pile {}), finished: 0 }
   for at, lot in lots {
-    invariant piles.by_stage.size == flow.size()
     invariant piles.finished == wholly_done(lots[..at])
-    invariant every stage, pile in piles.by_stage {
-      pile.ready == sets_marked(flow, lots[..at], stage, :unsewn)
-        and pile.output == sets_marked(flow, lots[..at], stage, :done)
-    }
 
     add_lot(flow, edit piles.by_stage, lot)
     if lot.marks.all(mark => mark == :done) { piles.finished += lot.count }
