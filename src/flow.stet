@@ -27,6 +27,9 @@ pub fn Flow.is_part(self, stage: Size) -> Bool { stage < @part_count }
 
 // Returns the stages whose pieces go straight to `operation`.
 pub fn Flow.inputs(self, operation: Size) -> List<Size> {
+  claim every input in result { input < @next.size and @next[input] == operation }
+  claim every stage, to in @next { to != operation or result.has(stage) }
+
   var inputs = List<Size>()
   for stage, to in @next {
     if to == operation { inputs.push(stage) }

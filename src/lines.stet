@@ -37,8 +37,18 @@ pub fn load(edit tx: Tx, id: Int) -> Line {
   Line { id: heading.id, name: heading.name, flow: paths, stages }
 }
 
+pub spec fn Line.position_of_part(self, id: Int) -> Int? {
+  @stages.find_where(stage => stage.id.value == id and stage.seconds is none)
+}
+
 // These return the position of the stage that has this id, or fail with 404.
 pub fn Line.find_part(self, id: Int) -> Size {
+  claim if @position_of_part(id) is some(position) {
+    succeeds and result == position
+  } else {
+    fails
+  }
+
   @stages.find_where(stage => stage.id.value == id and stage.seconds is none)
     else fail error.not_found("the line has no part {id}")
 }

@@ -20,6 +20,26 @@ import ./lines
 import ./scans
 import ./trainees
 
+// No route records sewing or a repair, unless it has checked tickets for that bundle and operation
+// in the same transaction.
+claim before events.record(_, _, bundle, position, action, _, _) inside db.change {
+  if action is :sew | :repair {
+    any scans.check_tickets(line, operation, tickets) returned _ {
+      identical(line, bundle.line)
+        and operation == position
+        and any bundles.load_to_change(_, _, id) returned loaded {
+          identical(loaded, bundle) and every shown in tickets { shown.bundle_id == id }
+        }
+    }
+  }
+}
+
+// A route only changes a bundle that it has locked and loaded in the same transaction, so it can't
+// write stale marks over someone else's scan.
+claim before events.record(_, _, bundle, _, _, _, _) inside db.change {
+  any bundles.load_to_change(_, _, _) returned loaded { identical(loaded, bundle) }
+}
+
 fn add_routes(edit router: http.Router<Text>) {
   accounts.add_routes(edit router)
   lines.add_routes(edit router)

@@ -40,9 +40,26 @@ fn scan(worker: Worker, edit tx: Tx, sent: Scan) -> Created<Event> {
   Created(events.record(edit tx, worker, bundle, position, action, pieces))
 }
 
+// The ticket is for one of the line's parts, and `stage` is on that part's path.
+spec fn comes_through(line: Line, shown: Ticket, stage: Int) -> Bool {
+  line.position_of_part(shown.part_id) is some(part) and line.flow.passes(part, stage)
+}
+
+spec fn has_ticket_for_each_input(line: Line, operation: Int, tickets: [Ticket]) -> Bool {
+  every input, to in line.flow.next {
+    if to == operation {
+      any shown in tickets { comes_through(line, shown, input) }
+    }
+  }
+}
+
 // A join needs a ticket from each of its inputs, so that no part goes into it unchecked. Once parts
 // have been joined, any one of their tickets will do.
 fn check_tickets(line: Line, operation: Size, tickets: [Ticket]) {
+  claim succeeds
+    == (has_ticket_for_each_input(line, operation, tickets)
+      and every shown in tickets { comes_through(line, shown, operation) })
+
   parts = tickets.map(shown => line.find_part(shown.part_id))
   if not parts.all(part => line.flow.leads_to(part, operation)) {
     fail error.conflict("a ticket's part doesn't go through that operation", code: "wrong_part")
