@@ -9,7 +9,7 @@ import server/row
 import server/row_ids { Id }
 import server/verbs { Verbs }
 import ./access { Bundles, Stages, Supervisor, Worker }
-import ./garment { Mark }
+import ./garment { Mark, is_wholly_done }
 import ./lines { Line }
 import ./ticket { Ticket }
 
@@ -150,6 +150,12 @@ fn Bundle.marked(self, position: Size, mark: Mark) -> List<Int> {
 }
 
 fn Bundle.view(self) -> BundleView {
+  // A bundle calls the same garments finished as the piles and the database do.
+  claim every piece in result.finished { 1 <= piece <= @garments.size }
+  claim every index, marks in @garments {
+    result.finished.count_of(index + 1) == Int(is_wholly_done(marks))
+  }
+
   flow = @line.flow
   sets = @garments.map(marks => garment.complete_sets(flow, marks))
   finished = @pieces_where(index => sets[index][flow.size()])

@@ -54,6 +54,14 @@ pub proof fn path_goes_on(flow: Flow, from: Int, to: Int) {
   if from != to { path_goes_on(flow, flow.next[from], to) }
 }
 
+pub proof fn path_ends_at_rack(flow: Flow, from: Int) {
+  require 0 <= from <= flow.next.size
+  decreases flow.next.size - from
+  claim flow.passes(from, flow.next.size)
+
+  if from < flow.next.size { path_ends_at_rack(flow, flow.next[from]) }
+}
+
 pub fn Flow.leads_to(self, from: Size, to: Size) -> Bool {
   require to <= @size()
   claim result == @passes(from, to)

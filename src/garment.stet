@@ -2,7 +2,7 @@
 // the pieces that have one number in one bundle, so those are the only ones that can be joined.
 import json { Json }
 import sql { Row }
-import ./flow { Flow, path_goes_on }
+import ./flow { Flow, path_ends_at_rack, path_goes_on }
 
 // A garment has a mark for each stage. The database keeps the letters, so don't change them.
 pub table Mark | letter: Ascii {
@@ -19,17 +19,34 @@ pub fn newly_cut(flow: Flow) -> List<Mark> {
   List.filled_by(flow.size(), stage => if flow.is_part(stage) { Mark.done } else { :unsewn })
 }
 
+// Every part is in hand, and every operation is sewn and free of faults.
+pub spec fn is_wholly_done(marks: [Mark]) -> Bool {
+  every mark in marks { mark == :done }
+}
+
 pub fn spell(marks: [Mark]) -> Text {
+  claim result.size == marks.size and every stage, mark in marks { result[stage] == mark.letter }
+
+  // The database calls a garment finished if it has no other letter.
+  claim is_wholly_done(marks) == every letter in result.bytes { letter == 'd' }
+
   var letters = ""
   for mark in marks { letters.push(mark.letter) }
   letters
 }
 
 pub fn read_marks(letters: Str) -> List<Mark> {
+  claim result.size == letters.size
+    and every stage, mark in result { letters[stage] == mark.letter }
+
   letters.bytes.map(letter => {
     Mark.all.first_where(mark => mark.letter == letter)
       else panic("the database checks the letters")
   })
+}
+
+pub proof fn marks_read_back(marks: [Mark]) {
+  claim if read_marks(spell(marks)) returns loaded { loaded == marks }
 }
 
 // ## Matching sets
@@ -47,6 +64,11 @@ pub fn complete_sets(flow: Flow, marks: [Mark]) -> List<Bool> {
   require marks.size == flow.size()
   claim result.size == flow.size() + 1
   claim every stage in 0..result.size { result[stage] == is_complete_set(flow, marks, stage) }
+  claim result[flow.size()] == is_wholly_done(marks)
+
+  prove every stage in 0..marks.size { flow.passes(stage, marks.size) } by {
+    path_ends_at_rack(flow, stage)
+  }
 
   var is_complete = List.filled(flow.size() + 1, true)
   for stage, mark in marks {

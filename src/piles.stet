@@ -1,6 +1,6 @@
 // Counts the pieces at each stage of a line.
 import ./flow { Flow }
-import ./garment { Mark, is_complete_set }
+import ./garment { Mark, is_complete_set, is_wholly_done }
 
 // Some garments of one bundle that have the same marks, and so travel together.
 pub data Lot { count: Size, marks: List<Mark> }
@@ -30,7 +30,7 @@ spec fn in_hand(lots: [Lot], part: Int) -> Int {
 }
 
 spec fn wholly_done(lots: [Lot]) -> Int {
-  lots.sum(lot => if lot.marks.all(mark => mark == :done) { lot.count } else { 0 })
+  lots.sum(lot => if is_wholly_done(lot.marks) { lot.count } else { 0 })
 }
 
 pub fn count(flow: Flow, lots: [Lot]) -> Piles {
