@@ -9,7 +9,7 @@ import server/row
 import server/row_ids { Id }
 import server/verbs { Verbs }
 import ./access { Bundles, Stages, Supervisor, Worker }
-import ./garment { Mark, is_wholly_done }
+import ./garment { Mark, is_complete_set, is_wholly_done }
 import ./lines { Line }
 import ./ticket { Ticket }
 
@@ -146,7 +146,19 @@ pub fn Bundle.pieces_where(self, test: fn(Size) -> Bool) -> List<Int> {
 }
 
 fn Bundle.marked(self, position: Size, mark: Mark) -> List<Int> {
+  claim every piece in result { 1 <= piece <= @garments.size }
+  claim every index, marks in @garments { result.has(index + 1) == (marks.get(position) == mark) }
+
   @pieces_where(index => @garments[index][position] == mark)
+}
+
+spec fn Bundle.lists_ready(self, shown: OperationView, position: Int) -> Bool {
+  @line.stages.get(position) is some(stage)
+    and stage.id == shown.id
+    and every index, marks in @garments {
+      shown.ready.has(index + 1)
+        == (marks.get(position) == :unsewn and is_complete_set(@line.flow, marks, position))
+    }
 }
 
 fn Bundle.view(self) -> BundleView {
@@ -156,11 +168,22 @@ fn Bundle.view(self) -> BundleView {
     result.finished.count_of(index + 1) == Int(is_wholly_done(marks))
   }
 
+  // Just the complete sets that are unsewn at an operation are ready there.
+  claim result.operations.size == @line.flow.size() - @line.flow.part_count
+  claim every at, operation in result.operations {
+    @lists_ready(operation, @line.flow.part_count + at)
+  }
+
   flow = @line.flow
   sets = @garments.map(marks => garment.complete_sets(flow, marks))
   finished = @pieces_where(index => sets[index][flow.size()])
   var view = BundleView { id: @id, line_id: @line.id.value, size: @garments.size, finished }
   for position, stage in @line.stages {
+    invariant view.operations.size == max(position - flow.part_count, 0)
+    invariant every at, operation in view.operations {
+      @lists_ready(operation, flow.part_count + at)
+    }
+
     if flow.is_part(position) {
       view.parts.push(PartView {
         id: stage.id,

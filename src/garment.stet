@@ -158,6 +158,13 @@ pub type Refusal = wrong_kind_of_stage | marked(Mark) | incomplete_set
 pub fn refusal(flow: Flow, marks: [Mark], action: Action, stage: Size) -> Refusal? {
   require stage < marks.size == flow.size()
 
+  // A scan takes just the complete sets that are waiting for its kind of work.
+  spec can_work = stage >= flow.part_count and is_complete_set(flow, marks, stage)
+  claim if action == :sew { (result is none) == (can_work and marks[stage] == :unsewn) }
+  claim if action == :repair {
+    (result is none) == (can_work and marks[stage] == :sent_back)
+  }
+
   if action.is_for_parts() != flow.is_part(stage) { return :wrong_kind_of_stage }
   if mark_after(action, marks[stage]) is none { return :marked(marks[stage]) }
   if action is :sew | :repair and not complete_sets(flow, marks)[stage] { return :incomplete_set }
@@ -180,6 +187,14 @@ pub fn apply(flow: Flow, edit marks: List<Mark>, action: Action, stage: Size) {
 
   claim if succeeds { mark_after(action, (old marks)[stage]) == marks[stage] }
 
+  // Whatever that table says, a piece that's reported faulty or out of hand doesn't count as done,
+  // and only a repair, or a recut of one of its parts, clears a fault.
+  claim if succeeds {
+    (marks[stage] == :done) == (action is :sew | :repair | :arrive)
+  }
+
+  claim if succeeds and (old marks)[stage] == :sent_back { action == :repair }
+
   // Only a recut touches another stage, and it undoes just the operations that its part goes
   // through.
   claim every other in 0..marks.size {
@@ -198,4 +213,27 @@ pub fn apply(flow: Flow, edit marks: List<Mark>, action: Action, stage: Size) {
       if flow.leads_to(stage, later) { marks[later] = :unsewn }
     }
   }
+}
+
+// ## Claims about two actions in a row
+// These are only here for their claims, which can't call `apply` themselves.
+
+pub fn repeat_is_refused(flow: Flow, take marks: List<Mark>, action: Action, stage: Size) -> Bool {
+  require stage < marks.size == flow.size()
+  claim result
+
+  apply(flow, edit marks, action, stage) catch _ { return true }
+  apply(flow, edit marks, action, stage) catch _ { return true }
+  false
+}
+
+// Every count is worked out from the marks, so a repaired piece adds to none of them.
+pub fn repair_restores_marks(flow: Flow, before: [Mark], operation: Size) -> Bool {
+  require flow.part_count <= operation < before.size == flow.size()
+  claim if before[operation] == :done and is_complete_set(flow, before, operation) { result }
+
+  var marks = copy before
+  apply(flow, edit marks, :send_back, operation) catch _ { return false }
+  apply(flow, edit marks, :repair, operation) catch _ { return false }
+  marks == before
 }

@@ -24,9 +24,17 @@ spec fn sets_marked(flow: Flow, lots: [Lot], stage: Int, mark: Mark) -> Int {
   })
 }
 
-// The pieces of a part that are neither missing nor being recut.
-spec fn in_hand(lots: [Lot], part: Int) -> Int {
-  lots.sum(lot => if lot.marks.get(part) == :done { lot.count } else { 0 })
+spec fn marked(lots: [Lot], stage: Int, mark: Mark) -> Int {
+  lots.sum(lot => if lot.marks.get(stage) == mark { lot.count } else { 0 })
+}
+
+// The piece has passed `stage`, and can't be sewn at the next one for want of a partner.
+spec fn is_unmatched(flow: Flow, marks: [Mark], stage: Int) -> Bool {
+  next = flow.next.get(stage) else return false
+  marks.get(stage) == :done
+    and is_complete_set(flow, marks, stage)
+    and marks.get(next) == :unsewn
+    and not is_complete_set(flow, marks, next)
 }
 
 spec fn wholly_done(lots: [Lot]) -> Int {
@@ -42,8 +50,22 @@ pub fn count(flow: Flow, lots: [Lot]) -> Piles {
       and pile.output == sets_marked(flow, lots, stage, :done)
   }
 
+  claim every stage, pile in result.by_stage {
+    pile.sent_back == marked(lots, stage, :sent_back)
+      and pile.missing == marked(lots, stage, :missing)
+      and pile.recutting == marked(lots, stage, :recutting)
+  }
+
+  claim every stage, pile in result.by_stage {
+    pile.unmatched
+      == lots.sum(lot => if is_unmatched(flow, lot.marks, stage) { lot.count } else { 0 })
+  }
+
   // Finished garments never outnumber their scarcest part.
-  claim every part in 0..flow.part_count { result.finished <= in_hand(lots, part) }
+  claim every part in 0..flow.part_count { result.finished <= marked(lots, part, :done) }
+
+  // Nor do they outnumber what's shown as having passed any stage.
+  claim every pile in result.by_stage { result.finished <= pile.output }
 
   // However often pieces were repaired, no stage puts out more than were cut.
   claim every pile in result.by_stage { pile.output + pile.ready <= lots.sum(lot => lot.count) }
@@ -67,6 +89,15 @@ fn add_lot(flow: Flow, edit by_stage: List<Pile>, lot: Lot) {
     pile.ready == (old by_stage)[stage].ready + (if lot.marks[stage] == :unsewn { sets } else { 0 })
       and pile.output
         == (old by_stage)[stage].output + (if lot.marks[stage] == :done { sets } else { 0 })
+  }
+
+  claim every stage, pile in by_stage {
+    (was, mark) = ((old by_stage)[stage], lot.marks[stage])
+    pile.sent_back == was.sent_back + (if mark == :sent_back { lot.count } else { 0 })
+      and pile.missing == was.missing + (if mark == :missing { lot.count } else { 0 })
+      and pile.recutting == was.recutting + (if mark == :recutting { lot.count } else { 0 })
+      and pile.unmatched
+        == was.unmatched + (if is_unmatched(flow, lot.marks, stage) { lot.count } else { 0 })
   }
 
   has_set = garment.complete_sets(flow, lot.marks)
