@@ -46,6 +46,16 @@ pub spec fn Flow.passes(self, from: Int, to: Int) -> Bool {
   from == to or (0 <= from < @next.size and @passes(@next[from], to))
 }
 
+// The input by which the path from `from` comes into `to`, if it does.
+pub spec fn Flow.last_before(self, from: Int, to: Int) -> Int {
+  decreases max(@next.size - from, 0)
+  claim if from != to and @passes(from, to) {
+    0 <= result < @next.size and @next[result] == to and @passes(from, result)
+  }
+
+  if 0 <= from < @next.size and @next[from] != to { @last_before(@next[from], to) } else { from }
+}
+
 pub proof fn path_goes_on(flow: Flow, from: Int, to: Int) {
   require 0 <= to < flow.next.size, flow.passes(from, to)
   decreases to - from

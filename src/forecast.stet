@@ -3,8 +3,8 @@
 // Everyone stays where they are, and nothing more is cut or found. A station's trainees share one
 // lot at a time, in the order that lots reach them, and pass it on when it's all sewn.
 import ./flow { Flow }
-import ./garment { Mark }
-import ./piles { Lot }
+import ./garment { Mark, complete_when_inputs_have_passed, has_passed, is_complete_set }
+import ./piles { Lot, has_waiting_work }
 
 // Where an operation is done. A part has one too, with no trainees, so that both go by stage.
 pub data Station { seconds: Size, trainees: Size }
@@ -21,10 +21,14 @@ type Arrival =
   | stuck_at(Size)  // a part that isn't in hand, or an operation that has no trainees
 
 // `slowest` is the operation on the way where the lot spent longest, queuing and being sewn.
-data Journey { seconds: Int = 0, slowest: Size? = none, seconds_at_slowest: Int = 0 }
+data Journey { seconds: Size = 0, slowest: Size? = none, seconds_at_slowest: Int = 0 }
+
+spec fn Arrival.is_now(self) -> Bool { self is :after(journey) and journey.seconds == 0 }
 
 // A set is complete when the last of its pieces has come.
 fn later(a: Arrival, b: Arrival) -> Arrival {
+  claim result.is_now() == (a.is_now() and b.is_now())
+
   match (a, b) {
     (:after(first), :after(second)) => if second.seconds > first.seconds { b } else { a }
     (:after(_), :stuck_at(_)) => b
@@ -38,11 +42,34 @@ fn later(a: Arrival, b: Arrival) -> Arrival {
 pub fn play(flow: Flow, stations: [Station], lots: [Lot]) -> List<Prospect> {
   require stations.size == flow.size()
 
+  // All work takes time, which is how a lot that's still on its way is told from one that's there.
+  require every stage in flow.part_count..stations.size { stations[stage].seconds > 0 }
+  require every lot in lots { lot.count > 0 and lot.marks.size == flow.size() }
+
+  claim result.size == flow.size()
+  claim every stage, prospect in result { prospect.has_work == has_waiting_work(flow, lots, stage) }
+  claim every stage, prospect in result {
+    (prospect.runs_out_in is none) == (stage < flow.part_count or stations[stage].trainees == 0)
+  }
+
   // The arrivals of all of the lots, for each stage that some of its inputs have been played for.
   var pending = Map<Size, List<Arrival>>()
   var prospects = List<Prospect>()
   for stage, station in stations {
+    invariant every to, arrivals in pending { has_merged(flow, lots, arrivals, to, stage) }
+    invariant every input in 0..stage { flow.next[input] < stage or pending.has(flow.next[input]) }
+    invariant every played, prospect in prospects {
+      prospect.has_work == has_waiting_work(flow, lots, played)
+    }
+
     var arrivals = pending.swap_remove(stage) else List.filled(lots.size, Arrival.after(Journey {}))
+    prove has_merged(flow, lots, arrivals, stage, stage)
+    prove every index, lot in lots {
+      arrivals[index].is_now() == is_complete_set(flow, lot.marks, stage)
+    } by {
+      complete_when_inputs_have_passed(flow, lot.marks, stage)
+    }
+
     prospects.push(
       if flow.is_part(stage) {
         for index, lot in lots {
@@ -55,14 +82,52 @@ pub fn play(flow: Flow, stations: [Station], lots: [Lot]) -> List<Prospect> {
       }
     )
 
+    prove every index, lot in lots {
+      arrivals[index].is_now() == has_passed(flow, lot.marks, stage)
+    }
+
     if edit pending.get(flow.next[stage]) is some(others) {
-      for index, edit other in others { other = later(other, arrivals[index]) }
+      spec before = others
+      merge(edit others, arrivals)
+      proof one_more_input(flow, lots, before, others, stage)
     } else {
+      prove has_merged(flow, lots, arrivals, flow.next[stage], stage + 1)
       pending[flow.next[stage]] = arrivals
     }
   }
 
   prospects
+}
+
+fn merge(edit arrivals: List<Arrival>, others: [Arrival]) {
+  require arrivals.size == others.size
+  claim arrivals.size == others.size
+  claim every index, arrival in arrivals {
+    arrival.is_now() == ((old arrivals)[index].is_now() and others[index].is_now())
+  }
+
+  for index, edit arrival in arrivals { arrival = later(arrival, others[index]) }
+}
+
+// The arrivals at `to` allow for each of its inputs that comes before `end`.
+spec fn has_merged(flow: Flow, lots: [Lot], arrivals: [Arrival], to: Int, end: Int) -> Bool {
+  require end <= flow.next.size
+
+  arrivals.size == lots.size and every index, lot in lots {
+    arrivals[index].is_now() == every input in 0..end {
+      if flow.next[input] == to { has_passed(flow, lot.marks, input) }
+    }
+  }
+}
+
+proof fn one_more_input(flow: Flow, lots: [Lot], before: [Arrival], after: [Arrival], input: Int) {
+  require 0 <= input < flow.next.size, after.size == lots.size
+  require has_merged(flow, lots, before, flow.next[input], input)
+  require every index, lot in lots {
+    after[index].is_now() == (before[index].is_now() and has_passed(flow, lot.marks, input))
+  }
+
+  claim has_merged(flow, lots, after, flow.next[input], input + 1)
 }
 
 // Plays one station, and turns each lot's arrival there into its arrival at the next stage.
@@ -73,8 +138,33 @@ fn work(
   lots: [Lot],
   edit arrivals: List<Arrival>,
 ) -> Prospect {
+  proved require arrivals.size == lots.size,
+    station.seconds > 0,
+    every lot in lots { lot.count > 0 }
+  claim arrivals.size == lots.size
+  claim (result.runs_out_in is none) == (station.trainees == 0)
+  claim result.has_work == any index, lot in lots {
+    lot.marks.get(stage) != :done and (old arrivals)[index].is_now()
+  }
+
+  claim every index, lot in lots {
+    arrivals[index].is_now() == (lot.marks.get(stage) == :done and (old arrivals)[index].is_now())
+  }
+
   var queue = List<(Size, Journey)>(), blockers = List<Size>()
   for index, lot in lots {
+    invariant every entry in queue {
+      entry.0 < index
+        and lots[entry.0].marks.get(stage) != :done
+        and arrivals[entry.0] == :after(entry.1)
+    }
+
+    invariant every earlier in 0..index {
+      if lots[earlier].marks.get(stage) != :done and arrivals[earlier].is_now() {
+        any entry in queue { entry.0 == earlier }
+      }
+    }
+
     if lot.marks[stage] == Mark.done { continue }
     match arrivals[index] {
       :after(journey) => queue.push((index, journey))
@@ -84,13 +174,20 @@ fn work(
 
   var prospect = Prospect { has_work: queue.any(((_, journey)) => journey.seconds == 0) }
   if station.trainees == 0 {
-    for (index, _) in queue { arrivals[index] = :stuck_at(stage) }
+    for at, (index, _) in queue {
+      invariant are_delayed(queue[..at], old arrivals, arrivals)
+
+      arrivals[index] = :stuck_at(stage)
+    }
+
     return prospect
   }
 
   queue.sort_by_int(((_, journey)) => journey.seconds)
   var free_at = 0
-  for (index, journey) in queue {
+  for at, (index, journey) in queue {
+    invariant are_delayed(queue[..at], old arrivals, arrivals)
+
     if journey.seconds > free_at and prospect.runs_out_in is none {
       prospect.runs_out_in = free_at
       prospect.held_up_by = journey.slowest
@@ -110,6 +207,13 @@ fn work(
   }
 
   prospect
+}
+
+// The lots in `queue` won't be at the next stage at once, and the rest arrive as they did.
+spec fn are_delayed(queue: [(Size, Journey)], before: [Arrival], after: [Arrival]) -> Bool {
+  after.size == before.size and every index, arrival in after {
+    arrival.is_now() == (before[index].is_now() and every entry in queue { entry.0 != index })
+  }
 }
 
 fn Journey.leaving(self, stage: Size, at: Int) -> Journey {

@@ -58,6 +58,33 @@ pub spec fn is_complete_set(flow: Flow, marks: [Mark], stage: Int) -> Bool {
   }
 }
 
+// The stage's own work is done too, so it doesn't hold up the next one.
+pub spec fn has_passed(flow: Flow, marks: [Mark], stage: Int) -> Bool {
+  marks.get(stage) == :done and is_complete_set(flow, marks, stage)
+}
+
+pub proof fn complete_when_inputs_have_passed(flow: Flow, marks: [Mark], stage: Int) {
+  require 0 <= stage <= marks.size == flow.next.size
+  claim is_complete_set(flow, marks, stage) == every input in 0..stage {
+    if flow.next[input] == stage { has_passed(flow, marks, input) }
+  }
+
+  prove every input in 0..stage {
+    if flow.next[input] == stage and not has_passed(flow, marks, input) {
+      not is_complete_set(flow, marks, stage)
+    }
+  } by {
+    gap_reaches_next(flow, marks, input)
+  }
+
+  prove every from in 0..marks.size {
+    if from != stage and flow.passes(from, stage) and marks[from] != :done {
+      input = flow.last_before(from, stage)
+      0 <= input < stage and flow.next[input] == stage and not has_passed(flow, marks, input)
+    }
+  }
+}
+
 // Returns whether each stage has a complete set. The last entry is for the rack, so it says whether
 // the garment is finished.
 pub fn complete_sets(flow: Flow, marks: [Mark]) -> List<Bool> {

@@ -41,6 +41,13 @@ spec fn wholly_done(lots: [Lot]) -> Int {
   lots.sum(lot => if is_wholly_done(lot.marks) { lot.count } else { 0 })
 }
 
+// Some garment could be sewn or repaired at this stage now.
+pub spec fn has_waiting_work(flow: Flow, lots: [Lot], stage: Int) -> Bool {
+  stage >= flow.part_count and any lot in lots {
+    lot.count > 0 and lot.marks.get(stage) != :done and is_complete_set(flow, lot.marks, stage)
+  }
+}
+
 pub fn count(flow: Flow, lots: [Lot]) -> Piles {
   require every lot in lots { lot.marks.size == flow.size() }
   claim result.by_stage.size == flow.size()
@@ -66,6 +73,15 @@ pub fn count(flow: Flow, lots: [Lot]) -> Piles {
 
   // Nor do they outnumber what's shown as having passed any stage.
   claim every pile in result.by_stage { result.finished <= pile.output }
+
+  // The outlook sees work wherever the piles show some ready, and otherwise only for an open fault.
+  claim every stage, pile in result.by_stage {
+    if has_waiting_work(flow, lots, stage) {
+      pile.ready + pile.sent_back + pile.missing + pile.recutting > 0
+    } else {
+      stage < flow.part_count or pile.ready == 0
+    }
+  }
 
   // However often pieces were repaired, no stage puts out more than were cut.
   claim every pile in result.by_stage { pile.output + pile.ready <= lots.sum(lot => lot.count) }
