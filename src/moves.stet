@@ -11,15 +11,41 @@ pub Reason is Json
 
 pub data Move { candidate: Size, to: Size, reason: Reason }
 
+spec fn is_holdup(prospects: [Prospect], stage: Int) -> Bool {
+  (any prospect in prospects { prospect.held_up_by is some(holdup) and holdup == stage })
+    or (prospects.get(stage) is some(own) and own.has_work and own.runs_out_in is none)
+}
+
 // Returns the stages that hold a station up, starting with the one that runs out soonest. Any other
 // that has work and no trainees follows, since nothing gets past it.
 pub fn holdups(prospects: [Prospect]) -> List<Size> {
+  claim every stage in result { is_holdup(prospects, stage) }
+  claim every stage in 0..prospects.size {
+    if is_holdup(prospects, stage) { result.has(stage) }
+  }
+
+  claim every rank, stage in result { not result[..rank].has(stage) }
+
   var stages = List<Size>()
-  for prospect in prospects.sorted_by(each_one => each_one.runs_out_in else 0) {
+  by_urgency = prospects.sorted_by(prospect => prospect.runs_out_in else 0)
+  prove every prospect in prospects { by_urgency.has(prospect) }
+  for at, prospect in by_urgency {
+    invariant every earlier in by_urgency[..at] {
+      if earlier.held_up_by is some(stage) { stages.has(stage) }
+    }
+
     if prospect.held_up_by is some(stage) { _ = stages.push_unique(stage) }
   }
 
   for stage, prospect in prospects {
+    invariant every other in prospects {
+      if other.held_up_by is some(holdup) { stages.has(holdup) }
+    }
+
+    invariant every earlier in 0..stage {
+      if is_holdup(prospects, earlier) { stages.has(earlier) }
+    }
+
     if prospect.has_work and prospect.runs_out_in is none { _ = stages.push_unique(stage) }
   }
 
@@ -43,8 +69,31 @@ pub fn suggest(stations: [Station], prospects: [Prospect], candidates: [Candidat
     }
   }
 
+  // Each move goes to a holdup, and no holdup gets two.
+  claim every move in result { is_holdup(prospects, move.to) }
+  claim every stage in 0..stations.size { result.count(move => move.to == stage) <= 1 }
+
+  // A holdup that has work goes without a move only if there's nobody left to send.
+  claim every stage, prospect in prospects {
+    if prospect.has_work and is_holdup(prospects, stage) {
+      is_settled(stage, result, stations, prospects, candidates)
+    }
+  }
+
   var moves = List<Move>(), staying = stations.map(station => Int(station.trainees))
-  for holdup in holdups(prospects) {
+  ranked = holdups(prospects)
+  for rank, holdup in ranked {
+    invariant every move in moves { ranked[..rank].has(move.to) }
+    invariant every stage in 0..stations.size {
+      moves.count(move => move.to == stage) <= Int(ranked[..rank].has(stage))
+    }
+
+    invariant every stage in ranked[..rank] {
+      if stage < prospects.size and prospects[stage].has_work {
+        is_settled(stage, moves, stations, prospects, candidates)
+      }
+    }
+
     invariant every stage, station in stations {
       staying[stage] == station.trainees - leaving(moves, candidates, stage)
         and (if prospects[stage].has_work and station.trainees > 0 { staying[stage] > 0 })
@@ -71,6 +120,38 @@ spec fn is_sensible(move: Move, prospects: [Prospect], candidates: [Candidate]) 
     and prospects[move.to].has_work
 }
 
+// The holdup has a move, or else each trainee who's approved for it is there already, is being sent
+// elsewhere or can't be spared.
+spec fn is_settled(
+  holdup: Int,
+  moves: [Move],
+  stations: [Station],
+  prospects: [Prospect],
+  candidates: [Candidate],
+) -> Bool {
+  require 0 <= holdup < stations.size == prospects.size
+
+  (any move in moves { move.to == holdup }) or every index, candidate in candidates {
+    if (any approved in candidate.approved_for { approved == holdup })
+        and every move in moves { move.candidate != index } {
+      candidate.station is some(at)
+        and (at == holdup
+          or (at < stations.size
+            and prospects[at].has_work
+            and not is_faster(
+              stations[at],
+              stations[at].trainees - leaving(moves, candidates, at) - 1,
+              stations[holdup],
+            )))
+    }
+  }
+}
+
+// With this many trainees, the station sews more pieces a second than the holdup does.
+spec fn is_faster(station: Station, trainees: Int, holdup: Station) -> Bool {
+  trainees * holdup.seconds > holdup.trainees * station.seconds
+}
+
 spec fn leaving(moves: [Move], candidates: [Candidate], stage: Int) -> Int {
   moves.count(
     move => candidates.get(move.candidate) is some(who) and who.station is some(at) and at == stage
@@ -80,6 +161,7 @@ spec fn leaving(moves: [Move], candidates: [Candidate], stage: Int) -> Int {
 // Returns why a station that has `trainees` left can give one to the holdup, if it can.
 fn reason_to_leave(station: Station, trainees: Int, has_work: Bool, holdup: Station) -> Reason? {
   claim if has_work and result is not none { trainees > 1 }
+  claim (result is none) == (has_work and not is_faster(station, trainees - 1, holdup))
 
   if not has_work { return :idle }
 
@@ -94,6 +176,15 @@ fn reason_to_leave(station: Station, trainees: Int, has_work: Bool, holdup: Stat
 fn choose(candidates: [Candidate], made: [Move], holdup: Size, reasons: [Reason?]) -> Move? {
   claim if result is some(move) {
     move.to == holdup and is_open(move, candidates, made, reasons)
+  }
+
+  claim if result is none {
+    every index, candidate in candidates {
+      if candidate.approved_for.has(holdup) and every move in made { move.candidate != index } {
+        candidate.station is some(at)
+          and (at == holdup or (at < reasons.size and reasons[at] is none))
+      }
+    }
   }
 
   var options = List<Move>()
