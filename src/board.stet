@@ -9,8 +9,8 @@ import ./access { Supervisor, Worker }
 import ./forecast { Station }
 import ./garment { Mark }
 import ./lines { Label, Line }
-import ./moves { Candidate }
-import ./piles { Lot }
+import ./moves { Candidate, leaving }
+import ./piles { Lot, has_waiting_work }
 import ./trainees { Trainee }
 
 pub fn add_routes(edit router: http.Router<Text>) {
@@ -130,18 +130,79 @@ fn show_outlook(supervisor: Supervisor, edit tx: Tx, id: Int) -> Outlook {
   outlook(line, load_lots(edit tx, line), present)
 }
 
-fn outlook(line: Line, lots: [Lot], present: [Trainee]) -> Outlook {
-  positions =
-    Map.of_pairs(List.filled_by(line.stages.size, at => (line.stages[at].id.value, Size(at))))
-  candidates = present.map(trainee => Candidate {
-    station: trainee.operation_id.map(id => positions.get(id) else panic("they're on this line")),
-    approved_for: trainee.approved_for.filter_map(id => positions.get(id)),
-  })
+// This is true of any stored line, since the id is a primary key, but a proof can't see that.
+spec fn ids_differ(line: Line) -> Bool {
+  every a in 0..line.stages.size, b in 0..line.stages.size {
+    a == b or line.stages[a].id.value != line.stages[b].id.value
+  }
+}
 
+spec fn crew_at(present: [Trainee], operation_id: Int) -> Int {
+  present.count(trainee => trainee.operation_id is some(id) and id == operation_id)
+}
+
+spec fn moves_from(shown: [MoveView], operation_id: Int) -> Int {
+  shown.count(move => move.from is some(from) and from.id.value == operation_id)
+}
+
+// The move names this trainee and their place, and an operation that they're approved for.
+spec fn MoveView.suits(self, trainee: Trainee) -> Bool {
+  @trainee.id == trainee.id
+    and @trainee.name == trainee.name
+    and (if @from is some(from) {
+      trainee.operation_id == from.id.value
+    } else {
+      trainee.operation_id is none
+    })
+    and trainee.approved_for.has(@to.id.value)
+}
+
+fn outlook(line: Line, lots: [Lot], present: [Trainee]) -> Outlook {
+  // A trainee is suggested only for an operation that they've been approved to do.
+  claim every move in result.moves {
+    any trainee in present { move.suits(trainee) }
+  }
+
+  // Even if every move is made, a station that has work waiting keeps someone to sew it.
+  claim every position, stage in line.stages {
+    if ids_differ(line)
+        and has_waiting_work(line.flow, lots, position)
+        and crew_at(present, stage.id.value) > 0 {
+      moves_from(result.moves, stage.id.value) < crew_at(present, stage.id.value)
+    }
+  }
+
+  // Work isn't left with nobody at it while a trainee who's approved for it is left free.
+  claim every position, stage in line.stages {
+    every trainee in present {
+      if ids_differ(line)
+          and has_waiting_work(line.flow, lots, position)
+          and crew_at(present, stage.id.value) == 0
+          and trainee.operation_id is none
+          and trainee.approved_for.has(stage.id.value) {
+        any move in result.moves { move.to.id == stage.id or move.trainee.id == trainee.id }
+      }
+    }
+  }
+
+  candidates = as_candidates(line, present)
   stations = List.filled_by(line.stages.size, position => Station {
     seconds: line.stages[position].seconds else 0,
     trainees: candidates.count(candidate => candidate.station == position),
   })
+
+  prove every position, stage in line.stages {
+    if ids_differ(line) {
+      stations[position].trainees == crew_at(present, stage.id.value)
+    }
+  } by {
+    counts_match(
+      candidates,
+      present,
+      candidate => candidate.station == position,
+      trainee => trainee.operation_id is some(id) and id == stage.id.value,
+    )
+  }
 
   prospects = forecast.play(line.flow, stations, lots)
   var staffed = List<StationView>(), unattended = List<Label>()
@@ -158,16 +219,81 @@ fn outlook(line: Line, lots: [Lot], present: [Trainee]) -> Outlook {
     }
   }
 
+  suggested = moves.suggest(stations, prospects, candidates)
+  shown = suggested.map(move => MoveView {
+    trainee: Named { id: present[move.candidate].id, name: present[move.candidate].name },
+    from: candidates[move.candidate].station.map(stage => line.label(stage)),
+    to: line.label(move.to),
+    reason: move.reason,
+  })
+
+  prove every at, move in suggested { shown[at].suits(present[move.candidate]) }
+  prove every position, stage in line.stages {
+    if ids_differ(line) {
+      moves_from(shown, stage.id.value) == leaving(suggested, candidates, position)
+    }
+  } by {
+    counts_match(
+      shown,
+      suggested,
+      move => move.from is some(from) and from.id.value == stage.id.value,
+      move => candidates.get(move.candidate) is some(who)
+        and who.station is some(at)
+        and at == position,
+    )
+  }
+
   staffed.sort_by(station => station.runs_out_in_seconds)
   Outlook {
     next_to_run_out: staffed.first_where(station => station.runs_out_in_seconds > 0)?.operation,
     stations: staffed,
     unattended,
-    moves: moves.suggest(stations, prospects, candidates).map(move => MoveView {
-      trainee: Named { id: present[move.candidate].id, name: present[move.candidate].name },
-      from: candidates[move.candidate].station.map(stage => line.label(stage)),
-      to: line.label(move.to),
-      reason: move.reason,
-    }),
+    moves: shown,
   }
+}
+
+proof fn counts_match<T: Exact, U: Exact>(xs: [T], ys: [U], f: fn(T) -> Bool, g: fn(U) -> Bool) {
+  require xs.size == ys.size, every at, x in xs { f(x) == g(ys[at]) }
+  decreases xs.size
+  claim xs.count(f) == ys.count(g)
+
+  if xs.size > 0 { counts_match(xs[..xs.size - 1], ys[..xs.size - 1], f, g) }
+}
+
+// The candidate has the trainee's place, and only approvals that the trainee has.
+spec fn stands_for(line: Line, candidate: Candidate, trainee: Trainee) -> Bool {
+  (if candidate.station is some(at) {
+    at < line.stages.size and trainee.operation_id == line.stages[at].id.value
+  } else {
+    trainee.operation_id is none
+  })
+    and every at in candidate.approved_for {
+      at < line.stages.size and trainee.approved_for.has(line.stages[at].id.value)
+    }
+}
+
+// Turns the ids of operations into their positions, and leaves out approvals for other lines.
+fn as_candidates(line: Line, present: [Trainee]) -> List<Candidate> {
+  claim result.size == present.size
+  claim every index, candidate in result { stands_for(line, candidate, present[index]) }
+  claim every index, candidate in result {
+    every at, stage in line.stages {
+      if ids_differ(line) and present[index].approved_for.has(stage.id.value) {
+        candidate.approved_for.has(at)
+      }
+    }
+  }
+
+  var positions = Map<Int, Size>()
+  for position, stage in line.stages {
+    invariant every id, at in positions { at < position and line.stages[at].id.value == id }
+    invariant every at in 0..position { positions.has(line.stages[at].id.value) }
+
+    positions[stage.id.value] = position
+  }
+
+  present.map(trainee => Candidate {
+    station: trainee.operation_id.map(id => positions.get(id) else panic("they're on this line")),
+    approved_for: trainee.approved_for.filter_map(id => positions.get(id)),
+  })
 }

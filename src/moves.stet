@@ -152,7 +152,7 @@ spec fn is_faster(station: Station, trainees: Int, holdup: Station) -> Bool {
   trainees * holdup.seconds > holdup.trainees * station.seconds
 }
 
-spec fn leaving(moves: [Move], candidates: [Candidate], stage: Int) -> Int {
+pub spec fn leaving(moves: [Move], candidates: [Candidate], stage: Int) -> Int {
   moves.count(
     move => candidates.get(move.candidate) is some(who) and who.station is some(at) and at == stage
   )
