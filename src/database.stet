@@ -1,5 +1,6 @@
 // The tables.
 import server/db
+import server/db_rules
 import server/idempotency_sql
 
 pub type Migrations {}
@@ -82,5 +83,60 @@ pub Migrations is db.Schema {
           operation_id bigint references stage)
         """,
     ),
+
+    // With the primary key, this means that they're numbered from 1 to its size.
+    db_rules.always(
+      "bundle_keeps_its_garments",
+      "bundle",
+      """
+        size = (select count(*) from garment where bundle_id = bundle.id)
+        and size = (select max(number) from garment where bundle_id = bundle.id)
+        """,
+    ),
+
+    // Together, these five keep a mark in each garment for every stage of its line. One `always`
+    // could say that, but then all of a line's scans would take turns, and be several times slower.
+    db_rules.on_insert(
+      "garment_starts_newly_cut",
+      "garment",
+      """
+        new.marks = (
+          select string_agg(case when seconds is null then 'd' else 'u' end, '' order by position)
+          from stage where line_id = new.line_id)
+        """,
+    ),
+
+    // As an `on_update`, this would add half again to the scan of a large bundle. It raises the
+    // code that those rules do, so that it's logged as a broken rule, and isn't blamed on the
+    // caller.
+    db.step(
+      "garment_keeps_its_bundle_and_stages",
+      """
+        create function refuse_garment_change() returns trigger language plpgsql as $$
+          begin raise using errcode = '23R01', constraint = tg_name; end $$;
+        create trigger garment_keeps_its_bundle_and_stages after update on garment for each row
+          when ((new.bundle_id, new.line_id, new.number, length(new.marks))
+            <> (old.bundle_id, old.line_id, old.number, length(old.marks)))
+          execute function refuse_garment_change()
+        """,
+    ),
+    db_rules.on_insert(
+      "stage_comes_before_any_bundle",
+      "stage",
+      "not exists (select 1 from bundle where line_id = new.line_id)",
+    ),
+    db_rules.on_update(
+      "stage_keeps_its_place",
+      "stage",
+      """
+        new.line_id = old.line_id and new.position = old.position
+        and new.next_position = old.next_position and (new.seconds is null) = (old.seconds is null)
+        """,
+    ),
+    db_rules.on_delete("stage_is_never_deleted", "stage", "false"),
+
+    // An event refers to its bundle, so a bundle that has one can't be deleted either.
+    db_rules.on_update("event_is_never_changed", "event", "false"),
+    db_rules.on_delete("event_is_never_deleted", "event", "false"),
   ]
 }

@@ -45,15 +45,21 @@ pub fn record(
     fail error.with_field(error.bad_request("this bundle's are numbered 1 to {size}"), "pieces")
   }
 
+  // Pieces that end up alike share a statement, since the database's rules add a cost to each one.
+  var by_marks = Map<Text, List<Int>>()
   for piece in pieces {
     var marks = copy bundle.garments[piece - 1]
     garment.apply(bundle.line.flow, edit marks, action, position) catch reason {
       fail explain(reason, piece)
     }
 
+    by_marks.get_or_insert(garment.spell(marks), []).push(piece)
+  }
+
+  for letters, numbers in by_marks {
     tx.must_change("""
-      update {access.garments_to_mark(worker)} set marks = {garment.spell(marks)}
-      where bundle_id = {bundle.id} and number = {piece}
+      update {access.garments_to_mark(worker)} set marks = {letters}
+      where bundle_id = {bundle.id} and number = any({numbers})
       """)
   }
 

@@ -222,6 +222,11 @@ pub fn apply(flow: Flow, edit marks: List<Mark>, action: Action, stage: Size) {
 
   claim if succeeds and (old marks)[stage] == :sent_back { action == :repair }
 
+  // A part is never left with an operation's mark, or an operation with a part's.
+  claim if succeeds and marks[stage] != :done {
+    (marks[stage] is :missing | :recutting) == (stage < flow.part_count)
+  }
+
   // Only a recut touches another stage, and it undoes just the operations that its part goes
   // through.
   claim every other in 0..marks.size {

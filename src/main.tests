@@ -1,5 +1,6 @@
 // These tests run the real server beside an empty database, on a simulated network and clock.
 import json
+import sql
 import tasks
 import server/access_test { Customer }
 import server/db { Schema }
@@ -411,6 +412,91 @@ test "work with nobody at it is a holdup, even if nobody is waiting for it" {
     expect shown.json_at("next_to_run_out") == "null" and shown.json_at("stations") == "[]"
     expect shown.json_at("unattended") == `[{"id":4,"name":"hem"},{"id":5,"name":"run collar"}]`
     expect shown.json_at("moves.0.from") == "null" and shown.int_at("moves.0.to.id") == run_collar
+  })
+}
+
+// ## Saved data
+
+// No route sends these statements. Returns the name of the rule that refused them, if one did.
+fn refuser_of(statements: [Sql]) -> Text? {
+  with db.Pool = db.new_pool(), Db = test_db.of_scene() {
+    db.transaction(
+      tx => for statement in statements { tx.execute(db.unchecked(copy statement)) }
+    ) catch e {
+      if e.cause is :foreign_key(name) | :constraint(name) { return name }
+      return "{e}".trim_prefix("it broke the rule ")
+    }
+  }
+
+  none
+}
+
+test "the database refuses a change that would break a rule" {
+  with_shirts(ann => {
+    _ = ann.scan(1, hem)
+    changes: List<(Text, Sql)> = [
+      ("bundle_keeps_its_garments", "delete from garment where number = 2"),
+      ("bundle_keeps_its_garments", "delete from garment where bundle_id = 2"),
+      ("bundle_keeps_its_garments", "insert into garment values (1, 1, 4, 'ddduuuu')"),
+      ("bundle_keeps_its_garments", "insert into bundle (line_id, size) values (1, 1)"),
+      ("bundle_keeps_its_garments", "update bundle set size = 2"),
+      ("garment_keeps_its_bundle_and_stages", "update garment set marks = 'dddddd'"),
+      ("garment_keeps_its_bundle_and_stages", "update garment set marks = marks || 'u'"),
+      ("garment_keeps_its_bundle_and_stages", "update garment set number = number + 3"),
+      ("stage_comes_before_any_bundle", "insert into stage values (8, 1, 7, 'press', 10, 8)"),
+      ("stage_keeps_its_place", "update stage set next_position = 6 where name = 'hem'"),
+      ("stage_keeps_its_place", "update stage set position = -1 where name = 'hem'"),
+      ("stage_keeps_its_place", "update stage set seconds = null where name = 'hem'"),
+      ("stage_is_never_deleted", "delete from stage where name = 'collar'"),
+      ("event_is_never_changed", "update event set pieces = array[1]"),
+      ("event_is_never_deleted", "delete from event"),
+      ("event_bundle_id_fkey", "delete from bundle where id = 1"),
+    ]
+    for (rule, statement) in changes { expect refuser_of([statement]) == rule }
+
+    removal: Sql = "delete from garment where bundle_id = 2 and number = 3"
+    expect refuser_of([removal, "insert into garment values (2, 1, 4, 'ddduuuu')"])
+      == "bundle_keeps_its_garments"
+    expect refuser_of([removal, "update garment set bundle_id = 2 where number = 3"])
+      == "garment_keeps_its_bundle_and_stages"
+    for marks in ["ddduuu", "ddddddd"] {
+      expect refuser_of([removal, "insert into garment values (2, 1, 3, {marks})"])
+        == "garment_starts_newly_cut"
+    }
+
+    expect refuser_of([removal, "insert into garment values (2, 1, 3, 'ddduuuu')"]) is none
+  })
+}
+
+test "the database calls a garment finished just when every letter is done's" {
+  with_server(() => {
+    _ = admin().post(
+      "/lines",
+      `{"name":"x","parts":["a","b"],"operations":[{"name":"sew","seconds":5,"takes":["a","b"]}]}`,
+    )
+    _ = cut_bundle(125)
+    expect refuser_of([
+      """
+        update garment set marks = substr('dusmr', number % 5 + 1, 1)
+          || substr('dusmr', number / 5 % 5 + 1, 1) || substr('dusmr', number / 25 % 5 + 1, 1)
+        """,
+    ]) is none
+    expect test_db.rows("select count(distinct marks) from garment") == [["125"]]
+    expect test_db.rows("select marks from garment where is_finished") == [["ddd"]]
+  })
+}
+
+test "a hall that was in use before the database had rules carries on" {
+  in_use: List<Sql> = [
+    "insert into line (name) values ('napkins')",
+    "insert into stage values (1, 1, 0, 'cloth', null, 1), (2, 1, 1, 'hem', 10, 2)",
+    "insert into bundle (line_id, size) values (1, 2)",
+    "insert into garment values (1, 1, 1, 'dd'), (1, 1, 2, 'du')",
+  ]
+  test_db.run(main, database.Migrations.steps[..7], inserts: in_use, () => {
+    expect admin().post("/scans", `{"operation_id":2,"tickets":["1-1"]}`).json_at("pieces") == "[2]"
+    expect finished_in(1) == "[1,2]"
+    expect refuser_of(["delete from event"]) == "event_is_never_deleted"
   })
 }
 
