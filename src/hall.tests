@@ -56,7 +56,7 @@ pub fn cut_bundle(size: Int, line_id: Int = 1) -> Int {
   admin().post("/lines/{line_id}/bundles", json.object().put("size", size).finish()).int_at("id")
 }
 
-data ScanBody is json.Json {
+pub data ScanBody is json.Json {
   operation_id: Int,
   tickets: List<Text>,
   pieces: List<Int>?,

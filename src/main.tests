@@ -11,7 +11,7 @@ import ./hall {
   Person, add_person, add_shirt_line, admin, approve, attach_collar, collar, cut_bundle, hem, place,
   run_collar, set_sleeves, sleeve,
 }
-import ./model { Shirt }
+import ./shift
 
 with scenarios
 with Keys, KeyChecks = hall.test_keys()
@@ -547,90 +547,7 @@ test "no request gets a 500" (seed: request_search.Seed) {
 
 // ## Against a model
 
-type BundleId = Int where 1 <= it <= 2
-type Piece = Int where 1 <= it <= 3
-type PartId = Int where sleeve <= it <= collar
-type OperationId = Int where hem <= it <= attach_collar
-
-type Step =
-  | scan_from(BundleId, OperationId)  // this operation and each later one, to get far quickly
-  | scan_piece(BundleId, OperationId, Piece)
-  | scan_repairs(BundleId, OperationId)
-  | send_back(BundleId, OperationId, Piece)
-  | lose(BundleId, PartId, Piece)
-  | recut(BundleId, PartId, Piece)
-  | receive(BundleId, PartId, Piece)
-
-type Steps = List<Step> where it.size <= 30
-type Shirts = [[Shirt; 3]; 2]
-
-fn agree(reply: Reply, is_allowed: Bool) {
-  expect reply.status() == if is_allowed { 201 } else { 409 }
-}
-
-fn agree_on_scan(reply: Reply, edit bundle: [Shirt; 3], work: fn(edit Shirt) -> Bool) {
-  var pieces = List<Int>()
-  for index, edit shirt in bundle {
-    if work(edit shirt) { pieces.push(index + 1) }
-  }
-
-  agree(reply, not pieces.is_empty())
-  if not pieces.is_empty() { expect reply.json_at("pieces") == json.encode(pieces) }
-}
-
-fn take_step(ida: Person, edit shirts: Shirts, step: Step) {
-  match step {
-    :scan_from(bundle, first) => for at in first..=attach_collar {
-      agree_on_scan(ida.scan(bundle, at), edit shirts[bundle - 1], shirt => shirt.sew(at))
-    }
-    :scan_repairs(bundle, at) => {
-      reply = ida.scan(bundle, at, repair: true)
-      agree_on_scan(reply, edit shirts[bundle - 1], shirt => shirt.repair(at))
-    }
-    :scan_piece(bundle, at, piece) =>
-      agree(ida.scan(bundle, at, [piece]), shirts[bundle - 1][piece - 1].sew(at))
-    :send_back(bundle, at, piece) =>
-      agree(ida.send_back(bundle, at, [piece]), shirts[bundle - 1][piece - 1].send_back(at))
-    :lose(bundle, part, piece) =>
-      agree(ida.report("missing", bundle, part, [piece]), shirts[bundle - 1][piece - 1].lose(part))
-    :recut(bundle, part, piece) =>
-      agree(ida.report("recuts", bundle, part, [piece]), shirts[bundle - 1][piece - 1].recut(part))
-    :receive(bundle, part, piece) => agree(
-      ida.report("arrivals", bundle, part, [piece]),
-      shirts[bundle - 1][piece - 1].receive(part),
-    )
-  }
-}
-
-fn expect_piles(shirts: [Shirt]) {
-  shown = admin().get("/lines/1/piles")
-  finished = shown.int_at("finished")
-  expect finished == shirts.count(shirt => shirt.is_output(attach_collar))
-  for index, part in model.parts {
-    in_hand = shown.int_at("parts.{index}.in_hand")
-    expect in_hand == shirts.count(shirt => shirt.has(part)) and finished <= in_hand
-    expect shown.int_at("parts.{index}.missing") == shirts.count(shirt => shirt.lost.has(part))
-  }
-
-  for index, at in model.operations {
-    pile = "operations.{index}"
-    expect shown.int_at("{pile}.ready") == shirts.count(shirt => shirt.is_ready(at))
-    expect shown.int_at("{pile}.output") == shirts.count(shirt => shirt.is_output(at))
-    expect shown.int_at("{pile}.sent_back") == shirts.count(shirt => shirt.faulty.has(at))
-  }
-}
-
-test "the server agrees with a plain model of the shirt line" (steps: Steps) {
+test "the server agrees with a plain model, on the shirt line and a drawn one" (seed: u64) {
   set_time_limit(5m)
-  with_shirts(_ => {
-    ida = add_person("ida", "inspector")
-    var shirts: Shirts = [[Shirt {}; 3]; 2]
-
-    // One bundle starts out finished, so that there's work to find fault with.
-    take_step(ida, edit shirts, :scan_from(1, hem))
-    for step in steps {
-      take_step(ida, edit shirts, step)
-      expect_piles(shirts[0][..] + shirts[1])
-    }
-  })
+  with_server(() => shift.run(seed))
 }

@@ -1,0 +1,257 @@
+// A random shift in a hall with two lines. Each step is taken on both the server and the model,
+// and then their answers are compared.
+import json
+import random
+import server/scenarios { Reply }
+import ./expected
+import ./hall {
+  Person, ScanBody, admin, attach_collar, body, collar, hem, run_collar, set_sleeves, sleeve,
+}
+import ./model { Bundle, Garment, Line, Stage }
+
+// Line n is `lines[n - 1]`.
+data Shift {
+  rng: random.Rng,
+  inspector: Person,
+  lines: List<Line> = [],
+  bundles: List<Bundle> = [],
+}
+
+fn shirts() -> Line {
+  Line {
+    parts: [
+      Stage { id: sleeve, name: "sleeve" },
+      Stage { id: body, name: "body" },
+      Stage { id: collar, name: "collar" },
+    ],
+    operations: [
+      Stage { id: hem, name: "hem", seconds: 6, takes: [sleeve] },
+      Stage { id: run_collar, name: "run collar", seconds: 2, takes: [collar] },
+      Stage { id: set_sleeves, name: "set sleeves", seconds: 3, takes: [body, hem] },
+      Stage {
+        id: attach_collar,
+        name: "attach collar",
+        seconds: 4,
+        takes: [run_collar, set_sleeves],
+      },
+    ],
+  }
+}
+
+pub fn run(seed: u64) {
+  var shift = Shift { rng: random.new(seed), inspector: hall.add_person("ida", "inspector") }
+  shift.add_line(shirts())
+  drawn = model.draw_line(edit shift.rng, attach_collar + 1)
+  shift.add_line(drawn)
+  for _ in 0..60 {
+    index = shift.rng.below(shift.bundles.size)
+    shift.take_step(index)
+    shift.compare(shift.bundles[index].line_id)
+  }
+}
+
+data NewOperation is json.Json { name: Text, seconds: Int, takes: List<Text> }
+
+fn Shift.add_line(edit self, line: Line) {
+  operations = line.operations.map(at => NewOperation {
+    name: at.name,
+    seconds: at.seconds,
+    takes: at.takes.map(id => line.stage(id).name),
+  })
+
+  described = json.object()
+    .text("name", "line {@lines.size}")
+    .put("parts", line.parts.map(part => part.name))
+    .put("operations", operations)
+  line_id = admin().post("/lines", described.finish()).int_at("id")
+  @lines.push(line)
+  for size in [1 + @rng.below(4), 3] {
+    @bundles.push(Bundle {
+      id: hall.cut_bundle(size, line_id),
+      line_id,
+      garments: List.filled(size, Garment { line }),
+    })
+  }
+
+  // One bundle starts out finished, so that there's work to find fault with.
+  for at in line.operations { @scan(@bundles.size - 1, at) }
+}
+
+fn Shift.line_of(self, index: Size) -> Line { @lines[@bundles[index].line_id - 1] }
+
+fn Shift.pick<T: Copy>(edit self, choices: [T]) -> T { choices[@rng.below(choices.size)] }
+
+// ## Steps
+
+type Step =
+  | scan_from
+  | scan_pieces
+  | scan_repairs
+  | scan_odd_tickets
+  | send_back
+  | lose
+  | recut
+  | receive
+
+fn Shift.take_step(edit self, index: Size) {
+  (line, bundle) = (@line_of(index), @bundles[index])
+  (at, part) = (@pick(line.operations), @pick(line.parts).id)
+  var pieces = bundle.pieces_where(_ => true)
+  @rng.shuffle(edit pieces)
+  pieces.truncate(@pick([1, 1, 1, 2, 3]))
+
+  match @pick(Step.all) {
+    // This scans each later operation too, to get far quickly.
+    :scan_from => for later in line.operations {
+      if later.id >= at.id { @scan(index, later) }
+    }
+    :scan_pieces => @scan(index, at, pieces, repair: @rng.below(4) == 0)
+    :scan_repairs => @scan(index, at, repair: true)
+    :scan_odd_tickets => for later in line.operations {
+      if later.id >= at.id {
+        @scan(index, later, repair: @rng.below(4) == 0, is_careless: true)
+      }
+    }
+    :send_back => @agree(
+      @inspector.send_back(bundle.id, at.id, pieces),
+      index,
+      pieces,
+      garment => garment.send_back(at.id),
+    )
+    :lose => @agree(
+      @inspector.report("missing", bundle.id, part, pieces),
+      index,
+      pieces,
+      garment => garment.lose(part),
+    )
+    :recut => @agree(
+      @inspector.report("recuts", bundle.id, part, pieces),
+      index,
+      pieces,
+      garment => garment.recut(part),
+    )
+
+    // Every part is tried, or most garments would soon be stuck for want of one.
+    :receive => for stage in line.parts {
+      absent = bundle.pieces_where(garment => not garment.is_good(stage.id))
+      arrived = if absent.is_empty() or @rng.below(4) == 0 { pieces } else { absent }
+      @agree(
+        @inspector.report("arrivals", bundle.id, stage.id, arrived),
+        index,
+        arrived,
+        garment => garment.receive(stage.id),
+      )
+    }
+  }
+}
+
+// Does the work on all of the model's `pieces` or on none, and expects that the server did too.
+// Without `pieces`, it's done on all that allow it.
+fn Shift.agree(
+  edit self,
+  reply: Reply,
+  index: Size,
+  pieces: List<Int>?,
+  work: fn(edit Garment) -> Bool,
+) {
+  var garments = copy @bundles[index].garments, changed = List<Int>()
+  for at, edit garment in garments {
+    if (pieces?.has(at + 1) else true) and work(edit garment) { changed.push(at + 1) }
+  }
+
+  if changed.size < (pieces?.size else 1) {
+    expect reply.status() == 409
+    expect ["nothing_waiting", "not_ready", "wrong_state"].has(reply.text_at("code"))
+  } else {
+    expect reply.status() == 201 and reply.json_at("pieces") == json.encode(changed)
+    @bundles[index].garments = garments
+  }
+}
+
+// ## Scans
+
+data Ticket { bundle: Int, part: Int }
+
+fn Shift.scan(
+  edit self,
+  index: Size,
+  at: Stage,
+  pieces: List<Int>? = none,
+  repair: Bool = false,
+  is_careless: Bool = false,
+) {
+  (line, bundle) = (@line_of(index), @bundles[index].id)
+  var tickets = List<Ticket>()
+  for input in at.takes {
+    part = @pick(line.parts.filter(stage => line.path_from(stage.id).has(input))).id
+    tickets.push(Ticket { bundle, part })
+  }
+
+  if is_careless { @muddle(edit tickets, line) }
+  sent = ScanBody {
+    operation_id: at.id,
+    tickets: tickets.map(shown => "{shown.bundle}-{shown.part}"),
+    pieces,
+    repair,
+  }
+
+  reply = @inspector.client.post("/scans", json.encode(sent))
+  if ticket_mistake(line, at, tickets) is some(code) {
+    expect reply.status() == 409 and reply.text_at("code") == code
+  } else {
+    @agree(reply, index, pieces, garment => if repair {
+      garment.repair(at.id)
+    } else {
+      garment.sew(at.id)
+    })
+  }
+}
+
+// Leaves out, repeats, swaps or adds a ticket. Some of those still make a good scan.
+fn Shift.muddle(edit self, edit tickets: List<Ticket>, line: Line) {
+  @rng.shuffle(edit tickets)
+  (first, last) = (tickets[0], tickets[tickets.size - 1])
+  if tickets.size > 1 and @rng.below(3) > 0 { _ = tickets.pop() }
+  match @rng.below(4) {
+    0 => tickets.push(first)
+    1 => tickets.push(Ticket { ..last, part: @pick(line.parts).id })
+    2 => tickets.push(Ticket { ..last, bundle: @pick(@bundles).id })
+    else => {}
+  }
+
+  @rng.shuffle(edit tickets)
+}
+
+fn ticket_mistake(line: Line, at: Stage, tickets: [Ticket]) -> Text? {
+  if Set.of(tickets.map(shown => shown.bundle)).size > 1 { return "mixed_bundles" }
+  var inputs = Set<Int>()
+  for shown in tickets {
+    path = line.path_from(shown.part)
+    steps = path.find(at.id) else return "wrong_part"
+    inputs.add(path[steps - 1])
+  }
+
+  if inputs == Set.of(at.takes) { none } else { "ticket_needed" }
+}
+
+// ## What the server shows
+
+fn Shift.compare(self, line_id: Int) {
+  (line, bundles) = (@lines[line_id - 1], @bundles.filter(bundle => bundle.line_id == line_id))
+  piles = admin().get("/lines/{line_id}/piles")
+  expect piles.body == expected.piles(line, bundles)
+  for part in 0..line.parts.size {
+    expect piles.int_at("finished") <= piles.int_at("parts.{part}.in_hand")
+  }
+
+  expect admin().get("/lines/{line_id}/faults").json_at("items") == expected.faults(line, bundles)
+
+  // This list goes by the database's own idea of what's finished.
+  listed = admin().get("/lines/{line_id}/bundles")
+  expect listed.int_at("items.size") == bundles.size
+  for index, bundle in bundles.reversed() {
+    expect listed.int_at("items.{index}.finished")
+      == bundle.garments.count(garment => garment.is_finished())
+    expect admin().get("/bundles/{bundle.id}").body == expected.pieces_of(line, bundle)
+  }
+}
