@@ -1,4 +1,7 @@
+import random
 import ./garment
+import ./model { Garment }
+import ./stopwatch { Batch }
 import ./shirt { attach_collar, collar, hem, lot, run_collar, set_sleeves, shirt_flow }
 
 // Takes the trainees at hem, run_collar, set_sleeves and attach_collar.
@@ -51,61 +54,54 @@ test "a part is the holdup only if staffing wouldn't help" {
 
 // ## Against a clock
 
-type Few = Int where 1 <= it <= 4
-type Crew = Int where 0 <= it <= 2
-data SmallLot { count: Few, parts: [Bool; 3], operations: [Bool; 4] }
-type SmallLots = List<SmallLot> where it.size <= 5
-
-// Returns when each operation first has nothing to do, by running the line a second at a time.
-fn by_the_clock(stations: [Station], take lots: List<Lot>) -> List<Int?> {
-  var idle_at = List.filled<Int?>(7, none), queues = List.filled(7, List<Size>())
-  var effort = List.filled(7, 0)
-  for now in 0..400 {
-    for stage in hem..=attach_collar {
-      for index, each_lot in lots {
-        is_ready = garment.refusal(shirt_flow(), each_lot.marks, :sew, stage) is none
-        if is_ready { _ = queues[stage].push_unique(index) }
-      }
+// Returns the same garments twice, for the forecast and for the model. They may have any marks,
+// even those that no scans could lead to.
+fn draw_lot(edit rng: random.Rng, line: model.Line) -> (Lot, Batch) {
+  var marks = List<Mark>(), modeled = Garment { line }
+  for stage in line.stages() {
+    mark = if stage.seconds > 0 {
+      [Mark.done, :done, :unsewn, :unsewn, :sent_back][rng.below(5)]
+    } else {
+      [Mark.missing, :recutting].get(rng.below(12)) else :done
     }
 
-    for stage in hem..=attach_collar {
-      if stations[stage].trainees == 0 { continue }
-      index = queues[stage].first() else {
-        idle_at[stage] = idle_at[stage] else now
-        continue
-      }
-
-      effort[stage] += stations[stage].trainees
-      if effort[stage] >= lots[index].count * stations[stage].seconds {
-        lots[index].marks[stage] = :done
-        effort[stage] = 0
-        queues[stage].remove(0)
-      }
-    }
+    marks.push(mark)
+    if stage.seconds > 0 and mark != :unsewn { modeled.sewn.add(stage.id) }
+    if mark == :sent_back { modeled.faulty.add(stage.id) }
+    if mark == :missing { modeled.lost.add(stage.id) }
+    if mark == :recutting { modeled.on_order.add(stage.id) }
   }
 
-  idle_at
+  count = 1 + rng.below(4)
+  (Lot { count, marks }, Batch { count, garment: modeled })
 }
 
-test "the forecast agrees with running the line" (
-  small: SmallLots,
-  crews: [Crew; 4],
-  paces: [Few; 4],
-) {
-  stations = staffed(crews.map(crew => Size(crew)), paces.map(pace => Size(pace)))
-  lots = small.map(drawn => Lot {
-    count: drawn.count,
-    marks: drawn.parts.map(is_lost => if is_lost { Mark.missing } else { :done })
-      + drawn.operations.map(is_sewn => if is_sewn { Mark.done } else { :unsewn }),
+test "the forecast agrees with running the line" (seed: u64) {
+  var rng = random.new(seed)
+  line = model.draw_line(edit rng, 0)  // so that a stage's id is its position
+  stages = line.stages()
+  next = stages.map(stage => Size(line.path_from(stage.id).get(1) else stages.size))
+  paths = Flow.of(line.parts.size, next) else panic("a drawn line is valid")
+  stations = stages.map(stage => Station {
+    seconds: stage.seconds,
+    trainees: if stage.seconds > 0 { rng.below(4) } else { 0 },
   })
 
-  prospects = play(shirt_flow(), stations, lots)
-  expect prospects.map(prospect => prospect.runs_out_in) == by_the_clock(stations, lots)
-  for stage, prospect in prospects {
-    expect prospect.has_work
-      == lots.any(waiting => garment.refusal(shirt_flow(), waiting.marks, :sew, stage) is none)
+  drawn = List.filled_by(rng.below(6), _ => draw_lot(edit rng, line))
+  lots = drawn.map(both => both.0)
+
+  timed = stopwatch.run(line, drawn.map(both => both.1), id => stations[id].trainees)
+  for stage, prospect in play(paths, stations, lots) {
+    expect prospect.runs_out_in == timed.get(stage)?.after
+    expect prospect.held_up_by == timed.get(stage)?.held_up_by
+    expect prospect.has_work == lots.any(waiting => {
+      [garment.Action.sew, :repair].any(
+        work => garment.refusal(paths, waiting.marks, work, stage) is none
+      )
+    })
+
     if prospect.held_up_by is some(holdup) {
-      expect holdup != stage and shirt_flow().leads_to(holdup, stage)
+      expect holdup != stage and paths.leads_to(holdup, stage)
       expect lots.any(waiting => waiting.marks[holdup] != :done)
     }
   }

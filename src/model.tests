@@ -70,6 +70,11 @@ pub fn Garment.is_ready(self, operation: Int) -> Bool {
   not @sewn.has(operation) and @has_reached(operation)
 }
 
+// Whether it could be sewn or repaired there now.
+pub fn Garment.is_waiting(self, operation: Int) -> Bool {
+  not @is_good(operation) and @has_reached(operation)
+}
+
 pub fn Garment.is_output(self, stage: Int) -> Bool { @is_good(stage) and @has_reached(stage) }
 
 pub fn Garment.is_unmatched(self, input: Int, join: Int) -> Bool {
