@@ -4,6 +4,7 @@ import json
 import random
 import server/scenarios { Reply }
 import ./expected
+import ./expected_outlook { Trainee }
 import ./hall {
   Person, ScanBody, admin, attach_collar, body, collar, hem, run_collar, set_sleeves, sleeve,
 }
@@ -15,6 +16,7 @@ data Shift {
   inspector: Person,
   lines: List<Line> = [],
   bundles: List<Bundle> = [],
+  trainees: List<Trainee> = [],
 }
 
 fn shirts() -> Line {
@@ -43,9 +45,11 @@ pub fn run(seed: u64) {
   shift.add_line(shirts())
   drawn = model.draw_line(edit shift.rng, attach_collar + 1)
   shift.add_line(drawn)
+  for name in ["gus", "flo", "ed", "di", "cy", "bo", "ann"] { shift.add_trainee(name) }
   for _ in 0..60 {
     index = shift.rng.below(shift.bundles.size)
     shift.take_step(index)
+    shift.supervise(shift.line_of(index))
     shift.compare(shift.bundles[index].line_id)
   }
 }
@@ -234,6 +238,49 @@ fn ticket_mistake(line: Line, at: Stage, tickets: [Ticket]) -> Text? {
   if inputs == Set.of(at.takes) { none } else { "ticket_needed" }
 }
 
+// ## Trainees
+
+fn Shift.add_trainee(edit self, name: Str) {
+  person = hall.add_person(name)
+  var trainee = Trainee { id: person.id, name }
+  for at in @lines.flat_map(line => line.operations) {
+    if @rng.below(3) == 0 { continue }
+    expect hall.approve(person, at.id) == 204
+    trainee.approvals.add(at.id)
+  }
+
+  @trainees.push(trainee)
+}
+
+// Changes one trainee's place or approvals.
+fn Shift.supervise(edit self, line: Line) {
+  (at, choice, index) = (@pick(line.operations).id, @rng.below(10), @rng.below(@trainees.size))
+  edit trainee = @trainees[index]
+  (place, approval) = ("/trainees/{trainee.id}/place", "/trainees/{trainee.id}/approvals/{at}")
+  match choice {
+    0 => {
+      expect admin().put(approval, "").status() == 204
+      trainee.approvals.add(at)
+    }
+    1 => {
+      was_approved = trainee.approvals.swap_remove(at)
+      expect admin().delete(approval).status() == if was_approved { 204 } else { 404 }
+    }
+    2 => {
+      expect admin().delete(place).status() == 204
+      trainee.place = :away
+    }
+    3 => {
+      expect admin().put(place, `{}`).status() == 204
+      trainee.place = :free
+    }
+    else => {
+      expect admin().put(place, json.object().put("operation_id", at).finish()).status() == 204
+      trainee.place = :at(at)
+    }
+  }
+}
+
 // ## What the server shows
 
 fn Shift.compare(self, line_id: Int) {
@@ -245,6 +292,8 @@ fn Shift.compare(self, line_id: Int) {
   }
 
   expect admin().get("/lines/{line_id}/faults").json_at("items") == expected.faults(line, bundles)
+  expect admin().get("/lines/{line_id}/outlook").body
+    == expected_outlook.of(line, bundles, @trainees)
 
   // This list goes by the database's own idea of what's finished.
   listed = admin().get("/lines/{line_id}/bundles")
