@@ -199,6 +199,53 @@ test "a retried scan counts once, whatever fails" {
   })
 }
 
+test "a late repeat of a scan doesn't finish what has come since" {
+  with_shirts(ann => {
+    ida = add_person("ida", "inspector")
+    scanner = Person { ..ann, client: ann.client.with_header("idempotency-key", "k") }
+    _ = ann.scan(1, hem)
+    _ = ida.send_back(1, hem, [2])
+    first = scanner.scan(1, hem, repair: true)
+    expect ida.send_back(1, hem, [2, 3]).status() == 201
+    expect scanner.scan(1, hem, repair: true).body == first.body
+    expect admin().get("/bundles/1").json_at("operations.0.sent_back") == "[2,3]"
+  })
+}
+
+test "a join that races with a recut and a fault loses neither" {
+  set_time_limit(5m)
+  with_shirts(ann => {
+    ida = add_person("ida", "inspector")
+    _ = ann.scan(1, hem)
+    statuses = simulate(only: [], () => tasks.map_index(3, turn => match turn {
+      0 => ann.scan(1, set_sleeves).status()
+      1 => ida.report("recuts", 1, sleeve, [1]).status()
+      else => ida.send_back(1, hem, [2]).status()
+    }))
+
+    expect statuses == [201, 201, 201]
+
+    // Piece 2 is joined only if the scan got there first. The recut undoes piece 1 either way.
+    joined = test_db.rows("select id from event where stage_id = 6 and 2 = any(pieces)")
+    bundle = admin().get("/bundles/1")
+    expect bundle.json_at("operations.2.done") == if joined.is_empty() { "[3]" } else { "[2,3]" }
+    expect bundle.json_at("parts.0.recutting") == "[1]"
+    expect bundle.json_at("operations.0.sent_back") == "[2]"
+  })
+}
+
+test "a bundle is scanned or deleted, and never both" {
+  set_time_limit(5m)
+  with_shirts(ann => {
+    statuses = simulate(only: [], () => tasks.map_index(2, turn => {
+      if turn == 0 { ann.scan(1, hem).status() } else { admin().delete("/bundles/1").status() }
+    }))
+
+    hemmed = admin().get("/lines/1/piles").int_at("operations.0.output")
+    expect (statuses == [201, 409] and hemmed == 3) or (statuses == [404, 204] and hemmed == 0)
+  })
+}
+
 // ## Faults
 
 fn finish_bundle(trainee: Person, bundle: Int) {
