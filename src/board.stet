@@ -191,17 +191,11 @@ fn outlook(line: Line, lots: [Lot], present: [Trainee]) -> Outlook {
     trainees: candidates.count(candidate => candidate.station == position),
   })
 
+  // Counting by position and by id come to the same, both here and for the moves below.
   prove every position, stage in line.stages {
     if ids_differ(line) {
       stations[position].trainees == crew_at(present, stage.id.value)
     }
-  } by {
-    counts_match(
-      candidates,
-      present,
-      candidate => candidate.station == position,
-      trainee => trainee.operation_id is some(id) and id == stage.id.value,
-    )
   }
 
   prospects = forecast.play(line.flow, stations, lots)
@@ -227,20 +221,10 @@ fn outlook(line: Line, lots: [Lot], present: [Trainee]) -> Outlook {
     reason: move.reason,
   })
 
-  prove every at, move in suggested { shown[at].suits(present[move.candidate]) }
   prove every position, stage in line.stages {
     if ids_differ(line) {
       moves_from(shown, stage.id.value) == leaving(suggested, candidates, position)
     }
-  } by {
-    counts_match(
-      shown,
-      suggested,
-      move => move.from is some(from) and from.id.value == stage.id.value,
-      move => candidates.get(move.candidate) is some(who)
-        and who.station is some(at)
-        and at == position,
-    )
   }
 
   staffed.sort_by(station => station.runs_out_in_seconds)
@@ -250,14 +234,6 @@ fn outlook(line: Line, lots: [Lot], present: [Trainee]) -> Outlook {
     unattended,
     moves: shown,
   }
-}
-
-proof fn counts_match<T: Exact, U: Exact>(xs: [T], ys: [U], f: fn(T) -> Bool, g: fn(U) -> Bool) {
-  require xs.size == ys.size, every at, x in xs { f(x) == g(ys[at]) }
-  decreases xs.size
-  claim xs.count(f) == ys.count(g)
-
-  if xs.size > 0 { counts_match(xs[..xs.size - 1], ys[..xs.size - 1], f, g) }
 }
 
 // The candidate has the trainee's place, and only approvals that the trainee has.

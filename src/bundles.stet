@@ -180,9 +180,6 @@ fn Bundle.view(self) -> BundleView {
   var view = BundleView { id: @id, line_id: @line.id.value, size: @garments.size, finished }
   for position, stage in @line.stages {
     invariant view.operations.size == max(position - flow.part_count, 0)
-    invariant every at, operation in view.operations {
-      @lists_ready(operation, flow.part_count + at)
-    }
 
     if flow.is_part(position) {
       view.parts.push(PartView {

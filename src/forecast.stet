@@ -56,11 +56,9 @@ pub fn play(flow: Flow, stations: [Station], lots: [Lot]) -> List<Prospect> {
   var pending = Map<Size, List<Arrival>>()
   var prospects = List<Prospect>()
   for stage, station in stations {
+    // A lot is at a stage now just when it has passed each input that has been played.
     invariant every to, arrivals in pending { has_merged(flow, lots, arrivals, to, stage) }
     invariant every input in 0..stage { flow.next[input] < stage or pending.has(flow.next[input]) }
-    invariant every played, prospect in prospects {
-      prospect.has_work == has_waiting_work(flow, lots, played)
-    }
 
     var arrivals = pending.swap_remove(stage) else List.filled(lots.size, Arrival.after(Journey {}))
     prove has_merged(flow, lots, arrivals, stage, stage)

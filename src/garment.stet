@@ -93,6 +93,7 @@ pub fn complete_sets(flow: Flow, marks: [Mark]) -> List<Bool> {
   claim every stage in 0..result.size { result[stage] == is_complete_set(flow, marks, stage) }
   claim result[flow.size()] == is_wholly_done(marks)
 
+  // Every stage goes into the finished garment.
   prove every stage in 0..marks.size { flow.passes(stage, marks.size) } by {
     path_ends_at_rack(flow, stage)
   }
@@ -134,6 +135,7 @@ proof fn gap_reaches_next(flow: Flow, marks: [Mark], stage: Int) {
   require marks[stage] != :done or not is_complete_set(flow, marks, stage)
   claim not is_complete_set(flow, marks, flow.next[stage])
 
+  // Whatever goes into this stage goes into the next one too.
   prove every from in 0..marks.size {
     if flow.passes(from, stage) { flow.passes(from, flow.next[stage]) }
   } by {

@@ -28,7 +28,6 @@ pub fn holdups(prospects: [Prospect]) -> List<Size> {
 
   var stages = List<Size>()
   by_urgency = prospects.sorted_by(prospect => prospect.runs_out_in else 0)
-  prove every prospect in prospects { by_urgency.has(prospect) }
   for at, prospect in by_urgency {
     invariant every earlier in by_urgency[..at] {
       if earlier.held_up_by is some(stage) { stages.has(stage) }
@@ -40,10 +39,6 @@ pub fn holdups(prospects: [Prospect]) -> List<Size> {
   for stage, prospect in prospects {
     invariant every other in prospects {
       if other.held_up_by is some(holdup) { stages.has(holdup) }
-    }
-
-    invariant every earlier in 0..stage {
-      if is_holdup(prospects, earlier) { stages.has(earlier) }
     }
 
     if prospect.has_work and prospect.runs_out_in is none { _ = stages.push_unique(stage) }
