@@ -4,6 +4,7 @@
 - **What is a matching set?** Here the pieces of a bundle are numbered, as plies are in a cutting room, and sleeve 3 only joins body 3. If sleeve 3 and collar 5 are both missing, two garments wait, and not one.
 - **Does a repaired piece go through the later operations again?** Here it doesn't: it's repaired where the fault was made, and goes back to where it had got to. A recut piece does start again.
 - **May a trainee work at an operation before being approved for it?** Here they may, since that's how they learn it. Approval only limits who is suggested.
+- **Is a scan that comes again with no `Idempotency-Key` a repeat?** Here it's a new scan, since nothing tells the two apart. It never counts a piece twice, but it does finish any that have become ready, or for a repair been sent back, since the first. Requiring the key would rule that out.
 
 ## What must always hold
 1. Parts are joined only with parts cut for the same bundle.
@@ -13,6 +14,8 @@
 5. A trainee is suggested only for an operation they have been approved to do.
 6. A suggested move never leaves waiting work with nobody to sew it.
 7. A scan that was accepted is never lost, and one that's sent twice counts once.
+8. A bundle keeps as many garments as were cut, each with a mark for every stage of its line.
+9. The piles, a bundle's view and the list of bundles agree on which garments are finished.
 
 ## Other rules
 **Lines**
@@ -34,7 +37,7 @@
 **The outlook**
 - It plays the line forward from now, with everyone staying where they are, and nothing more being cut or found. Each station starts afresh on what's waiting, takes bundles as they reach it, oldest first in a tie, and passes on together the pieces of a bundle that are in the same state. Its trainees share the work evenly, and a repair takes as long as sewing.
 - A station runs out when it first has nothing to sew. One that already has nothing shows 0 seconds, and isn't `next_to_run_out`.
-- Its holdup is the operation where the next work to reach it spends longest. If none will reach it, that's an operation with no trainees, or else a part that's missing or being recut. If it has sewn all that's cut, it has none.
+- Its holdup is the operation where the next work to reach it spends longest, following the piece that comes last at each join. If none will reach it, that's an operation with no trainees, or a part that's missing or being recut if all of its remaining work is short of one. If it has sewn all that's cut, it has none.
 - Each holdup that has work waiting gets at most one move, starting with the one that starves a station soonest. Any other operation that has work and no trainees comes after those.
 - A free trainee is suggested first, then one whose station has no work, and then one whose station would still be faster without them than the holdup is now. A tie goes to the one with the fewest approvals on that line, and then to the oldest account.
 - Nobody is suggested who is out of the hall, as a new trainee is until they're placed, or who is placed on another line. An approval is for one operation of one line.

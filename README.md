@@ -59,16 +59,27 @@ A supervisor may do all that an inspector may, and an inspector all that a train
 | `PUT`, `DELETE /trainees/:id/place` | supervisor | Puts a trainee at an `operation_id`, or leaves them free without one. `DELETE` says that they've left the hall |
 
 ## What's proved, and what's tested
-These are proved of the functions that apply the rules, for every line and every state of its pieces:
-- A piece is sewn or repaired only when everything that goes into it is in hand, sewn and free of faults. A recut undoes just the operations that its part goes through, and nothing else changes another stage.
-- The number ready at an operation is exactly the number of such complete sets that are unsewn there.
-- An operation's output counts each sound piece once, however often it was repaired, and is never more than was cut.
-- The number finished is exactly the garments with all their work done, and never more than the pieces in hand of any part.
-- The check of a scan's tickets passes just when they're all from one bundle.
-- A suggested trainee is approved for that operation, the forecast has work waiting there, and nobody is suggested twice. A station where the forecast has work keeps at least one trainee.
+### Proved
+These hold for every line and every state of its pieces. A proof can't see what a SQL statement does, so each starts from the rows that were loaded.
 
-The rest is only tested:
-- Loading and saving rows, and passing them to those functions. That includes keeping each bundle's pieces apart, asking for a ticket from each input of a join, and finding each trainee's approvals and how many are at each station. Random scans and faults are compared with a plain model.
-- The counts of unmatched, sent back, missing and recut pieces.
-- The forecast, whose times are compared with running a line second by second. Which stations have work is compared with the rule for scans. What it names as the holdup, whether a move is offered, and who is picked are tested on examples.
-- Roles, scans that race, retries through crashes and lost replies, and the largest line on the built server, whose outlook takes about 0.3 s.
+- **Tickets.** No route records sewing or a repair until it has checked tickets that all name the bundle that it loaded. That check passes just when there's a ticket from each input of the operation, and none for a part that doesn't go through it. No route records anything about a bundle that it hasn't loaded, by the call that locks it, in the same transaction.
+- **Pieces.** A piece is sewn or repaired only when everything that goes into it is in hand, sewn and free of faults, and one that's waiting to be sewn isn't refused. No action is taken on a piece twice in a row. Sending a sound piece back and repairing it leaves its garment as it was. A recut undoes just the operations that its part goes through, and nothing else changes another stage.
+- **Piles.** The number ready at an operation is exactly the number of complete sets that are unsewn there. Its output counts each sound piece once, however often it was repaired, and is never more than was cut. The counts of unmatched, sent back, missing and recut pieces are exact too. Copying those counts into the reply is only tested. A bundle's view lists a piece as ready by the same rule.
+- **Finished garments.** The piles and a bundle's view both count exactly the garments with all their work done. The piles never have more of them than the pieces in hand of any part, or than any operation's output. Just those garments are spelled with `d` alone for saving. That the database's `is_finished` goes by that is only tested.
+- **The outlook.** Each move names a trainee, their place, and an operation that they're approved for. Even if every move is made, a staffed station with a piece to sew or repair keeps a trainee. If work has nobody at it and a free trainee is approved for it, then someone is sent there, or that trainee is sent elsewhere. These last two suppose that a line's stages have different ids, as their primary key ensures.
+- **The choice of moves,** before they're given names. The forecast has work at a station just when a piece there is unsewn or faulty and its set is complete, which includes all that the piles show as ready. Each move goes to a holdup that has work, no holdup gets two, and nobody is suggested twice. Such a holdup goes without only if everyone who's approved for it is there already, is being sent elsewhere or can't be spared. Which stages the forecast names as holdups is only tested.
+
+### Checked by the database
+It refuses any change that would break one of these, whichever route or program makes it. A test sends it changes that break each.
+- A bundle has as many garments as were cut, numbered from 1, and none moves to another bundle.
+- A garment starts newly cut, and keeps a mark for each stage of its line. Garments that were saved before this rule was added weren't checked again.
+- A stage is never moved or deleted, and none is added to a line that has a bundle.
+- An event is never changed or deleted, and a bundle that has one is never deleted.
+
+### Only tested
+- Loading and saving rows, and writing replies. Random shifts run on both the server and a plain model, with the shirt line beside a drawn one of up to four parts and six operations. They have scans with right and wrong tickets, faults, approvals and places. After each step, the whole of the piles, the faults, each bundle's view, its count of finished garments and the outlook are compared.
+- The forecast's times and holdups, which are compared with running drawn lines second by second, from any state of their pieces.
+- Which holdup is served first, who is picked and the reason that's given, on examples and against the model.
+- Setting up a line and the history of events, on examples.
+- Roles, scans that race with each other or with a recut or a deletion, and retries through crashes and lost replies.
+- The largest line on the built server, whose outlook takes about 0.3 s.

@@ -217,7 +217,7 @@ pub fn apply(flow: Flow, edit marks: List<Mark>, action: Action, stage: Size) {
   claim if succeeds { mark_after(action, (old marks)[stage]) == marks[stage] }
 
   // Whatever that table says, a piece that's reported faulty or out of hand doesn't count as done,
-  // and only a repair, or a recut of one of its parts, clears a fault.
+  // and all that can be done where one was sent back is to repair it.
   claim if succeeds {
     (marks[stage] == :done) == (action is :sew | :repair | :arrive)
   }
