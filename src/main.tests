@@ -32,6 +32,23 @@ test "only supervisors hand out tokens, and a new token ends the last one" {
   })
 }
 
+test "the admin's token is a setting, so no request can replace it" {
+  with_server(() => {
+    refused = add_person("sue", "supervisor").client.post("/accounts/1/token", "")
+    expect refused.status() == 409 and refused.text_at("code") == "admin_token"
+    expect admin().get("/trainees").status() == 200
+  })
+}
+
+// The token's hash is what an earlier build stored when it was asked for one.
+test "a token that was once handed out for the admin no longer signs in" {
+  handed_out: List<Sql> = ["update account set token_hash = sha256('a token') where id = 1"]
+  test_db.run(main, database.Migrations.steps[..15], inserts: handed_out, () => {
+    expect hall.with_token("sue", "a token").get("/trainees").status() == 401
+    expect admin().get("/trainees").status() == 200
+  })
+}
+
 // ## Lines
 
 test "a supervisor sets up a line, and anyone in the hall can read it" {
