@@ -7,6 +7,7 @@ import server/db { Schema }
 import server/request_search
 import server/scenarios { Reply, anonymous, kill, start }
 import server/test_db
+import ./access { Role }
 import ./hall {
   Person, add_person, add_shirt_line, admin, approve, attach_collar, collar, cut_bundle, hem, place,
   run_collar, set_sleeves, sleeve,
@@ -29,6 +30,25 @@ test "only supervisors hand out tokens, and a new token ends the last one" {
     expect add_person("sue", "supervisor").client.post(path, "").status() == 201
     expect ida.client.post(path, "").status() == 401
     expect admin().post("/accounts/99/token", "").status() == 404
+  })
+}
+
+test "whoever asks for whose token, each account is left with just its latest one" {
+  with_server(() => {
+    var people: List<Person> = [Person { id: 1, client: admin() }]
+    for role in Role.all { people.push(add_person(role.name, role.name)) }
+    for asker in 0..people.size {
+      for owner in 0..people.size {
+        last = copy people[owner].client
+        reply = people[asker].client.post("/accounts/{people[owner].id}/token", "")
+        if reply.status() == 201 {
+          people[owner].client = hall.with_token("{asker} for {owner}", reply.text_at("token"))
+          expect last.get("/lines").status() == 401
+        }
+
+        for person in people { expect person.client.get("/lines").status() == 200 }
+      }
+    }
   })
 }
 
