@@ -16,6 +16,7 @@
 7. A scan that was accepted is never lost, and one that's sent twice counts once.
 8. A bundle keeps as many garments as were cut, each with a mark for every stage of its line.
 9. The piles, a bundle's view and the list of bundles agree on which garments are finished.
+10. An account has at most one token that works. The admin's is `ADMIN_TOKEN`.
 
 ## Other rules
 **Lines**

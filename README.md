@@ -9,7 +9,7 @@ Build it with `stet build`, which writes tmp/main. Give it an empty Postgres dat
     export ADMIN_TOKEN=$(openssl rand -hex 16)
     tmp/main &
 
-`ADMIN_TOKEN` signs in the first supervisor. This sets up a line, cuts a bundle, and scans all but one of its sleeves:
+`ADMIN_TOKEN` signs in the first supervisor, who is account 1. To replace it, restart with another. This sets up a line, cuts a bundle, and scans all but one of its sleeves:
 
     hall() { curl -s -X "$1" "127.0.0.1:8080$2" -H "Authorization: Bearer $ADMIN_TOKEN" ${3:+--json "$3"}; echo; }
 
@@ -53,7 +53,7 @@ A supervisor may do all that an inspector may, and an inspector all that a train
 | `POST /lines/:id/bundles` | supervisor | Enters a bundle of `size` garments, and returns a ticket for each part |
 | `DELETE /bundles/:id` | supervisor | Removes a bundle that nothing has been reported about |
 | `POST /accounts` | supervisor | Adds a person: `name`, and a `role` of trainee, inspector or supervisor |
-| `POST /accounts/:id/token` | supervisor | Returns a new bearer token for them, which ends their last one |
+| `POST /accounts/:id/token` | supervisor | Returns a new bearer token for them, which ends their last one. It refuses account 1, whose token is `ADMIN_TOKEN` |
 | `GET /trainees` | supervisor | Each trainee's place and approvals |
 | `PUT`, `DELETE /trainees/:id/approvals/:operation_id` | supervisor | Gives or withdraws an approval |
 | `PUT`, `DELETE /trainees/:id/place` | supervisor | Puts a trainee at an `operation_id`, or leaves them free without one. `DELETE` says that they've left the hall |
@@ -75,6 +75,7 @@ It refuses any change that would break one of these, whichever route or program 
 - A garment starts newly cut, and keeps a mark for each stage of its line. Garments that were saved before this rule was added weren't checked again.
 - A stage is never moved or deleted, and none is added to a line that has a bundle.
 - An event is never changed or deleted, and a bundle that has one is never deleted.
+- No token is stored for account 1.
 
 ### Only tested
 - Loading and saving rows, and writing replies. Random shifts run on both the server and a plain model, with the shirt line beside a drawn one of up to four parts and six operations. They have scans with right and wrong tickets, faults, approvals and places. After each step, the whole of the piles, the faults, each bundle's view, its count of finished garments and the outlook are compared.

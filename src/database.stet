@@ -138,5 +138,15 @@ pub Migrations is db.Schema {
     // An event refers to its bundle, so a bundle that has one can't be deleted either.
     db_rules.on_update("event_is_never_changed", "event", "false"),
     db_rules.on_delete("event_is_never_deleted", "event", "false"),
+
+    // The admin's token is a setting. A stored one would go on working after that was changed.
+    db.step(
+      "admin_has_no_stored_token",
+      """
+        update account set token_hash = null where id = 1;
+        alter table account add constraint admin_has_no_stored_token
+          check (id <> 1 or token_hash is null)
+        """,
+    ),
   ]
 }

@@ -532,6 +532,7 @@ test "the database refuses a change that would break a rule" {
       ("stage_keeps_its_place", "update stage set position = -1 where name = 'hem'"),
       ("stage_keeps_its_place", "update stage set seconds = null where name = 'hem'"),
       ("stage_is_never_deleted", "delete from stage where name = 'collar'"),
+      ("admin_has_no_stored_token", "update account set token_hash = 'x' where id = 1"),
       ("event_is_never_changed", "update event set pieces = array[1]"),
       ("event_is_never_deleted", "delete from event"),
       ("event_bundle_id_fkey", "delete from bundle where id = 1"),
