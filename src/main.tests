@@ -327,6 +327,21 @@ test "a missing piece holds up its garment until it's recut and sewn" {
   })
 }
 
+test "it takes an inspector to report a piece of a finished garment missing" {
+  with_shirts(ann => {
+    ida = add_person("ida", "inspector")
+    _ = ann.report("missing", 1, collar, [3])
+    finish_bundle(ann, 1)
+    refused = ann.report("missing", 1, sleeve, [3, 1])
+    expect refused.status() == 403 and refused.text_at("code") == "finished"
+    expect admin().get("/bundles/1").json_at("parts.0.missing") == "[]"
+
+    expect ann.report("missing", 1, sleeve, [3]).status() == 201
+    expect ida.report("missing", 1, sleeve, [1]).status() == 201
+    expect finished_in(1) == "[2]"
+  })
+}
+
 test "open faults are listed, and a report that's partly wrong changes nothing" {
   with_shirts(ann => {
     ida = add_person("ida", "inspector")
