@@ -8,9 +8,9 @@ import server/owned
 import server/row
 import server/row_ids { Id }
 import server/verbs { Verbs }
-import ./access { Events, Worker }
+import ./access { Events, Role, Worker }
 import ./bundles { Bundle }
-import ./garment { Action, Refusal }
+import ./garment { Action, Refusal, is_wholly_done }
 
 pub fn add_routes(edit router: http.Router<Text>) {
   router.query("GET /bundles/:id/events", list_events)
@@ -40,6 +40,14 @@ pub fn record(
   pieces: [Int],
   note: Text? = none,
 ) -> Event {
+  // Whatever a trainee does, finished garments stay finished. So they can't add to a line's
+  // unfinished ones, which the piles and the outlook have to load.
+  claim every piece in pieces {
+    if succeeds and worker.role == Int(Role.trainee) {
+      bundle.garments.get(piece - 1) is some(marks) and not is_wholly_done(marks)
+    }
+  }
+
   size = bundle.garments.size
   if not pieces.all(piece => 1 <= piece <= size) {
     fail error.with_field(error.bad_request("this bundle's are numbered 1 to {size}"), "pieces")
