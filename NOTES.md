@@ -17,6 +17,7 @@
 8. A bundle keeps as many garments as were cut, each with a mark for every stage of its line.
 9. The piles, a bundle's view and the list of bundles agree on which garments are finished.
 10. An account has at most one token that works. The admin's is `ADMIN_TOKEN`.
+11. Nothing that a trainee does makes a finished garment unfinished.
 
 ## Other rules
 **Lines**

@@ -39,7 +39,7 @@ A supervisor may do all that an inspector may, and an inspector all that a train
 | Route | Who | What it does |
 |-|-|-|
 | `POST /scans` | trainee | Finishes an operation on a bundle: `operation_id`, `tickets`, and optionally `pieces` and `"repair": true` |
-| `POST /bundles/:id/missing` | trainee | Reports pieces missing: `part_id`, `pieces`, and optionally `note` |
+| `POST /bundles/:id/missing` | trainee | Reports pieces missing: `part_id`, `pieces`, and optionally `note`. If a garment is finished, it takes an inspector |
 | `POST /bundles/:id/recuts` | inspector | Orders pieces recut, with the same fields |
 | `POST /bundles/:id/arrivals` | inspector | Reports that pieces were found, or have been recut, with the same fields |
 | `POST /bundles/:id/rework` | inspector | Sends pieces back: `operation_id`, `pieces`, and optionally `note` |
@@ -66,6 +66,7 @@ These hold for every line and every state of its pieces. A proof can't see what 
 - **Pieces.** A piece is sewn or repaired only when everything that goes into it is in hand, sewn and free of faults, and one that's waiting to be sewn isn't refused. No action is taken on a piece twice in a row. Sending a sound piece back and repairing it leaves its garment as it was. A recut undoes just the operations that its part goes through, and nothing else changes another stage.
 - **Piles.** The number ready at an operation is exactly the number of complete sets that are unsewn there. Its output counts each sound piece once, however often it was repaired, and is never more than was cut. The counts of unmatched, sent back, missing and recut pieces are exact too. Copying those counts into the reply is only tested. A bundle's view lists a piece as ready by the same rule.
 - **Finished garments.** The piles and a bundle's view both count exactly the garments with all their work done. The piles never have more of them than the pieces in hand of any part, or than any operation's output. Just those garments are spelled with `d` alone for saving. That the database's `is_finished` goes by that is only tested.
+- **Trainees.** Whatever a trainee scans or reports, it's refused if one of its garments is finished.
 - **The outlook.** Each move names a trainee, their place, and an operation that they're approved for. Even if every move is made, a staffed station with a piece to sew or repair keeps a trainee. If work has nobody at it and a free trainee is approved for it, then someone is sent there, or that trainee is sent elsewhere. These last two suppose that a line's stages have different ids, as their primary key ensures.
 - **The choice of moves,** before they're given names. The forecast has work at a station just when a piece there is unsewn or faulty and its set is complete, which includes all that the piles show as ready. Each move goes to a holdup that has work, no holdup gets two, and nobody is suggested twice. Such a holdup goes without only if everyone who's approved for it is there already, is being sent elsewhere or can't be spared. Which stages the forecast names as holdups is only tested.
 

@@ -45,6 +45,8 @@ pub fn sign_in(request: http.SignInRequest, admin_token: keys.Key) -> auth.SignI
 
 pub fn account_id(worker: Worker) -> Int { worker.id.to_int() else panic("sign_in gives a number") }
 
+pub fn may_undo_finished(worker: Worker) -> Bool { worker.role >= Int(Role.inspector) }
+
 // ## Tables
 
 pub type Accounts {}

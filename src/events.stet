@@ -56,9 +56,14 @@ pub fn record(
   // Pieces that end up alike share a statement, since the database's rules add a cost to each one.
   var by_marks = Map<Text, List<Int>>()
   for piece in pieces {
-    var marks = copy bundle.garments[piece - 1]
+    before = bundle.garments[piece - 1]
+    var marks = copy before
     garment.apply(bundle.line.flow, edit marks, action, position) catch reason {
       fail explain(reason, piece)
+    }
+
+    if before.all(mark => mark == :done) and not access.may_undo_finished(worker) {
+      fail error.forbidden("garment {piece} is finished, so ask an inspector", code: "finished")
     }
 
     by_marks.get_or_insert(garment.spell(marks), []).push(piece)

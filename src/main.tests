@@ -336,6 +336,7 @@ test "it takes an inspector to report a piece of a finished garment missing" {
     expect refused.status() == 403 and refused.text_at("code") == "finished"
     expect admin().get("/bundles/1").json_at("parts.0.missing") == "[]"
 
+    expect ann.scan(1, hem, [1]).text_at("code") == "wrong_state"
     expect ann.report("missing", 1, sleeve, [3]).status() == 201
     expect ida.report("missing", 1, sleeve, [1]).status() == 201
     expect finished_in(1) == "[2]"
