@@ -569,6 +569,13 @@ test "the database refuses a change that would break a rule" {
   })
 }
 
+test "the database refuses to resize a bundle, even along with its garments" {
+  with_shirts(_ => {
+    expect refuser_of(["update bundle set size = 2", "delete from garment where number = 3"])
+      == "bundle_stays_as_it_was_cut"
+  })
+}
+
 test "the database calls a garment finished just when every letter is done's" {
   with_server(() => {
     _ = admin().post(
