@@ -576,6 +576,45 @@ test "the database refuses to resize a bundle, even along with its garments" {
   })
 }
 
+// Each bundle's line and garments, and the stages that its tickets and marks refer to.
+fn what_was_cut() -> List<List<Text?>> {
+  test_db.rows("""
+    select bundle.id, bundle.line_id, size, number, length(marks), stage.id, position, next_position
+    from bundle join garment on bundle_id = bundle.id join stage on stage.line_id = bundle.line_id
+    order by bundle.id, number, position
+    """)
+}
+
+// One statement can cover for another, so this tries every set of up to three.
+test "no mix of statements changes what was cut" {
+  with_shirts(_ => {
+    _ = add_shirt_line("blouses")
+    statements: List<Sql> = [
+      "delete from garment where bundle_id = 1",
+      "delete from garment where bundle_id = 1 and number = 3",
+      "update bundle set size = 2 where id = 1",
+      "update bundle set size = 4 where id = 1",
+      "update bundle set line_id = 2 where id = 1",
+      "update bundle set id = 9 where id = 1",
+      "update stage set id = 99 where id = 1",
+      "update stage set line_id = 3 - line_id, position = position - 10",
+      """
+        insert into garment select id, line_id, generate_series(1, size), 'ddduuuu' from bundle
+        on conflict do nothing
+        """,
+    ]
+    as_cut = what_was_cut()
+    for last in 0..statements.size {
+      for middle in 0..=last {
+        for first in 0..=middle {
+          _ = refuser_of(Set.of([first, middle, last]).map(at => statements[at]))
+          expect what_was_cut() == as_cut
+        }
+      }
+    }
+  })
+}
+
 test "the database calls a garment finished just when every letter is done's" {
   with_server(() => {
     _ = admin().post(
