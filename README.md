@@ -72,9 +72,9 @@ These hold for every line and every state of its pieces. A proof can't see what 
 
 ### Checked by the database
 It refuses any change that would break one of these, whichever route or program makes it. A test sends it changes that break each.
-- A bundle has as many garments as were cut, numbered from 1, and none moves to another bundle.
+- A bundle keeps its id, its line and as many garments as were cut. They're numbered from 1, and none moves to another bundle.
 - A garment starts newly cut, and keeps a mark for each stage of its line. Garments that were saved before this rule was added weren't checked again.
-- A stage is never moved or deleted, and none is added to a line that has a bundle.
+- A stage is never moved, given another id or deleted, and none is added to a line that has a bundle.
 - An event is never changed or deleted, and a bundle that has one is never deleted.
 - No token is stored for account 1.
 

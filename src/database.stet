@@ -148,5 +148,15 @@ pub Migrations is db.Schema {
           check (id <> 1 or token_hash is null)
         """,
     ),
+
+    // The rules on garments compare them with their bundle, so that mustn't change along with them.
+    db_rules.on_update(
+      "bundle_stays_as_it_was_cut",
+      "bundle",
+      "new.id = old.id and new.line_id = old.line_id and new.size = old.size",
+    ),
+
+    // A part's id is printed on its tickets.
+    db_rules.on_update("stage_keeps_its_id", "stage", "new.id = old.id"),
   ]
 }
