@@ -4,7 +4,11 @@
 - **What is a matching set?** Here the pieces of a bundle are numbered, as plies are in a cutting room, and sleeve 3 only joins body 3. If sleeve 3 and collar 5 are both missing, two garments wait, and not one.
 - **Does a repaired piece go through the later operations again?** Here it doesn't: it's repaired where the fault was made, and goes back to where it had got to. A recut piece does start again.
 - **May a trainee work at an operation before being approved for it?** Here they may, since that's how they learn it. Approval only limits who is suggested.
-- **Is a scan that comes again with no `Idempotency-Key` a repeat?** Here it's a new scan, since nothing tells the two apart. It never counts a piece twice, but it does finish any that have become ready, or for a repair been sent back, since the first. Requiring the key would rule that out.
+- **Is a scan that comes again with no `Idempotency-Key` a repeat?** Here it's a new scan, since nothing tells the two apart. It never counts a piece twice, but it does finish any that have become ready, or for a repair been sent back, since the first. So a piece can be shown as sewn or repaired when nobody did it. Requiring the key would stop a scanner's retries from doing that, and requiring `pieces` would stop most stray second scans, but either would turn away scanners that don't send it.
+- **Which tickets does a repair need?** Here it needs the same ones as sewing did, so they have to stay with the bundle after a join. It could take any one ticket of the parts that have been joined.
+- **Should a move look ahead?** Here it goes by the work that's waiting now. So an unstaffed holdup that gets its work in a second has nobody suggested for it yet, even if an approved trainee is free, and a station that gets work in a second can lose its only trainee as idle. The forecast's times could be used for both.
+- **May inspectors take a line past 20,000 unfinished garments?** Here they may, by finding fault with finished ones, so that a fault is never refused. On the largest line, the outlook runs out of memory at about 120,000 if no two in a bundle are alike. Garments that are lost for good count toward the 20,000 too, since none can be written off.
+- **Can an account be closed?** Here it can only be given a new token, and only trainees are listed. A supervisor can make accounts and take anyone's token but the admin's, so shutting one out means replacing every token, by trying each id.
 
 ## What must always hold
 1. Parts are joined only with parts cut for the same bundle.
@@ -13,7 +17,7 @@
 4. Finished garments never outnumber their scarcest part.
 5. A trainee is suggested only for an operation they have been approved to do.
 6. A suggested move never leaves waiting work with nobody to sew it.
-7. A scan that was accepted is never lost, and one that's sent twice counts once.
+7. A scan that was accepted is never lost, and one that's sent again within a day, with the same `Idempotency-Key`, counts once.
 8. A bundle keeps as many garments as were cut, each with a mark for every stage of its line.
 9. The piles, a bundle's view and the list of bundles agree on which garments are finished.
 10. An account has at most one token that works. The admin's is `ADMIN_TOKEN`.
@@ -27,7 +31,7 @@
 - A line has at most 50 parts and 150 operations, and refuses a bundle that would give it over 20,000 unfinished garments. A bundle has 1 to 200 garments, a piece takes 1 second to a day, a name has up to 100 characters, and a note 500.
 
 **Scans and faults**
-- A scan needs a ticket for each input of its operation, all from one bundle. Once parts have been joined, any one of their tickets stands for them all.
+- A scan needs a ticket for each input of its operation, all from one bundle. Where an input is several parts that were joined earlier, any one of their tickets will do.
 - With no `pieces`, a scan finishes every piece that's ready, and is refused if none is. It finishes repairs only with `"repair": true`, and then nothing else.
 - A scan or a report that's wrong for any of its pieces changes none of them.
 - Anyone may scan at any operation, and doing so doesn't change their place.
@@ -44,3 +48,6 @@
 - A free trainee is suggested first, then one whose station has no work, and then one whose station would still be faster without them than the holdup is now. A tie goes to the one with the fewest approvals on that line, and then to the oldest account.
 - Nobody is suggested who is out of the hall, as a new trainee is until they're placed, or who is placed on another line. An approval is for one operation of one line.
 - A suggestion moves nobody. The supervisor does that, by placing the trainee.
+
+**Accounts**
+- An account's name may be blank, or the same as another's, and can't be changed.

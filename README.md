@@ -34,7 +34,7 @@ Nine sets are ready at "set sleeves", and one body is unmatched. Now cut another
 Ann runs out in 270 seconds, held up by "hem", and the suggested move is to send Bo there.
 
 ## Routes
-A supervisor may do all that an inspector may, and an inspector all that a trainee may. A write that's sent again with the same `Idempotency-Key` header gets the first reply, so a scanner should send one. A list comes in pages: pass its `next` as `?after=`. A refusal is `{"error": …}`, often with a `code`.
+A supervisor may do all that an inspector may, and an inspector all that a trainee may. A write that's sent again within a day, with the same `Idempotency-Key` header, gets the first reply, so a scanner should send one. A list comes in pages: pass its `next` as `?after=`. A refusal is `{"error": …}`, often with a `code`.
 
 | Route | Who | What it does |
 |-|-|-|
@@ -63,11 +63,11 @@ A supervisor may do all that an inspector may, and an inspector all that a train
 These hold for every line and every state of its pieces. A proof can't see what a SQL statement does, so each starts from the rows that were loaded.
 
 - **Tickets.** No route records sewing or a repair until it has checked tickets that all name the bundle that it loaded. That check passes just when there's a ticket from each input of the operation, and none for a part that doesn't go through it. No route records anything about a bundle that it hasn't loaded, by the call that locks it, in the same transaction.
-- **Pieces.** A piece is sewn or repaired only when everything that goes into it is in hand, sewn and free of faults, and one that's waiting to be sewn isn't refused. No action is taken on a piece twice in a row. Sending a sound piece back and repairing it leaves its garment as it was. A recut undoes just the operations that its part goes through, and nothing else changes another stage.
+- **Pieces.** A piece is sewn or repaired only when everything that goes into it is in hand, sewn and free of faults, and one that's waiting to be sewn isn't refused. No action is taken on a piece twice in a row. Sending a sound piece back and repairing it leaves its garment as it was. A recut undoes just the operations that its part goes through, and nothing else changes another stage. That's proved of the rule for one garment. That a request applies it to the right pieces, and saves its answer, is only tested.
 - **Piles.** The number ready at an operation is exactly the number of complete sets that are unsewn there. Its output counts each sound piece once, however often it was repaired, and is never more than was cut. The counts of unmatched, sent back, missing and recut pieces are exact too. Copying those counts into the reply is only tested. A bundle's view lists a piece as ready by the same rule.
 - **Finished garments.** The piles and a bundle's view both count exactly the garments with all their work done. The piles never have more of them than the pieces in hand of any part, or than any operation's output. Just those garments are spelled with `d` alone for saving. That the database's `is_finished` goes by that is only tested.
 - **Trainees.** Whatever a trainee scans or reports, it's refused if one of its garments is finished.
-- **The outlook.** Each move names a trainee, their place, and an operation that they're approved for. Even if every move is made, a staffed station with a piece to sew or repair keeps a trainee. If work has nobody at it and a free trainee is approved for it, then someone is sent there, or that trainee is sent elsewhere. These last two suppose that a line's stages have different ids, as their primary key ensures.
+- **The outlook.** Each move names a trainee, their place, and an operation that they're approved for. Even if every move is made, a staffed station that could sew or repair a piece now keeps a trainee. If work has nobody at it and a free trainee is approved for it, then someone is sent there, or that trainee is sent elsewhere. These last two suppose that a line's stages have different ids, as their primary key ensures.
 - **The choice of moves,** before they're given names. The forecast has work at a station just when a piece there is unsewn or faulty and its set is complete, which includes all that the piles show as ready. Each move goes to a holdup that has work, no holdup gets two, and nobody is suggested twice. Such a holdup goes without only if everyone who's approved for it is there already, is being sent elsewhere or can't be spared. Which stages the forecast names as holdups is only tested.
 
 ### Checked by the database
@@ -83,5 +83,6 @@ It refuses any change that would break one of these, whichever route or program 
 - The forecast's times and holdups, which are compared with running drawn lines second by second, from any state of their pieces.
 - Which holdup is served first, who is picked and the reason that's given, on examples and against the model.
 - Setting up a line and the history of events, on examples.
+- That each account has just its latest token, with every kind of account asking for every other's.
 - Roles, scans that race with each other or with a recut or a deletion, and retries through crashes and lost replies.
 - The largest line on the built server, whose outlook takes about 0.3 s.
