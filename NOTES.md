@@ -1,14 +1,7 @@
 # Notes
 
 ## Open questions about the spec
-- **What is a matching set?** Here the pieces of a bundle are numbered, as plies are in a cutting room, and sleeve 3 only joins body 3. If sleeve 3 and collar 5 are both missing, two garments wait, and not one.
-- **Does a repaired piece go through the later operations again?** Here it doesn't: it's repaired where the fault was made, and goes back to where it had got to. A recut piece does start again.
-- **May a trainee work at an operation before being approved for it?** Here they may, since that's how they learn it. Approval only limits who is suggested.
 - **Is a scan that comes again with no `Idempotency-Key` a repeat?** Here it's a new scan, since nothing tells the two apart. It never counts a piece twice, but it does finish any that have become ready, or for a repair been sent back, since the first. So a piece can be shown as sewn or repaired when nobody did it. Requiring the key would stop a scanner's retries from doing that, and requiring `pieces` would stop most stray second scans, but either would turn away scanners that don't send it.
-- **Which tickets does a repair need?** Here it needs the same ones as sewing did, so they have to stay with the bundle after a join. It could take any one ticket of the parts that have been joined.
-- **Should a move look ahead?** Here it goes by the work that's waiting now. So an unstaffed holdup that gets its work in a second has nobody suggested for it yet, even if an approved trainee is free, and a station that gets work in a second can lose its only trainee as idle. The forecast's times could be used for both.
-- **May inspectors take a line past 20,000 unfinished garments?** Here they may, by finding fault with finished ones, so that a fault is never refused. On the largest line, the outlook runs out of memory at about 120,000 if no two in a bundle are alike. Garments that are lost for good count toward the 20,000 too, since none can be written off.
-- **Can an account be closed?** Here it can only be given a new token, and only trainees are listed. A supervisor can make accounts and take anyone's token but the admin's, so shutting one out means replacing every token, by trying each id.
 
 ## What must always hold
 1. Parts are joined only with parts cut for the same bundle.
@@ -22,6 +15,7 @@
 9. The piles, a bundle's view and the list of bundles agree on which garments are finished.
 10. An account has at most one token that works. The admin's is `ADMIN_TOKEN`.
 11. Nothing that a trainee does makes a finished garment unfinished.
+12. A closed account can do nothing, and is never suggested. The admin is never shut out.
 
 ## Other rules
 **Lines**
@@ -29,14 +23,18 @@
 - A part that a garment has two of is either listed twice, as left and right, or handled as a pair.
 - Names within a line have to differ by more than case. Two lines can't have exactly the same name.
 - A line has at most 50 parts and 150 operations, and refuses a bundle that would give it over 20,000 unfinished garments. A bundle has 1 to 200 garments, a piece takes 1 second to a day, a name has up to 100 characters, and a note 500.
+- Inspectors may take a line past 20,000 unfinished garments, by finding fault with finished ones, so that a fault is never refused. Garments that are lost for good count toward the 20,000 too.
 
 **Scans and faults**
-- A scan needs a ticket for each input of its operation, all from one bundle. Where an input is several parts that were joined earlier, any one of their tickets will do.
+- Sets match by piece number, so sleeve 3 only joins body 3. If sleeve 3 and collar 5 are both missing, two garments wait.
+- A scan needs a ticket for each input of its operation, all from one bundle. Where an input is several parts that were joined earlier, any one of their tickets will do. A repair needs the same tickets as sewing did.
 - With no `pieces`, a scan finishes every piece that's ready, and is refused if none is. It finishes repairs only with `"repair": true`, and then nothing else.
 - A scan or a report that's wrong for any of its pieces changes none of them.
 - Anyone may scan at any operation, and doing so doesn't change their place.
+- A trainee may work at an operation before being approved for it. Approval only limits who is suggested.
 - A scan can't be withdrawn. To correct one, an inspector sends its pieces back.
 - A piece that's sent back or missing holds up all that it has been joined to. It leaves the output of the operations from there on, and the finished count, until it's repaired or found.
+- A repaired piece doesn't go through later operations again. It's repaired where the fault was made, and goes back to where it had got to.
 - A missing piece that's found keeps its work. A recut one is out of hand until it arrives, and then starts again, while the parts that it was joined to keep their own work and wait at the join.
 - A garment can't be written off. It stays unfinished until its pieces are found or recut.
 
@@ -44,10 +42,15 @@
 - It plays the line forward from now, with everyone staying where they are, and nothing more being cut or found. Each station starts afresh on what's waiting, takes bundles as they reach it, oldest first in a tie, and passes on together the pieces of a bundle that are in the same state. Its trainees share the work evenly, and a repair takes as long as sewing.
 - A station runs out when it first has nothing to sew. One that already has nothing shows 0 seconds, and isn't `next_to_run_out`.
 - Its holdup is the operation where the next work to reach it spends longest, following the piece that comes last at each join. If none will reach it, that's an operation with no trainees, or a part that's missing or being recut if all of its remaining work is short of one. If it has sewn all that's cut, it has none.
+- Moves go by the work that's waiting now. So a holdup that gets its work in a second has nobody suggested for it yet, and a station that gets work in a second can lose its only trainee as idle.
 - Each holdup that has work waiting gets at most one move, starting with the one that starves a station soonest. Any other operation that has work and no trainees comes after those.
 - A free trainee is suggested first, then one whose station has no work, and then one whose station would still be faster without them than the holdup is now. A tie goes to the one with the fewest approvals on that line, and then to the oldest account.
 - Nobody is suggested who is out of the hall, as a new trainee is until they're placed, or who is placed on another line. An approval is for one operation of one line.
 - A suggestion moves nobody. The supervisor does that, by placing the trainee.
 
 **Accounts**
-- An account's name may be blank, or the same as another's, and can't be changed.
+- A new account's name can't be blank, by the same rule as a line's, but one that was saved blank stays so. A name may be the same as another's, and can't be changed.
+- An account is closed for good. Its token gets 401, even on a repeat of an earlier request, and asking for a new one gets 409. Closing it again gets 204.
+- A supervisor may close any account but the admin's, including their own.
+- A closed trainee has left the hall. They aren't listed among the trainees or counted at a station, and the routes for places and approvals answer 404 for them.
+- All that a closed account scanned or reported still counts, and its events keep their `account_id`.
