@@ -19,6 +19,11 @@ pub fn admin() -> TestClient { with_token("admin", admin_token) }
 
 pub data Person { id: Int, client: TestClient }
 
+// An empty key leaves the header out.
+pub fn Person.with_key(self, key: Str) -> Person {
+  Person { id: @id, client: @client.with_header("idempotency-key", key) }
+}
+
 pub fn add_person(name: Str, role: Str = "trainee") -> Person {
   account = json.object().text("name", name).text("role", role).finish()
   id = admin().post("/accounts", account).int_at("id")

@@ -9,8 +9,8 @@ import server/scenarios { Reply, anonymous, kill, start }
 import server/test_db
 import ./access { Role }
 import ./hall {
-  Person, add_person, add_shirt_line, admin, approve, attach_collar, collar, cut_bundle, hem, place,
-  run_collar, set_sleeves, sleeve,
+  Person, ScanBody, add_person, add_shirt_line, admin, approve, attach_collar, collar, cut_bundle,
+  hem, place, run_collar, set_sleeves, sleeve,
 }
 import ./shift
 
@@ -228,7 +228,7 @@ test "an accepted scan outlasts a kill" {
 test "a retried scan counts once, whatever fails" {
   set_time_limit(5m)
   with_shirts(ann => {
-    scanner = Person { ..ann, client: ann.client.with_header("idempotency-key", "k") }
+    scanner = ann.with_key("k")
     _ = simulate(() => scanner.scan(1, hem))
     expect scanner.scan(1, hem).json_at("pieces") == "[1,2,3]"
     expect admin().get("/bundles/1/events").int_at("items.size") == 1
@@ -239,13 +239,69 @@ test "a retried scan counts once, whatever fails" {
 test "a late repeat of a scan doesn't finish what has come since" {
   with_shirts(ann => {
     ida = add_person("ida", "inspector")
-    scanner = Person { ..ann, client: ann.client.with_header("idempotency-key", "k") }
+    scanner = ann.with_key("k")
     _ = ann.scan(1, hem)
     _ = ida.send_back(1, hem, [2])
     first = scanner.scan(1, hem, repair: true)
     expect ida.send_back(1, hem, [2, 3]).status() == 201
     expect scanner.scan(1, hem, repair: true).body == first.body
     expect admin().get("/bundles/1").json_at("operations.0.sent_back") == "[2,3]"
+  })
+}
+
+// The id of "hem" on README.md's line, which has no collars.
+const plain_hem = 3
+
+// Runs a scene with that line, a bundle of ten, a trainee and an inspector.
+fn with_plain_shirts(scene: fn(Person, Person)) {
+  with_server(() => {
+    _ = admin().post(
+      "/lines",
+      """
+        \{"name": "shirts", "parts": ["sleeve", "body"], "operations": [
+          \{"name": "hem", "seconds": 60, "takes": ["sleeve"]},
+          \{"name": "set sleeves", "seconds": 30, "takes": ["hem", "body"]}]}
+        """,
+    )
+    _ = cut_bundle(10)
+    scene(add_person("ann"), add_person("ida", "inspector"))
+  })
+}
+
+fn Person.scan_hem(self, key: Str, pieces: List<Int>? = none, repair: Bool = false) -> Reply {
+  sent = ScanBody { operation_id: plain_hem, tickets: ["1-1"], pieces, repair }
+  @with_key(key).client.post("/scans", json.encode(sent))
+}
+
+fn at_hem(pile: Str) -> Int { admin().get("/lines/1/piles").int_at("operations.0.{pile}") }
+
+test "a scan with no key is refused, whoever sends it, and a report isn't" {
+  with_plain_shirts((ann, ida) => {
+    for person in [ann, ida, Person { id: 1, client: admin() }] {
+      refused = person.scan_hem("")
+      expect refused.status() == 400 and refused.text_at("code") == "key_required"
+    }
+
+    expect at_hem("ready") == 10 and at_hem("output") == 0
+    expect admin().get("/bundles/1/events").json_at("items") == "[]"
+    expect ann.report("missing", 1, sleeve, [7]).status() == 201
+  })
+}
+
+test "a sleeve that's found isn't hemmed by a repeat of an earlier scan" {
+  with_plain_shirts((ann, ida) => {
+    _ = ann.report("missing", 1, sleeve, [7])
+    first = ann.scan_hem("A")
+    expect first.status() == 201 and first.json_at("pieces") == "[1,2,3,4,5,6,8,9,10]"
+    expect ida.report("arrivals", 1, sleeve, [7]).status() == 201
+
+    _ = ann.scan_hem("")
+    repeat = ann.scan_hem("A")
+    expect repeat.status() == 201 and repeat.body == first.body
+    expect at_hem("ready") == 1 and at_hem("output") == 9
+
+    next = ann.scan_hem("B")
+    expect next.status() == 201 and next.json_at("pieces") == "[7]" and at_hem("output") == 10
   })
 }
 
