@@ -1,4 +1,5 @@
 // Helpers for the tests that run the real server beside an empty database.
+import codec
 import json
 import keys { FakeKeys }
 import server/scenarios { Reply, TestClient, as_user }
@@ -18,6 +19,8 @@ pub fn with_token(name: Str, token: Str) -> TestClient {
 pub fn admin() -> TestClient { with_token("admin", admin_token) }
 
 pub data Person { id: Int, client: TestClient }
+
+pub fn new_key() -> Text { codec.hex(Random.bytes(16)) }
 
 // An empty key leaves the header out.
 pub fn Person.with_key(self, key: Str) -> Person {

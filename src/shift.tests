@@ -17,6 +17,7 @@ data Shift {
   lines: List<Line> = [],
   bundles: List<Bundle> = [],
   trainees: List<Trainee> = [],
+  accepted: List<AcceptedScan> = [],
 }
 
 fn shirts() -> Line {
@@ -49,6 +50,7 @@ pub fn run(seed: u64) {
   for _ in 0..60 {
     index = shift.rng.below(shift.bundles.size)
     shift.take_step(index)
+    shift.repeat_scan()
     shift.supervise(shift.line_of(index))
     shift.compare(shift.bundles[index].line_id)
   }
@@ -175,6 +177,7 @@ fn Shift.agree(
 // ## Scans
 
 data Ticket { bundle: Int, part: Int }
+data AcceptedScan { scanner: Person, sent: Text, answer: Text }
 
 fn Shift.scan(
   edit self,
@@ -199,7 +202,7 @@ fn Shift.scan(
     repair,
   }
 
-  reply = @inspector.client.post("/scans", json.encode(sent))
+  reply = @send_scan(json.encode(sent))
   if ticket_mistake(line, at, tickets) is some(code) {
     expect reply.status() == 409 and reply.text_at("code") == code
   } else {
@@ -209,6 +212,32 @@ fn Shift.scan(
       garment.sew(at.id)
     })
   }
+}
+
+// Some scanners send a key only when they're asked for one.
+fn Shift.send_scan(edit self, sent: Str) -> Reply {
+  if @rng.below(4) == 0 {
+    reply = @send_from(copy @inspector, sent)
+    if not reply.contains("key_required") { return reply }
+  }
+
+  @send_from(@inspector.with_key(hall.new_key()), sent)
+}
+
+fn Shift.send_from(edit self, take scanner: Person, sent: Str) -> Reply {
+  reply = scanner.client.post("/scans", sent)
+  if reply.status() == 201 {
+    @accepted.push(AcceptedScan { scanner, sent, answer: reply.body })
+  }
+
+  reply
+}
+
+// Any scan that was accepted may come again, whatever has happened since. The model isn't told.
+fn Shift.repeat_scan(edit self) {
+  first = @pick(@accepted)
+  repeat = first.scanner.client.post("/scans", first.sent)
+  expect repeat.status() == 201 and repeat.body == first.answer
 }
 
 // Leaves out, repeats, swaps or adds a ticket. Some of those still make a good scan.
