@@ -1,8 +1,5 @@
 # Notes
 
-## Open questions about the spec
-- **Is a scan that comes again with no `Idempotency-Key` a repeat?** Here it's a new scan, since nothing tells the two apart. It never counts a piece twice, but it does finish any that have become ready, or for a repair been sent back, since the first. So a piece can be shown as sewn or repaired when nobody did it. Requiring the key would stop a scanner's retries from doing that, and requiring `pieces` would stop most stray second scans, but either would turn away scanners that don't send it.
-
 ## What must always hold
 1. Parts are joined only with parts cut for the same bundle.
 2. Only complete, sound sets count as ready to join.
@@ -10,7 +7,7 @@
 4. Finished garments never outnumber their scarcest part.
 5. A trainee is suggested only for an operation they have been approved to do.
 6. A suggested move never leaves waiting work with nobody to sew it.
-7. A scan that was accepted is never lost, and one that's sent again within a day, with the same `Idempotency-Key`, counts once.
+7. Every accepted scan has an `Idempotency-Key`, is never lost, and counts once however often it is sent with that key within a day.
 8. A bundle keeps as many garments as were cut, each with a mark for every stage of its line.
 9. The piles, a bundle's view and the list of bundles agree on which garments are finished.
 10. An account has at most one token that works. The admin's is `ADMIN_TOKEN`.
@@ -29,6 +26,7 @@
 - Sets match by piece number, so sleeve 3 only joins body 3. If sleeve 3 and collar 5 are both missing, two garments wait.
 - A scan needs a ticket for each input of its operation, all from one bundle. Where an input is several parts that were joined earlier, any one of their tickets will do. A repair needs the same tickets as sewing did.
 - With no `pieces`, a scan finishes every piece that's ready, and is refused if none is. It finishes repairs only with `"repair": true`, and then nothing else.
+- A key belongs to the account that sent it, and gets 409 `key_reused` on a different request. A scan that was refused doesn't use up its key, so it's tried afresh if it comes again.
 - A scan or a report that's wrong for any of its pieces changes none of them.
 - Anyone may scan at any operation, and doing so doesn't change their place.
 - A trainee may work at an operation before being approved for it. Approval only limits who is suggested.

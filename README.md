@@ -11,14 +11,14 @@ Build it with `stet build`, which writes tmp/main. Give it an empty Postgres dat
 
 `ADMIN_TOKEN` signs in the first supervisor, who is account 1. To replace it, restart with another. This sets up a line, cuts a bundle, and scans all but one of its sleeves:
 
-    hall() { curl -s -X "$1" "127.0.0.1:8080$2" -H "Authorization: Bearer $ADMIN_TOKEN" ${3:+--json "$3"}; echo; }
+    hall() { curl -s -X "$1" "127.0.0.1:8080$2" -H "Authorization: Bearer $ADMIN_TOKEN" ${3:+--json "$3"} "${@:4}"; echo; }
 
     hall POST /lines '{"name": "shirts", "parts": ["sleeve", "body"], "operations": [
       {"name": "hem", "seconds": 60, "takes": ["sleeve"]},
       {"name": "set sleeves", "seconds": 30, "takes": ["hem", "body"]}]}'
     hall POST /lines/1/bundles '{"size": 10}'
     hall POST /bundles/1/missing '{"part_id": 1, "pieces": [7]}'
-    hall POST /scans '{"operation_id": 3, "tickets": ["1-1"]}'
+    hall POST /scans '{"operation_id": 3, "tickets": ["1-1"]}' -H "Idempotency-Key: $(openssl rand -hex 16)"
     hall GET /lines/1/piles
 
 Nine sets are ready at "set sleeves", and one body is unmatched. Now cut another bundle, put Ann at the join, and leave Bo free:
@@ -34,11 +34,13 @@ Nine sets are ready at "set sleeves", and one body is unmatched. Now cut another
 Ann runs out in 270 seconds, held up by "hem", and the suggested move is to send Bo there.
 
 ## Routes
-A supervisor may do all that an inspector may, and an inspector all that a trainee may. A write that's sent again within a day, with the same `Idempotency-Key` header, gets the first reply, so a scanner should send one. A list comes in pages: pass its `next` as `?after=`. A refusal is `{"error": …}`, often with a `code`.
+A supervisor may do all that an inspector may, and an inspector all that a trainee may. A list comes in pages: pass its `next` as `?after=`. A refusal is `{"error": …}`, often with a `code`.
+
+A write that's sent again within a day, with the same `Idempotency-Key` header, gets the first reply. Every scan needs that header, or it gets 400 `key_required`, and other writes may leave it out. A scan with a new key, or one that comes again after more than a day, is a new scan. So a scanner should make a random key for each scan, keep it for that scan's retries, and give up on them within a day.
 
 | Route | Who | What it does |
 |-|-|-|
-| `POST /scans` | trainee | Finishes an operation on a bundle: `operation_id`, `tickets`, and optionally `pieces` and `"repair": true` |
+| `POST /scans` | trainee | Finishes an operation on a bundle: `operation_id`, `tickets`, and optionally `pieces` and `"repair": true`. It needs an `Idempotency-Key` |
 | `POST /bundles/:id/missing` | trainee | Reports pieces missing: `part_id`, `pieces`, and optionally `note`. If a garment is finished, it takes an inspector |
 | `POST /bundles/:id/recuts` | inspector | Orders pieces recut, with the same fields |
 | `POST /bundles/:id/arrivals` | inspector | Reports that pieces were found, or have been recut, with the same fields |
@@ -79,10 +81,11 @@ It refuses any change that would break one of these, whichever route or program 
 - No token is stored for account 1.
 
 ### Only tested
-- Loading and saving rows, and writing replies. Random shifts run on both the server and a plain model, with the shirt line beside a drawn one of up to four parts and six operations. They have scans with right and wrong tickets, faults, approvals and places. After each step, the whole of the piles, the faults, each bundle's view, its count of finished garments and the outlook are compared.
+- Loading and saving rows, and writing replies. Random shifts run on both the server and a plain model, with the shirt line beside a drawn one of up to four parts and six operations. They have scans with right and wrong tickets, late repeats of earlier scans, faults, approvals and places. After each step, the whole of the piles, the faults, each bundle's view, its count of finished garments and the outlook are compared.
 - The forecast's times and holdups, which are compared with running drawn lines second by second, from any state of their pieces.
 - Which holdup is served first, who is picked and the reason that's given, on examples and against the model.
 - Setting up a line and the history of events, on examples.
 - That each account has just its latest token, with every kind of account asking for every other's.
+- That a scan needs a key, and counts once for a day.
 - Roles, scans that race with each other or with a recut or a deletion, and retries through crashes and lost replies.
 - The largest line on the built server, whose outlook takes about 0.3 s.

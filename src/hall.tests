@@ -71,6 +71,11 @@ pub data ScanBody is json.Json {
   repair: Bool,
 }
 
+// Unless it's given a key, each scan has a new one.
+pub fn Person.post_scan(self, sent: Str, key: Str? = none) -> Reply {
+  @with_key(key else new_key()).client.post("/scans", sent)
+}
+
 // Scans the tickets that an operation of the shirt line needs.
 pub fn Person.scan(
   self,
@@ -78,6 +83,7 @@ pub fn Person.scan(
   operation_id: Int,
   pieces: List<Int>? = none,
   repair: Bool = false,
+  key: Str? = none,
 ) -> Reply {
   parts: List<Int> = match operation_id {
     hall.hem => [sleeve]
@@ -87,7 +93,7 @@ pub fn Person.scan(
   }
 
   tickets = parts.map(part => "{bundle}-{part}")
-  @client.post("/scans", json.encode(ScanBody { operation_id, tickets, pieces, repair }))
+  @post_scan(json.encode(ScanBody { operation_id, tickets, pieces, repair }), key)
 }
 
 pub fn Person.send_back(self, bundle: Int, operation_id: Int, pieces: List<Int>) -> Reply {

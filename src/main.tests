@@ -5,7 +5,7 @@ import tasks
 import server/access_test { Customer }
 import server/db { Schema }
 import server/request_search
-import server/scenarios { Reply, anonymous, kill, start }
+import server/scenarios { Reply, anonymous, kill, start, wait }
 import server/test_db
 import ./access { Role }
 import ./hall {
@@ -178,7 +178,7 @@ test "a join needs a ticket for each input, all from one bundle" {
       (`["1-1","1-1"]`, "ticket_needed"),
       (`["1-1","1-2","1-3"]`, "wrong_part"),
     ] {
-      reply = ann.client.post("/scans", `{"operation_id":6,"tickets":` + tickets + `}`)
+      reply = ann.post_scan(`{"operation_id":6,"tickets":` + tickets + `}`)
       expect reply.status() == 409 and reply.text_at("code") == code
     }
 
@@ -195,7 +195,7 @@ test "a scan of what doesn't exist is refused" {
       `{"operation_id":11,"tickets":["1-1"]}`,  // the other line's operation
       `{"operation_id":4,"tickets":["1-8"]}`,   // the other line's part
     ] {
-      expect ann.client.post("/scans", scan).status() == 404
+      expect ann.post_scan(scan).status() == 404
     }
 
     bad_lists: List<List<Int>> = [[], [0], [1, 4], [2, 2]]
@@ -228,9 +228,8 @@ test "an accepted scan outlasts a kill" {
 test "a retried scan counts once, whatever fails" {
   set_time_limit(5m)
   with_shirts(ann => {
-    scanner = ann.with_key("k")
-    _ = simulate(() => scanner.scan(1, hem))
-    expect scanner.scan(1, hem).json_at("pieces") == "[1,2,3]"
+    _ = simulate(() => ann.scan(1, hem, key: "k"))
+    expect ann.scan(1, hem, key: "k").json_at("pieces") == "[1,2,3]"
     expect admin().get("/bundles/1/events").int_at("items.size") == 1
     expect admin().get("/bundles/1").json_at("operations.0.done") == "[1,2,3]"
   })
@@ -239,12 +238,11 @@ test "a retried scan counts once, whatever fails" {
 test "a late repeat of a scan doesn't finish what has come since" {
   with_shirts(ann => {
     ida = add_person("ida", "inspector")
-    scanner = ann.with_key("k")
     _ = ann.scan(1, hem)
     _ = ida.send_back(1, hem, [2])
-    first = scanner.scan(1, hem, repair: true)
+    first = ann.scan(1, hem, repair: true, key: "k")
     expect ida.send_back(1, hem, [2, 3]).status() == 201
-    expect scanner.scan(1, hem, repair: true).body == first.body
+    expect ann.scan(1, hem, repair: true, key: "k").body == first.body
     expect admin().get("/bundles/1").json_at("operations.0.sent_back") == "[2,3]"
   })
 }
@@ -270,7 +268,7 @@ fn with_plain_shirts(scene: fn(Person, Person)) {
 
 fn Person.scan_hem(self, key: Str, pieces: List<Int>? = none, repair: Bool = false) -> Reply {
   sent = ScanBody { operation_id: plain_hem, tickets: ["1-1"], pieces, repair }
-  @with_key(key).client.post("/scans", json.encode(sent))
+  @post_scan(json.encode(sent), key)
 }
 
 fn at_hem(pile: Str) -> Int { admin().get("/lines/1/piles").int_at("operations.0.{pile}") }
@@ -302,6 +300,40 @@ test "a sleeve that's found isn't hemmed by a repeat of an earlier scan" {
 
     next = ann.scan_hem("B")
     expect next.status() == 201 and next.json_at("pieces") == "[7]" and at_hem("output") == 10
+  })
+}
+
+test "a key lasts a day, through a restart, and is for one scan by one account" {
+  with_plain_shirts((ann, ida) => {
+    _ = ann.report("missing", 1, sleeve, [7, 8])
+    first = ann.scan_hem("A")
+    _ = ida.report("arrivals", 1, sleeve, [7, 8])
+    kill()
+    start([])
+
+    wait(24h - 1m)
+    expect ann.scan_hem("A").body == first.body and at_hem("output") == 8
+    expect ann.scan_hem("A", [7]).text_at("code") == "key_reused"
+    expect ida.scan_hem("A", [8]).status() == 201
+
+    wait(2m)
+    expect ann.scan_hem("A").json_at("pieces") == "[7]"
+  })
+}
+
+test "a scan that was refused is tried afresh when it comes again" {
+  with_shirts(ann => {
+    expect ann.scan(1, set_sleeves, key: "k").text_at("code") == "nothing_waiting"
+    _ = ann.scan(1, hem)
+    expect ann.scan(1, set_sleeves, key: "k").json_at("pieces") == "[1,2,3]"
+  })
+}
+
+test "copies of a scan that come at once all get one reply" {
+  with_plain_shirts((ann, _) => {
+    replies = tasks.map_index(4, _ => ann.scan_hem("A"))
+    expect replies.all(reply => reply.status() == 201 and reply.body == replies[0].body)
+    expect admin().get("/bundles/1/events").int_at("items.size") == 1
   })
 }
 
@@ -697,7 +729,8 @@ test "a hall that was in use before the database had rules carries on" {
     "insert into garment values (1, 1, 1, 'dd'), (1, 1, 2, 'du')",
   ]
   test_db.run(main, database.Migrations.steps[..7], inserts: in_use, () => {
-    expect admin().post("/scans", `{"operation_id":2,"tickets":["1-1"]}`).json_at("pieces") == "[2]"
+    expect add_person("ann").post_scan(`{"operation_id":2,"tickets":["1-1"]}`).json_at("pieces")
+      == "[2]"
     expect finished_in(1) == "[1,2]"
     expect refuser_of(["delete from event"]) == "event_is_never_deleted"
   })
@@ -720,7 +753,7 @@ fn set_up_line(name: Str) -> Customer {
   _ = approve(ann, operation_id)
   _ = place(ann, operation_id)
   scan = json.object().put("operation_id", operation_id).put("tickets", ["{bundle}-{part_id}"])
-  _ = ann.client.post("/scans", scan.finish())
+  _ = ann.post_scan(scan.finish())
   _ = ida.send_back(bundle, operation_id, [1])
   for kind in ["missing", "recuts", "arrivals", "missing"] {
     _ = ida.report(kind, bundle, part_id, [2])

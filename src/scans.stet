@@ -11,7 +11,10 @@ import ./garment { Action }
 import ./lines { Line }
 import ./ticket { Ticket }
 
-pub fn add_routes(edit router: http.Router<Text>) { router.change("POST /scans", scan) }
+pub fn add_routes(edit router: http.Router<Text>) {
+  // Only its key tells a repeat from a new scan, which would finish whatever has come since.
+  router.change("POST /scans", scan, key: :required)
+}
 
 type Tickets = List<Ticket> where 1 <= it.size <= 50
 

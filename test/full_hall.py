@@ -1,14 +1,16 @@
 #!/usr/bin/env python3
 """Runs the built server on the largest line that it allows, with many scanners at once."""
-import json, os, subprocess, time, urllib.error, urllib.request
+import json, os, subprocess, time, urllib.error, urllib.request, uuid
 from concurrent.futures import ThreadPoolExecutor
 
 TOKEN = "the-admin-token-for-this-script"
 PARTS, OPERATIONS, BUNDLES, SIZE = 50, 150, 100, 200
 
 
-def call(method, path, body=None):
+def call(method, path, body=None, key=None):
     headers = {"authorization": f"Bearer {TOKEN}", "content-type": "application/json"}
+    if key:
+        headers["idempotency-key"] = key
     data = None if body is None else json.dumps(body).encode()
     request = urllib.request.Request(os.environ["URL"] + path, data, headers, method=method)
     try:
@@ -59,7 +61,8 @@ def add_line():
 
 def scan(bundle, operation, parts, **more):
     tickets = [part["ticket"] for part in bundle["parts"][parts]]
-    return call("POST", "/scans", {"operation_id": bundle["operations"][operation]["id"], "tickets": tickets, **more})
+    sent = {"operation_id": bundle["operations"][operation]["id"], "tickets": tickets, **more}
+    return call("POST", "/scans", sent, key=str(uuid.uuid4()))
 
 
 def check_hall():
