@@ -396,6 +396,25 @@ test "a piece that's sent back isn't finished until a scan says that it's repair
   })
 }
 
+test "a repair passes only the pieces that it names, and only once" {
+  with_plain_shirts((ann, ida) => {
+    _ = ann.scan_hem("A")
+    for piece in [3, 5] { _ = ida.send_back(1, plain_hem, [piece]) }
+    unnamed = ann.scan_hem("B", repair: true)
+    expect at_hem("sent_back") == 2 and at_hem("output") == 8
+    expect unnamed.status() == 400
+
+    first = ann.scan_hem("C", [3], repair: true)
+    expect first.status() == 201 and at_hem("sent_back") == 1 and at_hem("output") == 9
+    expect admin().get("/lines/1/faults").int_at("items.0.piece") == 5
+
+    _ = ida.send_back(1, plain_hem, [3])
+    repeat = ann.scan_hem("C", [3], repair: true)
+    expect repeat.status() == 201 and repeat.body == first.body
+    expect at_hem("sent_back") == 2 and at_hem("output") == 8
+  })
+}
+
 test "a missing piece holds up its garment until it's recut and sewn" {
   with_shirts(ann => {
     ida = add_person("ida", "inspector")
