@@ -34,6 +34,15 @@ claim before events.record(_, _, bundle, position, action, _, _) inside db.chang
   }
 }
 
+// No route records a repair of any pieces but those that a scan named in the same request.
+claim before events.record(_, _, _, _, action, pieces, _) inside http.run_route {
+  if action == :repair {
+    any http.has_read<scans.Scan>(_, _, sent) returned _ {
+      sent.repair and sent.pieces is some(named) and named == pieces
+    }
+  }
+}
+
 // A route only changes a bundle that it has locked and loaded in the same transaction, so it can't
 // write stale marks over someone else's scan.
 claim before events.record(_, _, bundle, _, _, _, _) inside db.change {

@@ -20,7 +20,7 @@ type Tickets = List<Ticket> where 1 <= it.size <= 50
 
 // With no `pieces`, a scan finishes all that are ready. It only finishes repairs if it says so, or
 // a stray second scan would pass a faulty piece.
-data Scan is Json {
+pub data Scan is Json {
   operation_id: Int,
   tickets: Tickets,
   pieces: Pieces? = none,
