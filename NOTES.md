@@ -12,7 +12,8 @@
 9. The piles, a bundle's view and the list of bundles agree on which garments are finished.
 10. An account has at most one token that works. The admin's is `ADMIN_TOKEN`.
 11. Nothing that a trainee does makes a finished garment unfinished.
-12. A closed account can do nothing, and is never suggested. The admin is never shut out.
+12. A piece counts as repaired only when a scan has named it.
+13. A closed account can do nothing, and is never suggested. The admin is never shut out.
 
 ## Other rules
 **Lines**
@@ -25,7 +26,7 @@
 **Scans and faults**
 - Sets match by piece number, so sleeve 3 only joins body 3. If sleeve 3 and collar 5 are both missing, two garments wait.
 - A scan needs a ticket for each input of its operation, all from one bundle. Where an input is several parts that were joined earlier, any one of their tickets will do. A repair needs the same tickets as sewing did.
-- With no `pieces`, a scan finishes every piece that's ready, and is refused if none is. It finishes repairs only with `"repair": true`, and then nothing else.
+- With no `pieces`, a scan finishes every piece that's ready, and is refused if none is. It finishes repairs only with `"repair": true`, and then nothing else. A repair with no `pieces` gets 400.
 - A key belongs to the account that sent it, and gets 409 `key_reused` on a different request. A scan that was refused doesn't use up its key, so it's tried afresh if it comes again.
 - A scan or a report that's wrong for any of its pieces changes none of them.
 - Anyone may scan at any operation, and doing so doesn't change their place.

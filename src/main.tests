@@ -240,9 +240,9 @@ test "a late repeat of a scan doesn't finish what has come since" {
     ida = add_person("ida", "inspector")
     _ = ann.scan(1, hem)
     _ = ida.send_back(1, hem, [2])
-    first = ann.scan(1, hem, repair: true, key: "k")
+    first = ann.scan(1, hem, [2], repair: true, key: "k")
     expect ida.send_back(1, hem, [2, 3]).status() == 201
-    expect ann.scan(1, hem, repair: true, key: "k").body == first.body
+    expect ann.scan(1, hem, [2], repair: true, key: "k").body == first.body
     expect admin().get("/bundles/1").json_at("operations.0.sent_back") == "[2,3]"
   })
 }
@@ -390,8 +390,8 @@ test "a piece that's sent back isn't finished until a scan says that it's repair
     expect ida.client.post("/bundles/1/rework", rework).text_at("note") == "skipped stitches"
     expect finished_in(1) == "[1,3]"
     expect ann.scan(1, hem).text_at("code") == "nothing_waiting"
-    expect ann.scan(1, hem, repair: true).json_at("pieces") == "[2]"
-    expect ann.scan(1, hem, repair: true).text_at("code") == "nothing_waiting"
+    expect ann.scan(1, hem, [2], repair: true).json_at("pieces") == "[2]"
+    expect ann.scan(1, hem, [2], repair: true).text_at("code") == "wrong_state"
     expect finished_in(1) == "[1,2,3]"
   })
 }
@@ -403,6 +403,11 @@ test "a repair passes only the pieces that it names, and only once" {
     unnamed = ann.scan_hem("B", repair: true)
     expect at_hem("sent_back") == 2 and at_hem("output") == 8
     expect unnamed.status() == 400
+    expect unnamed.text_at("error") == "pieces: a repair has to name them"
+    expect ann.scan_hem("B", [], repair: true).status() == 400
+    expect ann.post_scan(`{"operation_id":3,"tickets":["1-1"],"repair":true,"pieces":null}`)
+        .status()
+      == 400
 
     first = ann.scan_hem("C", [3], repair: true)
     expect first.status() == 201 and at_hem("sent_back") == 1 and at_hem("output") == 9
@@ -498,7 +503,7 @@ test "a piece that's repaired again and again is output once" {
       _ = admin().post("/bundles/1/rework", `{"operation_id":4,"pieces":[2]}`)
       during = admin().get("/lines/1/piles")
       expect during.int_at("operations.0.output") == 2 and during.int_at("finished") == 2
-      _ = ann.scan(1, hem, repair: true)
+      _ = ann.scan(1, hem, [2], repair: true)
       expect admin().get("/lines/1/piles").body == before.body
     }
   })

@@ -18,8 +18,8 @@ pub fn add_routes(edit router: http.Router<Text>) {
 
 type Tickets = List<Ticket> where 1 <= it.size <= 50
 
-// With no `pieces`, a scan finishes all that are ready. It only finishes repairs if it says so, or
-// a stray second scan would pass a faulty piece.
+// With no `pieces`, a scan finishes all that are ready. It only finishes repairs if it says so and
+// names them, or it could pass a faulty piece that its trainee never saw.
 pub data Scan is Json {
   operation_id: Int,
   tickets: Tickets,
@@ -28,6 +28,10 @@ pub data Scan is Json {
 }
 
 fn scan(worker: Worker, edit tx: Tx, sent: Scan) -> Created<Event> {
+  if sent.repair and sent.pieces is none {
+    fail error.with_field(error.bad_request("a repair has to name them"), "pieces")
+  }
+
   bundle_id = ticket.common_bundle(sent.tickets)
     else fail error.conflict("those parts were cut for different bundles", code: "mixed_bundles")
   bundle = bundles.load_to_change(edit tx, worker, bundle_id)
@@ -35,7 +39,7 @@ fn scan(worker: Worker, edit tx: Tx, sent: Scan) -> Created<Event> {
   check_tickets(bundle.line, position, sent.tickets)
 
   action: Action = if sent.repair { :repair } else { :sew }
-  pieces = sent.pieces else waiting_pieces(bundle, position, action)
+  pieces = sent.pieces else ready_pieces(bundle, position)
   if pieces.is_empty() {
     fail error.conflict("none of that bundle is waiting there", code: "nothing_waiting")
   }
@@ -75,8 +79,8 @@ fn check_tickets(line: Line, operation: Size, tickets: [Ticket]) {
   }
 }
 
-fn waiting_pieces(bundle: Bundle, operation: Size, action: Action) -> List<Int> {
+fn ready_pieces(bundle: Bundle, operation: Size) -> List<Int> {
   bundle.pieces_where(index => {
-    garment.refusal(bundle.line.flow, bundle.garments[index], action, operation) is none
+    garment.refusal(bundle.line.flow, bundle.garments[index], :sew, operation) is none
   })
 }

@@ -112,10 +112,15 @@ fn Shift.take_step(edit self, index: Size) {
       if later.id >= at.id { @scan(index, later) }
     }
     :scan_pieces => @scan(index, at, pieces, repair: @rng.below(4) == 0)
-    :scan_repairs => @scan(index, at, repair: true)
+    :scan_repairs => {
+      @scan(index, at, repair: true)
+      @scan(index, at, repairable(bundle, at) else pieces, repair: true)
+    }
     :scan_odd_tickets => for later in line.operations {
       if later.id >= at.id {
-        @scan(index, later, repair: @rng.below(4) == 0, is_careless: true)
+        repair = @rng.below(4) == 0
+        named: List<Int>? = if repair { repairable(bundle, later) else pieces } else { none }
+        @scan(index, later, named, repair, is_careless: true)
       }
     }
     :send_back => @agree(
@@ -149,6 +154,11 @@ fn Shift.take_step(edit self, index: Size) {
       )
     }
   }
+}
+
+fn repairable(bundle: Bundle, at: Stage) -> List<Int>? {
+  pieces = bundle.pieces_where(garment => garment.faulty.has(at.id) and garment.is_waiting(at.id))
+  if pieces.is_empty() { none } else { pieces }
 }
 
 // Does the work on all of the model's `pieces` or on none, and expects that the server did too.
@@ -203,7 +213,9 @@ fn Shift.scan(
   }
 
   reply = @send_scan(json.encode(sent))
-  if ticket_mistake(line, at, tickets) is some(code) {
+  if repair and pieces is none {
+    expect reply.status() == 400
+  } else if ticket_mistake(line, at, tickets) is some(code) {
     expect reply.status() == 409 and reply.text_at("code") == code
   } else {
     @agree(reply, index, pieces, garment => if repair {
