@@ -56,6 +56,7 @@ A write that's sent again within a day, with the same `Idempotency-Key` header, 
 | `DELETE /bundles/:id` | supervisor | Removes a bundle that nothing has been reported about |
 | `POST /accounts` | supervisor | Adds a person: `name`, and a `role` of trainee, inspector or supervisor |
 | `POST /accounts/:id/token` | supervisor | Returns a new bearer token for them, which ends their last one. It refuses account 1, whose token is `ADMIN_TOKEN` |
+| `DELETE /accounts/:id` | supervisor | Closes an account for good. It refuses account 1 |
 | `GET /trainees` | supervisor | Each trainee's place and approvals |
 | `PUT`, `DELETE /trainees/:id/approvals/:operation_id` | supervisor | Gives or withdraws an approval |
 | `PUT`, `DELETE /trainees/:id/place` | supervisor | Puts a trainee at an `operation_id`, or leaves them free without one. `DELETE` says that they've left the hall |
@@ -79,7 +80,8 @@ It refuses any change that would break one of these, whichever route or program 
 - A garment starts newly cut, and keeps a mark for each stage of its line. Garments that were saved before this rule was added weren't checked again.
 - A stage is never moved, given another id or deleted, and none is added to a line that has a bundle.
 - An event is never changed or deleted, and a bundle that has one is never deleted.
-- No token is stored for account 1.
+- No token is stored for account 1, or for a closed account.
+- Account 1 is never marked closed, and no update reopens one that is.
 
 ### Only tested
 - Loading and saving rows, and writing replies. Random shifts run on both the server and a plain model, with the shirt line beside a drawn one of up to four parts and six operations. They have scans with right and wrong tickets, late repeats of earlier scans, faults, approvals and places. After each step, the whole of the piles, the faults, each bundle's view, its count of finished garments and the outlook are compared.

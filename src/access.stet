@@ -49,15 +49,21 @@ pub fn may_undo_finished(worker: Worker) -> Bool { worker.role >= Int(Role.inspe
 
 // ## Tables
 
+// A closed account is left out of signing in, and of every statement that doesn't ask for it.
 pub type Accounts {}
 
 Accounts is tables.OfMember {
   name = "account"
   member_column = "id"
+  shown_if = "not is_closed"
 }
 
 pub fn accounts(supervisor: Supervisor) -> sql.Writable<Accounts, sql.Everyone> {
   Accounts.whole().for_staff(supervisor)
+}
+
+pub fn accounts_even_if_closed(supervisor: Supervisor) -> sql.Writable<Accounts, sql.Everyone> {
+  Accounts.whole(hidden: :included).for_staff(supervisor)
 }
 
 pub type Lines {}

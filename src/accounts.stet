@@ -1,4 +1,4 @@
-// Supervisors add accounts, and hand out their tokens.
+// Supervisors add accounts, hand out their tokens, and close them.
 import error
 import json { Json }
 import sql { Row }
@@ -11,6 +11,7 @@ import ./access { Role, Supervisor }
 
 pub fn add_routes(edit router: http.Router<Text>) {
   router.change("POST /accounts", add_account)
+  router.change("DELETE /accounts/:id", close_account)
 
   // A token is never stored, so a retry can't be sent the same one. It gets a new one.
   router.change("POST /accounts/:id/token", replace_token, key: :ignored)
@@ -28,10 +29,28 @@ fn add_account(supervisor: Supervisor, edit tx: Tx, new: NewAccount) -> Created<
     """)))
 }
 
+// The row stays, since events refer to it.
+fn close_account(supervisor: Supervisor, edit tx: Tx, id: Int) {
+  if id == access.admin_id {
+    fail error.conflict("the admin's account can't be closed", code: "admin_account")
+  }
+
+  tx.must_change("""
+    update {access.accounts_even_if_closed(supervisor)} set is_closed = true, token_hash = null
+    where id = {id}
+    """)
+  tx.execute("delete from {access.places(supervisor)} where trainee_id = {id}")
+}
+
 // The account's last token stops working.
 fn replace_token(supervisor: Supervisor, edit tx: Tx, id: Int) -> http.Response {
   if id == access.admin_id {
     fail error.conflict("to replace the admin's token, change ADMIN_TOKEN", code: "admin_token")
+  }
+
+  accounts = access.accounts_even_if_closed(supervisor)
+  if error.found(tx.one<Bool>("select is_closed from {accounts} where id = {id}")) {
+    fail error.conflict("that account is closed", code: "account_closed")
   }
 
   token = auth.new_token()

@@ -158,5 +158,21 @@ pub Migrations is db.Schema {
 
     // A part's id is printed on its tickets.
     db_rules.on_update("stage_keeps_its_id", "stage", "new.id = old.id"),
+
+    // An older build would list closed trainees, and let them be placed and suggested.
+    db.step(
+      "add_account_is_closed",
+      """
+        alter table account
+          add column is_closed boolean not null default false,
+          add constraint closed_account_has_no_token check (not is_closed or token_hash is null),
+          add constraint admin_is_never_closed check (id <> 1 or not is_closed)
+        """,
+    ).block_rollback(),
+    db_rules.on_update(
+      "account_is_closed_for_good",
+      "account",
+      "new.is_closed or not old.is_closed",
+    ),
   ]
 }

@@ -34,6 +34,8 @@ pub fn add_person(name: Str, role: Str = "trainee") -> Person {
   Person { id, client: with_token(name, token) }
 }
 
+pub fn close(person: Person) -> Int { admin().delete("/accounts/{person.id}").status() }
+
 // The ids that the stages of a hall's first line get, if that's the shirt line.
 pub const sleeve = 1
 pub const body = 2

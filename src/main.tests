@@ -9,8 +9,8 @@ import server/scenarios { Reply, anonymous, kill, start, wait }
 import server/test_db
 import ./access { Role }
 import ./hall {
-  Person, ScanBody, add_person, add_shirt_line, admin, approve, attach_collar, collar, cut_bundle,
-  hem, place, run_collar, set_sleeves, sleeve,
+  Person, ScanBody, add_person, add_shirt_line, admin, approve, attach_collar, close, collar,
+  cut_bundle, hem, place, run_collar, set_sleeves, sleeve,
 }
 import ./shift
 
@@ -247,8 +247,9 @@ test "a late repeat of a scan doesn't finish what has come since" {
   })
 }
 
-// The id of "hem" on README.md's line, which has no collars.
+// The ids of the operations on README.md's line, which has no collars.
 const plain_hem = 3
+const plain_join = 4
 
 // Runs a scene with that line, a bundle of ten, a trainee and an inspector.
 fn with_plain_shirts(scene: fn(Person, Person)) {
@@ -627,6 +628,70 @@ test "work with nobody at it is a holdup, even if nobody is waiting for it" {
   })
 }
 
+// ## Closed accounts
+
+test "closed trainees have left the hall, and their work still counts" {
+  with_plain_shirts((ann, _) => {
+    bo = add_person("bo")
+    expect ann.scan_hem("D").status() == 201
+    _ = cut_bundle(10)
+    expect place(ann, plain_join) == 204
+      and place(bo, none) == 204
+      and approve(bo, plain_hem) == 204
+    before = outlook()
+    expect before.int_at("stations.0.runs_out_in_seconds") == 300
+    expect before.int_at("moves.0.trainee.id") == bo.id
+      and before.int_at("moves.0.to.id") == plain_hem
+
+    expect close(bo) == 204 and outlook().json_at("moves") == "[]"
+    expect close(ann) == 204 and outlook().json_at("stations") == "[]"
+    expect outlook().json_at("unattended")
+      == `[{"id":3,"name":"hem"},{"id":4,"name":"set sleeves"}]`
+    expect at_hem("output") == 10
+    expect admin().get("/bundles/1/events").int_at("items.0.account_id") == ann.id
+    expect ann.scan_hem("D").status() == 401 and ann.client.get("/lines").status() == 401
+
+    expect close(ann) == 204
+    token = admin().post("/accounts/{ann.id}/token", "")
+    expect token.status() == 409 and token.text_at("code") == "account_closed"
+    expect place(ann, plain_hem) == 404 and approve(ann, plain_hem) == 404
+    expect admin().delete("/trainees/{ann.id}/place").status() == 404
+    expect admin().delete("/trainees/{bo.id}/approvals/{plain_hem}").status() == 404
+    expect admin().get("/trainees").json_at("items") == "[]"
+  })
+}
+
+test "a supervisor may close their own account, and not the admin's" {
+  with_server(() => {
+    sue = add_person("sue", "supervisor")
+    tom_id = sue.client.post("/accounts", `{"name":"tom","role":"supervisor"}`).int_at("id")
+    tom = hall.with_token("tom", sue.client.post("/accounts/{tom_id}/token", "").text_at("token"))
+    for client in [sue.client, admin()] {
+      refused = client.delete("/accounts/1")
+      expect refused.status() == 409 and refused.text_at("code") == "admin_account"
+    }
+
+    expect admin().get("/trainees").status() == 200
+    for status in [204, 401] {
+      expect sue.with_key("k").client.delete("/accounts/{sue.id}").status() == status
+    }
+
+    expect sue.client.get("/lines").status() == 401 and tom.get("/trainees").status() == 200
+    expect tom.delete("/accounts/99").status() == 404
+  })
+}
+
+test "trainees and inspectors can't close an account, even their own" {
+  with_server(() => {
+    people = [add_person("ann"), add_person("ida", "inspector")]
+    for asker in people {
+      for id in [1, 2, 3, 99] { expect asker.client.delete("/accounts/{id}").status() == 403 }
+    }
+
+    for person in people { expect person.client.get("/lines").status() == 200 }
+  })
+}
+
 // ## Saved data
 
 // No route sends these statements. Returns the name of the rule that refused them, if one did.
@@ -646,6 +711,7 @@ fn refuser_of(statements: [Sql]) -> Text? {
 test "the database refuses a change that would break a rule" {
   with_shirts(ann => {
     _ = ann.scan(1, hem)
+    _ = close(ann)
     changes: List<(Text, Sql)> = [
       ("bundle_keeps_its_garments", "delete from garment where number = 2"),
       ("bundle_keeps_its_garments", "delete from garment where bundle_id = 2"),
@@ -661,6 +727,9 @@ test "the database refuses a change that would break a rule" {
       ("stage_keeps_its_place", "update stage set seconds = null where name = 'hem'"),
       ("stage_is_never_deleted", "delete from stage where name = 'collar'"),
       ("admin_has_no_stored_token", "update account set token_hash = 'x' where id = 1"),
+      ("admin_is_never_closed", "update account set is_closed = true where id = 1"),
+      ("closed_account_has_no_token", "update account set token_hash = 'x' where id = 2"),
+      ("account_is_closed_for_good", "update account set is_closed = false"),
       ("event_is_never_changed", "update event set pieces = array[1]"),
       ("event_is_never_deleted", "delete from event"),
       ("event_bundle_id_fkey", "delete from bundle where id = 1"),

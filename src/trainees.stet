@@ -53,6 +53,7 @@ fn approve(supervisor: Supervisor, edit tx: Tx, id: Int, operation_id: Int) {
 }
 
 fn withdraw_approval(supervisor: Supervisor, edit tx: Tx, id: Int, operation_id: Int) {
+  check_trainee(edit tx, supervisor, id)
   tx.must_change("""
     delete from {access.approvals(supervisor)}
     where trainee_id = {id} and operation_id = {operation_id}
