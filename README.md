@@ -55,6 +55,7 @@ A write that's sent again within a day, with the same `Idempotency-Key` header, 
 | `POST /lines/:id/bundles` | supervisor | Enters a bundle of `size` garments, and returns a ticket for each part |
 | `DELETE /bundles/:id` | supervisor | Removes a bundle that nothing has been reported about |
 | `POST /accounts` | supervisor | Adds a person: `name`, and a `role` of trainee, inspector or supervisor |
+| `GET /accounts` | supervisor | Every account, oldest first, with its `id`, `name`, `role` and `is_closed` |
 | `POST /accounts/:id/token` | supervisor | Returns a new bearer token for them, which ends their last one. It refuses account 1, whose token is `ADMIN_TOKEN` |
 | `DELETE /accounts/:id` | supervisor | Closes an account for good. It refuses account 1 |
 | `GET /trainees` | supervisor | Each trainee's place and approvals |

@@ -1,16 +1,18 @@
-// Supervisors add accounts, hand out their tokens, and close them.
+// Supervisors add and list accounts, hand out their tokens, and close them.
 import error
 import json { Json }
 import sql { Row }
 import server/auth
-import server/db { Tx }
+import server/db { Page, Tx }
 import server/http { Created }
+import server/owned
 import server/row
 import server/verbs { Verbs }
 import ./access { Role, Supervisor }
 
 pub fn add_routes(edit router: http.Router<Text>) {
   router.change("POST /accounts", add_account)
+  router.read("GET /accounts", list_accounts)
   router.change("DELETE /accounts/:id", close_account)
 
   // A token is never stored, so a retry can't be sent the same one. It gets a new one.
@@ -27,6 +29,12 @@ fn add_account(supervisor: Supervisor, edit tx: Tx, new: NewAccount) -> Created<
     insert into {access.accounts(supervisor)} (name, role) values ({new.name}, {new.role})
     returning *
     """)))
+}
+
+data Account is Json, Row { id: Int, name: Text, role: Role, is_closed: Bool }
+
+fn list_accounts(supervisor: Supervisor, paging: owned.Wanted<100>) -> Page<Account> {
+  db.page<Account>(access.accounts_even_if_closed(supervisor), "id", paging.page())
 }
 
 // The row stays, since events refer to it.

@@ -69,6 +69,23 @@ test "a token that was once handed out for the admin no longer signs in" {
   })
 }
 
+test "accounts are listed in pages, oldest first" {
+  many: List<Sql> = [
+    "insert into account (name, role) select -n, 'trainee' from generate_series(2, 150) n",
+  ]
+  test_db.run(main, database.Migrations.steps, inserts: many, () => {
+    expect admin().delete("/accounts/2").status() == 204
+    var ids = List<Int>(), path = "/accounts"
+    loop {
+      page = json.parse(admin().get(path).body)
+      for account in page.at("items").items() { ids.push(account.at("id").int()) }
+      path = "/accounts?after={page.at("next").opt_text() else break}"
+    }
+
+    expect path != "/accounts" and ids == List.filled_by(150, index => index + 1)
+  })
+}
+
 // ## Lines
 
 test "a supervisor sets up a line, and anyone in the hall can read it" {
@@ -658,6 +675,17 @@ test "closed trainees have left the hall, and their work still counts" {
     expect admin().delete("/trainees/{ann.id}/place").status() == 404
     expect admin().delete("/trainees/{bo.id}/approvals/{plain_hem}").status() == 404
     expect admin().get("/trainees").json_at("items") == "[]"
+
+    listed = admin().get("/accounts")
+    expect listed.int_at("items.size") == 4
+    for at, account in [
+      `{"id":1,"name":"admin","role":"supervisor","is_closed":false}`,
+      `{"id":2,"name":"ann","role":"trainee","is_closed":true}`,
+      `{"id":3,"name":"ida","role":"inspector","is_closed":false}`,
+      `{"id":4,"name":"bo","role":"trainee","is_closed":true}`,
+    ] {
+      expect listed.json_at("items.{at}") == account
+    }
   })
 }
 
@@ -666,6 +694,8 @@ test "a supervisor may close their own account, and not the admin's" {
     sue = add_person("sue", "supervisor")
     tom_id = sue.client.post("/accounts", `{"name":"tom","role":"supervisor"}`).int_at("id")
     tom = hall.with_token("tom", sue.client.post("/accounts/{tom_id}/token", "").text_at("token"))
+    listed = admin().get("/accounts")
+    expect listed.text_at("items.1.name") == "sue" and listed.text_at("items.2.name") == "tom"
     for client in [sue.client, admin()] {
       refused = client.delete("/accounts/1")
       expect refused.status() == 409 and refused.text_at("code") == "admin_account"
@@ -681,10 +711,11 @@ test "a supervisor may close their own account, and not the admin's" {
   })
 }
 
-test "trainees and inspectors can't close an account, even their own" {
+test "trainees and inspectors can't list accounts or close one, even their own" {
   with_server(() => {
     people = [add_person("ann"), add_person("ida", "inspector")]
     for asker in people {
+      expect asker.client.get("/accounts").status() == 403
       for id in [1, 2, 3, 99] { expect asker.client.delete("/accounts/{id}").status() == 403 }
     }
 
