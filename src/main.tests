@@ -723,6 +723,69 @@ test "trainees and inspectors can't list accounts or close one, even their own" 
   })
 }
 
+// A large body is read after its sender has signed in, and they choose how long that takes.
+test "a request that's still arriving when its account is closed changes nothing" {
+  with_server(() => {
+    sue = add_person("sue", "supervisor")
+    line = hall.shirt_line() + " ".repeat(each(0, 100_000))
+    statuses = tasks.map_index(2, turn => {
+      if turn == 0 {
+        return sue.client.with_slow_body(20s).post("/lines", line).status()
+      }
+
+      wait(10s)
+      close(sue)
+    })
+
+    expect statuses == [401, 204] and admin().get("/lines").json_at("items") == "[]"
+  })
+}
+
+test "a scan that races with closing its account counts before that, or not at all" {
+  set_time_limit(5m)
+  with_plain_shirts((ann, _) => {
+    [status, hemmed_by_then] = simulate(only: [], () => tasks.map_index(2, turn => {
+      if turn == 0 { return ann.scan_hem("A").status() }
+      expect close(ann) == 204
+      at_hem("output")
+    })) else panic("there are two tasks")
+
+    expect (status, hemmed_by_then) is (201, 10) | (401, 0)
+    expect at_hem("output") == hemmed_by_then
+  })
+}
+
+test "of two supervisors who close each other at once, one is left" {
+  set_time_limit(5m)
+  with_server(() => {
+    people = [add_person("sue", "supervisor"), add_person("tom", "supervisor")]
+    statuses = simulate(only: [], () => tasks.map_index(2, turn => {
+      people[turn].client.delete("/accounts/{people[1 - turn].id}").status()
+    }))
+
+    expect statuses.sorted() == [204, 401]
+    for turn, person in people {
+      expect person.client.get("/lines").status() == if statuses[turn] == 204 { 200 } else { 401 }
+    }
+  })
+}
+
+test "a place or a token that races with closing a trainee doesn't bring them back" {
+  set_time_limit(5m)
+  with_plain_shirts((ann, _) => {
+    _ = approve(ann, plain_hem)
+    statuses = simulate(only: [], () => tasks.map_index(3, turn => match turn {
+      0 => place(ann, none)
+      1 => admin().post("/accounts/{ann.id}/token", "").status()
+      else => close(ann)
+    }))
+
+    expect statuses is [204 | 404, 201 | 409, 204]
+    expect test_db.rows("select token_hash from account where id = 2") == [[none]]
+    expect outlook().json_at("moves") == "[]"
+  })
+}
+
 // ## Saved data
 
 // No route sends these statements. Returns the name of the rule that refused them, if one did.
