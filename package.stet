@@ -9,5 +9,8 @@ limits src/main.stet
   only src/access may use server/tables
   nobody may use db.unchecked
 
+  // These callers are only checked before a transaction, so their account may have been closed.
+  nobody may use http.SignedIn.admit, http.Staff.admit, http.MaybeStaff.admit, verbs.HasRole.admit
+
   // Only one module changes the marks of pieces, and it applies the rules.
   only src/events may use src/access.garments_to_mark
