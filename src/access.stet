@@ -2,10 +2,12 @@
 // functions. Everyone in the hall may read about its work, and a function that allows a write asks
 // for the kind of caller who may make it.
 
+import error
 import json { Json }
 import keys
 import sql { Row }
 import server/auth
+import server/db { Tx }
 import server/http { SignedIn, Staff }
 import server/row_ids
 import server/tables
@@ -18,9 +20,56 @@ pub type Role = trainee | inspector | supervisor
 pub Role is Json
 pub Role is Row
 
-pub type Worker = SignedIn<Text>             // anyone with an account
-pub type Inspector = verbs.HasRole<Text, 1>  // or a supervisor
-pub type Supervisor = Staff<Text>
+pub check Worker { pub readonly id: Int, pub readonly role: Int }  // anyone with an open account
+pub check Inspector { pub readonly caller: Worker }                // or a supervisor
+pub check Supervisor { staff: Staff<Text> }
+
+pub Worker is verbs.Caller<Text> {
+  checks = ["open account"]
+
+  fn admit(take by: SignedIn<Text>, asked: Asked, edit tx: Tx) -> Worker {
+    admit_if_open(edit tx, by, asked)
+  }
+
+  fn rank(self) -> Int { @role }
+}
+
+pub Inspector is verbs.Caller<Text> {
+  checks = ["open account"]
+  role = Int(Role.inspector)
+
+  fn admit(take by: SignedIn<Text>, asked: Asked, edit tx: Tx) -> Inspector {
+    Inspector { caller: admit_if_open(edit tx, by, asked) }
+  }
+
+  fn rank(self) -> Int { @caller.role }
+}
+
+pub Supervisor is verbs.Caller<Text> {
+  checks = ["open account"]
+
+  fn admit(take by: Staff<Text>, asked: Asked, edit tx: Tx) -> Supervisor {
+    _ = admit_if_open(edit tx, http.caller_of_staff(by), asked)
+    Supervisor { staff: by }
+  }
+
+  fn rank(self) -> Int { @staff.role }
+}
+
+// What `admit` is told. The library wants it in a record.
+pub data Asked { request: http.Request }
+
+// An account can be closed after its request has signed in, so a write looks again in its own
+// transaction. The admin's is never closed.
+fn admit_if_open(edit tx: Tx, caller: SignedIn<Text>, asked: Asked) -> Worker {
+  id = caller.id.to_int() else panic("sign_in gives a number")
+  needs_check = id != admin_id and asked.request.may_write()
+  if needs_check and tx.one<Int>("select id from {Accounts.readable(caller.owner())}") is none {
+    fail error.new(401, "that account is closed")
+  }
+
+  Worker { id, role: caller.role }
+}
 
 // The first migration adds this account, which is a supervisor.
 pub const admin_id = 1
@@ -43,8 +92,6 @@ pub fn sign_in(request: http.SignInRequest, admin_token: keys.Key) -> auth.SignI
   })
 }
 
-pub fn account_id(worker: Worker) -> Int { worker.id.to_int() else panic("sign_in gives a number") }
-
 pub fn may_undo_finished(worker: Worker) -> Bool { worker.role >= Int(Role.inspector) }
 
 // ## Tables
@@ -59,11 +106,11 @@ Accounts is tables.OfMember {
 }
 
 pub fn accounts(supervisor: Supervisor) -> sql.Writable<Accounts, sql.Everyone> {
-  Accounts.whole().for_staff(supervisor)
+  Accounts.whole().for_staff(supervisor.staff)
 }
 
 pub fn accounts_even_if_closed(supervisor: Supervisor) -> sql.Writable<Accounts, sql.Everyone> {
-  Accounts.whole(hidden: :included).for_staff(supervisor)
+  Accounts.whole(hidden: :included).for_staff(supervisor.staff)
 }
 
 pub type Lines {}

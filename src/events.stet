@@ -76,7 +76,7 @@ pub fn record(
       """)
   }
 
-  (stage_id, account_id) = (bundle.line.stages[position].id, access.account_id(worker))
+  (stage_id, account_id) = (bundle.line.stages[position].id, worker.id)
   row.required(tx.execute_one<Event>("""
     insert into {access.events_to_add(worker)} (bundle_id, stage_id, action, pieces, account_id, note)
     values ({bundle.id}, {stage_id}, {action}, {pieces.sorted()}::bigint[], {account_id}, {note})
