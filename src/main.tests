@@ -69,6 +69,40 @@ test "a token that was once handed out for the admin no longer signs in" {
   })
 }
 
+test "a new account's name follows the same rule as a line's" {
+  with_server(() => {
+    for (name, status) in [
+      ("", 400),
+      ("   ", 400),
+      ("\t\n", 400),
+      ("\u{3000}\u{200b}", 400),
+      ("n".repeat(101), 400),
+      (" a ", 201),
+      ("縫".repeat(100), 201),
+    ] {
+      account = json.object().text("name", name).text("role", "trainee").finish()
+      expect admin().post("/accounts", account).status() == status
+      expect admin().post("/lines", hall.shirt_line(name)).status() == status
+    }
+
+    expect admin().get("/accounts").int_at("items.size") == 3
+  })
+}
+
+test "an account from before they could be closed stays open, even with a blank name" {
+  saved: List<Sql> = [
+    "insert into account (name, role, token_hash) values ('  ', 'trainee', sha256('a token'))",
+  ]
+  test_db.run(main, database.Migrations.steps[..18], inserts: saved, () => {
+    blank = Person { id: 2, client: hall.with_token("blank", "a token") }
+    expect admin().get("/accounts").json_at("items.1")
+      == `{"id":2,"name":"  ","role":"trainee","is_closed":false}`
+    expect admin().get("/trainees").text_at("items.0.name") == "  "
+    expect blank.client.get("/lines").status() == 200
+    expect close(blank) == 204 and blank.client.get("/lines").status() == 401
+  })
+}
+
 test "accounts are listed in pages, oldest first" {
   many: List<Sql> = [
     "insert into account (name, role) select -n, 'trainee' from generate_series(2, 150) n",
