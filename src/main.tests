@@ -980,9 +980,13 @@ fn set_up_line(name: Str) -> Customer {
     _ = ida.report(kind, bundle, part_id, [2])
   }
 
+  gone = add_person("{name}-gone", "supervisor")
+  _ = close(gone)
+
   Customer {
     people: [sue.client, ida.client, ann.client],
     refused: [
+      (gone.client, "/* except /healthz"),
       (ann.client, "POST PUT PATCH DELETE /* except /scans /bundles/:id/missing"),
       (
         ida.client,
@@ -992,7 +996,7 @@ fn set_up_line(name: Str) -> Customer {
   }
 }
 
-test "trainees and inspectors make only their own kinds of change" {
+test "trainees and inspectors make only their own kinds of change, and a closed account does nothing" {
   set_time_limit(5m)
   access_test.run(with_server, set_up_line, [:shared("/*")])
 }

@@ -52,6 +52,7 @@ pub fn run(seed: u64) {
     shift.take_step(index)
     shift.repeat_scan()
     shift.supervise(shift.line_of(index))
+    if shift.rng.below(15) == 0 { shift.replace_trainee(shift.line_of(index)) }
     shift.compare(shift.bundles[index].line_id)
   }
 }
@@ -320,6 +321,26 @@ fn Shift.supervise(edit self, line: Line) {
       trainee.place = :at(at)
     }
   }
+}
+
+// Closes one trainee's account, wherever they are, and leaves a new trainee free in the hall.
+fn Shift.replace_trainee(edit self, line: Line) {
+  (at, gone) = (@pick(line.operations).id, @trainees.remove(@rng.below(@trainees.size)))
+  expect admin().delete("/accounts/{gone.id}").status() == 204
+  for path in ["/trainees/{gone.id}/place", "/trainees/{gone.id}/approvals/{at}"] {
+    for method in ["PUT", "DELETE"] {
+      expect admin().call(method, path, if method == "PUT" { `{}` } else { "" }).status() == 404
+    }
+  }
+
+  @add_trainee(gone.name)
+  edit new = @trainees[@trainees.size - 1]
+  expect admin().put("/trainees/{new.id}/place", `{}`).status() == 204
+  new.place = :free
+
+  listed = json.parse(admin().get("/trainees").body)
+  expect listed.at("items").items().map(item => item.at("id").int())
+    == @trainees.map(trainee => trainee.id)
 }
 
 // ## What the server shows
