@@ -87,8 +87,9 @@ def check_hall():
         trainee = ok("POST", "/accounts", {"name": f"trainee {n}", "role": "trainee"})["id"]
         ok("PUT", f"/trainees/{trainee}/place", {"operation_id": operations[n % OPERATIONS]})
         ok("PUT", f"/trainees/{trainee}/approvals/{operations[n % PARTS]}")
+        return trainee
 
-    at_once(add_trainee, range(2 * OPERATIONS))
+    trainees = at_once(add_trainee, range(2 * OPERATIONS))
 
     piles = timed("/lines/1/piles")
     assert piles["cut"] == BUNDLES * SIZE and piles["operations"][PARTS]["ready"] == 0
@@ -104,11 +105,21 @@ def check_hall():
     for n in range(OPERATIONS):
         assert scan(first, n, slice(n, n + 1) if n < PARTS else slice(None))[0] == 201
     assert len(timed(f"/bundles/{first['id']}")["finished"]) == SIZE
-    recut = {"part_id": line["parts"][0]["id"], "pieces": list(range(1, SIZE + 1))}
+    every_piece = list(range(1, SIZE + 1))
+    ok("POST", f"/bundles/{first['id']}/rework", {"operation_id": operations[PARTS], "pieces": every_piece})
+    assert scan(first, PARTS, slice(None), repair=True, pieces=every_piece)[0] == 201
+    assert ok("GET", "/lines/1/piles")["finished"] == SIZE
+    recut = {"part_id": line["parts"][0]["id"], "pieces": every_piece}
     at_once(lambda bundle: ok("POST", f"/bundles/{bundle['id']}/recuts", recut), bundles)
     assert ok("GET", "/lines/1/piles")["finished"] == 0
     assert len(timed("/lines/1/faults")["items"]) == 100
     assert len(timed("/lines/1/bundles")["items"]) == BUNDLES
+
+    # The course ends, and all of its trainees' accounts are closed at once.
+    at_once(lambda trainee: ok("DELETE", f"/accounts/{trainee}"), trainees)
+    outlook = ok("GET", "/lines/1/outlook")
+    assert not outlook["stations"] and not outlook["moves"] and not timed("/trainees")["items"]
+    assert [account["is_closed"] for account in timed("/accounts")["items"]] == [False] + [True] * 99
 
 
 server = subprocess.Popen([os.environ["PROGRAM"]], env={**os.environ, "ADMIN_TOKEN": TOKEN}, stderr=open("server.log", "w"))
