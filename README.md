@@ -33,6 +33,10 @@ Nine sets are ready at "set sleeves", and one body is unmatched. Now cut another
 
 Ann runs out in 270 seconds, held up by "hem", and the suggested move is to send Bo there.
 
+Keep every ticket with its bundle after a join, since a repair needs the same tickets as sewing did.
+
+A line refuses a bundle that would give it over 20,000 unfinished garments, but inspectors can take it past that by finding fault with finished ones. On the largest line, of 50 parts and 150 operations, the outlook runs out of memory and fails with 507 at about 120,000 unfinished garments, if no two in a bundle are alike.
+
 ## Routes
 A supervisor may do all that an inspector may, and an inspector all that a trainee may. A list comes in pages: pass its `next` as `?after=`. A refusal is `{"error": …}`, often with a `code`.
 
@@ -85,11 +89,12 @@ It refuses any change that would break one of these, whichever route or program 
 - Account 1 is never marked closed, and no update reopens one that is.
 
 ### Only tested
-- Loading and saving rows, and writing replies. Random shifts run on both the server and a plain model, with the shirt line beside a drawn one of up to four parts and six operations. They have scans with right and wrong tickets, late repeats of earlier scans, faults, approvals and places. After each step, the whole of the piles, the faults, each bundle's view, its count of finished garments and the outlook are compared.
+- Loading and saving rows, and writing replies. Random shifts run on both the server and a plain model, with the shirt line beside a drawn one of up to four parts and six operations. They have scans with right and wrong tickets, late repeats of earlier scans, faults, approvals, places and trainees whose accounts are closed. After each step, the whole of the piles, the faults, each bundle's view, its count of finished garments and the outlook are compared.
 - The forecast's times and holdups, which are compared with running drawn lines second by second, from any state of their pieces.
 - Which holdup is served first, who is picked and the reason that's given, on examples and against the model.
 - Setting up a line and the history of events, on examples.
 - That each account has just its latest token, with every kind of account asking for every other's.
+- That a closed account is refused by every route and never suggested, and what becomes of requests that race with closing it.
 - That a scan needs a key, and counts once for a day.
 - Roles, scans that race with each other or with a recut or a deletion, and retries through crashes and lost replies.
-- The largest line on the built server, whose outlook takes about 0.3 s.
+- The largest line on the built server, whose outlook takes about 0.3 s, and the example above.

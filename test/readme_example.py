@@ -1,0 +1,29 @@
+#!/usr/bin/env python3
+"""Runs README.md's example on the built server, and checks what README.md says that it shows."""
+import json, pathlib, subprocess
+
+readme = (pathlib.Path(__file__).resolve().parent.parent / "README.md").read_text()
+section = readme.split("## Running it")[1].split("\n## ")[0]
+example = "\n".join(line[4:] for line in section.splitlines() if line.startswith("    "))
+
+# Only the database, the port and the program's path differ. A reader waits for it to start, too.
+for shown, used in [
+    ("export DATABASE_URL=", "# "),
+    ("127.0.0.1:8080", "$URL"),
+    ("tmp/main &", """"$PROGRAM" >&2 & trap "kill $!; wait" EXIT
+        curl -sf -o /dev/null --retry 60 --retry-delay 1 --retry-all-errors "$URL/healthz" """),
+]:
+    assert shown in example, shown
+    example = example.replace(shown, used)
+
+printed = subprocess.run(["bash", "-ec", example], stdout=subprocess.PIPE, text=True, check=True).stdout
+replies = [json.loads(line) for line in printed.splitlines() if line]
+assert not any("error" in reply for reply in replies), replies
+
+[piles] = [reply for reply in replies if "cut" in reply]
+join = piles["operations"][1]
+assert join["ready"] == 9 and [(part["name"], part["pieces"]) for part in join["unmatched"]] == [("body", 1)]
+
+[station], [move] = replies[-1]["stations"], replies[-1]["moves"]
+assert station["runs_out_in_seconds"] == 270 and station["held_up_by"]["name"] == "hem"
+assert (move["trainee"]["name"], move["to"]["name"]) == ("Bo", "hem")
