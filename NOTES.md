@@ -51,6 +51,6 @@
 - A new account's name can't be blank, by the same rule as a line's, but one that was saved blank stays so. A name may be the same as another's, and can't be changed.
 - An account is closed for good. Its token gets 401, even on a repeat of an earlier request, and asking for a new one gets 409. Closing it again gets 204.
 - A write that races with closing its account either counts as made before that, or gets 401. A supervisor's that was already being saved can finish just after the 204.
-- A supervisor may close any account but the admin's, including their own.
+- A supervisor may close any account but the admin's, including their own. Closing a supervisor's doesn't close the accounts that they added, or end the tokens that they handed out.
 - A closed trainee has left the hall. They aren't listed among the trainees or counted at a station, and the routes for places and approvals answer 404 for them.
 - All that a closed account scanned or reported still counts, and its events keep their `account_id`.

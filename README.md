@@ -72,7 +72,7 @@ These hold for every line and every state of its pieces. A proof can't see what 
 
 - **Tickets.** No route records sewing or a repair until it has checked tickets that all name the bundle that it loaded. That check passes just when there's a ticket from each input of the operation, and none for a part that doesn't go through it. No route records anything about a bundle that it hasn't loaded, by the call that locks it, in the same transaction.
 - **Pieces.** A piece is sewn or repaired only when everything that goes into it is in hand, sewn and free of faults, and one that's waiting to be sewn isn't refused. No action is taken on a piece twice in a row. Sending a sound piece back and repairing it leaves its garment as it was. A recut undoes just the operations that its part goes through, and nothing else changes another stage. That's proved of the rule for one garment. That a request applies it to the right pieces, and saves its answer, is only tested.
-- **Repairs.** No route asks for a repair to be recorded, except of just the `pieces` that a scan with `"repair": true` named in that request.
+- **Repairs.** A repair is only recorded for a scan that says `"repair": true`, and the pieces that are handed on to be marked are just those that it named. That no other piece's mark changes is only tested.
 - **Piles.** The number ready at an operation is exactly the number of complete sets that are unsewn there. Its output counts each sound piece once, however often it was repaired, and is never more than was cut. The counts of unmatched, sent back, missing and recut pieces are exact too. Copying those counts into the reply is only tested. A bundle's view lists a piece as ready by the same rule.
 - **Finished garments.** The piles and a bundle's view both count exactly the garments with all their work done. The piles never have more of them than the pieces in hand of any part, or than any operation's output. Just those garments are spelled with `d` alone for saving. That the database's `is_finished` goes by that is only tested.
 - **Trainees.** Whatever a trainee scans or reports, it's refused if one of its garments is finished.
