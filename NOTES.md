@@ -5,8 +5,8 @@
 2. Only complete, sound sets count as ready to join.
 3. A repaired piece never counts twice as output.
 4. Finished garments never outnumber their scarcest part.
-5. A trainee is suggested only for an operation they have been approved to do.
-6. A suggested move never leaves waiting work with nobody to sew it.
+5. A trainee is suggested, by the outlook or a plan, only for an operation they have been approved to do.
+6. Suggested moves never take the last trainee from waiting work. That holds for any of the outlook's moves, and for all of a plan's together.
 7. Every accepted scan has an `Idempotency-Key`, is never lost, and counts once however often it is sent with that key within a day.
 8. A bundle keeps as many garments as were cut, each with a mark for every stage of its line.
 9. The piles, a bundle's view and the list of bundles agree on which garments are finished.
@@ -14,6 +14,8 @@
 11. Nothing that a trainee does makes a finished garment unfinished.
 12. A piece counts as repaired only when a scan has named it.
 13. A closed account can do nothing, and is never suggested. The admin is never shut out.
+14. A plan has moves only if they finish more garments, or as many sooner. Once they're made, with nothing else changed, it has none.
+15. A list of moves is made whole or not at all. Lists that race act as if one came first.
 
 ## Other rules
 **Lines**
@@ -30,7 +32,7 @@
 - A key belongs to the account that sent it, and gets 409 `key_reused` on a different request. A scan that was refused doesn't use up its key, so it's tried afresh if it comes again.
 - A scan or a report that's wrong for any of its pieces changes none of them.
 - Anyone may scan at any operation, and doing so doesn't change their place.
-- A trainee may work at an operation before being approved for it. Approval only limits who is suggested.
+- A trainee may work at an operation before being approved for it. Approval only limits who is suggested, and where a list of moves may send them.
 - A scan can't be withdrawn. To correct one, an inspector sends its pieces back.
 - A piece that's sent back or missing holds up all that it has been joined to. It leaves the output of the operations from there on, and the finished count, until it's repaired or found.
 - A repaired piece doesn't go through later operations again. It's repaired where the fault was made, and goes back to where it had got to.
@@ -45,7 +47,26 @@
 - Each holdup that has work waiting gets at most one move, starting with the one that starves a station soonest. Any other operation that has work and no trainees comes after those.
 - A free trainee is suggested first, then one whose station has no work, and then one whose station would still be faster without them than the holdup is now. A tie goes to the one with the fewest approvals on that line, and then to the oldest account.
 - Nobody is suggested who is out of the hall, as a new trainee is until they're placed, or who is placed on another line. An approval is for one operation of one line.
-- A suggestion moves nobody. The supervisor does that, by placing the trainee.
+- A suggestion moves nobody. The supervisor does that, by placing the trainee or with a list of moves.
+
+**The plan**
+- An operation's pieces left are those that are unsewn or sent back there, even if they haven't arrived yet. It leaves out any for which a part that goes through that operation is missing or being recut.
+- An operation's load is its pieces left, times its seconds, divided by its trainees, compared exactly. With no pieces left it's 0. Otherwise, with no trainees it's infinite. Infinite loads tie.
+- A trainee can be sent to an operation if its load is above 0, they're approved for it, and either they're free, or their station's load without them would be below that load. Nobody is sent who's out of the hall or on another line.
+- Trainees are sent one at a time, until nobody can be. Each goes to the operation with the highest load that someone can be sent to, the earliest in a tie. A free trainee goes first, or else the one whose station would be left with the lowest load. A tie goes to the fewest approvals on that line, and then to the oldest account.
+- A trainee may be sent more than once. Their one move is from where they really are to where they end up, if those differ. Moves are listed oldest account first.
+- The line is played forward as the outlook plays it, without the moves and with them. Each time, `garments` is the number of unfinished ones that get finished, and `seconds` is until the last of those is, or 0 if there are none.
+- Unless the moves finish more garments, or as many sooner, the plan has none, and its planned figures are the present ones. So a line that can't finish any garment even with the moves gets none, though it has work and free trainees.
+
+**A list of moves**
+- It's refused with the first of these that fits any of its moves:
+  1. 400: the list is empty, names a trainee twice, or has a move to where it's from.
+  2. 404: the line is unknown, a `from_id` or a `to_id` isn't one of this line's operations, or an account isn't an open trainee's.
+  3. 409 `moved`: a trainee isn't where the move says, or is out of the hall. One who's on another line isn't free.
+  4. 409 `not_approved`: a trainee isn't approved for where they're sent.
+  5. 409 `leaves_work`: the moves, taken together, leave nobody at an operation that had trainees, and could sew or repair a piece now.
+- Placing one trainee by hand makes none of the last three checks.
+- On the largest line, with 300 trainees, a plan and a list of moves are each answered within two seconds, and a whole plan fits in one list.
 
 **Accounts**
 - A new account's name can't be blank, by the same rule as a line's, but one that was saved blank stays so. A name may be the same as another's, and can't be changed.
