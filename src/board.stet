@@ -198,7 +198,7 @@ fn outlook(line: Line, lots: [Lot], present: [Trainee]) -> Outlook {
     }
   }
 
-  prospects = forecast.play(line.flow, stations, lots)
+  prospects = forecast.play(line.flow, stations, lots).prospects
   var staffed = List<StationView>(), unattended = List<Label>()
   for position, prospect in prospects {
     if prospect.runs_out_in is some(seconds) {

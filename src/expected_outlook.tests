@@ -30,7 +30,7 @@ fn crew(trainees: [Trainee], operation: Int) -> Int {
 
 pub fn of(line: Line, bundles: [Bundle], trainees: [Trainee]) -> Text {
   batches = bundles.flat_map(bundle => batches_of(bundle))
-  timed = stopwatch.run(line, batches, id => crew(trainees, id))
+  timed = stopwatch.run(line, batches, id => crew(trainees, id)).idle
   var stations = timed.map((id, idle) => Station {
     operation: named(line, id),
     trainees: crew(trainees, id),

@@ -1,7 +1,9 @@
-// Plays a line forward, to find when each station runs out of work and what holds it up.
+// Plays a line forward, to find when each station runs out of work, what holds it up, and when the
+// line finishes.
 //
 // Everyone stays where they are, and nothing more is cut or found. A station's trainees share one
 // lot at a time, in the order that lots reach them, and pass it on when it's all sewn.
+import json { Json }
 import ./flow { Flow }
 import ./garment { Mark, complete_when_inputs_have_passed, has_passed, is_complete_set }
 import ./piles { Lot, has_waiting_work }
@@ -14,6 +16,11 @@ pub data Prospect {
   runs_out_in: Int? = none,  // in seconds, or none if nobody works there
   held_up_by: Size? = none,  // the stage that it's then waiting for, or none if it has sewn all
 }
+
+// How many unfinished garments get finished, and the time until the last of them is.
+pub data Finish is Json { garments: Int = 0, seconds: Int = 0 }
+
+pub data Forecast { prospects: List<Prospect>, finish: Finish }
 
 // When a lot gets to a stage.
 type Arrival =
@@ -38,17 +45,20 @@ fn later(a: Arrival, b: Arrival) -> Arrival {
   }
 }
 
-// Returns a prospect for each stage. Lots that reach a station together go in the order given.
-pub fn play(flow: Flow, stations: [Station], lots: [Lot]) -> List<Prospect> {
+// There's a prospect for each stage. Lots that reach a station together go in the order given.
+pub fn play(flow: Flow, stations: [Station], lots: [Lot]) -> Forecast {
   require stations.size == flow.size()
 
   // All work takes time, which is how a lot that's still on its way is told from one that's there.
   require every stage in flow.part_count..stations.size { stations[stage].seconds > 0 }
   require every lot in lots { lot.count > 0 and lot.marks.size == flow.size() }
 
-  claim result.size == flow.size()
-  claim every stage, prospect in result { prospect.has_work == has_waiting_work(flow, lots, stage) }
-  claim every stage, prospect in result {
+  claim result.prospects.size == flow.size()
+  claim every stage, prospect in result.prospects {
+    prospect.has_work == has_waiting_work(flow, lots, stage)
+  }
+
+  claim every stage, prospect in result.prospects {
     (prospect.runs_out_in is none) == (stage < flow.part_count or stations[stage].trainees == 0)
   }
 
@@ -94,7 +104,20 @@ pub fn play(flow: Flow, stations: [Station], lots: [Lot]) -> List<Prospect> {
     }
   }
 
-  prospects
+  Forecast { prospects, finish: finish_at_rack(lots, pending[flow.size()]) }
+}
+
+fn finish_at_rack(lots: [Lot], arrivals: [Arrival]) -> Finish {
+  var finish = Finish {}
+  for index, arrival in arrivals {
+    // A lot that's there at once was finished already.
+    if arrival is :after(journey) and journey.seconds > 0 {
+      finish.garments += lots[index].count
+      finish.seconds = max(finish.seconds, journey.seconds)
+    }
+  }
+
+  finish
 }
 
 fn merge(edit arrivals: List<Arrival>, others: [Arrival]) {

@@ -10,13 +10,17 @@ fn staffed(trainees: [Size], seconds: [Size] = [60, 20, 30, 40]) -> List<Station
     + List.filled_by(4, index => Station { seconds: seconds[index], trainees: trainees[index] })
 }
 
+fn prospects_of(stations: [Station], lots: [Lot]) -> List<Prospect> {
+  play(shirt_flow(), stations, lots).prospects
+}
+
 fn runs_out(seconds: Int, held_up_by: Size?) -> Prospect {
   Prospect { has_work: seconds > 0, runs_out_in: seconds, held_up_by }
 }
 
 test "a station that's fed too slowly runs out when its pile does" {
   lots = [lot(10, "ddddduu"), lot(10, "ddduduu")]
-  prospects = play(shirt_flow(), staffed([1, 1, 1, 1]), lots)
+  prospects = prospects_of(staffed([1, 1, 1, 1]), lots)
   expect prospects[set_sleeves] == runs_out(300, hem)
   expect prospects[hem] == runs_out(600, none) and prospects[run_collar] == runs_out(0, none)
   expect prospects[attach_collar] == runs_out(0, set_sleeves)
@@ -24,32 +28,45 @@ test "a station that's fed too slowly runs out when its pile does" {
 
 test "a station that's fed in time lasts until all is sewn" {
   lots = [lot(10, "ddddduu"), lot(10, "ddduduu")]
-  expect play(shirt_flow(), staffed([2, 1, 1, 1]), lots)[set_sleeves] == runs_out(600, none)
+  expect prospects_of(staffed([2, 1, 1, 1]), lots)[set_sleeves] == runs_out(600, none)
 }
 
 test "the holdup is where the next lot spends longest, and not where it is now" {
   stations = staffed([1, 1, 1, 1], [5, 5, 90, 5])
-  expect play(shirt_flow(), stations, [lot(4, "ddduuuu")])[attach_collar]
-    == runs_out(0, set_sleeves)
+  expect prospects_of(stations, [lot(4, "ddduuuu")])[attach_collar] == runs_out(0, set_sleeves)
 }
 
 test "unmatched parts don't keep a join going" {
   lots = [lot(1, "ddddddu"), lot(50, "ddddudu"), lot(50, "ddduduu")]
-  prospects = play(shirt_flow(), staffed([0, 0, 0, 1]), lots)
+  prospects = prospects_of(staffed([0, 0, 0, 1]), lots)
   expect prospects[attach_collar] == runs_out(40, run_collar)
   expect prospects[hem] == Prospect { has_work: true } and prospects[set_sleeves] == Prospect {}
 }
 
 test "a repair is work, and its garment skips what it has already been through" {
-  prospects = play(shirt_flow(), staffed([1, 0, 0, 1]), [lot(1, "dddsddu")])
+  prospects = prospects_of(staffed([1, 0, 0, 1]), [lot(1, "dddsddu")])
   expect prospects[hem] == runs_out(60, none) and prospects[attach_collar] == runs_out(0, hem)
 }
 
 test "a part is the holdup only if staffing wouldn't help" {
   stations = staffed([0, 1, 1, 1])
-  expect play(shirt_flow(), stations, [lot(1, "ddruuuu")])[attach_collar] == runs_out(0, collar)
+  expect prospects_of(stations, [lot(1, "ddruuuu")])[attach_collar] == runs_out(0, collar)
   lots = [lot(1, "ddruuuu"), lot(1, "ddduuuu")]
-  expect play(shirt_flow(), stations, lots)[attach_collar] == runs_out(0, hem)
+  expect prospects_of(stations, lots)[attach_collar] == runs_out(0, hem)
+}
+
+test "the line finishes with its last garment, which needn't be its newest" {
+  lots = [lot(10, "ddduuuu"), lot(2, "ddddddu")]
+  expect play(shirt_flow(), staffed([1, 1, 1, 1]), lots).finish
+    == Finish { garments: 12, seconds: 600 + 300 + 400 }
+}
+
+test "garments that are stuck, or finished already, don't count toward the finish" {
+  lots = [lot(5, "ddddddd"), lot(1, "dddsddd"), lot(9, "ddmuuuu"), lot(3, "ddddddu")]
+  expect play(shirt_flow(), staffed([1, 1, 1, 0]), lots).finish
+    == Finish { garments: 1, seconds: 60 }
+  expect play(shirt_flow(), staffed([0, 1, 1, 0]), lots).finish
+    == Finish { garments: 0, seconds: 0 }
 }
 
 // ## Against a clock
@@ -91,9 +108,12 @@ test "the forecast agrees with running the line" (seed: u64) {
   lots = drawn.map(both => both.0)
 
   timed = stopwatch.run(line, drawn.map(both => both.1), id => stations[id].trainees)
-  for stage, prospect in play(paths, stations, lots) {
-    expect prospect.runs_out_in == timed.get(stage)?.after
-    expect prospect.held_up_by == timed.get(stage)?.held_up_by
+  played = play(paths, stations, lots)
+  expect played.finish.garments == timed.finished_at.size
+  expect played.finish.seconds == (timed.finished_at.last() else 0)
+  for stage, prospect in played.prospects {
+    expect prospect.runs_out_in == timed.idle.get(stage)?.after
+    expect prospect.held_up_by == timed.idle.get(stage)?.held_up_by
     expect prospect.has_work == lots.any(waiting => {
       [garment.Action.sew, :repair].any(
         work => garment.refusal(paths, waiting.marks, work, stage) is none

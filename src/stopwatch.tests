@@ -1,4 +1,5 @@
-// Runs a model's line a second at a time, to see when each station runs out and what it waits for.
+// Runs a model's line a second at a time, to see when each station runs out, what it waits for and
+// when garments are finished.
 import ./model { Garment, Line }
 
 // Garments that travel together. The maps have the second at which they reached or left an
@@ -12,11 +13,15 @@ pub data Batch {
 
 pub data Idle { after: Int, held_up_by: Int? }
 
-// `crew` gives the number of trainees at an operation. The result has those that have any.
-pub fn run(line: Line, take batches: List<Batch>, crew: fn(Int) -> Int) -> Map<Int, Idle> {
+// `idle` has the operations that have trainees, and `finished_at` a second for each garment that
+// the run finished, earliest first.
+pub data Run { idle: Map<Int, Idle>, finished_at: List<Int> }
+
+// `crew` gives the number of trainees at an operation.
+pub fn run(line: Line, take batches: List<Batch>, crew: fn(Int) -> Int) -> Run {
   var queues = List.filled(line.operations.size, List<Size>())
   var effort = List.filled(line.operations.size, 0), idle_at = Map<Int, Int>()
-  var now = 0, is_busy = true
+  var now = 0, is_busy = true, finished_at = List<Int>()
   while is_busy {
     for station, at in line.operations {
       for index, edit batch in batches {
@@ -41,6 +46,7 @@ pub fn run(line: Line, take batches: List<Batch>, crew: fn(Int) -> Int) -> Map<I
       if effort[station] >= batch.count * at.seconds {
         _ = batch.garment.sew(at.id) or batch.garment.repair(at.id)
         batch.left[at.id] = now + 1
+        if batch.garment.is_finished() { finished_at.grow_by(batch.count, now + 1) }
         effort[station] = 0
         queues[station].remove(0)
       }
@@ -49,9 +55,8 @@ pub fn run(line: Line, take batches: List<Batch>, crew: fn(Int) -> Int) -> Map<I
     now += 1
   }
 
-  Map.of_pairs(
-    idle_at.map((id, after) => (id, Idle { after, held_up_by: holdup(batches, id, after) }))
-  )
+  idle = idle_at.map((id, after) => (id, Idle { after, held_up_by: holdup(batches, id, after) }))
+  Run { idle: Map.of_pairs(idle), finished_at }
 }
 
 fn holdup(batches: [Batch], operation: Int, idle_at: Int) -> Int? {
