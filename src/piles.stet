@@ -131,3 +131,29 @@ fn add_lot(flow: Flow, edit by_stage: List<Pile>, lot: Lot) {
     }
   }
 }
+
+// ## Work that's left
+
+// Returns the pieces that each operation has yet to sew or repair, whether or not they've arrived.
+// It leaves out those for which a part that goes through that operation isn't in hand.
+pub fn pieces_left(flow: Flow, lots: [Lot]) -> List<Size> {
+  require every lot in lots { lot.marks.size == flow.size() }
+
+  var left = List.filled<Size>(flow.size(), 0)
+  for lot in lots {
+    has_parts = parts_in_hand(flow, lot.marks)
+    for stage in flow.part_count..flow.size() {
+      if lot.marks[stage] != :done and has_parts[stage] { left[stage] += lot.count }
+    }
+  }
+
+  left
+}
+
+// An operation has its parts just if it would have a complete set once all the sewing was done.
+fn parts_in_hand(flow: Flow, marks: [Mark]) -> List<Bool> {
+  require marks.size == flow.size()
+
+  sewn = List.filled_by(marks.size, stage => if flow.is_part(stage) { marks[stage] } else { :done })
+  garment.complete_sets(flow, sewn)
+}

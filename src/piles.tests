@@ -27,3 +27,19 @@ test "missing and recut pieces aren't waiting to be sewn" {
   expect piles[collar] == Pile { output: 7, missing: 2, recutting: 1 }
   expect piles[run_collar].ready == 7 and piles[hem].ready == 10
 }
+
+// ## Work that's left
+
+fn left_at_operations(lots: [Lot]) -> List<Size> { copy pieces_left(shirt_flow(), lots)[hem..] }
+
+test "pieces are left wherever they're unsewn or sent back, even if they haven't arrived" {
+  expect left_at_operations([]) == [0, 0, 0, 0]
+  expect left_at_operations([lot(10, "ddduuuu"), lot(2, "dddsdsd"), lot(5, "ddddddd")])
+    == [12, 10, 12, 10]
+}
+
+test "a part that isn't in hand takes its piece off just the operations that it goes through" {
+  expect pieces_left(shirt_flow(), [lot(1, "ddmuuuu")]) == [0, 0, 0, 1, 0, 1, 0]
+  expect left_at_operations([lot(1, "drduuuu")]) == [1, 1, 0, 0]
+  expect left_at_operations([lot(1, "mddsuds")]) == [0, 1, 0, 0]
+}
