@@ -24,7 +24,7 @@ pub fn add_routes(edit router: http.Router<Text>) {
 data StoredLot is Row { count: Size, marks: Text }
 
 // Returns the line's unfinished garments, starting with the oldest bundle's.
-fn load_lots(edit tx: Tx, line: Line) -> List<Lot> {
+pub fn load_lots(edit tx: Tx, line: Line) -> List<Lot> {
   stored = tx.all<StoredLot>("""
     select count(*), marks from {access.garments()} where line_id = {line.id} and not is_finished
     group by bundle_id, marks order by bundle_id, min(number)
@@ -107,7 +107,7 @@ fn unmatched_at(line: Line, counted: piles.Piles, operation: Size) -> List<Unmat
 data StationView { operation: Label, trainees: Int, runs_out_in_seconds: Int, held_up_by: Label? }
 StationView is Json { writes_null = true }
 
-data Named is Json { id: Int, name: Text }
+pub data Named is Json { id: Int, name: Text }
 data MoveView { trainee: Named, from: Label?, to: Label, reason: moves.Reason }
 MoveView is Json { writes_null = true }
 
@@ -122,12 +122,18 @@ Outlook is Json { writes_null = true }
 
 fn show_outlook(supervisor: Supervisor, edit tx: Tx, id: Int) -> Outlook {
   line = lines.load(edit tx, id)
+  present = load_present(edit tx, supervisor, line)
+  outlook(line, load_lots(edit tx, line), present)
+}
+
+// Returns the trainees who are free or on this line, starting with the oldest account.
+pub fn load_present(edit tx: Tx, supervisor: Supervisor, line: Line) -> List<Trainee> {
   available = trainees.all(supervisor).where("""
     is_present and (
-      operation_id is null or operation_id in (select id from {access.stages()} where line_id = {id}))
+      operation_id is null
+      or operation_id in (select id from {access.stages()} where line_id = {line.id}))
     """)
-  present = tx.all<Trainee>("select * from {available} order by id")
-  outlook(line, load_lots(edit tx, line), present)
+  tx.all<Trainee>("select * from {available} order by id")
 }
 
 // This is true of any stored line, since the id is a primary key, but a proof can't see that.
@@ -186,10 +192,7 @@ fn outlook(line: Line, lots: [Lot], present: [Trainee]) -> Outlook {
   }
 
   candidates = as_candidates(line, present)
-  stations = List.filled_by(line.stages.size, position => Station {
-    seconds: line.stages[position].seconds else 0,
-    trainees: candidates.count(candidate => candidate.station == position),
-  })
+  stations = stations_of(line, candidates)
 
   // Counting by position and by id come to the same, both here and for the moves below.
   prove every position, stage in line.stages {
@@ -236,6 +239,13 @@ fn outlook(line: Line, lots: [Lot], present: [Trainee]) -> Outlook {
   }
 }
 
+pub fn stations_of(line: Line, candidates: [Candidate]) -> List<Station> {
+  List.filled_by(line.stages.size, position => Station {
+    seconds: line.stages[position].seconds else 0,
+    trainees: candidates.count(candidate => candidate.station == position),
+  })
+}
+
 // The candidate has the trainee's place, and only approvals that the trainee has.
 spec fn stands_for(line: Line, candidate: Candidate, trainee: Trainee) -> Bool {
   (if candidate.station is some(at) {
@@ -249,7 +259,7 @@ spec fn stands_for(line: Line, candidate: Candidate, trainee: Trainee) -> Bool {
 }
 
 // Turns the ids of operations into their positions, and leaves out approvals for other lines.
-fn as_candidates(line: Line, present: [Trainee]) -> List<Candidate> {
+pub fn as_candidates(line: Line, present: [Trainee]) -> List<Candidate> {
   claim result.size == present.size
   claim every index, candidate in result { stands_for(line, candidate, present[index]) }
   claim every index, candidate in result {

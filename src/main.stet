@@ -17,6 +17,7 @@ import ./database
 import ./events
 import ./faults
 import ./lines
+import ./plan
 import ./scans
 import ./trainees
 
@@ -57,6 +58,7 @@ fn add_routes(edit router: http.Router<Text>) {
   scans.add_routes(edit router)
   faults.add_routes(edit router)
   board.add_routes(edit router)
+  plan.add_routes(edit router)
   trainees.add_routes(edit router)
   router.health("/healthz", () => true)
 }

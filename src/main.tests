@@ -9,7 +9,7 @@ import server/scenarios { Reply, anonymous, kill, start, wait }
 import server/test_db
 import ./access { Role }
 import ./hall {
-  Person, ScanBody, add_person, add_shirt_line, admin, approve, attach_collar, close, collar,
+  Person, ScanBody, add_person, add_shirt_line, admin, approve, attach_collar, body, close, collar,
   cut_bundle, hem, place, run_collar, set_sleeves, sleeve,
 }
 import ./shift
@@ -302,8 +302,8 @@ test "a late repeat of a scan doesn't finish what has come since" {
 const plain_hem = 3
 const plain_join = 4
 
-// Runs a scene with that line, a bundle of ten, a trainee and an inspector.
-fn with_plain_shirts(scene: fn(Person, Person)) {
+// Runs a scene with that line, and bundles of these sizes.
+fn with_plain_line(sizes: [Int], scene: fn()) {
   with_server(() => {
     _ = admin().post(
       "/lines",
@@ -313,9 +313,14 @@ fn with_plain_shirts(scene: fn(Person, Person)) {
           \{"name": "set sleeves", "seconds": 30, "takes": ["hem", "body"]}]}
         """,
     )
-    _ = cut_bundle(10)
-    scene(add_person("ann"), add_person("ida", "inspector"))
+    for size in sizes { _ = cut_bundle(size) }
+    scene()
   })
+}
+
+// Runs a scene with that line, a bundle of ten, a trainee and an inspector.
+fn with_plain_shirts(scene: fn(Person, Person)) {
+  with_plain_line([10], () => scene(add_person("ann"), add_person("ida", "inspector")))
 }
 
 fn Person.scan_hem(self, key: Str, pieces: List<Int>? = none, repair: Bool = false) -> Reply {
@@ -676,6 +681,167 @@ test "work with nobody at it is a holdup, even if nobody is waiting for it" {
     expect shown.json_at("next_to_run_out") == "null" and shown.json_at("stations") == "[]"
     expect shown.json_at("unattended") == `[{"id":4,"name":"hem"},{"id":5,"name":"run collar"}]`
     expect shown.json_at("moves.0.from") == "null" and shown.int_at("moves.0.to.id") == run_collar
+  })
+}
+
+// ## Plans
+
+const both_operations: List<Int> = [plain_hem, plain_join]
+
+fn add_trainee(name: Str, at: Int?, approved_for: [Int] = []) -> Person {
+  trainee = add_person(name)
+  expect place(trainee, at) == 204
+  for operation in approved_for { expect approve(trainee, operation) == 204 }
+  trainee
+}
+
+fn Person.scan_plain(self, bundle: Int, operation_id: Int) -> Int {
+  parts: List<Int> = if operation_id == plain_hem { [sleeve] } else { [sleeve, body] }
+  tickets = parts.map(part => "{bundle}-{part}")
+  @post_scan(json.encode(ScanBody { operation_id, tickets, pieces: none, repair: false })).status()
+}
+
+fn get_plan() -> Reply { admin().get("/lines/1/plan") }
+
+fn at_each_operation(shown: Reply, field: Str) -> List<Int> {
+  List.filled_by(shown.int_at("operations.size"), at => shown.int_at("operations.{at}.{field}"))
+}
+
+// As in "0 in 0, 10 in 900", for the line as it's placed and then as it's planned.
+fn finishes(shown: Reply) -> Text {
+  ["as_placed", "as_planned"]
+    .map(way => "{shown.int_at("{way}.garments")} in {shown.int_at("{way}.seconds")}")
+    .join(", ")
+}
+
+// As in "ann to hem, bo to hem".
+fn destinations(shown: Reply) -> Text {
+  List
+    .filled_by(shown.int_at("moves.size"), at => {
+      "{shown.text_at("moves.{at}.trainee.name")} to {shown.text_at("moves.{at}.to.name")}"
+    })
+    .join(", ")
+}
+
+// Ten bundles are hemmed. Ann is still at hem, Bo is at the join, and Cy is free.
+fn with_pile_at_join(scene: fn()) {
+  with_plain_line(List.filled(10, 20), () => {
+    ann = add_trainee("ann", plain_hem, [plain_join])
+    _ = add_trainee("bo", plain_join)
+    _ = add_trainee("cy", none, [plain_join])
+    for bundle in 1..=10 { expect ann.scan_plain(bundle, plain_hem) == 201 }
+    scene()
+  })
+}
+
+test "a plan sends trainees to a pile that starves nobody, and changes nothing" {
+  with_pile_at_join(() => {
+    before = admin().get("/trainees").body
+    expect outlook().json_at("moves") == "[]"
+
+    shown = get_plan()
+    expect shown.json_at("operations.0")
+      == `{"id":3,"name":"hem","pieces_left":0,"trainees":1,"planned_trainees":0}`
+    expect shown.json_at("operations.1")
+      == `{"id":4,"name":"set sleeves","pieces_left":200,"trainees":1,"planned_trainees":3}`
+    expect shown.int_at("moves.size") == 2
+    expect shown.json_at("moves.0")
+      == `{"trainee":{"id":2,"name":"ann"},"from":{"id":3,"name":"hem"},"to":{"id":4,"name":"set sleeves"}}`
+    expect shown.json_at("moves.1")
+      == `{"trainee":{"id":4,"name":"cy"},"from":null,"to":{"id":4,"name":"set sleeves"}}`
+    expect finishes(shown) == "200 in 6000, 200 in 2000"
+    expect admin().get("/trainees").body == before
+  })
+}
+
+test "a plan staffs an empty line, with nobody who's out of the hall or on another line" {
+  with_plain_line([10, 10, 10, 10], () => {
+    for name in ["a", "b", "c", "d", "e", "f"] { _ = add_trainee(name, none, both_operations) }
+    away = add_person("g")
+    for operation in both_operations { _ = approve(away, operation) }
+    blouse_hem = admin().post("/lines", hall.shirt_line("blouses")).int_at("operations.0.id")
+    _ = add_trainee("h", blouse_hem, both_operations)
+
+    shown = get_plan()
+    expect destinations(shown)
+      == "a to hem, b to set sleeves, c to hem, d to hem, e to set sleeves, f to hem"
+    expect at_each_operation(shown, "pieces_left") == [40, 40]
+    expect at_each_operation(shown, "trainees") == [0, 0]
+    expect at_each_operation(shown, "planned_trainees") == [4, 2]
+    expect finishes(shown) == "0 in 0, 40 in 750"
+  })
+}
+
+// Only Ann can set sleeves, and she can leave hem only if Bo takes it over.
+fn with_ann_needed_twice(scene: fn(Person, Person)) {
+  with_plain_line([10], () => {
+    scene(add_trainee("ann", plain_hem, both_operations), add_trainee("bo", none, [plain_hem]))
+  })
+}
+
+test "a plan's moves may depend on each other" {
+  with_ann_needed_twice((_, _) => {
+    expect destinations(get_plan()) == "ann to set sleeves, bo to hem"
+    expect finishes(get_plan()) == "0 in 0, 10 in 900"
+  })
+}
+
+test "a plan allows for work that's on its way, missing parts and repairs" {
+  with_plain_line([10], () => {
+    ann = add_trainee("ann", plain_hem)
+    bo = add_trainee("bo", plain_join, [plain_hem])
+    ida = add_person("ida", "inspector")
+    _ = ann.report("missing", 1, body, [7])
+    expect destinations(outlook()) == "bo to hem" and outlook().text_at("moves.0.reason") == "idle"
+    expect get_plan().json_at("moves") == "[]"
+    expect at_each_operation(get_plan(), "pieces_left") == [10, 9]
+    expect finishes(get_plan()) == "9 in 810, 9 in 810"
+
+    _ = ida.report("arrivals", 1, body, [7])
+    for operation in both_operations { expect ann.scan_plain(1, operation) == 201 }
+    expect finishes(get_plan()) == "0 in 0, 0 in 0"
+
+    _ = ida.send_back(1, plain_hem, [3])
+    _ = admin().delete("/trainees/{bo.id}/place")
+    expect at_each_operation(get_plan(), "pieces_left") == [1, 0]
+    expect finishes(get_plan()) == "1 in 60, 1 in 60"
+  })
+}
+
+test "a plan has no moves if evening the loads would finish later" {
+  with_plain_line([10], () => {
+    _ = admin().patch("/operations/{plain_hem}", `{"seconds":50}`)
+    _ = admin().patch("/operations/{plain_join}", `{"seconds":20}`)
+    crew = [plain_hem, plain_hem, plain_join, plain_join].map(at => {
+      add_trainee("at {at}", at, both_operations)
+    })
+
+    shown = get_plan()
+    expect shown.json_at("moves") == "[]" and at_each_operation(shown, "planned_trainees") == [2, 2]
+    expect finishes(shown) == "10 in 350, 10 in 350"
+
+    _ = place(crew[2], plain_hem)
+    expect finishes(get_plan()) == "10 in 367, 10 in 367"
+  })
+}
+
+test "a plan has no moves if they'd finish no more, and no sooner" {
+  with_plain_line([10], () => {
+    _ = add_trainee("ann", none, both_operations)
+    expect get_plan().json_at("moves") == "[]" and finishes(get_plan()) == "0 in 0, 0 in 0"
+  })
+}
+
+test "a plan is for supervisors, and for any line that exists" {
+  with_plain_line([], () => {
+    for person in [add_trainee("ann", none, both_operations), add_person("ida", "inspector")] {
+      expect person.client.get("/lines/1/plan").status() == 403
+    }
+
+    shown = add_person("sue", "supervisor").client.get("/lines/1/plan")
+    expect shown.json_at("moves") == "[]" and at_each_operation(shown, "pieces_left") == [0, 0]
+    expect finishes(shown) == "0 in 0, 0 in 0"
+    expect admin().get("/lines/2/plan").status() == 404
   })
 }
 
