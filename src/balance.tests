@@ -1,3 +1,8 @@
+import random
+import ./expected_outlook { Trainee }
+import ./expected_plan
+import ./model
+
 fn at(station: Size?, approved_for: List<Size> = [0, 1]) -> Candidate {
   Candidate { station, approved_for }
 }
@@ -60,4 +65,30 @@ test "a trainee may be sent twice, even back to where they were" {
 
   relieved = [at(2, [0]), at(3, [0]), at(none, [2]), at(none, [3])]
   expect places([500, 300, 10, 10], [at(1), at(1, [1])] + relieved) == "110023"
+}
+
+// ## Against a model
+
+test "trainees end up where a plain model sends them" (seed: u64) {
+  var rng = random.new(seed)
+  line = model.draw_line(edit rng, 0)  // so that a stage's id is its position
+  ids = line.operations.map(operation => Size(operation.id))
+  left = Map.of(ids, id => (Int(id), [0, 1, 2, 3, 4, 6, 12][rng.below(7)]))
+  work = line.stages().map(stage => Size((left.get(stage.id) else 0) * stage.seconds))
+  candidates = List.filled_by(rng.below(16), _ => Candidate {
+    station: ids.get(rng.below(ids.size + 2)),
+    approved_for: ids.filter(_ => rng.below(2) == 0),
+  })
+
+  expect as_trainees(spread(work, candidates))
+    == expected_plan.send_all(line, left, as_trainees(candidates))
+}
+
+fn as_trainees(candidates: [Candidate]) -> List<Trainee> {
+  List.filled_by(candidates.size, id => Trainee {
+    id,
+    name: "",
+    place: if candidates[id].station is some(stage) { :at(stage) } else { :free },
+    approvals: Set.of(candidates[id].approved_for.map(stage => Int(stage))),
+  })
 }

@@ -6,7 +6,7 @@ import ./stopwatch { Batch }
 pub type Place = away | free | at(Int)
 pub data Trainee { id: Int, name: Text, place: Place = :away, approvals: Set<Int> = Set() }
 
-data Named { id: Int, name: Text }
+pub data Named { id: Int, name: Text }
 data Station { operation: Named, trainees: Int, runs_out_in_seconds: Int, held_up_by: Named? }
 data Move { trainee: Named, from: Named?, to: Named, reason: Reason }
 type Reason = free | idle | station_keeps_up
@@ -22,9 +22,9 @@ Station is Json { writes_null = true }
 Move is Json { writes_null = true }
 Outlook is Json { writes_null = true }
 
-fn named(line: Line, id: Int) -> Named { Named { id, name: line.stage(id).name } }
+pub fn named(line: Line, id: Int) -> Named { Named { id, name: line.stage(id).name } }
 
-fn crew(trainees: [Trainee], operation: Int) -> Int {
+pub fn crew(trainees: [Trainee], operation: Int) -> Int {
   trainees.count(trainee => trainee.place == :at(operation))
 }
 
@@ -60,7 +60,7 @@ pub fn of(line: Line, bundles: [Bundle], trainees: [Trainee]) -> Text {
   json.encode(Outlook { next_to_run_out, stations, unattended, moves })
 }
 
-fn batches_of(bundle: Bundle) -> List<Batch> {
+pub fn batches_of(bundle: Bundle) -> List<Batch> {
   var batches = List<Batch>()
   for garment in bundle.garments {
     _ = batches.push_unique(Batch {

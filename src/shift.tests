@@ -5,6 +5,7 @@ import random
 import server/scenarios { Reply }
 import ./expected
 import ./expected_outlook { Trainee }
+import ./expected_plan
 import ./hall {
   Person, ScanBody, admin, attach_collar, body, collar, hem, run_collar, set_sleeves, sleeve,
 }
@@ -356,6 +357,7 @@ fn Shift.compare(self, line_id: Int) {
   expect admin().get("/lines/{line_id}/faults").json_at("items") == expected.faults(line, bundles)
   expect admin().get("/lines/{line_id}/outlook").body
     == expected_outlook.of(line, bundles, @trainees)
+  expect admin().get("/lines/{line_id}/plan").body == expected_plan.of(line, bundles, @trainees)
 
   // This list goes by the database's own idea of what's finished.
   listed = admin().get("/lines/{line_id}/bundles")
