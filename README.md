@@ -53,6 +53,7 @@ A write that's sent again within a day, with the same `Idempotency-Key` header, 
 | `GET /lines/:id/faults` | trainee | The pieces that are still to be repaired, found or recut |
 | `GET /lines/:id/outlook` | supervisor | When each station runs out, what holds it up, and who to move |
 | `GET /lines/:id/plan` | supervisor | The pieces left at each operation, the moves that would balance the whole line, and how many garments get finished and when, without those moves and with them |
+| `POST /lines/:id/moves` | supervisor | Makes all of a list of `moves`, or none. Each has a `trainee_id`, a `to_id`, and a `from_id` unless the trainee is free. It refuses a list that's stale, sends someone without approval, or takes the last trainee from waiting work |
 | `GET /lines`, `/lines/:id`, `/lines/:id/bundles` | trainee | Lines, their parts and operations, and their bundles |
 | `GET /bundles/:id`, `/bundles/:id/events` | trainee | A bundle's tickets and where its pieces are, and who reported what |
 | `POST /lines` | supervisor | Sets up a line, as above |

@@ -117,3 +117,27 @@ pub fn place(trainee: Person, operation_id: Int?) -> Int {
   wanted = json.object().put("operation_id", operation_id).finish()
   admin().put("/trainees/{trainee.id}/place", wanted).status()
 }
+
+pub data Move { trainee_id: Int, from_id: Int?, to_id: Int }
+pub Move is json.Json { writes_null = true }
+
+pub fn Person.move(self, from_id: Int?, to_id: Int) -> Move {
+  Move { trainee_id: @id, from_id, to_id }
+}
+
+// Returns the moves of a plan or an outlook.
+pub fn moves_in(shown: Reply) -> List<Move> {
+  reply = json.parse(shown.body)
+  reply.at("moves").items().map(move => Move {
+    trainee_id: move.at("trainee").at("id").int(),
+    from_id: move.at("from").at("id").opt_int(),
+    to_id: move.at("to").at("id").int(),
+  })
+}
+
+// Returns the reply's status, and its code too if it's a conflict, as in "409 moved".
+pub fn make_moves(moves: [Move], line_id: Int = 1, client: TestClient? = none) -> Text {
+  sent = json.object().put("moves", moves).finish()
+  reply = (client else admin()).post("/lines/{line_id}/moves", sent)
+  if reply.status() == 409 { "409 {reply.text_at("code")}" } else { "{reply.status()}" }
+}

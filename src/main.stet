@@ -18,6 +18,7 @@ import ./events
 import ./faults
 import ./lines
 import ./plan
+import ./reassign
 import ./scans
 import ./trainees
 
@@ -59,6 +60,7 @@ fn add_routes(edit router: http.Router<Text>) {
   faults.add_routes(edit router)
   board.add_routes(edit router)
   plan.add_routes(edit router)
+  reassign.add_routes(edit router)
   trainees.add_routes(edit router)
   router.health("/healthz", () => true)
 }

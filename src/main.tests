@@ -10,7 +10,7 @@ import server/test_db
 import ./access { Role }
 import ./hall {
   Person, ScanBody, add_person, add_shirt_line, admin, approve, attach_collar, body, close, collar,
-  cut_bundle, hem, place, run_collar, set_sleeves, sleeve,
+  cut_bundle, hem, make_moves, moves_in, place, run_collar, set_sleeves, sleeve,
 }
 import ./shift
 
@@ -845,6 +845,124 @@ test "a plan is for supervisors, and for any line that exists" {
   })
 }
 
+// ## Lists of moves
+
+// Each trainee's operation, oldest account first.
+fn places() -> List<Int?> {
+  listed = json.parse(admin().get("/trainees").body)
+  listed.at("items").items().map(trainee => trainee.at("operation_id").opt_int())
+}
+
+test "once a plan's moves are made, it has none" {
+  with_pile_at_join(() => {
+    expect make_moves(moves_in(get_plan())) == "204"
+    expect places() == [plain_join, plain_join, plain_join]
+    expect get_plan().json_at("moves") == "[]"
+    expect finishes(get_plan()) == "200 in 2000, 200 in 2000"
+  })
+}
+
+test "moves are judged together, and go stale once they're made" {
+  with_ann_needed_twice((ann, bo) => {
+    both = [ann.move(plain_hem, plain_join), bo.move(none, plain_hem)]
+    expect make_moves(both[..1]) == "409 leaves_work" and places() == [plain_hem, none]
+    expect make_moves(both) == "204" and places() == [plain_join, plain_hem]
+    expect make_moves(both) == "409 moved"
+  })
+}
+
+test "a list that's sent again with its key gets its first reply, and moves nobody again" {
+  with_ann_needed_twice((_, bo) => {
+    keyed = admin().with_header("idempotency-key", "k")
+    unplaced = `{"moves":[{"trainee_id":3,"to_id":3}]}`
+    expect keyed.post("/lines/1/moves", unplaced).status() == 204
+    expect places() == [plain_hem, plain_hem]
+
+    _ = place(bo, none)
+    expect keyed.post("/lines/1/moves", unplaced).status() == 204 and places() == [plain_hem, none]
+  })
+}
+
+test "a list is refused once a trainee has lost their approval, gone home or been closed" {
+  with_ann_needed_twice((ann, bo) => {
+    both = [ann.move(plain_hem, plain_join), bo.move(none, plain_hem)]
+    for (path, answer) in [
+      ("/trainees/{bo.id}/approvals/{plain_hem}", "409 not_approved"),
+      ("/trainees/{bo.id}/place", "409 moved"),
+      ("/accounts/{bo.id}", "404"),
+    ] {
+      expect admin().delete(path).status() == 204
+      expect make_moves(both) == answer and places()[0] == plain_hem
+    }
+  })
+}
+
+test "a list gets the first refusal that fits any of its moves, wherever that move is" {
+  with_ann_needed_twice((ann, bo) => {
+    (cy, di) = (add_trainee("cy", plain_join, both_operations), add_trainee("di", plain_join))
+    ida = add_person("ida", "inspector")
+    var moves = List<hall.Move>()
+    for (move, answer) in [
+      (ann.move(plain_hem, plain_join), "409 leaves_work"),
+      (bo.move(none, plain_join), "409 not_approved"),
+      (cy.move(none, plain_hem), "409 moved"),
+      (ida.move(none, plain_hem), "404"),
+      (di.move(plain_join, plain_join), "400"),
+    ] {
+      moves.push(move)
+      expect make_moves(moves) == answer and make_moves(moves.reversed()) == answer
+    }
+
+    expect make_moves(moves, line_id: 2) == "400"
+    expect places() == [plain_hem, none, plain_join, plain_join]
+  })
+}
+
+test "a list has to be well formed, from a supervisor, and about this line's operations" {
+  with_ann_needed_twice((ann, bo) => {
+    good = bo.move(none, plain_hem)
+    for person in [ann, add_person("ida", "inspector")] {
+      expect make_moves([good], client: person.client) == "403"
+    }
+
+    expect make_moves([good], line_id: 2) == "404"
+    expect make_moves([]) == "400" and make_moves([ann.move(plain_hem, plain_hem)]) == "400"
+    expect make_moves([ann.move(plain_hem, plain_join), good, ann.move(none, plain_hem)]) == "400"
+    expect admin().post("/lines/1/moves", `{"moves":[{"trainee_id":2,"from_id":3}]}`).status()
+      == 400
+
+    blouse_hem = admin().post("/lines", hall.shirt_line("blouses")).int_at("operations.0.id")
+    _ = approve(bo, blouse_hem)
+    for other in [sleeve, blouse_hem, Int.max_value()] {
+      expect make_moves([bo.move(none, other)]) == "404"
+      expect make_moves([bo.move(other, plain_hem)]) == "404"
+    }
+
+    _ = place(bo, blouse_hem)
+    expect make_moves([bo.move(blouse_hem, plain_hem)]) == "404"
+      and make_moves([good]) == "409 moved"
+    expect places() == [plain_hem, blouse_hem]
+  })
+}
+
+test "an operation can be left empty unless it could sew or repair a piece now" {
+  with_plain_line([10], () => {
+    ann = add_trainee("ann", plain_join, both_operations)
+    ida = add_person("ida", "inspector")
+    expect make_moves([ann.move(plain_join, plain_hem)]) == "204"  // Its work hasn't come yet.
+
+    _ = ann.scan_plain(1, plain_hem)
+    _ = ida.send_back(1, plain_hem, [3])
+    expect make_moves([ann.move(plain_hem, plain_join)]) == "409 leaves_work"
+    _ = ida.report("missing", 1, sleeve, [3])
+    expect make_moves([ann.move(plain_hem, plain_join)]) == "204"
+
+    // Placing her by hand asks nothing.
+    expect make_moves([ann.move(plain_join, plain_hem)]) == "409 leaves_work"
+    expect place(ann, plain_hem) == 204
+  })
+}
+
 // ## Closed accounts
 
 test "closed trainees have left the hall, and their work still counts" {
@@ -1145,6 +1263,11 @@ fn set_up_line(name: Str) -> Customer {
   for kind in ["missing", "recuts", "arrivals", "missing"] {
     _ = ida.report(kind, bundle, part_id, [2])
   }
+
+  // Bo is freed again, so that the same move can be made once more.
+  bo = add_trainee("{name}-bo", none, [operation_id])
+  _ = make_moves([bo.move(none, operation_id)], line.int_at("id"), sue.client)
+  _ = place(bo, none)
 
   gone = add_person("{name}-gone", "supervisor")
   _ = close(gone)

@@ -134,6 +134,21 @@ fn add_lot(flow: Flow, edit by_stage: List<Pile>, lot: Lot) {
 
 // ## Work that's left
 
+// Returns whether each stage could sew or repair a piece now.
+pub fn waiting_work(flow: Flow, lots: [Lot]) -> List<Bool> {
+  require every lot in lots { lot.count > 0 and lot.marks.size == flow.size() }
+
+  var has_work = List.filled(flow.size(), false)
+  for lot in lots {
+    has_set = garment.complete_sets(flow, lot.marks)
+    for stage in flow.part_count..flow.size() {
+      if lot.marks[stage] != :done and has_set[stage] { has_work[stage] = true }
+    }
+  }
+
+  has_work
+}
+
 // Returns the pieces that each operation has yet to sew or repair, whether or not they've arrived.
 // It leaves out those for which a part that goes through that operation isn't in hand.
 pub fn pieces_left(flow: Flow, lots: [Lot]) -> List<Size> {
