@@ -963,6 +963,65 @@ test "an operation can be left empty unless it could sew or repair a piece now" 
   })
 }
 
+test "of two lists that would together leave work with nobody, one is refused" {
+  set_time_limit(5m)
+  with_plain_line([10], () => {
+    crew = ["ann", "bo"].map(name => add_trainee(name, plain_hem, [plain_join]))
+    supervisors = ["sue", "tom"].map(name => add_person(name, "supervisor"))
+    answers = simulate(only: [], () => tasks.map_index(2, turn => {
+      make_moves([crew[turn].move(plain_hem, plain_join)], client: supervisors[turn].client)
+    }))
+
+    expect answers.sorted() == ["204", "409 leaves_work"]
+    expect places()
+      == if answers[0] == "204" { [plain_join, plain_hem] } else { [plain_hem, plain_join] }
+  })
+}
+
+test "of two lists that move the same trainees at once, one is made whole" {
+  set_time_limit(5m)
+  with_plain_line([], () => {
+    (ann, bo) =
+      (add_trainee("ann", none, both_operations), add_trainee("bo", none, both_operations))
+    lists = [
+      [ann.move(none, plain_hem), bo.move(none, plain_hem)],
+      [bo.move(none, plain_join), ann.move(none, plain_join)],
+    ]
+    answers = simulate(only: [], () => tasks.map_index(2, turn => make_moves(lists[turn])))
+
+    expect answers.sorted() == ["204", "409 moved"]
+    expect places()
+      == if answers[0] == "204" { [plain_hem, plain_hem] } else { [plain_join, plain_join] }
+  })
+}
+
+test "a list that races with one of its trainees leaving doesn't bring them back" {
+  set_time_limit(5m)
+  with_ann_needed_twice((ann, bo) => {
+    (path, refusal) = each(("/accounts/{bo.id}", "404"), ("/trainees/{bo.id}/place", "409 moved"))
+    answers = simulate(only: [], () => tasks.map_index(2, turn => {
+      if turn == 1 { return "{admin().delete(path).status()}" }
+      make_moves([ann.move(plain_hem, plain_join), bo.move(none, plain_hem)])
+    }))
+
+    expect answers == ["204", "204"] or answers == [refusal, "204"]
+    expect test_db.rows("select trainee_id, operation_id from place")
+      == [["{ann.id}", "{if answers[0] == "204" { plain_join } else { plain_hem }}"]]
+  })
+}
+
+test "a list is made whole or not at all, whatever fails" {
+  set_time_limit(5m)
+  with_ann_needed_twice((ann, bo) => {
+    sent = json.object()
+      .put("moves", [ann.move(plain_hem, plain_join), bo.move(none, plain_hem)])
+      .finish()
+    reply = simulate(() => admin().post("/lines/1/moves", sent))
+    expect places() == [plain_join, plain_hem]
+      or (places() == [plain_hem, none] and reply.end is not :status(204))
+  })
+}
+
 // ## Closed accounts
 
 test "closed trainees have left the hall, and their work still counts" {
