@@ -1,6 +1,8 @@
-// The plan that the server should give, worked out from the model as NOTES.md describes it.
+// The plan that the server should give, and its answer to a list of moves, worked out from the
+// model as NOTES.md describes them.
 import json { Json }
 import ./expected_outlook { Named, Trainee, batches_of, crew, named }
+import ./hall
 import ./model { Bundle, Line }
 import ./stopwatch
 
@@ -90,4 +92,49 @@ pub fn send_all(line: Line, left: Map<Int, Int>, start: [Trainee]) -> List<Train
     ((index, to), _) = ways.min_by(((_, rank)) => rank) else return trainees
     trainees[index].place = :at(to)
   }
+}
+
+// ## Lists of moves
+
+// Returns the answer that a list should get, in the form that `hall.make_moves` gives it.
+pub fn answer_to(moves: [hall.Move], line: Line, bundles: [Bundle], trainees: [Trainee]) -> Text {
+  is_repeated = moves.any(move => moves.count(other => other.trainee_id == move.trainee_id) > 1)
+  if moves.is_empty() or is_repeated or moves.any(move => move.from_id == move.to_id) {
+    return "400"
+  }
+
+  operations = line.operations.map(at => at.id)
+  var named_trainees = List<(hall.Move, Trainee)>()
+  for move in moves {
+    if not operations.has(move.to_id) or not operations.has(move.from_id else move.to_id) {
+      return "404"
+    }
+
+    named_trainees.push(
+      (move, trainees.first_where(who => who.id == move.trainee_id) else return "404")
+    )
+  }
+
+  for (move, who) in named_trainees {
+    if who.place != if move.from_id is some(id) { :at(id) } else { :free } { return "409 moved" }
+  }
+
+  if named_trainees.any(((move, who)) => not who.approvals.has(move.to_id)) {
+    return "409 not_approved"
+  }
+
+  after = with_moves(trainees, moves)
+  for id in operations {
+    has_work = bundles.any(bundle => bundle.garments.any(garment => garment.is_waiting(id)))
+    if has_work and crew(trainees, id) > 0 and crew(after, id) == 0 { return "409 leaves_work" }
+  }
+
+  "204"
+}
+
+pub fn with_moves(trainees: [Trainee], moves: [hall.Move]) -> List<Trainee> {
+  trainees.map(who => {
+    move = moves.first_where(listed => listed.trainee_id == who.id) else return who
+    Trainee { ..who, place: :at(move.to_id) }
+  })
 }

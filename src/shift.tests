@@ -4,7 +4,7 @@ import json
 import random
 import server/scenarios { Reply }
 import ./expected
-import ./expected_outlook { Trainee }
+import ./expected_outlook { Place, Trainee }
 import ./expected_plan
 import ./hall {
   Person, ScanBody, admin, attach_collar, body, collar, hem, run_collar, set_sleeves, sleeve,
@@ -55,6 +55,7 @@ pub fn run(seed: u64) {
     shift.supervise(shift.line_of(index))
     if shift.rng.below(15) == 0 { shift.replace_trainee(shift.line_of(index)) }
     shift.compare(shift.bundles[index].line_id)
+    shift.move_trainees(shift.bundles[index].line_id)
   }
 }
 
@@ -339,12 +340,70 @@ fn Shift.replace_trainee(edit self, line: Line) {
   expect admin().put("/trainees/{new.id}/place", `{}`).status() == 204
   new.place = :free
 
-  listed = json.parse(admin().get("/trainees").body)
-  expect listed.at("items").items().map(item => item.at("id").int())
-    == @trainees.map(trainee => trainee.id)
+  @compare_places()
+}
+
+// ## Lists of moves
+
+fn Shift.move_trainees(edit self, line_id: Int) {
+  match @rng.below(6) {
+    0 => @follow_plan(line_id)
+    1 => {
+      moves = hall.moves_in(admin().get("/lines/{line_id}/outlook"))
+      if not moves.is_empty() { expect @try_moves(line_id, moves) == "204" }
+    }
+    else => _ = @try_moves(line_id, List.filled_by(1 + @rng.below(3), _ => @draw_move(line_id)))
+  }
+}
+
+fn Shift.follow_plan(edit self, line_id: Int) {
+  before = admin().get("/lines/{line_id}/plan")
+  moves = hall.moves_in(before)
+  if moves.is_empty() { return }
+  expect @try_moves(line_id, moves) == "204"
+
+  after = admin().get("/lines/{line_id}/plan")
+  expect after.json_at("moves") == "[]"
+    and after.json_at("as_placed") == before.json_at("as_planned")
+}
+
+// Most moves are of someone on the line, from where they really are.
+fn Shift.draw_move(edit self, line_id: Int) -> hall.Move {
+  ids = @lines[line_id - 1].operations.map(at => at.id)
+  here = @trainees.filter(who => who.place == :free or (who.place is :at(id) and ids.has(id)))
+  who = if here.is_empty() or @rng.below(8) == 0 { @pick(@trainees) } else { @pick(here) }
+  var move = hall.Move { trainee_id: who.id, from_id: none, to_id: @pick(ids) }
+  if who.place is :at(id) { move.from_id = id }
+  match @rng.below(30) {
+    0 => move.trainee_id = @rng.below(12)
+    1 => move.to_id = @rng.below(18)
+    2 | 3 => move.from_id = ids.get(@rng.below(ids.size + 1))
+    else => {}
+  }
+
+  move
+}
+
+fn Shift.try_moves(edit self, line_id: Int, moves: [hall.Move]) -> Text {
+  (line, bundles) = (@lines[line_id - 1], @bundles.filter(bundle => bundle.line_id == line_id))
+  answer = hall.make_moves(moves, line_id)
+  expect answer == expected_plan.answer_to(moves, line, bundles, @trainees)
+  if answer == "204" { @trainees = expected_plan.with_moves(@trainees, moves) }
+  @compare_places()
+  answer
 }
 
 // ## What the server shows
+
+fn Shift.compare_places(self) {
+  listed = json.parse(admin().get("/trainees").body)
+  shown = listed.at("items").items().map(item => {
+    unplaced: Place = if item.at("is_present").bool() { :free } else { :away }
+    (item.at("id").int(), item.at("operation_id").opt_int().map(id => Place.at(id)) else unplaced)
+  })
+
+  expect shown == @trainees.map(trainee => (trainee.id, trainee.place))
+}
 
 fn Shift.compare(self, line_id: Int) {
   (line, bundles) = (@lines[line_id - 1], @bundles.filter(bundle => bundle.line_id == line_id))
