@@ -31,7 +31,12 @@ Nine sets are ready at "set sleeves", and one body is unmatched. Now cut another
     hall PUT /trainees/3/approvals/3
     hall GET /lines/1/outlook
 
-Ann runs out in 270 seconds, held up by "hem", and the suggested move is to send Bo there.
+Ann runs out in 270 seconds, held up by "hem", and the suggested move is to send Bo there. The plan looks at the whole line, and its moves are made with one request:
+
+    hall GET /lines/1/plan
+    hall POST /lines/1/moves '{"moves": [{"trainee_id": 3, "from_id": null, "to_id": 3}]}'
+
+It sends Bo to "hem" too. As placed, 9 garments are finished in 270 seconds, and as planned, 19 in 900.
 
 Keep every ticket with its bundle after a join, since a repair needs the same tickets as sewing did.
 

@@ -33,6 +33,15 @@ def timed(path):
     return reply
 
 
+def within_two_seconds(method, path, body=None):
+    began = time.monotonic()
+    answer = call(method, path, body)
+    taken = time.monotonic() - began
+    print(f"{method} {path}: {taken:.2f} s")
+    assert taken < 2, (method, path, taken)
+    return answer
+
+
 def at_once(work, items):
     with ThreadPoolExecutor(16) as pool:
         return list(pool.map(work, items))
@@ -63,6 +72,35 @@ def scan(bundle, operation, parts, **more):
     tickets = [part["ticket"] for part in bundle["parts"][parts]]
     sent = {"operation_id": bundle["operations"][operation]["id"], "tickets": tickets, **more}
     return call("POST", "/scans", sent, key=str(uuid.uuid4()))
+
+
+def check_plan(trainees, operations):
+    """Everyone is freed, so the plan has a move for each of them."""
+    def free(n):
+        ok("PUT", f"/trainees/{trainees[n]}/place", {})
+        for step in range(0, OPERATIONS, 15):
+            ok("PUT", f"/trainees/{trainees[n]}/approvals/{operations[(n + step) % OPERATIONS]}")
+
+    at_once(free, range(len(trainees)))
+    _, plan = within_two_seconds("GET", "/lines/1/plan")
+    assert plan["as_placed"]["garments"] == 0 and plan["as_planned"]["garments"] == BUNDLES * SIZE
+    moves = [{"trainee_id": move["trainee"]["id"], "from_id": None, "to_id": move["to"]["id"]} for move in plan["moves"]]
+    assert len(moves) == len(trainees)
+    assert within_two_seconds("POST", "/lines/1/moves", {"moves": moves})[0] == 204
+    _, after = within_two_seconds("GET", "/lines/1/plan")
+    assert not after["moves"] and after["as_placed"] == plan["as_planned"]
+
+    # Each trainee at a part's operation is sent on by a list of their own, and all the lists race.
+    def sent_on(move):
+        to_id = operations[(operations.index(move["to_id"]) + 60) % OPERATIONS]
+        return {"trainee_id": move["trainee_id"], "from_id": move["to_id"], "to_id": to_id}
+
+    leaving = sorted((sent_on(move) for move in moves if move["to_id"] in operations[:PARTS]), key=lambda move: move["from_id"])
+    at_once(lambda move: ok("PUT", f"/trainees/{move['trainee_id']}/approvals/{move['to_id']}"), leaving)
+    assert within_two_seconds("POST", "/lines/1/moves", {"moves": leaving})[1]["code"] == "leaves_work"
+    answers = at_once(lambda move: call("POST", "/lines/1/moves", {"moves": [move]}), leaving)
+    assert [(status, reply.get("code")) for status, reply in answers if status != 204] == [(409, "leaves_work")] * PARTS, answers
+    assert [operation["trainees"] for operation in ok("GET", "/lines/1/plan")["operations"][:PARTS]] == [1] * PARTS
 
 
 def check_hall():
@@ -99,6 +137,8 @@ def check_hall():
     outlook = timed("/lines/1/outlook")
     assert len(outlook["stations"]) == OPERATIONS and outlook["moves"]
     assert outlook["next_to_run_out"]["id"] == operations[0]  # It has 100 a bundle left, at 10 s each.
+
+    check_plan(trainees, operations)
 
     # One bundle goes all the way, and then has a whole part recut.
     first = bundles[0]

@@ -24,6 +24,10 @@ assert not any("error" in reply for reply in replies), replies
 join = piles["operations"][1]
 assert join["ready"] == 9 and [(part["name"], part["pieces"]) for part in join["unmatched"]] == [("body", 1)]
 
-[station], [move] = replies[-1]["stations"], replies[-1]["moves"]
+outlook, plan = replies[-2:]
+[station], [move] = outlook["stations"], outlook["moves"]
 assert station["runs_out_in_seconds"] == 270 and station["held_up_by"]["name"] == "hem"
 assert (move["trainee"]["name"], move["to"]["name"]) == ("Bo", "hem")
+
+assert [(move["trainee"]["id"], move["from"], move["to"]["id"]) for move in plan["moves"]] == [(3, None, 3)]
+assert plan["as_placed"] == {"garments": 9, "seconds": 270} and plan["as_planned"] == {"garments": 19, "seconds": 900}
