@@ -1,6 +1,6 @@
 # Bundles Along the Sewing Line
 
-An HTTP service on Postgres for a garment training hall. It derives the piles between sewing operations from bundle scans, allows for rework and missing pieces, and tells supervisors which station will run out next and which approved trainee could relieve the holdup. NOTES.md has the detailed rules.
+An HTTP service on Postgres for a garment training hall. It derives the piles between sewing operations from bundle scans, allows for rework and missing pieces, and tells supervisors which station will run out next and which approved trainee could relieve the holdup. It also plans the whole line, and makes a plan's moves together. NOTES.md has the detailed rules.
 
 ## Running it
 Build it with `stet build`, which writes tmp/main. Give it an empty Postgres database, version 14 or later, and it makes its own tables. It listens on `HOST` and `PORT`, or 127.0.0.1:8080.
@@ -40,7 +40,7 @@ It sends Bo to "hem" too. As placed, 9 garments are finished in 270 seconds, and
 
 Keep every ticket with its bundle after a join, since a repair needs the same tickets as sewing did.
 
-A line refuses a bundle that would give it over 20,000 unfinished garments, but inspectors can take it past that by finding fault with finished ones. On the largest line, of 50 parts and 150 operations, the outlook runs out of memory and fails with 507 at about 120,000 unfinished garments, if no two in a bundle are alike.
+A line refuses a bundle that would give it over 20,000 unfinished garments, but inspectors can take it past that by finding fault with finished ones. On the largest line, of 50 parts and 150 operations, the outlook and the plan can run out of memory and fail with 507 from about 120,000 unfinished garments, if no two in a bundle are alike.
 
 ## Routes
 A supervisor may do all that an inspector may, and an inspector all that a trainee may. A list comes in pages: pass its `next` as `?after=`. A refusal is `{"error": …}`, often with a `code`.
@@ -85,6 +85,9 @@ These hold for every line and every state of its pieces. A proof can't see what 
 - **Trainees.** Whatever a trainee scans or reports, it's refused if one of its garments is finished.
 - **The outlook.** Each move names a trainee, their place, and an operation that they're approved for. Even if every move is made, a staffed station that could sew or repair a piece now keeps a trainee. If work has nobody at it and a free trainee is approved for it, then someone is sent there, or that trainee is sent elsewhere. These last two suppose that a line's stages have different ids, as their primary key ensures.
 - **The choice of moves,** before they're given names. The forecast has work at a station just when a piece there is unsewn or faulty and its set is complete, which includes all that the piles show as ready. Each move goes to a holdup that has work, no holdup gets two, and nobody is suggested twice. Such a holdup goes without only if everyone who's approved for it is there already, is being sent elsewhere or can't be spared. Which stages the forecast names as holdups is only tested.
+- **The plan.** The pieces left at each operation are exact. Each move names a trainee, their place, and an operation that they're approved for. Once every move is made, a staffed station that could sew or repair a piece now still has a trainee, which again supposes that stages have different ids. A plan has moves only if its `as_planned` shows more garments than its `as_placed`, or as many sooner. That those figures are right is only tested.
+- **Spreading trainees,** before the moves are timed. If it stops, nobody can be sent anywhere, and spreading them again moves nobody. That it always stops, and that the route then shows a plan with no moves, is only tested.
+- **The checks on a list of moves,** each by itself. The one on trainees passes just when each was found, is in the hall, is where their move says and is approved for where it sends them. The operations that count as emptied are just those that someone leaves, and where nobody stays or arrives. The one on work refuses just when one of those could sew or repair a piece now. That the route makes these checks, in order and on the right rows, is only tested.
 
 ### Checked by the database
 It refuses any change that would break one of these, whichever route or program makes it. A test sends it changes that break each.
@@ -96,12 +99,14 @@ It refuses any change that would break one of these, whichever route or program 
 - Account 1 is never marked closed, and no update reopens one that is.
 
 ### Only tested
-- Loading and saving rows, and writing replies. Random shifts run on both the server and a plain model, with the shirt line beside a drawn one of up to four parts and six operations. They have scans with right and wrong tickets, late repeats of earlier scans, faults, approvals, places and trainees whose accounts are closed. After each step, the whole of the piles, the faults, each bundle's view, its count of finished garments and the outlook are compared.
-- The forecast's times and holdups, which are compared with running drawn lines second by second, from any state of their pieces.
+- Loading and saving rows, and writing replies. Random shifts run on both the server and a plain model, with the shirt line beside a drawn one of up to four parts and six operations. They have scans with right and wrong tickets, late repeats of earlier scans, faults, approvals, places, lists of moves and trainees whose accounts are closed. After each step, the whole of the piles, the faults, each bundle's view, its count of finished garments, the outlook and the plan are compared.
+- The forecast's times, holdups and finished garments, which are compared with running drawn lines second by second, from any state of their pieces.
 - Which holdup is served first, who is picked and the reason that's given, on examples and against the model.
+- Which operation a plan serves next and who it sends, on examples and against a plain model.
+- That a list of moves is made whole or not at all, through crashes, and when it races with another or with a trainee leaving.
 - Setting up a line and the history of events, on examples.
 - That each account has just its latest token, with every kind of account asking for every other's.
 - That a closed account is refused by every route and never suggested, and what becomes of requests that race with closing it.
 - That a scan needs a key, and counts once for a day.
 - Roles, scans that race with each other or with a recut or a deletion, and retries through crashes and lost replies.
-- The largest line on the built server, whose outlook takes about 0.3 s, and the example above.
+- The largest line on the built server, whose outlook takes about 0.3 s, and the example above. With 300 trainees, its plan and a list that moves them all each have to take under two seconds.

@@ -11,11 +11,64 @@ fn Load.is_below(self, other: Load) -> Bool {
 
 fn Load.without_one(self) -> Load { Load { work: @work, trainees: @trainees - 1 } }
 
+pub spec fn crew(candidates: [Candidate], stage: Int) -> Int {
+  candidates.count(candidate => candidate.station is some(at) and at == stage)
+}
+
+// The operation has work left, and the trainee is free, or their station would have a lower load
+// without them.
+spec fn can_be_spared(loads: [Load], from: Size?, to: Int) -> Bool {
+  wanted = loads.get(to) else return false
+  if wanted.work == 0 { return false }
+  at = from else return true
+  own = loads.get(at) else return false
+  if own.work == 0 { return true }
+  if own.trainees <= 1 { return false }
+  wanted.trainees == 0 or own.work * wanted.trainees < wanted.work * (own.trainees - 1)
+}
+
+spec fn nobody_can_be_sent(loads: [Load], candidates: [Candidate]) -> Bool {
+  every candidate in candidates {
+    every to in candidate.approved_for { not can_be_spared(loads, candidate.station, to) }
+  }
+}
+
+// The trainee is where they were, or else at an operation that they're approved for.
+pub spec fn stays_or_is_approved(before: Candidate, after: Candidate) -> Bool {
+  after.approved_for == before.approved_for
+    and (after.station == before.station
+      or (after.station is some(to) and before.approved_for.has(to)))
+}
+
 // Returns the candidates as they're placed once nobody can be sent anywhere. `work` has the seconds
 // that one trainee would take for all that's left at each stage.
 pub fn spread(work: [Size], take candidates: List<Candidate>) -> List<Candidate> {
+  claim result.size == (old candidates).size
+  claim every index, candidate in result {
+    stays_or_is_approved((old candidates)[index], candidate)
+  }
+
+  // An operation that has work left, and had trainees, ends up with at least one.
+  claim every stage, seconds in work {
+    if seconds > 0 and crew(old candidates, stage) > 0 { crew(result, stage) > 0 }
+  }
+
+  // It stops just when nobody can be sent.
+  claim nobody_can_be_sent(loads_of(work, result), result)
+  claim if nobody_can_be_sent(loads_of(work, old candidates), old candidates) {
+    result == old candidates
+  }
+
   // This ends, since each step lowers a load, and raises another only to less than that one was.
   loop {
+    invariant every stage, seconds in work {
+      if seconds > 0 and crew(old candidates, stage) > 0 { crew(candidates, stage) > 0 }
+    }
+
+    invariant if nobody_can_be_sent(loads_of(work, old candidates), old candidates) {
+      candidates == old candidates
+    }
+
     loads = loads_of(work, candidates)
     to = next_operation(loads, candidates) else return candidates
     chosen = choose(loads, candidates, to) else panic("someone can be sent there")
@@ -23,7 +76,20 @@ pub fn spread(work: [Size], take candidates: List<Candidate>) -> List<Candidate>
   }
 }
 
+// This is only here for its claim, about two calls in a row.
+pub fn spreading_again_moves_nobody(work: [Size], take candidates: List<Candidate>) -> Bool {
+  claim result
+
+  once = spread(work, candidates)
+  spread(work, once) == once
+}
+
 fn loads_of(work: [Size], candidates: [Candidate]) -> List<Load> {
+  claim result.size == work.size
+  claim every stage, load in result {
+    load.work == work[stage] and load.trainees == crew(candidates, stage)
+  }
+
   var loads = work.map(seconds => Load { work: seconds, trainees: 0 })
   for candidate in candidates {
     if candidate.station is some(at) { loads[at].trainees += 1 }
@@ -34,13 +100,23 @@ fn loads_of(work: [Size], candidates: [Candidate]) -> List<Load> {
 
 // Whether a trainee who's at `from`, or free, can be spared for `to`.
 fn can_go(loads: [Load], from: Size?, to: Size) -> Bool {
+  claim result == can_be_spared(loads, from, to)
+
   if from is some(at) { loads[at].without_one().is_below(loads[to]) } else { loads[to].work > 0 }
 }
 
 // Of the operations that someone can be sent to, returns the earliest with the highest load.
 fn next_operation(loads: [Load], candidates: [Candidate]) -> Size? {
+  claim if result is none { nobody_can_be_sent(loads, candidates) }
+
   var has_offer = List.filled(loads.size, false)
-  for candidate in candidates {
+  for index, candidate in candidates {
+    invariant every earlier in candidates[..index] {
+      every to in earlier.approved_for {
+        if can_be_spared(loads, earlier.station, to) { has_offer.get(to) == true }
+      }
+    }
+
     for to in candidate.approved_for {
       if can_go(loads, candidate.station, to) { has_offer[to] = true }
     }
@@ -48,6 +124,10 @@ fn next_operation(loads: [Load], candidates: [Candidate]) -> Size? {
 
   var highest: Size? = none
   for stage, load in loads {
+    invariant if highest is none {
+      every earlier in 0..stage { not has_offer[earlier] }
+    }
+
     if not has_offer[stage] { continue }
     if highest is some(best) and not loads[best].is_below(load) { continue }
     highest = stage
@@ -58,6 +138,12 @@ fn next_operation(loads: [Load], candidates: [Candidate]) -> Size? {
 
 // Of the candidates who can be sent to `to`, returns the first of those who are easiest to spare.
 fn choose(loads: [Load], candidates: [Candidate], to: Size) -> Size? {
+  claim if result is some(index) {
+    index < candidates.size
+      and candidates[index].approved_for.has(to)
+      and can_be_spared(loads, candidates[index].station, to)
+  }
+
   var chosen: Size? = none
   for index, candidate in candidates {
     if not candidate.approved_for.has(to) or not can_go(loads, candidate.station, to) { continue }

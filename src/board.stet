@@ -137,13 +137,13 @@ pub fn load_present(edit tx: Tx, supervisor: Supervisor, line: Line) -> List<Tra
 }
 
 // This is true of any stored line, since the id is a primary key, but a proof can't see that.
-spec fn ids_differ(line: Line) -> Bool {
+pub spec fn ids_differ(line: Line) -> Bool {
   every a in 0..line.stages.size, b in 0..line.stages.size {
     a == b or line.stages[a].id.value != line.stages[b].id.value
   }
 }
 
-spec fn crew_at(present: [Trainee], operation_id: Int) -> Int {
+pub spec fn crew_at(present: [Trainee], operation_id: Int) -> Int {
   present.count(trainee => trainee.operation_id is some(id) and id == operation_id)
 }
 
@@ -247,7 +247,7 @@ pub fn stations_of(line: Line, candidates: [Candidate]) -> List<Station> {
 }
 
 // The candidate has the trainee's place, and only approvals that the trainee has.
-spec fn stands_for(line: Line, candidate: Candidate, trainee: Trainee) -> Bool {
+pub spec fn stands_for(line: Line, candidate: Candidate, trainee: Trainee) -> Bool {
   (if candidate.station is some(at) {
     at < line.stages.size and trainee.operation_id == line.stages[at].id.value
   } else {

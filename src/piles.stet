@@ -137,6 +137,8 @@ fn add_lot(flow: Flow, edit by_stage: List<Pile>, lot: Lot) {
 // Returns whether each stage could sew or repair a piece now.
 pub fn waiting_work(flow: Flow, lots: [Lot]) -> List<Bool> {
   require every lot in lots { lot.count > 0 and lot.marks.size == flow.size() }
+  claim result.size == flow.size()
+  claim every stage, is_waiting in result { is_waiting == has_waiting_work(flow, lots, stage) }
 
   var has_work = List.filled(flow.size(), false)
   for lot in lots {
@@ -149,10 +151,31 @@ pub fn waiting_work(flow: Flow, lots: [Lot]) -> List<Bool> {
   has_work
 }
 
+// Each part that goes through the stage is in hand.
+spec fn has_its_parts(flow: Flow, marks: [Mark], stage: Int) -> Bool {
+  every part in 0..flow.part_count {
+    if flow.passes(part, stage) { marks.get(part) == :done }
+  }
+}
+
+pub spec fn left_at(flow: Flow, lots: [Lot], stage: Int) -> Int {
+  lots.sum(lot => {
+    is_left = lot.marks.get(stage) != :done and has_its_parts(flow, lot.marks, stage)
+    if is_left { lot.count } else { 0 }
+  })
+}
+
 // Returns the pieces that each operation has yet to sew or repair, whether or not they've arrived.
 // It leaves out those for which a part that goes through that operation isn't in hand.
 pub fn pieces_left(flow: Flow, lots: [Lot]) -> List<Size> {
   require every lot in lots { lot.marks.size == flow.size() }
+  claim result.size == flow.size()
+  claim every stage in flow.part_count..flow.size() { result[stage] == left_at(flow, lots, stage) }
+
+  // Work that's waiting is never overlooked.
+  claim every stage, pieces in result {
+    if has_waiting_work(flow, lots, stage) { pieces > 0 }
+  }
 
   var left = List.filled<Size>(flow.size(), 0)
   for lot in lots {
@@ -168,6 +191,10 @@ pub fn pieces_left(flow: Flow, lots: [Lot]) -> List<Size> {
 // An operation has its parts just if it would have a complete set once all the sewing was done.
 fn parts_in_hand(flow: Flow, marks: [Mark]) -> List<Bool> {
   require marks.size == flow.size()
+  claim result.size == flow.size() + 1
+  claim every stage in flow.part_count..flow.size() {
+    result[stage] == has_its_parts(flow, marks, stage)
+  }
 
   sewn = List.filled_by(marks.size, stage => if flow.is_part(stage) { marks[stage] } else { :done })
   garment.complete_sets(flow, sewn)

@@ -4,11 +4,12 @@ import server/db { Tx }
 import server/http
 import server/verbs { Verbs }
 import ./access { Supervisor }
-import ./balance
-import ./board { Named }
+import ./balance { crew, stays_or_is_approved }
+import ./board { Named, crew_at, ids_differ, stands_for }
 import ./forecast { Finish }
 import ./lines { Label, Line }
-import ./piles { Lot }
+import ./moves { Candidate }
+import ./piles { Lot, has_waiting_work, left_at }
 import ./trainees { Trainee }
 
 pub fn add_routes(edit router: http.Router<Text>) {
@@ -40,10 +41,57 @@ fn show_plan(supervisor: Supervisor, edit tx: Tx, id: Int) -> Plan {
   plan(line, board.load_lots(edit tx, line), present)
 }
 
+// The move names this trainee and their place, and another operation that they're approved for.
+spec fn PlannedMove.suits(self, trainee: Trainee) -> Bool {
+  @trainee.id == trainee.id
+    and @trainee.name == trainee.name
+    and (if @from is some(from) {
+      trainee.operation_id == from.id.value
+    } else {
+      trainee.operation_id is none
+    })
+    and trainee.approved_for.has(@to.id.value)
+}
+
+// The trainees that the moves bring to an operation, less those that they take from it.
+spec fn gained(shown: [PlannedMove], operation_id: Int) -> Int {
+  shown.count(move => move.to.id.value == operation_id)
+    - shown.count(move => move.from is some(from) and from.id.value == operation_id)
+}
+
 fn plan(line: Line, lots: [Lot], present: [Trainee]) -> Plan {
+  // A trainee is sent only where they're approved.
+  claim every move in result.moves {
+    any trainee in present { move.suits(trainee) }
+  }
+
+  // Once every move is made, a station that has work waiting still has someone to sew it.
+  claim every position, stage in line.stages {
+    if ids_differ(line)
+        and has_waiting_work(line.flow, lots, position)
+        and crew_at(present, stage.id.value) > 0 {
+      crew_at(present, stage.id.value) + gained(result.moves, stage.id.value) > 0
+    }
+  }
+
+  // There are moves only if they finish more garments, or as many sooner.
+  claim result.moves.is_empty()
+    or result.as_planned.garments > result.as_placed.garments
+    or (result.as_planned.garments == result.as_placed.garments
+      and result.as_planned.seconds < result.as_placed.seconds)
+
+  claim result.operations.size == line.flow.size() - line.flow.part_count
+  claim every at, operation in result.operations {
+    operation.pieces_left == left_at(line.flow, lots, line.flow.part_count + at)
+  }
+
   left = piles.pieces_left(line.flow, lots)
   work = List.filled_by(left.size, stage => Size(left[stage] * (line.stages[stage].seconds else 0)))
   placed = board.as_candidates(line, present)
+  prove every position, stage in line.stages {
+    if ids_differ(line) { crew(placed, position) == crew_at(present, stage.id.value) }
+  }
+
   as_placed = forecast.play(line.flow, board.stations_of(line, placed), lots).finish
 
   var planned = balance.spread(work, placed)
@@ -64,18 +112,51 @@ fn plan(line: Line, lots: [Lot], present: [Trainee]) -> Plan {
     })
   }
 
-  var moves = List<PlannedMove>()
+  shown = moves_between(line, present, placed, planned)
+  Plan { operations, moves: shown, as_placed, as_planned }
+}
+
+fn moves_between(
+  line: Line,
+  present: [Trainee],
+  placed: [Candidate],
+  planned: [Candidate],
+) -> List<PlannedMove> {
+  proved require placed.size == present.size, planned.size == present.size
+  proved require every index, candidate in placed {
+    stands_for(line, candidate, present[index]) and stays_or_is_approved(candidate, planned[index])
+  }
+
+  claim every move in result {
+    any trainee in present { move.suits(trainee) }
+  }
+
+  claim if planned == placed { result.is_empty() }
+  claim every position, stage in line.stages {
+    if ids_differ(line) {
+      gained(result, stage.id.value) == crew(planned, position) - crew(placed, position)
+    }
+  }
+
+  var shown = List<PlannedMove>()
   for index, trainee in present {
+    invariant every position, stage in line.stages {
+      if ids_differ(line) {
+        gained(shown, stage.id.value)
+          == crew(planned[..index], position) - crew(placed[..index], position)
+      }
+    }
+
     (from, to) = (placed[index].station, planned[index].station)
     if from == to { continue }
-    moves.push(PlannedMove {
+    shown.push(PlannedMove {
       trainee: Named { id: trainee.id, name: trainee.name },
       from: from.map(stage => line.label(stage)),
       to: line.label(to else panic("nobody is taken off the line")),
     })
   }
 
-  Plan { operations, moves, as_placed, as_planned }
+  shown
 }
 
 fn is_better(finish: Finish, other: Finish) -> Bool {

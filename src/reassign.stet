@@ -7,7 +7,7 @@ import server/verbs { Verbs }
 import ./access { Supervisor }
 import ./board
 import ./lines { Line }
-import ./piles { Lot }
+import ./piles { Lot, has_waiting_work }
 import ./trainees { Trainee }
 
 pub fn add_routes(edit router: http.Router<Text>) {
@@ -56,7 +56,20 @@ fn load_involved(edit tx: Tx, supervisor: Supervisor, moves: [Move]) -> List<Tra
   tx.all<Trainee>("select * from {involved}")
 }
 
+// The trainee is in the hall, is where the move says, and is approved for where it sends them.
+spec fn Move.suits(self, trainee: Trainee) -> Bool {
+  trainee.id == @trainee_id
+    and trainee.is_present
+    and trainee.operation_id == @from_id
+    and trainee.approved_for.has(@to_id)
+}
+
 fn check_trainees(moves: [Move], involved: [Trainee]) {
+  claim succeeds == every move in moves {
+    involved.find_where(trainee => trainee.id == move.trainee_id) is some(at)
+      and move.suits(involved[at])
+  }
+
   named = moves.map(move => {
     involved.find_where(trainee => trainee.id == move.trainee_id)
       else fail error.not_found("there's no trainee {move.trainee_id}")
@@ -79,10 +92,26 @@ fn check_trainees(moves: [Move], involved: [Trainee]) {
   }
 }
 
+// Someone is sent to the operation, or is there and isn't moved.
+spec fn is_staffed_after(moves: [Move], involved: [Trainee], operation_id: Int) -> Bool {
+  (any move in moves { move.to_id == operation_id }) or any trainee in involved {
+    trainee.operation_id == operation_id and every move in moves { move.trainee_id != trainee.id }
+  }
+}
+
 // Returns the ids of the operations that the moves would take the last trainee from.
 fn emptied_by(moves: [Move], involved: [Trainee]) -> List<Int> {
+  claim every id: Int {
+    result.has(id)
+      == ((any move in moves { move.from_id == id }) and not is_staffed_after(moves, involved, id))
+  }
+
   var staffed = Set.of(moves.map(move => move.to_id))
-  for trainee in involved {
+  for index, trainee in involved {
+    invariant every id: Int {
+      staffed.has(id) == is_staffed_after(moves, involved[..index], id)
+    }
+
     if moves.any(move => move.trainee_id == trainee.id) { continue }
     if trainee.operation_id is some(id) { staffed.add(id) }
   }
@@ -91,6 +120,10 @@ fn emptied_by(moves: [Move], involved: [Trainee]) -> List<Int> {
 }
 
 fn check_no_work(line: Line, lots: [Lot], operation_ids: [Int]) {
+  claim fails == any position, stage in line.stages {
+    operation_ids.has(stage.id.value) and has_waiting_work(line.flow, lots, position)
+  }
+
   has_work = piles.waiting_work(line.flow, lots)
   for position, stage in line.stages {
     if has_work[position] and operation_ids.has(stage.id.value) {
