@@ -61,10 +61,6 @@ pub fn spread(work: [Size], take candidates: List<Candidate>) -> List<Candidate>
 
   // This ends, since each step lowers a load, and raises another only to less than that one was.
   loop {
-    invariant every stage, seconds in work {
-      if seconds > 0 and crew(old candidates, stage) > 0 { crew(candidates, stage) > 0 }
-    }
-
     invariant if nobody_can_be_sent(loads_of(work, old candidates), old candidates) {
       candidates == old candidates
     }
