@@ -1,5 +1,8 @@
 # Notes
 
+## Open question
+Should a trainee be able to withdraw their own scan if it finished a garment? The ticket on withdrawals lets them withdraw any of their own, but rule 11 forbids that one, and the ticket doesn't name the rule. So the rule is kept: they get 403 `finished`, and an inspector withdraws it for them. That covers every scan of sewing at a line's last operation, and any repair that finished a garment.
+
 ## What must always hold
 1. Parts are joined only with parts cut for the same bundle.
 2. Only complete, sound sets count as ready to join.
@@ -7,7 +10,7 @@
 4. Finished garments never outnumber their scarcest part.
 5. A trainee is suggested, by the outlook or a plan, only for an operation they have been approved to do.
 6. Suggested moves never take the last trainee from waiting work. That holds for any of the outlook's moves, and for all of a plan's together.
-7. Every accepted scan has an `Idempotency-Key`, is never lost, and counts once however often it is sent with that key within a day.
+7. Every accepted scan has an `Idempotency-Key`, is never lost, and counts once however often it is sent with that key within a day. One that's withdrawn stays in its bundle's events, and such a repeat doesn't make it count again.
 8. A bundle keeps as many garments as were cut, each with a mark for every stage of its line.
 9. The piles, a bundle's view and the list of bundles agree on which garments are finished.
 10. An account has at most one token that works. The admin's is `ADMIN_TOKEN`.
@@ -16,6 +19,8 @@
 13. A closed account can do nothing, and is never suggested. The admin is never shut out.
 14. A plan has moves only if they finish more garments, or as many sooner. Once they're made, with nothing else changed, it has none.
 15. A list of moves is made whole or not at all. Lists that race act as if one came first.
+16. A withdrawal leaves the scan's pieces just as they were before that scan, and changes no other piece.
+17. A withdrawal never undoes a later scan or report, even one that races with it.
 
 ## Other rules
 **Lines**
@@ -23,7 +28,7 @@
 - A part that a garment has two of is either listed twice, as left and right, or handled as a pair.
 - Names within a line have to differ by more than case. Two lines can't have exactly the same name.
 - A line has at most 50 parts and 150 operations, and refuses a bundle that would give it over 20,000 unfinished garments. A bundle has 1 to 200 garments, a piece takes 1 second to a day, a name has up to 100 characters, and a note 500.
-- Inspectors may take a line past 20,000 unfinished garments, by finding fault with finished ones, so that a fault is never refused. Garments that are lost for good count toward the 20,000 too.
+- Inspectors may take a line past 20,000 unfinished garments, by finding fault with finished ones or withdrawing their scans, so that neither is refused for want of room. Garments that are lost for good count toward the 20,000 too.
 
 **Scans and faults**
 - Sets match by piece number, so sleeve 3 only joins body 3. If sleeve 3 and collar 5 are both missing, two garments wait.
@@ -33,11 +38,20 @@
 - A scan or a report that's wrong for any of its pieces changes none of them.
 - Anyone may scan at any operation, and doing so doesn't change their place.
 - A trainee may work at an operation before being approved for it. Approval only limits who is suggested, and where a list of moves may send them.
-- A scan can't be withdrawn. To correct one, an inspector sends its pieces back.
 - A piece that's sent back or missing holds up all that it has been joined to. It leaves the output of the operations from there on, and the finished count, until it's repaired or found.
 - A repaired piece doesn't go through later operations again. It's repaired where the fault was made, and goes back to where it had got to.
 - A missing piece that's found keeps its work. A recut one is out of hand until it arrives, and then starts again, while the parts that it was joined to keep their own work and wait at the join.
 - A garment can't be written off. It stays unfinished until its pieces are found or recut.
+
+**Withdrawals**
+- A scan is withdrawn whole, however old it is. Its pieces become unsewn at its operation, or sent back there if it was a repair.
+- The withdrawal is a new event, with the action `withdraw`, the caller's `account_id`, and the scan's `bundle_id`, `stage_id` and `pieces`.
+- It's refused with the first of these that fits:
+  1. 404: the id isn't that of a scan, whether of sewing or of a repair.
+  2. 403: the caller is a trainee, and the scan is someone else's.
+  3. 409 `too_late`: a later event of that bundle names any of the scan's piece numbers, at any part or operation.
+  4. 403 `finished`: the caller is a trainee, and the scan finished any of its garments.
+- Withdrawals, and scans that were withdrawn, count as later events. So a scan is withdrawn only once, and withdrawing it doesn't let the one before it be withdrawn.
 
 **The outlook**
 - It plays the line forward from now, with everyone staying where they are, and nothing more being cut or found. Each station starts afresh on what's waiting, takes bundles as they reach it, oldest first in a tie, and passes on together the pieces of a bundle that are in the same state. Its trainees share the work evenly, and a repair takes as long as sewing.
