@@ -174,5 +174,9 @@ pub Migrations is db.Schema {
       "account",
       "new.is_closed or not old.is_closed",
     ),
+
+    // This changes no table. It tells a deploy not to go back to an older build, which couldn't
+    // list the events of a bundle that has a withdrawal.
+    db.step("event_may_be_withdrawal", "select 1 as event_may_be_withdrawal"),
   ]
 }

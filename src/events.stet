@@ -19,11 +19,26 @@ pub fn add_routes(edit router: http.Router<Text>) {
 pub type Pieces = List<Int>
   where not it.is_empty() and Set.of(it).size == it.size, "must list one or more different pieces"
 
+// What an event calls its action. Both kinds of withdrawal go by one name.
+pub type Kind = sew | repair | send_back | report_missing | recut | arrive | withdraw
+pub Kind is Json
+pub Kind is Row
+
+table kind_of(action: Action) -> Kind {
+  :sew                                 => :sew
+  :repair                              => :repair
+  :withdraw_sewing or :withdraw_repair => :withdraw
+  :send_back                           => :send_back
+  :report_missing                      => :report_missing
+  :recut                               => :recut
+  :arrive                              => :arrive
+}
+
 pub data Event is Json, Row {
   id: Id<Events>,
   bundle_id: Int,
   stage_id: Int,
-  action: Action,
+  action: Kind,
   pieces: List<Int>,
   account_id: Int,
   note: Text?,
@@ -76,10 +91,10 @@ pub fn record(
       """)
   }
 
-  (stage_id, account_id) = (bundle.line.stages[position].id, worker.id)
+  (stage_id, kind, account_id) = (bundle.line.stages[position].id, kind_of(action), worker.id)
   row.required(tx.execute_one<Event>("""
     insert into {access.events_to_add(worker)} (bundle_id, stage_id, action, pieces, account_id, note)
-    values ({bundle.id}, {stage_id}, {action}, {pieces.sorted()}::bigint[], {account_id}, {note})
+    values ({bundle.id}, {stage_id}, {kind}, {pieces.sorted()}::bigint[], {account_id}, {note})
     returning *
     """))
 }

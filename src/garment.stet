@@ -1,7 +1,6 @@
 // What has happened to the pieces of one garment, and what may happen to them next. A garment is
 // the pieces that have one number in one bundle, so those are the only ones that can be joined.
 import json { Json }
-import sql { Row }
 import ./flow { Flow, path_ends_at_rack, path_goes_on }
 
 // A garment has a mark for each stage. The database keeps the letters, so don't change them.
@@ -162,24 +161,33 @@ proof fn gap_reaches_all(flow: Flow, marks: [Mark], is_complete: [Bool], from: I
 
 // ## Actions
 
-pub type Action = sew | repair | send_back | report_missing | recut | arrive
-pub Action is Json
-pub Action is Row
+pub type Action =
+  | sew
+  | repair
+  | withdraw_sewing
+  | withdraw_repair
+  | send_back
+  | report_missing
+  | recut
+  | arrive
 
 pub table Action.is_for_parts(self) -> Bool {
   :sew or :repair or :send_back        => false
+  :withdraw_sewing or :withdraw_repair => false
   :report_missing or :recut or :arrive => true
 }
 
 // Returns the mark that an action leaves, or none if it can't follow `mark`.
 table mark_after(action: Action, mark: Mark) -> Mark? {
-  :sew            | :unsewn                => :done
-  :repair         | :sent_back             => :done
-  :send_back      | :done                  => :sent_back
-  :report_missing | :done                  => :missing
-  :recut          | :done or :missing      => :recutting
-  :arrive         | :missing or :recutting => :done
-  _               | _                      => none
+  :sew             | :unsewn                => :done
+  :repair          | :sent_back             => :done
+  :withdraw_sewing | :done                  => :unsewn
+  :withdraw_repair | :done                  => :sent_back
+  :send_back       | :done                  => :sent_back
+  :report_missing  | :done                  => :missing
+  :recut           | :done or :missing      => :recutting
+  :arrive          | :missing or :recutting => :done
+  _                | _                      => none
 }
 
 pub type Refusal = wrong_kind_of_stage | marked(Mark) | incomplete_set

@@ -52,6 +52,19 @@ test "a recut piece starts again, and the other parts keep their work" {
   expect marks == sewn_at([hem, run_collar])
 }
 
+test "a withdrawal puts back the mark that its scan found" {
+  var marks = sewn_at([hem, run_collar])
+  apply(shirt_flow(), edit marks, :withdraw_sewing, hem)
+  expect marks == sewn_at([run_collar])
+  expect refusal(shirt_flow(), marks, :withdraw_sewing, hem) == :marked(:unsewn)
+
+  apply(shirt_flow(), edit marks, :send_back, run_collar)
+  faulty = copy marks
+  apply(shirt_flow(), edit marks, :repair, run_collar)
+  apply(shirt_flow(), edit marks, :withdraw_repair, run_collar)
+  expect marks == faulty
+}
+
 test "marks read back from their letters" (marks: List<Mark>) {
   expect read_marks(spell(marks)) == marks
 }
