@@ -94,6 +94,10 @@ pub fn sign_in(request: http.SignInRequest, admin_token: keys.Key) -> auth.SignI
 
 pub fn may_undo_finished(worker: Worker) -> Bool { worker.role >= Int(Role.inspector) }
 
+pub fn may_withdraw(worker: Worker, scanner_id: Int) -> Bool {
+  worker.id == scanner_id or worker.role >= Int(Role.inspector)
+}
+
 // ## Tables
 
 // A closed account is left out of signing in, and of every statement that doesn't ask for it.

@@ -98,6 +98,16 @@ pub fn Person.scan(
   @post_scan(json.encode(ScanBody { operation_id, tickets, pieces, repair }), key)
 }
 
+pub fn Person.withdraw(self, scan_id: Int) -> Reply {
+  @client.post("/scans/{scan_id}/withdrawal", "")
+}
+
+// Returns a reply's status, and its code too if it has one, as in "409 too_late".
+pub fn outcome(reply: Reply) -> Text {
+  code = json.parse(reply.body).at("code").opt_text() else return "{reply.status()}"
+  "{reply.status()} {code}"
+}
+
 pub fn Person.send_back(self, bundle: Int, operation_id: Int, pieces: List<Int>) -> Reply {
   rework = json.object().put("operation_id", operation_id).put("pieces", pieces).finish()
   @client.post("/bundles/{bundle}/rework", rework)

@@ -21,6 +21,7 @@ import ./plan
 import ./reassign
 import ./scans
 import ./trainees
+import ./withdrawals
 
 // No route records sewing or a repair, unless it has checked tickets for that bundle and operation
 // in the same transaction.
@@ -57,6 +58,7 @@ fn add_routes(edit router: http.Router<Text>) {
   bundles.add_routes(edit router)
   events.add_routes(edit router)
   scans.add_routes(edit router)
+  withdrawals.add_routes(edit router)
   faults.add_routes(edit router)
   board.add_routes(edit router)
   plan.add_routes(edit router)

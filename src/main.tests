@@ -10,7 +10,7 @@ import server/test_db
 import ./access { Role }
 import ./hall {
   Person, ScanBody, add_person, add_shirt_line, admin, approve, attach_collar, body, close, collar,
-  cut_bundle, hem, make_moves, moves_in, place, run_collar, set_sleeves, sleeve,
+  cut_bundle, hem, make_moves, moves_in, outcome, place, run_collar, set_sleeves, sleeve,
 }
 import ./shift
 
@@ -1022,6 +1022,181 @@ test "a list is made whole or not at all, whatever fails" {
   })
 }
 
+// ## Withdrawals
+
+const all_ten: Str = "[1,2,3,4,5,6,7,8,9,10]"
+
+fn Person.scan_join(self) -> Reply { @post_scan(`{"operation_id":4,"tickets":["1-1","1-2"]}`) }
+
+fn at_join(pile: Str) -> Int { admin().get("/lines/1/piles").int_at("operations.1.{pile}") }
+
+fn history() -> Reply { admin().get("/bundles/1/events") }
+
+// All that the server shows about line 1 and bundle 1, but for its events.
+fn views() -> List<Text> {
+  paths = ["piles", "faults", "bundles", "outlook", "plan"].map(view => "/lines/1/{view}")
+  (paths + ["/bundles/1"]).map(path => admin().get(path).body)
+}
+
+test "a withdrawn scan leaves no fault, stays in the events, and can be made again" {
+  with_plain_shirts((ann, _) => {
+    before = views()
+    scan = ann.scan_hem("A")
+    withdrawal = ann.withdraw(scan.int_at("id"))
+    expect withdrawal.status() == 201 and withdrawal.text_at("action") == "withdraw"
+    expect withdrawal.json_at("pieces") == all_ten and withdrawal.int_at("account_id") == ann.id
+    expect withdrawal.int_at("bundle_id") == 1 and withdrawal.int_at("stage_id") == plain_hem
+
+    expect at_hem("ready") == 10 and at_hem("output") == 0 and at_join("ready") == 0
+    expect admin().get("/lines/1/piles").json_at("operations.1.unmatched")
+      == `[{"id":2,"name":"body","pieces":10}]`
+    expect admin().get("/lines/1/faults").json_at("items") == "[]" and views() == before
+    expect history().json_at("items") == "[{scan.body},{withdrawal.body}]"
+
+    expect outcome(ann.withdraw(scan.int_at("id"))) == "409 too_late"
+    expect ann.scan_hem("B").status() == 201 and at_hem("output") == 10
+  })
+}
+
+test "a trainee withdraws only their own scans, and an inspector or a supervisor anyone's" {
+  with_plain_shirts((ann, ida) => {
+    anns = ann.scan_hem("A", [1, 2, 3, 4]).int_at("id")
+    bos = add_person("bo").scan_hem("B").int_at("id")
+    expect outcome(ann.withdraw(bos)) == "403" and ann.withdraw(anns).status() == 201
+    expect at_hem("ready") == 4 and at_hem("output") == 6
+
+    senior = if each(true, false) { ida } else { add_person("sue", "supervisor") }
+    expect senior.withdraw(bos).int_at("account_id") == senior.id and at_hem("ready") == 10
+    expect outcome(ann.withdraw(bos)) == "403"  // It's too late as well.
+  })
+}
+
+test "a withdrawn repair leaves its pieces sent back" {
+  with_plain_shirts((ann, ida) => {
+    first = ann.scan_hem("A").int_at("id")
+    _ = ida.send_back(1, plain_hem, [2, 3])
+    before = views()
+    repair = ann.scan_hem("B", [2, 3], repair: true).int_at("id")
+    expect ann.withdraw(repair).status() == 201
+    expect at_hem("sent_back") == 2 and at_hem("output") == 8 and views() == before
+
+    faults = admin().get("/lines/1/faults")
+    expect faults.int_at("items.size") == 2
+    expect faults.int_at("items.0.piece") == 2 and faults.int_at("items.1.piece") == 3
+    expect outcome(ann.withdraw(first)) == "409 too_late"
+  })
+}
+
+test "it's too late once a later event names one of the scan's pieces, at any part" {
+  with_plain_shirts((ann, ida) => {
+    _ = ann.report("missing", 1, sleeve, [7])
+    first = ann.scan_hem("A").int_at("id")
+    _ = ida.report("arrivals", 1, sleeve, [7])
+    expect ann.withdraw(first).json_at("pieces") == "[1,2,3,4,5,6,8,9,10]"
+    expect at_hem("ready") == 10
+
+    second = ann.scan_hem("B").int_at("id")
+    _ = ann.report("missing", 1, body, [7])
+    before = (views(), history().body)
+    expect outcome(ann.withdraw(second)) == "409 too_late" and (views(), history().body) == before
+    expect at_hem("output") == 10
+  })
+}
+
+test "a later scan of that bundle makes it too late, even once that's withdrawn" {
+  with_plain_shirts((ann, ida) => {
+    first = ann.scan_hem("A").int_at("id")
+    join = ann.scan_join().int_at("id")
+    expect ann.scan_plain(cut_bundle(10), plain_hem) == 201
+    expect ida.withdraw(join).status() == 201
+    expect outcome(ida.withdraw(first)) == "409 too_late" and at_hem("output") == 20
+  })
+}
+
+test "the plan shows a withdrawal at once" {
+  with_plain_line([10], () => {
+    ann = add_trainee("ann", plain_hem)
+    _ = add_trainee("bo", plain_join)
+    scan = ann.scan_hem("A").int_at("id")
+    expect get_plan().int_at("operations.0.pieces_left") == 0
+    expect finishes(get_plan()) == "10 in 300, 10 in 300"
+
+    _ = ann.withdraw(scan)
+    expect get_plan().int_at("operations.0.pieces_left") == 10
+    expect finishes(get_plan()) == "10 in 900, 10 in 900"
+  })
+}
+
+test "only a scan can be withdrawn" {
+  with_plain_shirts((ann, ida) => {
+    withdrawal = ann.withdraw(ann.scan_hem("A").int_at("id"))
+    reports = ["missing", "recuts", "arrivals"].map(kind => ida.report(kind, 1, body, [1]))
+    _ = ann.scan_hem("B")
+    others = reports + [withdrawal, ida.send_back(1, plain_hem, [1])]
+    for person in [add_person("sue", "supervisor"), ann] {
+      for id in others.map(event => event.int_at("id")) + [0, 99, Int.max_value()] {
+        expect person.withdraw(id).status() == 404
+      }
+    }
+  })
+}
+
+test "it takes an inspector to withdraw a scan that finished a garment" {
+  with_plain_shirts((ann, ida) => {
+    _ = ann.scan_hem("A")
+    join = ann.scan_join().int_at("id")
+    expect outcome(ann.withdraw(join)) == "403 finished" and finished_in(1) == all_ten
+    expect ida.withdraw(join).status() == 201 and finished_in(1) == "[]"
+    expect admin().get("/lines/1/bundles").int_at("items.0.finished") == 0
+
+    // This repair finishes just one of its two garments.
+    join_again = ann.scan_join().int_at("id")
+    _ = ida.send_back(1, plain_hem, [2, 3])
+    _ = ida.report("missing", 1, body, [2])
+    repair = ann.scan_hem("B", [2, 3], repair: true).int_at("id")
+    before = (views(), history().body)
+    expect outcome(ann.withdraw(repair)) == "403 finished" and (views(), history().body) == before
+    expect outcome(ann.withdraw(join_again)) == "409 too_late"
+    expect ida.withdraw(repair).status() == 201 and at_hem("sent_back") == 2
+  })
+}
+
+test "a repeat of a withdrawn scan or of its withdrawal gets its first reply, and changes nothing" {
+  with_plain_shirts((ann, _) => {
+    scan = ann.scan_hem("A")
+    withdrawal = ann.with_key("W").withdraw(scan.int_at("id"))
+    expect ann.scan_hem("A").body == scan.body and at_hem("output") == 0
+
+    _ = ann.scan_hem("B")
+    expect ann.with_key("W").withdraw(scan.int_at("id")).body == withdrawal.body
+    expect at_hem("output") == 10 and history().int_at("items.size") == 3
+  })
+}
+
+test "scans from before there were withdrawals can be withdrawn, even a closed trainee's" {
+  in_use: List<Sql> = [
+    "insert into account (name, role, is_closed) values ('ann', 'trainee', true)",
+    "insert into line (name) values ('napkins')",
+    "insert into stage values (1, 1, 0, 'cloth', null, 1), (2, 1, 1, 'hem', 10, 2)",
+    """
+      with cut as (insert into bundle (line_id, size) values (1, 2))
+      insert into garment values (1, 1, 1, 'du'), (1, 1, 2, 'du')
+      """,
+    "update garment set marks = 'dd'",
+    """
+      insert into event (bundle_id, stage_id, action, pieces, account_id) values
+        (1, 2, 'sew', array[1], 2), (1, 2, 'sew', array[2], 2),
+        (1, 2, 'send_back', array[2], 1), (1, 2, 'repair', array[2], 2)
+      """,
+  ]
+  test_db.run(main, database.Migrations.steps[..20], inserts: in_use, () => {
+    ida = add_person("ida", "inspector")
+    expect [1, 2, 3, 4].map(id => ida.withdraw(id).status()) == [201, 409, 404, 201]
+    expect admin().get("/bundles/1").json_at("operations.0")
+      == `{"id":2,"name":"hem","ready":[1],"sent_back":[2],"done":[]}`
+  })
+}
+
 // ## Closed accounts
 
 test "closed trainees have left the hall, and their work still counts" {
@@ -1317,6 +1492,7 @@ fn set_up_line(name: Str) -> Customer {
   _ = approve(ann, operation_id)
   _ = place(ann, operation_id)
   scan = json.object().put("operation_id", operation_id).put("tickets", ["{bundle}-{part_id}"])
+  _ = ann.withdraw(ann.post_scan(scan.finish()).int_at("id"))
   _ = ann.post_scan(scan.finish())
   _ = ida.send_back(bundle, operation_id, [1])
   for kind in ["missing", "recuts", "arrivals", "missing"] {
@@ -1335,10 +1511,13 @@ fn set_up_line(name: Str) -> Customer {
     people: [sue.client, ida.client, ann.client],
     refused: [
       (gone.client, "/* except /healthz"),
-      (ann.client, "POST PUT PATCH DELETE /* except /scans /bundles/:id/missing"),
+      (
+        ann.client,
+        "POST PUT PATCH DELETE /* except /scans /scans/:id/withdrawal /bundles/:id/missing",
+      ),
       (
         ida.client,
-        "POST PUT PATCH DELETE /* except /scans /bundles/:id/missing /bundles/:id/rework /bundles/:id/recuts /bundles/:id/arrivals",
+        "POST PUT PATCH DELETE /* except /scans /scans/:id/withdrawal /bundles/:id/missing /bundles/:id/rework /bundles/:id/recuts /bundles/:id/arrivals",
       ),
     ],
   }
