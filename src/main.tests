@@ -1197,6 +1197,72 @@ test "scans from before there were withdrawals can be withdrawn, even a closed t
   })
 }
 
+test "of a withdrawal and a scan of the next operation at once, just one is made" {
+  set_time_limit(5m)
+  with_plain_shirts((ann, ida) => {
+    (bo, scan) = (add_person("bo"), ann.scan_hem("A").int_at("id"))
+    answers = simulate(only: [], () => tasks.map_index(2, turn => {
+      outcome(if turn == 0 { ida.withdraw(scan) } else { bo.scan_join() })
+    }))
+
+    if answers[0] == "201" {
+      expect answers[1] == "409 nothing_waiting" and at_hem("ready") == 10
+      expect admin().get("/bundles/1").json_at("operations.1.done") == "[]"
+    } else {
+      expect answers == ["409 too_late", "201"]
+      expect at_hem("output") == 10 and at_join("output") == 10
+    }
+  })
+}
+
+test "a withdrawal that races with reports comes before one of its pieces', or is too late" {
+  set_time_limit(5m)
+  with_plain_shirts((ann, ida) => {
+    scan = ann.scan_hem("A", [1, 2]).int_at("id")
+    replies = simulate(only: [], () => tasks.map_index(3, turn => match turn {
+      0 => ann.withdraw(scan)
+      1 => ida.report("missing", 1, body, [2])
+      else => ida.report("missing", 1, body, [3])
+    }))
+
+    bundle = admin().get("/bundles/1")
+    expect bundle.json_at("parts.1.missing") == "[2,3]"
+    if replies[0].status() == 201 {
+      expect replies[0].int_at("id") < replies[1].int_at("id") and at_hem("ready") == 10
+    } else {
+      expect outcome(replies[0]) == "409 too_late" and at_hem("output") == 2
+    }
+  })
+}
+
+test "of two withdrawals at once, the second doesn't undo the scan that follows the first" {
+  set_time_limit(5m)
+  with_plain_shirts((ann, ida) => {
+    scan = ann.scan_hem("A").int_at("id")
+    answers = simulate(only: [], () => tasks.map([ann, ida], person => {
+      answer = outcome(person.withdraw(scan))
+      if answer == "201" { expect person.scan_hem("B").status() == 201 }
+      answer
+    }))
+
+    expect answers.sorted() == ["201", "409 too_late"]
+    expect at_hem("output") == 10 and history().int_at("items.size") == 3
+  })
+}
+
+test "a retried withdrawal is made once, and whole, whatever fails" {
+  set_time_limit(5m)
+  with_plain_shirts((ann, _) => {
+    scan = ann.scan_hem("A").int_at("id")
+    reply = simulate(() => ann.with_key("W").withdraw(scan))
+    saved = (history().int_at("items.size"), at_hem("ready"))
+    expect saved == (2, 10) or (saved == (1, 0) and reply.end is not :status(201))
+
+    expect ann.with_key("W").withdraw(scan).json_at("pieces") == all_ten
+    expect history().int_at("items.size") == 2 and at_hem("ready") == 10
+  })
+}
+
 // ## Closed accounts
 
 test "closed trainees have left the hall, and their work still counts" {
