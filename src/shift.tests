@@ -15,10 +15,12 @@ import ./model { Bundle, Garment, Line, Stage }
 data Shift {
   rng: random.Rng,
   inspector: Person,
+  sewer: Person,  // a trainee who makes some of the scans, and whose account stays open
   lines: List<Line> = [],
   bundles: List<Bundle> = [],
   trainees: List<Trainee> = [],
   accepted: List<AcceptedScan> = [],
+  history: List<Past> = [],
 }
 
 fn shirts() -> Line {
@@ -43,7 +45,9 @@ fn shirts() -> Line {
 }
 
 pub fn run(seed: u64) {
-  var shift = Shift { rng: random.new(seed), inspector: hall.add_person("ida", "inspector") }
+  (inspector, sewer) = (hall.add_person("ida", "inspector"), hall.add_person("hal"))
+  var shift = Shift { rng: random.new(seed), inspector, sewer }
+  shift.trainees.push(Trainee { id: sewer.id, name: "hal" })
   shift.add_line(shirts())
   drawn = model.draw_line(edit shift.rng, attach_collar + 1)
   shift.add_line(drawn)
@@ -51,6 +55,7 @@ pub fn run(seed: u64) {
   for _ in 0..60 {
     index = shift.rng.below(shift.bundles.size)
     shift.take_step(index)
+    if shift.rng.below(2) == 0 { shift.withdraw(index) }
     shift.repeat_scan()
     shift.supervise(shift.line_of(index))
     if shift.rng.below(15) == 0 { shift.replace_trainee(shift.line_of(index)) }
@@ -89,6 +94,10 @@ fn Shift.add_line(edit self, line: Line) {
 fn Shift.line_of(self, index: Size) -> Line { @lines[@bundles[index].line_id - 1] }
 
 fn Shift.pick<T: Copy>(edit self, choices: [T]) -> T { choices[@rng.below(choices.size)] }
+
+fn Shift.pick_worker(edit self) -> Person {
+  if @rng.below(2) == 0 { @inspector } else { @sewer }
+}
 
 // ## Steps
 
@@ -183,6 +192,7 @@ fn Shift.agree(
     expect ["nothing_waiting", "not_ready", "wrong_state"].has(reply.text_at("code"))
   } else {
     expect reply.status() == 201 and reply.json_at("pieces") == json.encode(changed)
+    @remember(reply, index, changed)
     @bundles[index].garments = garments
   }
 }
@@ -231,12 +241,13 @@ fn Shift.scan(
 
 // Some scanners send a key only when they're asked for one.
 fn Shift.send_scan(edit self, sent: Str) -> Reply {
+  scanner = @pick_worker()
   if @rng.below(4) == 0 {
-    reply = @send_from(copy @inspector, sent)
+    reply = @send_from(scanner, sent)
     if not reply.contains("key_required") { return reply }
   }
 
-  @send_from(@inspector.with_key(hall.new_key()), sent)
+  @send_from(scanner.with_key(hall.new_key()), sent)
 }
 
 fn Shift.send_from(edit self, take scanner: Person, sent: Str) -> Reply {
@@ -280,6 +291,63 @@ fn ticket_mistake(line: Line, at: Stage, tickets: [Ticket]) -> Text? {
   }
 
   if inputs == Set.of(at.takes) { none } else { "ticket_needed" }
+}
+
+// ## Withdrawals
+
+// An event, and its bundle as it was just before.
+data Past {
+  id: Int,
+  is_scan: Bool,
+  account_id: Int,
+  stage_id: Int,
+  pieces: List<Int>,
+  before: Bundle,
+}
+
+fn Shift.remember(edit self, reply: Reply, index: Size, pieces: [Int]) {
+  @history.push(Past {
+    id: reply.int_at("id"),
+    is_scan: ["sew", "repair"].has(reply.text_at("action")),
+    account_id: reply.int_at("account_id"),
+    stage_id: reply.int_at("stage_id"),
+    pieces,
+    before: @bundles[index],
+  })
+}
+
+// Tries one of the bundle's events, which is usually a recent scan. The model doesn't undo a scan,
+// but goes back to its copies of those garments.
+fn Shift.withdraw(edit self, index: Size) {
+  events = @history.filter(event => event.before.id == @bundles[index].id)
+  var choices = List.filled_by(events.size, at => at)
+  if @rng.below(8) > 0 { choices.retain(at => events[at].is_scan) }
+  if choices.is_empty() { return }
+  at = @pick(choices.last_items(@pick([1, 1, 1, 3, choices.size])))
+  (scan, caller) = (events[at], @pick_worker())
+  reply = caller.withdraw(scan.id)
+  expect hall.outcome(reply) == @answer_to(caller, scan, events[at + 1..], @bundles[index])
+  if reply.status() != 201 { return }
+
+  expect reply.text_at("action") == "withdraw" and reply.int_at("account_id") == caller.id
+  expect reply.int_at("bundle_id") == scan.before.id and reply.int_at("stage_id") == scan.stage_id
+  expect reply.json_at("pieces") == json.encode(scan.pieces)
+  @remember(reply, index, scan.pieces)
+  for piece in scan.pieces {
+    @bundles[index].garments[piece - 1] = scan.before.garments[piece - 1]
+  }
+}
+
+fn Shift.answer_to(self, caller: Person, scan: Past, later: [Past], now: Bundle) -> Text {
+  is_trainee = caller.id == @sewer.id
+  if not scan.is_scan { return "404" }
+  if is_trainee and scan.account_id != caller.id { return "403" }
+  if later.any(event => event.pieces.any(piece => scan.pieces.has(piece))) { return "409 too_late" }
+  if is_trainee and scan.pieces.any(piece => now.garments[piece - 1].is_finished()) {
+    return "403 finished"
+  }
+
+  "201"
 }
 
 // ## Trainees
@@ -327,7 +395,8 @@ fn Shift.supervise(edit self, line: Line) {
 
 // Closes one trainee's account, wherever they are, and leaves a new trainee free in the hall.
 fn Shift.replace_trainee(edit self, line: Line) {
-  (at, gone) = (@pick(line.operations).id, @trainees.remove(@rng.below(@trainees.size)))
+  at = @pick(line.operations).id
+  gone = @trainees.remove(1 + @rng.below(@trainees.size - 1))  // The first is the sewer.
   expect admin().delete("/accounts/{gone.id}").status() == 204
   for path in ["/trainees/{gone.id}/place", "/trainees/{gone.id}/approvals/{at}"] {
     for method in ["PUT", "DELETE"] {
