@@ -1,6 +1,6 @@
 #!/usr/bin/env python3
 """Runs the built server on the largest line that it allows, with many scanners at once."""
-import json, os, subprocess, time, urllib.error, urllib.request, uuid
+import json, os, random, subprocess, time, urllib.error, urllib.request, uuid
 from concurrent.futures import ThreadPoolExecutor
 
 TOKEN = "the-admin-token-for-this-script"
@@ -103,6 +103,37 @@ def check_plan(trainees, operations):
     assert [operation["trainees"] for operation in ok("GET", "/lines/1/plan")["operations"][:PARTS]] == [1] * PARTS
 
 
+def withdraw(event):
+    return call("POST", f"/scans/{event['id']}/withdrawal")
+
+
+def check_withdrawals(bundles):
+    """Each bundle is scanned whole and withdrawn. The second time, that races with a scan of its last piece."""
+    before = ok("GET", "/lines/1/piles")
+    scans = at_once(lambda bundle: scan(bundle, 8, slice(8, 9))[1], bundles)
+    began = time.monotonic()
+    assert all(status == 201 and len(reply["pieces"]) == SIZE for status, reply in at_once(withdraw, scans))
+    print(f"{len(scans)} withdrawals: {time.monotonic() - began:.2f} s")
+    assert ok("GET", "/lines/1/piles") == before
+
+    def race(turn):
+        n, withdraws = divmod(turn, 2)
+        time.sleep(random.random() / 10)  # Otherwise the scan nearly always wins.
+        return withdraw(scans[n]) if withdraws else scan(bundles[n], 9, slice(9, 10), pieces=[SIZE])
+
+    scans = at_once(lambda bundle: scan(bundle, 8, slice(8, 9))[1], bundles)
+    answers = at_once(race, range(2 * len(bundles)))
+    for bundle, (scanned, other), (status, reply) in zip(bundles, answers[::2], answers[1::2]):
+        assert scanned == 201, other
+        done = [operation["done"] for operation in ok("GET", f"/bundles/{bundle['id']}")["operations"][8:10]]
+        if status == 201:
+            assert reply["id"] < other["id"] and done == [[], [SIZE]], (reply, other, done)
+        else:
+            assert (status, reply.get("code")) == (409, "too_late"), reply
+            assert done == [list(range(1, SIZE + 1)), [SIZE]], done
+    print("withdrawals that won their race:", sum(status == 201 for status, _ in answers[1::2]))
+
+
 def check_hall():
     line = add_line()
     operations = [operation["id"] for operation in line["operations"]]
@@ -139,6 +170,7 @@ def check_hall():
     assert outlook["next_to_run_out"]["id"] == operations[0]  # It has 100 a bundle left, at 10 s each.
 
     check_plan(trainees, operations)
+    check_withdrawals(bundles[1:])
 
     # One bundle goes all the way, and then has a whole part recut.
     first = bundles[0]
