@@ -279,3 +279,20 @@ pub fn repair_restores_marks(flow: Flow, before: [Mark], operation: Size) -> Boo
   apply(flow, edit marks, :repair, operation) catch _ { return false }
   marks == before
 }
+
+// A scan's withdrawal isn't refused, and leaves every mark as the scan found it.
+pub fn withdrawal_restores_marks(flow: Flow, before: [Mark], is_repair: Bool, stage: Size) -> Bool {
+  require stage < before.size == flow.size()
+  claim result
+
+  (scan, withdrawal) = if is_repair {
+    (Action.repair, Action.withdraw_repair)
+  } else {
+    (Action.sew, Action.withdraw_sewing)
+  }
+
+  var marks = copy before
+  apply(flow, edit marks, scan, stage) catch _ { return true }
+  apply(flow, edit marks, withdrawal, stage) catch _ { return false }
+  marks == before
+}

@@ -46,6 +46,24 @@ claim before events.record(_, _, _, _, action, pieces, _) inside http.run_route 
   }
 }
 
+// No route records a withdrawal, except of a scan that it found in the same transaction, and then
+// of just that scan's work. A trainee has to have made the scan. Once its bundle is locked, a
+// search for later events has to find none.
+claim before events.record(_, worker, bundle, position, action, pieces, _) inside db.change {
+  if action is :withdraw_sewing | :withdraw_repair {
+    any withdrawals.find_scan(_, _) returned scan {
+      (action == :withdraw_repair) == (scan.action == :repair)
+        and pieces == scan.pieces
+        and bundle.line.stages.get(position)?.id.value == scan.stage_id
+        and (worker.role != Int(Role.trainee) or worker.id == scan.account_id)
+        and any bundles.load_to_change(_, _, id) returned loaded {
+          identical(loaded, bundle) and id == scan.bundle_id
+        }
+        and any withdrawals.has_later_event(_, asked) returned false { identical(asked, scan) }
+    }
+  }
+}
+
 // A route only changes a bundle that it has locked and loaded in the same transaction, so it can't
 // write stale marks over someone else's scan.
 claim before events.record(_, _, bundle, _, _, _, _) inside db.change {
