@@ -1127,6 +1127,19 @@ test "the plan shows a withdrawal at once" {
   })
 }
 
+test "each event names its action, and both kinds of withdrawal have one name" {
+  with_plain_shirts((ann, ida) => {
+    _ = ann.withdraw(ann.scan_hem("A").int_at("id"))
+    _ = ann.scan_hem("B")
+    _ = ida.send_back(1, plain_hem, [1])
+    _ = ann.withdraw(ann.scan_hem("C", [1], repair: true).int_at("id"))
+    for kind in ["missing", "recuts", "arrivals"] { _ = ida.report(kind, 1, body, [1]) }
+    listed = json.parse(history().body)
+    expect listed.at("items").items().map(event => event.at("action").text()).join(" ")
+      == "sew withdraw sew send_back repair withdraw report_missing recut arrive"
+  })
+}
+
 test "only a scan can be withdrawn" {
   with_plain_shirts((ann, ida) => {
     withdrawal = ann.withdraw(ann.scan_hem("A").int_at("id"))
