@@ -1,6 +1,6 @@
 # Bundles Along the Sewing Line
 
-An HTTP service on Postgres for a garment training hall. It derives the piles between sewing operations from bundle scans, allows for rework and missing pieces, and tells supervisors which station will run out next and which approved trainee could relieve the holdup. It also plans the whole line, and makes a plan's moves together. NOTES.md has the detailed rules.
+An HTTP service on Postgres for a garment training hall. It derives the piles between sewing operations from bundle scans, allows for rework, missing pieces and mistaken scans, and tells supervisors which station will run out next and which approved trainee could relieve the holdup. It also plans the whole line, and makes a plan's moves together. NOTES.md has the detailed rules.
 
 ## Running it
 Build it with `stet build`, which writes tmp/main. Give it an empty Postgres database, version 14 or later, and it makes its own tables. It listens on `HOST` and `PORT`, or 127.0.0.1:8080.
@@ -40,7 +40,9 @@ It sends Bo to "hem" too. As placed, 9 garments are finished in 270 seconds, and
 
 Keep every ticket with its bundle after a join, since a repair needs the same tickets as sewing did.
 
-A line refuses a bundle that would give it over 20,000 unfinished garments, but inspectors can take it past that by finding fault with finished ones. On the largest line, of 50 parts and 150 operations, the outlook and the plan can run out of memory and fail with 507 from about 120,000 unfinished garments, if no two in a bundle are alike.
+A scan that was made by mistake can be withdrawn, by the `id` in its reply, until a later event of that bundle names one of its pieces. Once any scan has been withdrawn, don't go back to a build from before withdrawals, since it can't list that bundle's events.
+
+A line refuses a bundle that would give it over 20,000 unfinished garments, but inspectors can take it past that by finding fault with finished ones or withdrawing their scans. On the largest line, of 50 parts and 150 operations, the outlook and the plan can run out of memory and fail with 507 from about 120,000 unfinished garments, if no two in a bundle are alike.
 
 ## Routes
 A supervisor may do all that an inspector may, and an inspector all that a trainee may. A list comes in pages: pass its `next` as `?after=`. A refusal is `{"error": …}`, often with a `code`.
@@ -50,6 +52,7 @@ A write that's sent again within a day, with the same `Idempotency-Key` header, 
 | Route | Who | What it does |
 |-|-|-|
 | `POST /scans` | trainee | Finishes an operation on a bundle: `operation_id`, `tickets`, and optionally `pieces`. A repair has `"repair": true`, and has to name its `pieces`. Every scan needs an `Idempotency-Key` |
+| `POST /scans/:id/withdrawal` | trainee | Withdraws a scan, so that its pieces are unsewn there again, or sent back if it was a repair. It has no body, and returns a new event with the action `withdraw`. If the scan is someone else's or finished a garment, it takes an inspector. It gets 409 `too_late` if a later event of the bundle names any of those pieces |
 | `POST /bundles/:id/missing` | trainee | Reports pieces missing: `part_id`, `pieces`, and optionally `note`. If a garment is finished, it takes an inspector |
 | `POST /bundles/:id/recuts` | inspector | Orders pieces recut, with the same fields |
 | `POST /bundles/:id/arrivals` | inspector | Reports that pieces were found, or have been recut, with the same fields |
@@ -80,9 +83,10 @@ These hold for every line and every state of its pieces. A proof can't see what 
 - **Tickets.** No route records sewing or a repair until it has checked tickets that all name the bundle that it loaded. That check passes just when there's a ticket from each input of the operation, and none for a part that doesn't go through it. No route records anything about a bundle that it hasn't loaded, by the call that locks it, in the same transaction.
 - **Pieces.** A piece is sewn or repaired only when everything that goes into it is in hand, sewn and free of faults, and one that's waiting to be sewn isn't refused. No action is taken on a piece twice in a row. Sending a sound piece back and repairing it leaves its garment as it was. A recut undoes just the operations that its part goes through, and nothing else changes another stage. That's proved of the rule for one garment. That a request applies it to the right pieces, and saves its answer, is only tested.
 - **Repairs.** A repair is only recorded for a scan that says `"repair": true`, and the pieces that are handed on to be marked are just those that it named. That no other piece's mark changes is only tested.
+- **Withdrawals.** For one garment, withdrawing straight after a scan of sewing or of a repair isn't refused, and leaves every mark as the scan found it. No route records a withdrawal unless it has looked up a scan in the same transaction, and hands on just that scan's bundle, operation, pieces and kind of work. A trainee has to have made that scan, and a search for later events has to have found none. That the lookup and the search find the right events, that the marks are saved, and that no other piece changes, is only tested.
 - **Piles.** The number ready at an operation is exactly the number of complete sets that are unsewn there. Its output counts each sound piece once, however often it was repaired, and is never more than was cut. The counts of unmatched, sent back, missing and recut pieces are exact too. Copying those counts into the reply is only tested. A bundle's view lists a piece as ready by the same rule.
 - **Finished garments.** The piles and a bundle's view both count exactly the garments with all their work done. The piles never have more of them than the pieces in hand of any part, or than any operation's output. Just those garments are spelled with `d` alone for saving. That the database's `is_finished` goes by that is only tested.
-- **Trainees.** Whatever a trainee scans or reports, it's refused if one of its garments is finished.
+- **Trainees.** Whatever a trainee scans, reports or withdraws, it's refused if one of its garments is finished.
 - **The outlook.** Each move names a trainee, their place, and an operation that they're approved for. Even if every move is made, a staffed station that could sew or repair a piece now keeps a trainee. If work has nobody at it and a free trainee is approved for it, then someone is sent there, or that trainee is sent elsewhere. These last two suppose that a line's stages have different ids, as their primary key ensures.
 - **The choice of moves,** before they're given names. The forecast has work at a station just when a piece there is unsewn or faulty and its set is complete, which includes all that the piles show as ready. Each move goes to a holdup that has work, no holdup gets two, and nobody is suggested twice. Such a holdup goes without only if everyone who's approved for it is there already, is being sent elsewhere or can't be spared. Which stages the forecast names as holdups is only tested.
 - **The plan.** The pieces left at each operation are exact. Each move names a trainee, their place, and an operation that they're approved for. Once every move is made, a staffed station that could sew or repair a piece now still has a trainee, which again supposes that stages have different ids. A plan has moves only if its `as_planned` shows more garments than its `as_placed`, or as many sooner. That those figures are right is only tested.
@@ -99,7 +103,7 @@ It refuses any change that would break one of these, whichever route or program 
 - Account 1 is never marked closed, and no update reopens one that is.
 
 ### Only tested
-- Loading and saving rows, and writing replies. Random shifts run on both the server and a plain model, with the shirt line beside a drawn one of up to four parts and six operations. They have scans with right and wrong tickets, late repeats of earlier scans, faults, approvals, places, lists of moves and trainees whose accounts are closed. After each step, the whole of the piles, the faults, each bundle's view, its count of finished garments, the outlook and the plan are compared.
+- Loading and saving rows, and writing replies. Random shifts run on both the server and a plain model, with the shirt line beside a drawn one of up to four parts and six operations. They have scans with right and wrong tickets, late repeats of earlier scans, withdrawals, faults, approvals, places, lists of moves and trainees whose accounts are closed. After each step, the whole of the piles, the faults, each bundle's view, its count of finished garments, the outlook and the plan are compared.
 - The forecast's times, holdups and finished garments, which are compared with running drawn lines second by second, from any state of their pieces.
 - Which holdup is served first, who is picked and the reason that's given, on examples and against the model.
 - Which operation a plan serves next and who it sends, on examples and against a plain model.
@@ -108,5 +112,6 @@ It refuses any change that would break one of these, whichever route or program 
 - That each account has just its latest token, with every kind of account asking for every other's.
 - That a closed account is refused by every route and never suggested, and what becomes of requests that race with closing it.
 - That a scan needs a key, and counts once for a day.
+- That a withdrawal never undoes a later scan or report, when it races with one or with another withdrawal, and that it's made once and whole through crashes. The order of its refusals, and withdrawing scans that an earlier build saved.
 - Roles, scans that race with each other or with a recut or a deletion, and retries through crashes and lost replies.
-- The largest line on the built server, whose outlook takes about 0.3 s, and the example above. With 300 trainees, its plan and a list that moves them all each have to take under two seconds.
+- The largest line on the built server, whose outlook takes about 0.3 s, and the example above. With 300 trainees, its plan and a list that moves them all each have to take under two seconds. Withdrawals race with scans there too.
