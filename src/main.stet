@@ -47,8 +47,8 @@ claim before events.record(_, _, _, _, action, pieces, _) inside http.run_route 
 }
 
 // No route records a withdrawal, except of a scan that it found in the same transaction, and then
-// of just that scan's work. A trainee has to have made the scan. Once its bundle is locked, a
-// search for later events has to find none.
+// of just that scan's work. A trainee has to have made the scan, and a search for later events has
+// to have found none.
 claim before events.record(_, worker, bundle, position, action, pieces, _) inside db.change {
   if action is :withdraw_sewing | :withdraw_repair {
     any withdrawals.find_scan(_, _) returned scan {
