@@ -78,20 +78,31 @@ A write that's sent again within a day, with the same `Idempotency-Key` header, 
 
 ## What's proved, and what's tested
 ### Proved
-These hold for every line and every state of its pieces. A proof can't see what a SQL statement does, so each starts from the rows that were loaded.
+These hold for every line and every state of its pieces. They share three gaps, which are only tested:
+- **Loading.** A proof can't see what a SQL statement does. So each supposes that the right rows were loaded, such as a line's garments and the trainees who are in the hall.
+- **Saving.** The rules on pieces are proved for one garment at a time. That a request saves their answer for the right pieces, and changes no others, is only tested.
+- **Roles.** The rules on trainees suppose that signing in gave the caller the right account and role.
 
-- **Tickets.** No route records sewing or a repair until it has checked tickets that all name the bundle that it loaded. That check passes just when there's a ticket from each input of the operation, and none for a part that doesn't go through it. No route records anything about a bundle that it hasn't loaded, by the call that locks it, in the same transaction.
-- **Pieces.** A piece is sewn or repaired only when everything that goes into it is in hand, sewn and free of faults, and one that's waiting to be sewn isn't refused. No action is taken on a piece twice in a row. Sending a sound piece back and repairing it leaves its garment as it was. A recut undoes just the operations that its part goes through, and nothing else changes another stage. That's proved of the rule for one garment. That a request applies it to the right pieces, and saves its answer, is only tested.
-- **Repairs.** A repair is only recorded for a scan that says `"repair": true`, and the pieces that are handed on to be marked are just those that it named. That no other piece's mark changes is only tested.
-- **Withdrawals.** For one garment, withdrawing straight after a scan of sewing or of a repair isn't refused, and leaves every mark as the scan found it. No route records a withdrawal unless it has looked up a scan in the same transaction, and hands on just that scan's bundle, operation, pieces and kind of work. A trainee has to have made that scan, and a search for later events has to have found none. That the lookup and the search find the right events, that the marks are saved, and that no other piece changes, is only tested.
-- **Piles.** The number ready at an operation is exactly the number of complete sets that are unsewn there. Its output counts each sound piece once, however often it was repaired, and is never more than was cut. The counts of unmatched, sent back, missing and recut pieces are exact too. Copying those counts into the reply is only tested. A bundle's view lists a piece as ready by the same rule.
-- **Finished garments.** The piles and a bundle's view both count exactly the garments with all their work done. The piles never have more of them than the pieces in hand of any part, or than any operation's output. Just those garments are spelled with `d` alone for saving. That the database's `is_finished` goes by that is only tested.
-- **Trainees.** Whatever a trainee scans, reports or withdraws, it's refused if one of its garments is finished.
-- **The outlook.** Each move names a trainee, their place, and an operation that they're approved for. Even if every move is made, a staffed station that could sew or repair a piece now keeps a trainee. If work has nobody at it and a free trainee is approved for it, then someone is sent there, or that trainee is sent elsewhere. These last two suppose that a line's stages have different ids, as their primary key ensures.
-- **The choice of moves,** before they're given names. The forecast has work at a station just when a piece there is unsewn or faulty and its set is complete, which includes all that the piles show as ready. Each move goes to a holdup that has work, no holdup gets two, and nobody is suggested twice. Such a holdup goes without only if everyone who's approved for it is there already, is being sent elsewhere or can't be spared. Which stages the forecast names as holdups is only tested.
-- **The plan.** The pieces left at each operation are exact. Each move names a trainee, their place, and an operation that they're approved for. Once every move is made, a staffed station that could sew or repair a piece now still has a trainee, which again supposes that stages have different ids. A plan has moves only if its `as_planned` shows more garments than its `as_placed`, or as many sooner. That those figures are right is only tested.
-- **Spreading trainees,** before the moves are timed. If it stops, nobody can be sent anywhere, and spreading them again moves nobody. That it always stops, and that the route then shows a plan with no moves, is only tested.
-- **The checks on a list of moves,** each by itself. The one on trainees passes just when each was found, is in the hall, is where their move says and is approved for where it sends them. The operations that count as emptied are just those that someone leaves, and where nobody stays or arrives. The one on work refuses just when one of those could sew or repair a piece now. That the route makes these checks, in order and on the right rows, is only tested.
+Scans and reports:
+- **Tickets.** Sewing or a repair is only recorded once tickets for that one bundle have been checked. They pass just when there's one from each input of the operation, and none for a part that doesn't go through it.
+- **Taking turns.** Nothing is recorded about a bundle until the same transaction has loaded it, by the call that locks it.
+- **Pieces.** A piece is sewn or repaired only when everything that goes into it is in hand, sewn and free of faults. If such a piece is unsewn, the rule lets it be sewn. No action is taken on a piece twice in a row.
+- **Recuts.** A recut undoes just the operations that its part goes through. Any other action changes only the part or operation that it names.
+- **Repairs.** A repair is only recorded for a scan that says `"repair": true`, and for just the pieces that it names. Sending a sound piece back and repairing it leaves its garment as it was.
+- **Withdrawals.** Withdrawing a scan leaves each of its garments as the scan found it, if nothing has happened to that garment since. A withdrawal is only recorded for a scan that was looked up, for just that scan's work, and after a search has found no later event. A trainee can only withdraw their own. That the lookup and the search find the right events is only tested, and so is that a withdrawal is accepted when it should be.
+- **Trainees.** A trainee's scan, report or withdrawal is refused if any of its pieces belongs to a finished garment.
+
+Counts:
+- **Piles.** The number ready at an operation is exactly the number of complete sets that are unsewn there, and a bundle's view lists pieces as ready by the same rule. An operation's output counts each sound piece once, however often it was repaired, and is never more than was cut. The counts of unmatched, sent back, missing and recut pieces are exact too. Copying the counts into the reply is only tested.
+- **Finished garments.** A bundle's view lists exactly the garments with all their work done. The piles never have more finished garments than the pieces in hand of any part, or than any operation's output. But the piles and the list of bundles get their number of finished garments from the database, and that it's right is only tested.
+
+Moves, where a station has *work waiting* if it could sew or repair a piece now. Some of these suppose that a line's stages have different ids, which the database ensures.
+- **Approvals.** Each move in the outlook or a plan names a trainee, where they are now, and an operation that they're approved for.
+- **The last trainee.** A staffed station that has work waiting still has a trainee after any of the outlook's moves, or after all of a plan's. That a plan lists each trainee at most once is only tested.
+- **The outlook.** Each move goes to a holdup that has work waiting. No holdup gets two, and nobody is suggested twice. Such a holdup goes without only if everyone who's approved for it is there already, is being sent elsewhere or can't be spared. If work is waiting with nobody at it, and a free trainee is approved for it, then someone is sent there or that trainee is sent elsewhere. Which stages are holdups, and when stations run out, are only tested.
+- **The plan.** The pieces left at each operation are exact. When it has finished spreading the trainees, nobody else can be sent anywhere, and spreading them again moves nobody. It's only tested that the spreading always finishes, that it goes by the right amounts of work, and that the plan shows its moves when they would help.
+- **A plan's gain.** It's checked on every call that a plan's moves finish more garments, or as many sooner, and otherwise they're dropped. That the figures it compares are right is only tested.
+- **A list of moves.** One check passes just when each trainee is in the hall, is where their move says, and is approved for where it sends them. Another refuses just when the moves take the last trainee from waiting work. That the route makes these checks, and in the right order, is only tested.
 
 ### Checked by the database
 It refuses any change that would break one of these, whichever route or program makes it. A test sends it changes that break each.
