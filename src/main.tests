@@ -845,6 +845,42 @@ test "a plan is for supervisors, and for any line that exists" {
   })
 }
 
+// ## What a suggestion mustn't do
+
+// As in "cy to hem as idle".
+fn only_move(shown: Reply) -> Text {
+  expect shown.int_at("moves.size") == 1
+  "{destinations(shown)} as {shown.text_at("moves.0.reason")}"
+}
+
+test "the outlook doesn't undo a plan by taking the only trainee that work is coming to" {
+  with_plain_line([10], () => {
+    for name in ["ann", "bo"] { _ = add_trainee(name, none, both_operations) }
+    plan = get_plan()
+    expect destinations(plan) == "ann to hem, bo to set sleeves"
+    expect finishes(plan) == "0 in 0, 10 in 900" and make_moves(moves_in(plan)) == "204"
+    expect outlook().json_at("moves") == "[]"
+    expect outlook().json_at("stations.0")
+      == `{"operation":{"id":4,"name":"set sleeves"},"trainees":1,"runs_out_in_seconds":0,"held_up_by":{"id":3,"name":"hem"}}`
+
+    _ = add_trainee("cy", plain_join, [plain_hem])
+    expect only_move(outlook()) == "cy to hem as idle"
+    expect make_moves(moves_in(outlook())) == "204" and outlook().json_at("moves") == "[]"
+  })
+}
+
+test "a station loses its last trainee to the outlook only if no work will reach it" {
+  with_plain_line([10], () => {
+    (ann, bo) = (add_person("ann"), add_trainee("bo", plain_join, [plain_hem]))
+    expect ann.report("missing", 1, body, [7]).status() == 201
+    expect only_move(outlook()) == "bo to hem as idle"
+
+    _ = place(ann, plain_hem)
+    expect outlook().json_at("moves") == "[]"
+    expect make_moves([bo.move(plain_join, plain_hem)]) == "204"
+  })
+}
+
 // ## Lists of moves
 
 // Each trainee's operation, oldest account first.
