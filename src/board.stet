@@ -163,6 +163,16 @@ spec fn MoveView.suits(self, trainee: Trainee) -> Bool {
     and trainee.approved_for.has(@to.id.value)
 }
 
+// Each of the garment's parts is in hand, and each operation that it still needs keeps a trainee
+// when these moves have taken theirs. Nobody who's sent there is counted.
+spec fn gets_finished(line: Line, marks: [Mark], present: [Trainee], made: [MoveView]) -> Bool {
+  every position, stage in line.stages {
+    marks.get(position) == :done
+      or (position >= line.flow.part_count
+        and crew_at(present, stage.id.value) > moves_from(made, stage.id.value))
+  }
+}
+
 fn outlook(line: Line, lots: [Lot], present: [Trainee]) -> Outlook {
   // A trainee is suggested only for an operation that they've been approved to do.
   claim every move in result.moves {
@@ -175,6 +185,13 @@ fn outlook(line: Line, lots: [Lot], present: [Trainee]) -> Outlook {
         and has_waiting_work(line.flow, lots, position)
         and crew_at(present, stage.id.value) > 0 {
       moves_from(result.moves, stage.id.value) < crew_at(present, stage.id.value)
+    }
+  }
+
+  // A garment that would be finished as the line is placed still is, whichever moves are made.
+  claim every lot in lots {
+    if ids_differ(line) and gets_finished(line, lot.marks, present, []) {
+      gets_finished(line, lot.marks, present, result.moves)
     }
   }
 

@@ -417,10 +417,7 @@ fn Shift.replace_trainee(edit self, line: Line) {
 fn Shift.move_trainees(edit self, line_id: Int) {
   match @rng.below(6) {
     0 => @follow_plan(line_id)
-    1 => {
-      moves = hall.moves_in(admin().get("/lines/{line_id}/outlook"))
-      if not moves.is_empty() { expect @try_moves(line_id, moves) == "204" }
-    }
+    1 => @follow_outlook(line_id)
     else => _ = @try_moves(line_id, List.filled_by(1 + @rng.below(3), _ => @draw_move(line_id)))
   }
 }
@@ -434,6 +431,20 @@ fn Shift.follow_plan(edit self, line_id: Int) {
   after = admin().get("/lines/{line_id}/plan")
   expect after.json_at("moves") == "[]"
     and after.json_at("as_placed") == before.json_at("as_planned")
+}
+
+// Makes some or all of its moves.
+fn Shift.follow_outlook(edit self, line_id: Int) {
+  var moves = hall.moves_in(admin().get("/lines/{line_id}/outlook"))
+  if moves.is_empty() { return }
+  @rng.shuffle(edit moves)
+  moves.truncate(@pick([1, moves.size]))
+
+  before = admin().get("/lines/{line_id}/plan")
+  expect @try_moves(line_id, moves) == "204"
+
+  after = admin().get("/lines/{line_id}/plan")
+  expect after.int_at("as_placed.garments") >= before.int_at("as_placed.garments")
 }
 
 // Most moves are of someone on the line, from where they really are.
