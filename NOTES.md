@@ -21,6 +21,7 @@ Should a trainee be able to withdraw their own scan if it finished a garment? Th
 15. A list of moves is made whole or not at all. Lists that race act as if one came first.
 16. A withdrawal leaves the scan's pieces just as they were before that scan, and changes no other piece.
 17. A withdrawal never undoes a later scan or report, even one that races with it.
+18. Making any of the outlook's moves never lowers the number of garments that the line finishes as placed.
 
 ## Other rules
 **Lines**
@@ -57,9 +58,10 @@ Should a trainee be able to withdraw their own scan if it finished a garment? Th
 - It plays the line forward from now, with everyone staying where they are, and nothing more being cut or found. Each station starts afresh on what's waiting, takes bundles as they reach it, oldest first in a tie, and passes on together the pieces of a bundle that are in the same state. Its trainees share the work evenly, and a repair takes as long as sewing.
 - A station runs out when it first has nothing to sew. One that already has nothing shows 0 seconds, and isn't `next_to_run_out`.
 - Its holdup is the operation where the next work to reach it spends longest, following the piece that comes last at each join. If none will reach it, that's an operation with no trainees, or a part that's missing or being recut if all of its remaining work is short of one. If it has sewn all that's cut, it has none.
-- Moves go by the work that's waiting now. So a holdup that gets its work in a second has nobody suggested for it yet, and a station that gets work in a second can lose its only trainee as idle.
+- Trainees are only sent to work that's waiting now. So a holdup that gets its work in a second has nobody suggested for it yet.
 - Each holdup that has work waiting gets at most one move, starting with the one that starves a station soonest. Any other operation that has work and no trainees comes after those.
 - A free trainee is suggested first, then one whose station has no work, and then one whose station would still be faster without them than the holdup is now. A tie goes to the one with the fewest approvals on that line, and then to the oldest account.
+- A station's last trainee can't be spared if it has work, or will get some as the line is played forward without the moves. That counts those whom earlier moves take, and not those whom they bring. The next in that order is suggested, or nobody. A station that no work will reach may lose its last trainee.
 - Nobody is suggested who is out of the hall, as a new trainee is until they're placed, or who is placed on another line. An approval is for one operation of one line.
 - A suggestion moves nobody. The supervisor does that, by placing the trainee or with a list of moves.
 

@@ -98,7 +98,8 @@ Counts:
 
 Moves, where a station has *work waiting* if it could sew or repair a piece now. Some of these suppose that a line's stages have different ids, which the database ensures.
 - **Approvals.** Each move in the outlook or a plan names a trainee, where they are now, and an operation that they're approved for.
-- **The last trainee.** A staffed station that has work waiting still has a trainee after any of the outlook's moves, or after all of a plan's. That a plan lists each trainee at most once is only tested.
+- **The last trainee.** A staffed station that has work waiting still has a trainee after any of the outlook's moves, or after all of a plan's. For the outlook, so does one that work will reach, because a garment needs it, has the parts for it, and has a trainee at each operation that it needs on the way. That a plan lists each trainee at most once is only tested.
+- **Garments that get finished.** If a garment has all its parts, and a trainee at each operation that it still needs, then it still does after any of the outlook's moves. That the forecast counts just those garments as finished is only tested.
 - **The outlook.** Each move goes to a holdup that has work waiting. No holdup gets two, and nobody is suggested twice. Such a holdup goes without only if everyone who's approved for it is there already, is being sent elsewhere or can't be spared. If work is waiting with nobody at it, and a free trainee is approved for it, then someone is sent there or that trainee is sent elsewhere. Which stages are holdups, and when stations run out, are only tested.
 - **The plan.** The pieces left at each operation are exact. When it has finished spreading the trainees, nobody else can be sent anywhere, and spreading them again moves nobody. It's only tested that the spreading always finishes, that it goes by the right amounts of work, and that the plan shows its moves when they would help.
 - **A plan's gain.** It's checked on every call that a plan's moves finish more garments, or as many sooner, and otherwise they're dropped. That the figures it compares are right is only tested.

@@ -6,7 +6,7 @@ import server/http
 import server/row
 import server/verbs { Verbs }
 import ./access { Supervisor, Worker }
-import ./forecast { Station }
+import ./forecast { Station, will_have_work }
 import ./garment { Mark }
 import ./lines { Label, Line }
 import ./moves { Candidate, leaving }
@@ -183,6 +183,20 @@ fn outlook(line: Line, lots: [Lot], present: [Trainee]) -> Outlook {
   claim every position, stage in line.stages {
     if ids_differ(line)
         and has_waiting_work(line.flow, lots, position)
+        and crew_at(present, stage.id.value) > 0 {
+      moves_from(result.moves, stage.id.value) < crew_at(present, stage.id.value)
+    }
+  }
+
+  // So does one that will get work as the line is played forward without the moves.
+  claim every position, stage in line.stages {
+    if ids_differ(line)
+        and will_have_work(
+          line.flow,
+          stations_of(line, as_candidates(line, present)),
+          lots,
+          position,
+        )
         and crew_at(present, stage.id.value) > 0 {
       moves_from(result.moves, stage.id.value) < crew_at(present, stage.id.value)
     }

@@ -30,8 +30,8 @@ pub fn crew(trainees: [Trainee], operation: Int) -> Int {
 
 pub fn of(line: Line, bundles: [Bundle], trainees: [Trainee]) -> Text {
   batches = bundles.flat_map(bundle => batches_of(bundle))
-  timed = stopwatch.run(line, batches, id => crew(trainees, id)).idle
-  var stations = timed.map((id, idle) => Station {
+  timed = stopwatch.run(line, batches, id => crew(trainees, id))
+  var stations = timed.idle.map((id, idle) => Station {
     operation: named(line, id),
     trainees: crew(trainees, id),
     runs_out_in_seconds: idle.after,
@@ -48,7 +48,7 @@ pub fn of(line: Line, bundles: [Bundle], trainees: [Trainee]) -> Text {
   for holdup in stations.filter_map(station => station.held_up_by) + unattended {
     if not busy.has(holdup.id) or moves.any(move => move.to == holdup) { continue }
     offers = trainees.filter_map(trainee => {
-      move = try offer(line, trainees, busy, moves, trainee, holdup)
+      move = try offer(line, trainees, busy, timed.reached, moves, trainee, holdup)
       skills = line.operations.count(at => trainee.approvals.has(at.id))
       (move, (Int(move.reason), skills, trainee.id))
     })
@@ -77,6 +77,7 @@ fn offer(
   line: Line,
   trainees: [Trainee],
   busy: [Int],
+  reached: Set<Int>,
   made: [Move],
   who: Trainee,
   to: Named,
@@ -88,9 +89,9 @@ fn offer(
   :at(id) = who.place else return none
   if id == to.id or not line.operations.any(at => at.id == id) { return none }
   from = named(line, id)
-  if not busy.has(id) { return Move { trainee, from, to, reason: :idle } }
-
   staying = crew(trainees, id) - made.count(move => move.from == from) - 1
+  if staying == 0 and reached.has(id) { return none }
+  if not busy.has(id) { return Move { trainee, from, to, reason: :idle } }
   if pace(line, id, staying) <= pace(line, to.id, crew(trainees, to.id)) { return none }
   Move { trainee, from, to, reason: :station_keeps_up }
 }

@@ -13,6 +13,7 @@ pub data Station { seconds: Size, trainees: Size }
 
 pub data Prospect {
   has_work: Bool = false,    // something could be sewn or repaired there now
+  gets_work: Bool = false,   // it has work, or some will reach it
   runs_out_in: Int? = none,  // in seconds, or none if nobody works there
   held_up_by: Size? = none,  // the stage that it's then waiting for, or none if it has sewn all
 }
@@ -32,9 +33,27 @@ data Journey { seconds: Size = 0, slowest: Size? = none, seconds_at_slowest: Int
 
 spec fn Arrival.is_now(self) -> Bool { self is :after(journey) and journey.seconds == 0 }
 
+spec fn Arrival.comes(self) -> Bool { self is :after(_) }
+
+// The lot's marks, as they'd be if each operation that has trainees had done its work.
+spec fn played_out(flow: Flow, stations: [Station], lot: Lot) -> [Mark] {
+  range_list(0, lot.marks.size).map(stage => {
+    is_staffed = stage >= flow.part_count and stations.get(stage) is some(at) and at.trainees > 0
+    if is_staffed { Mark.done } else { lot.marks[stage] }
+  })
+}
+
+// Some lot needs this operation, and nothing stops it on the way there.
+pub spec fn will_have_work(flow: Flow, stations: [Station], lots: [Lot], stage: Int) -> Bool {
+  stage >= flow.part_count and any lot in lots {
+    lot.marks.get(stage) != :done and is_complete_set(flow, played_out(flow, stations, lot), stage)
+  }
+}
+
 // A set is complete when the last of its pieces has come.
 fn later(a: Arrival, b: Arrival) -> Arrival {
   claim result.is_now() == (a.is_now() and b.is_now())
+  claim result.comes() == (a.comes() and b.comes())
 
   match (a, b) {
     (:after(first), :after(second)) => if second.seconds > first.seconds { b } else { a }
@@ -59,6 +78,11 @@ pub fn play(flow: Flow, stations: [Station], lots: [Lot]) -> Forecast {
   }
 
   claim every stage, prospect in result.prospects {
+    prospect.gets_work == will_have_work(flow, stations, lots, stage)
+      and (if prospect.has_work { prospect.gets_work })
+  }
+
+  claim every stage, prospect in result.prospects {
     (prospect.runs_out_in is none) == (stage < flow.part_count or stations[stage].trainees == 0)
   }
 
@@ -66,16 +90,22 @@ pub fn play(flow: Flow, stations: [Station], lots: [Lot]) -> Forecast {
   var pending = Map<Size, List<Arrival>>()
   var prospects = List<Prospect>()
   for stage, station in stations {
-    // A lot is at a stage now just when it has passed each input that has been played.
-    invariant every to, arrivals in pending { has_merged(flow, lots, arrivals, to, stage) }
+    // A lot is at a stage now just when it has passed each input that has been played, and it comes
+    // just when it's going to pass them.
+    invariant every to, arrivals in pending {
+      has_merged(flow, stations, lots, arrivals, to, stage)
+    }
+
     invariant every input in 0..stage { flow.next[input] < stage or pending.has(flow.next[input]) }
 
     var arrivals = pending.swap_remove(stage) else List.filled(lots.size, Arrival.after(Journey {}))
-    prove has_merged(flow, lots, arrivals, stage, stage)
+    prove has_merged(flow, stations, lots, arrivals, stage, stage)
     prove every index, lot in lots {
       arrivals[index].is_now() == is_complete_set(flow, lot.marks, stage)
+        and arrivals[index].comes() == is_complete_set(flow, played_out(flow, stations, lot), stage)
     } by {
       complete_when_inputs_have_passed(flow, lot.marks, stage)
+      complete_when_inputs_have_passed(flow, played_out(flow, stations, lot), stage)
     }
 
     prospects.push(
@@ -92,14 +122,15 @@ pub fn play(flow: Flow, stations: [Station], lots: [Lot]) -> Forecast {
 
     prove every index, lot in lots {
       arrivals[index].is_now() == has_passed(flow, lot.marks, stage)
+        and arrivals[index].comes() == has_passed(flow, played_out(flow, stations, lot), stage)
     }
 
     if edit pending.get(flow.next[stage]) is some(others) {
       spec before = others
       merge(edit others, arrivals)
-      proof one_more_input(flow, lots, before, others, stage)
+      proof one_more_input(flow, stations, lots, before, others, stage)
     } else {
-      prove has_merged(flow, lots, arrivals, flow.next[stage], stage + 1)
+      prove has_merged(flow, stations, lots, arrivals, flow.next[stage], stage + 1)
       pending[flow.next[stage]] = arrivals
     }
   }
@@ -125,30 +156,50 @@ fn merge(edit arrivals: List<Arrival>, others: [Arrival]) {
   claim arrivals.size == others.size
   claim every index, arrival in arrivals {
     arrival.is_now() == ((old arrivals)[index].is_now() and others[index].is_now())
+      and arrival.comes() == ((old arrivals)[index].comes() and others[index].comes())
   }
 
   for index, edit arrival in arrivals { arrival = later(arrival, others[index]) }
 }
 
 // The arrivals at `to` allow for each of its inputs that comes before `end`.
-spec fn has_merged(flow: Flow, lots: [Lot], arrivals: [Arrival], to: Int, end: Int) -> Bool {
+spec fn has_merged(
+  flow: Flow,
+  stations: [Station],
+  lots: [Lot],
+  arrivals: [Arrival],
+  to: Int,
+  end: Int,
+) -> Bool {
   require end <= flow.next.size
 
   arrivals.size == lots.size and every index, lot in lots {
-    arrivals[index].is_now() == every input in 0..end {
+    arrivals[index].is_now() == (every input in 0..end {
       if flow.next[input] == to { has_passed(flow, lot.marks, input) }
-    }
+    })
+      and arrivals[index].comes() == every input in 0..end {
+        if flow.next[input] == to { has_passed(flow, played_out(flow, stations, lot), input) }
+      }
   }
 }
 
-proof fn one_more_input(flow: Flow, lots: [Lot], before: [Arrival], after: [Arrival], input: Int) {
+proof fn one_more_input(
+  flow: Flow,
+  stations: [Station],
+  lots: [Lot],
+  before: [Arrival],
+  after: [Arrival],
+  input: Int,
+) {
   require 0 <= input < flow.next.size, after.size == lots.size
-  require has_merged(flow, lots, before, flow.next[input], input)
+  require has_merged(flow, stations, lots, before, flow.next[input], input)
   require every index, lot in lots {
     after[index].is_now() == (before[index].is_now() and has_passed(flow, lot.marks, input))
+      and after[index].comes()
+        == (before[index].comes() and has_passed(flow, played_out(flow, stations, lot), input))
   }
 
-  claim has_merged(flow, lots, after, flow.next[input], input + 1)
+  claim has_merged(flow, stations, lots, after, flow.next[input], input + 1)
 }
 
 // Plays one station, and turns each lot's arrival there into its arrival at the next stage.
@@ -172,6 +223,15 @@ fn work(
     arrivals[index].is_now() == (lot.marks.get(stage) == :done and (old arrivals)[index].is_now())
   }
 
+  claim result.gets_work == any index, lot in lots {
+    lot.marks.get(stage) != :done and (old arrivals)[index].comes()
+  }
+
+  claim every index, lot in lots {
+    arrivals[index].comes()
+      == ((lot.marks.get(stage) == :done or station.trainees > 0) and (old arrivals)[index].comes())
+  }
+
   var queue = List<(Size, Journey)>(), blockers = List<Size>()
   for index, lot in lots {
     invariant every entry in queue {
@@ -181,7 +241,7 @@ fn work(
     }
 
     invariant every earlier in 0..index {
-      if lots[earlier].marks.get(stage) != :done and arrivals[earlier].is_now() {
+      if lots[earlier].marks.get(stage) != :done and arrivals[earlier].comes() {
         any entry in queue { entry.0 == earlier }
       }
     }
@@ -193,7 +253,11 @@ fn work(
     }
   }
 
-  var prospect = Prospect { has_work: queue.any(((_, journey)) => journey.seconds == 0) }
+  var prospect = Prospect {
+    has_work: queue.any(((_, journey)) => journey.seconds == 0),
+    gets_work: not queue.is_empty(),
+  }
+
   if station.trainees == 0 {
     for at, (index, _) in queue {
       invariant are_delayed(queue[..at], old arrivals, arrivals)

@@ -14,15 +14,16 @@ fn prospects_of(stations: [Station], lots: [Lot]) -> List<Prospect> {
   play(shirt_flow(), stations, lots).prospects
 }
 
-fn runs_out(seconds: Int, held_up_by: Size?) -> Prospect {
-  Prospect { has_work: seconds > 0, runs_out_in: seconds, held_up_by }
+fn runs_out(seconds: Int, held_up_by: Size?, gets_work: Bool = true) -> Prospect {
+  Prospect { has_work: seconds > 0, gets_work, runs_out_in: seconds, held_up_by }
 }
 
 test "a station that's fed too slowly runs out when its pile does" {
   lots = [lot(10, "ddddduu"), lot(10, "ddduduu")]
   prospects = prospects_of(staffed([1, 1, 1, 1]), lots)
   expect prospects[set_sleeves] == runs_out(300, hem)
-  expect prospects[hem] == runs_out(600, none) and prospects[run_collar] == runs_out(0, none)
+  expect prospects[hem] == runs_out(600, none)
+  expect prospects[run_collar] == runs_out(0, none, gets_work: false)
   expect prospects[attach_collar] == runs_out(0, set_sleeves)
 }
 
@@ -40,7 +41,8 @@ test "unmatched parts don't keep a join going" {
   lots = [lot(1, "ddddddu"), lot(50, "ddddudu"), lot(50, "ddduduu")]
   prospects = prospects_of(staffed([0, 0, 0, 1]), lots)
   expect prospects[attach_collar] == runs_out(40, run_collar)
-  expect prospects[hem] == Prospect { has_work: true } and prospects[set_sleeves] == Prospect {}
+  expect prospects[hem] == Prospect { has_work: true, gets_work: true }
+  expect prospects[set_sleeves] == Prospect {}
 }
 
 test "a repair is work, and its garment skips what it has already been through" {
@@ -50,9 +52,10 @@ test "a repair is work, and its garment skips what it has already been through" 
 
 test "a part is the holdup only if staffing wouldn't help" {
   stations = staffed([0, 1, 1, 1])
-  expect prospects_of(stations, [lot(1, "ddruuuu")])[attach_collar] == runs_out(0, collar)
+  expect prospects_of(stations, [lot(1, "ddruuuu")])[attach_collar]
+    == runs_out(0, collar, gets_work: false)
   lots = [lot(1, "ddruuuu"), lot(1, "ddduuuu")]
-  expect prospects_of(stations, lots)[attach_collar] == runs_out(0, hem)
+  expect prospects_of(stations, lots)[attach_collar] == runs_out(0, hem, gets_work: false)
 }
 
 test "the line finishes with its last garment, which needn't be its newest" {
@@ -114,6 +117,7 @@ test "the forecast agrees with running the line" (seed: u64) {
   for stage, prospect in played.prospects {
     expect prospect.runs_out_in == timed.idle.get(stage)?.after
     expect prospect.held_up_by == timed.idle.get(stage)?.held_up_by
+    expect prospect.gets_work == timed.reached.has(stage)
     expect prospect.has_work == lots.any(waiting => {
       [garment.Action.sew, :repair].any(
         work => garment.refusal(paths, waiting.marks, work, stage) is none

@@ -632,14 +632,14 @@ test "a supervisor sees who runs out next, and who could relieve the holdup" {
   with_slow_hem(cy => {
     expect cy.client.get("/lines/1/outlook").status() == 403
     _ = approve(cy, hem)
-    _ = place(cy, attach_collar)
+    for person in [cy, add_person("di")] { _ = place(person, attach_collar) }
     before = outlook()
     expect before.text_at("next_to_run_out.name") == "set sleeves"
     expect before.int_at("stations.0.runs_out_in_seconds") == 0
     expect before.int_at("stations.1.runs_out_in_seconds") == 90
     expect before.text_at("stations.1.held_up_by.name") == "hem"
 
-    // Cy is waiting for bundle 1, but isn't approved to set its sleeves.
+    // Cy is waiting for bundle 1 with Di, but isn't approved to set its sleeves.
     expect before.int_at("moves.size") == 1 and before.text_at("moves.0.reason") == "idle"
     expect before.json_at("moves.0.trainee") == `{"id":4,"name":"cy"}`
     expect before.int_at("moves.0.from.id") == attach_collar
@@ -647,7 +647,7 @@ test "a supervisor sees who runs out next, and who could relieve the holdup" {
 
     _ = place(cy, hem)
     after = outlook()
-    expect after.json_at("stations.1")
+    expect after.json_at("stations.2")
       == `{"operation":{"id":6,"name":"set sleeves"},"trainees":1,"runs_out_in_seconds":180,"held_up_by":null}`
     expect after.json_at("moves") == "[]"
   })
@@ -792,8 +792,7 @@ test "a plan allows for work that's on its way, missing parts and repairs" {
     bo = add_trainee("bo", plain_join, [plain_hem])
     ida = add_person("ida", "inspector")
     _ = ann.report("missing", 1, body, [7])
-    expect destinations(outlook()) == "bo to hem" and outlook().text_at("moves.0.reason") == "idle"
-    expect get_plan().json_at("moves") == "[]"
+    expect outlook().json_at("moves") == "[]" and get_plan().json_at("moves") == "[]"
     expect at_each_operation(get_plan(), "pieces_left") == [10, 9]
     expect finishes(get_plan()) == "9 in 810, 9 in 810"
 

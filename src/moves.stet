@@ -57,9 +57,9 @@ pub fn suggest(stations: [Station], prospects: [Prospect], candidates: [Candidat
   // Nobody is sent to two places.
   claim every index in 0..candidates.size { result.count(move => move.candidate == index) <= 1 }
 
-  // A station that has work keeps at least one of its trainees.
+  // A station that has work, or will get some, keeps at least one of its trainees.
   claim every stage, station in stations {
-    if prospects[stage].has_work and station.trainees > 0 {
+    if prospects[stage].gets_work and station.trainees > 0 {
       leaving(result, candidates, stage) < station.trainees
     }
   }
@@ -91,12 +91,12 @@ pub fn suggest(stations: [Station], prospects: [Prospect], candidates: [Candidat
 
     invariant every stage, station in stations {
       staying[stage] == station.trainees - leaving(moves, candidates, stage)
-        and (if prospects[stage].has_work and station.trainees > 0 { staying[stage] > 0 })
+        and (if prospects[stage].gets_work and station.trainees > 0 { staying[stage] > 0 })
     }
 
     if not prospects[holdup].has_work { continue }
     reasons = List.filled_by(stations.size, stage => {
-      reason_to_leave(stations[stage], staying[stage], prospects[stage].has_work, stations[holdup])
+      reason_to_leave(stations[stage], staying[stage], prospects[stage], stations[holdup])
     })
 
     chosen = choose(candidates, moves, holdup, reasons) else continue
@@ -132,14 +132,20 @@ spec fn is_settled(
       candidate.station is some(at)
         and (at == holdup
           or (at < stations.size
-            and prospects[at].has_work
-            and not is_faster(
+            and is_needed(
               stations[at],
-              stations[at].trainees - leaving(moves, candidates, at) - 1,
+              stations[at].trainees - leaving(moves, candidates, at),
+              prospects[at],
               stations[holdup],
             )))
     }
   }
+}
+
+// A station that has `trainees` left can't give one to the holdup.
+spec fn is_needed(station: Station, trainees: Int, prospect: Prospect, holdup: Station) -> Bool {
+  (prospect.gets_work and trainees <= 1)
+    or (prospect.has_work and not is_faster(station, trainees - 1, holdup))
 }
 
 // With this many trainees, the station sews more pieces a second than the holdup does.
@@ -154,11 +160,16 @@ pub spec fn leaving(moves: [Move], candidates: [Candidate], stage: Int) -> Int {
 }
 
 // Returns why a station that has `trainees` left can give one to the holdup, if it can.
-fn reason_to_leave(station: Station, trainees: Int, has_work: Bool, holdup: Station) -> Reason? {
-  claim if has_work and result is not none { trainees > 1 }
-  claim (result is none) == (has_work and not is_faster(station, trainees - 1, holdup))
+fn reason_to_leave(
+  station: Station,
+  trainees: Int,
+  prospect: Prospect,
+  holdup: Station,
+) -> Reason? {
+  claim (result is none) == is_needed(station, trainees, prospect, holdup)
 
-  if not has_work { return :idle }
+  if prospect.gets_work and trainees <= 1 { return none }
+  if not prospect.has_work { return :idle }
 
   // If it were left no faster than the holdup is now, it would just become the next holdup, and the
   // trainee would be sent back.

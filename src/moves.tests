@@ -1,8 +1,8 @@
 // Stage 0 is a holdup for stage 1, and stage 2 is busy elsewhere in the line.
 const three: List<Prospect> = [
-  Prospect { has_work: true, runs_out_in: 900 },
+  Prospect { has_work: true, gets_work: true, runs_out_in: 900 },
   Prospect { runs_out_in: 0, held_up_by: 0 },
-  Prospect { has_work: true, runs_out_in: 500 },
+  Prospect { has_work: true, gets_work: true, runs_out_in: 500 },
 ]
 
 fn at(station: Size?, approved_for: List<Size> = [0]) -> Candidate {
@@ -36,13 +36,27 @@ test "a station isn't left empty, or as slow as the holdup" {
   expect moves_for([at(0), at(0), at(2), at(2)]) == []
 }
 
+test "a station that work is coming to keeps its last trainee, so the next in order goes" {
+  var prospects = copy three
+  prospects[1].gets_work = true
+  expect moves_for([at(0), at(1)], prospects) == []
+  expect moves_for([at(0), at(1), at(2), at(2)], prospects) == [move(2, 0, :station_keeps_up)]
+
+  // Of two who are idle there, only one goes, though there are two holdups.
+  prospects[2].runs_out_in = none
+  expect moves_for([at(1, [0, 2]), at(1, [0, 2])], prospects) == [move(0, 0, :idle)]
+  prospects[1].gets_work = false
+  expect moves_for([at(1, [0, 2]), at(1, [0, 2])], prospects)
+    == [move(0, 0, :idle), move(1, 2, :idle)]
+}
+
 test "the most urgent holdup is served first, by the trainee who can do least else" {
   prospects = [
-    Prospect { has_work: true },
-    Prospect { has_work: true },
-    Prospect { has_work: true, runs_out_in: 50, held_up_by: 0 },
-    Prospect { has_work: true, runs_out_in: 10, held_up_by: 1 },
-    Prospect { has_work: true },
+    Prospect { has_work: true, gets_work: true },
+    Prospect { has_work: true, gets_work: true },
+    Prospect { has_work: true, gets_work: true, runs_out_in: 50, held_up_by: 0 },
+    Prospect { has_work: true, gets_work: true, runs_out_in: 10, held_up_by: 1 },
+    Prospect { has_work: true, gets_work: true },
   ]
   expect holdups(prospects) == [1, 0, 4]
   expect moves_for([at(none, [0, 1])], prospects) == [move(0, 1, :free)]

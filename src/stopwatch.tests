@@ -13,9 +13,9 @@ pub data Batch {
 
 pub data Idle { after: Int, held_up_by: Int? }
 
-// `idle` has the operations that have trainees, and `finished_at` a second for each garment that
-// the run finished, earliest first.
-pub data Run { idle: Map<Int, Idle>, finished_at: List<Int> }
+// `idle` has the operations that have trainees, `reached` those that had work at any time, and
+// `finished_at` a second for each garment that the run finished, earliest first.
+pub data Run { idle: Map<Int, Idle>, reached: Set<Int>, finished_at: List<Int> }
 
 // `crew` gives the number of trainees at an operation.
 pub fn run(line: Line, take batches: List<Batch>, crew: fn(Int) -> Int) -> Run {
@@ -56,7 +56,8 @@ pub fn run(line: Line, take batches: List<Batch>, crew: fn(Int) -> Int) -> Run {
   }
 
   idle = idle_at.map((id, after) => (id, Idle { after, held_up_by: holdup(batches, id, after) }))
-  Run { idle: Map.of_pairs(idle), finished_at }
+  reached = Set.of(batches.flat_map(batch => batch.reached.keys()))
+  Run { idle: Map.of_pairs(idle), reached, finished_at }
 }
 
 fn holdup(batches: [Batch], operation: Int, idle_at: Int) -> Int? {
