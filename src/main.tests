@@ -880,6 +880,41 @@ test "a station loses its last trainee to the outlook only if no work will reach
   })
 }
 
+test "nobody is sent to share the last piece" {
+  with_plain_line([1], () => {
+    _ = admin().patch("/operations/{plain_join}", `{"seconds":600}`)
+    expect add_trainee("ann", plain_join).scan_plain(1, plain_hem) == 201
+    for n in 1..=9 { _ = add_trainee("free {n}", none, [plain_join]) }
+    expect get_plan().json_at("moves") == "[]" and finishes(get_plan()) == "1 in 600, 1 in 600"
+  })
+}
+
+test "a plan sends trainees only until each has a piece" {
+  with_plain_line([3], () => {
+    expect add_trainee("ann", plain_join).scan_plain(1, plain_hem) == 201
+    for n in 1..=9 { _ = add_trainee("free {n}", none, [plain_join]) }
+    shown = get_plan()
+    expect destinations(shown) == "free 1 to set sleeves, free 2 to set sleeves"
+    expect at_each_operation(shown, "planned_trainees") == [0, 3]
+    expect finishes(shown) == "3 in 90, 3 in 30"
+    expect make_moves(moves_in(shown)) == "204" and get_plan().json_at("moves") == "[]"
+  })
+}
+
+test "a holdup is relieved only once it has more pieces left than trainees" {
+  with_plain_line([1], () => {
+    _ = add_trainee("ann", plain_hem)
+    _ = add_trainee("bo", plain_join)
+    _ = add_trainee("cy", none, [plain_hem])
+    expect outlook().json_at("moves") == "[]" and get_plan().json_at("moves") == "[]"
+    expect finishes(get_plan()) == "1 in 90, 1 in 90"
+
+    _ = cut_bundle(1)
+    expect only_move(outlook()) == "cy to hem as free" and destinations(get_plan()) == "cy to hem"
+    expect finishes(get_plan()) == "2 in 150, 2 in 90"
+  })
+}
+
 // ## Lists of moves
 
 // Each trainee's operation, oldest account first.
