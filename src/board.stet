@@ -10,7 +10,7 @@ import ./forecast { Station, will_have_work }
 import ./garment { Mark }
 import ./lines { Label, Line }
 import ./moves { Candidate, leaving }
-import ./piles { Lot, has_waiting_work }
+import ./piles { Lot, has_waiting_work, left_at }
 import ./trainees { Trainee }
 
 pub fn add_routes(edit router: http.Router<Text>) {
@@ -151,6 +151,10 @@ spec fn moves_from(shown: [MoveView], operation_id: Int) -> Int {
   shown.count(move => move.from is some(from) and from.id.value == operation_id)
 }
 
+spec fn moves_to(shown: [MoveView], operation_id: Int) -> Int {
+  shown.count(move => move.to.id.value == operation_id)
+}
+
 // The move names this trainee and their place, and an operation that they're approved for.
 spec fn MoveView.suits(self, trainee: Trainee) -> Bool {
   @trainee.id == trainee.id
@@ -206,6 +210,14 @@ fn outlook(line: Line, lots: [Lot], present: [Trainee]) -> Outlook {
   claim every lot in lots {
     if ids_differ(line) and gets_finished(line, lot.marks, present, []) {
       gets_finished(line, lot.marks, present, result.moves)
+    }
+  }
+
+  // Wherever someone is sent, there's a piece for each trainee, even if nobody leaves.
+  claim every position, stage in line.stages {
+    sent = moves_to(result.moves, stage.id.value)
+    if ids_differ(line) and sent > 0 {
+      crew_at(present, stage.id.value) + sent <= left_at(line.flow, lots, position)
     }
   }
 

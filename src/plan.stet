@@ -74,6 +74,14 @@ fn plan(line: Line, lots: [Lot], present: [Trainee]) -> Plan {
     }
   }
 
+  // Wherever someone is sent, there's a piece for each trainee once every move is made.
+  claim every position, stage in line.stages {
+    if ids_differ(line) and any move in result.moves { move.to.id == stage.id } {
+      crew_at(present, stage.id.value) + gained(result.moves, stage.id.value)
+        <= left_at(line.flow, lots, position)
+    }
+  }
+
   // There are moves only if they finish more garments, or as many sooner.
   claim result.moves.is_empty()
     or result.as_planned.garments > result.as_placed.garments
