@@ -22,6 +22,7 @@ Should a trainee be able to withdraw their own scan if it finished a garment? Th
 16. A withdrawal leaves the scan's pieces just as they were before that scan, and changes no other piece.
 17. A withdrawal never undoes a later scan or report, even one that races with it.
 18. Making any of the outlook's moves never lowers the number of garments that the line finishes as placed.
+19. Suggested moves never bring an operation to more trainees than it has pieces left.
 
 ## Other rules
 **Lines**
@@ -60,6 +61,7 @@ Should a trainee be able to withdraw their own scan if it finished a garment? Th
 - Its holdup is the operation where the next work to reach it spends longest, following the piece that comes last at each join. If none will reach it, that's an operation with no trainees, or a part that's missing or being recut if all of its remaining work is short of one. If it has sewn all that's cut, it has none.
 - Trainees are only sent to work that's waiting now. So a holdup that gets its work in a second has nobody suggested for it yet.
 - Each holdup that has work waiting gets at most one move, starting with the one that starves a station soonest. Any other operation that has work and no trainees comes after those.
+- A holdup gets no move if it has at least as many trainees as pieces left, which are counted as for the plan. That goes by the trainees who are there now, even if another move would take one.
 - A free trainee is suggested first, then one whose station has no work, and then one whose station would still be faster without them than the holdup is now. A tie goes to the one with the fewest approvals on that line, and then to the oldest account.
 - A station's last trainee can't be spared if it has work, or will get some as the line is played forward without the moves. That counts those whom earlier moves take, and not those whom they bring. The next in that order is suggested, or nobody. A station that no work will reach may lose its last trainee.
 - Nobody is suggested who is out of the hall, as a new trainee is until they're placed, or who is placed on another line. An approval is for one operation of one line.
@@ -68,7 +70,7 @@ Should a trainee be able to withdraw their own scan if it finished a garment? Th
 **The plan**
 - An operation's pieces left are those that are unsewn or sent back there, even if they haven't arrived yet. It leaves out any for which a part that goes through that operation is missing or being recut.
 - An operation's load is its pieces left, times its seconds, divided by its trainees, compared exactly. With no pieces left it's 0. Otherwise, with no trainees it's infinite. Infinite loads tie.
-- A trainee can be sent to an operation if its load is above 0, they're approved for it, and either they're free, or their station's load without them would be below that load. Nobody is sent who's out of the hall or on another line.
+- A trainee can be sent to an operation if it has more pieces left than trainees, counting those sent so far, they're approved for it, and either they're free, or their station's load without them would be below that operation's. Nobody is sent who's out of the hall or on another line.
 - Trainees are sent one at a time, until nobody can be. Each goes to the operation with the highest load that someone can be sent to, the earliest in a tie. A free trainee goes first, or else the one whose station would be left with the lowest load. A tie goes to the fewest approvals on that line, and then to the oldest account.
 - A trainee may be sent more than once. Their one move is from where they really are to where they end up, if those differ. Moves are listed oldest account first.
 - The line is played forward as the outlook plays it, without the moves and with them. Each time, `garments` is the number of unfinished ones that get finished, and `seconds` is until the last of those is, or 0 if there are none.

@@ -38,6 +38,8 @@ Ann runs out in 270 seconds, held up by "hem", and the suggested move is to send
 
 It sends Bo to "hem" too. As placed, 9 garments are finished in 270 seconds, and as planned, 19 in 900.
 
+The times in the outlook and the plan suppose that a station's trainees can share any piece, so that two sew one in half the time. Neither sends anyone to an operation that already has a trainee for each piece that's left.
+
 Keep every ticket with its bundle after a join, since a repair needs the same tickets as sewing did.
 
 A scan that was made by mistake can be withdrawn, by the `id` in its reply, until a later event of that bundle names one of its pieces. Once any scan has been withdrawn, don't go back to a build from before withdrawals, since it can't list that bundle's events.
@@ -100,7 +102,8 @@ Moves, where a station has *work waiting* if it could sew or repair a piece now.
 - **Approvals.** Each move in the outlook or a plan names a trainee, where they are now, and an operation that they're approved for.
 - **The last trainee.** A staffed station that has work waiting still has a trainee after any of the outlook's moves, or after all of a plan's. For the outlook, so does one that work will reach, because a garment needs it, has the parts for it, and has a trainee at each operation that it needs on the way. That a plan lists each trainee at most once is only tested.
 - **Garments that get finished.** If a garment has all its parts, and a trainee at each operation that it still needs, then it still does after any of the outlook's moves. That the forecast counts just those garments as finished is only tested.
-- **The outlook.** Each move goes to a holdup that has work waiting. No holdup gets two, and nobody is suggested twice. Such a holdup goes without only if everyone who's approved for it is there already, is being sent elsewhere or can't be spared. If work is waiting with nobody at it, and a free trainee is approved for it, then someone is sent there or that trainee is sent elsewhere. Which stages are holdups, and when stations run out, are only tested.
+- **A piece for each.** An operation that the outlook or a plan sends someone to ends up with no more trainees than it has pieces left. That holds after any of the outlook's moves, or after all of a plan's.
+- **The outlook.** Each move goes to a holdup that has work waiting. No holdup gets two, and nobody is suggested twice. Such a holdup goes without only if it has a trainee for each piece left, or everyone who's approved for it is there already, is being sent elsewhere or can't be spared. If work is waiting with nobody at it, and a free trainee is approved for it, then someone is sent there or that trainee is sent elsewhere. Which stages are holdups, and when stations run out, are only tested.
 - **The plan.** The pieces left at each operation are exact. When it has finished spreading the trainees, nobody else can be sent anywhere, and spreading them again moves nobody. It's only tested that the spreading always finishes, that it goes by the right amounts of work, and that the plan shows its moves when they would help.
 - **A plan's gain.** It's checked on every call that a plan's moves finish more garments, or as many sooner, and otherwise they're dropped. That the figures it compares are right is only tested.
 - **A list of moves.** One check passes just when each trainee is in the hall, is where their move says, and is approved for where it sends them. Another refuses just when the moves take the last trainee from waiting work. That the route makes these checks, and in the right order, is only tested.

@@ -1,25 +1,28 @@
 // Spreads trainees over a line's operations, by the work that each has left.
 import ./moves { Candidate }
 
+// The pieces that a stage has left, and the seconds that one trainee would take for all of them.
+pub data Backlog { pieces: Size, work: Size }
+
 // The seconds of work that an operation has left, for each of its trainees. It's 0 with no work,
 // and otherwise infinite with no trainees.
-data Load { work: Size, trainees: Size }
+data Load { work: Size, trainees: Size, pieces: Size }
 
 fn Load.is_below(self, other: Load) -> Bool {
   other.work > 0 and (@work == 0 or @work * other.trainees < other.work * @trainees)
 }
 
-fn Load.without_one(self) -> Load { Load { work: @work, trainees: @trainees - 1 } }
+fn Load.without_one(self) -> Load { Load { ..self, trainees: @trainees - 1 } }
 
 pub spec fn crew(candidates: [Candidate], stage: Int) -> Int {
   candidates.count(candidate => candidate.station is some(at) and at == stage)
 }
 
-// The operation has work left, and the trainee is free, or their station would have a lower load
-// without them.
+// The operation has work left and a piece for one more, and the trainee is free, or their station
+// would have a lower load without them.
 spec fn can_be_spared(loads: [Load], from: Size?, to: Int) -> Bool {
   wanted = loads.get(to) else return false
-  if wanted.work == 0 { return false }
+  if wanted.work == 0 or wanted.trainees >= wanted.pieces { return false }
   at = from else return true
   own = loads.get(at) else return false
   if own.work == 0 { return true }
@@ -40,32 +43,39 @@ pub spec fn stays_or_is_approved(before: Candidate, after: Candidate) -> Bool {
       or (after.station is some(to) and before.approved_for.has(to)))
 }
 
-// Returns the candidates as they're placed once nobody can be sent anywhere. `work` has the seconds
-// that one trainee would take for all that's left at each stage.
-pub fn spread(work: [Size], take candidates: List<Candidate>) -> List<Candidate> {
+// Returns the candidates as they're placed once nobody can be sent anywhere. There's a backlog for
+// each stage.
+pub fn spread(backlogs: [Backlog], take candidates: List<Candidate>) -> List<Candidate> {
   claim result.size == (old candidates).size
   claim every index, candidate in result {
     stays_or_is_approved((old candidates)[index], candidate)
   }
 
   // An operation that has work left, and had trainees, ends up with at least one.
-  claim every stage, seconds in work {
-    if seconds > 0 and crew(old candidates, stage) > 0 { crew(result, stage) > 0 }
+  claim every stage, backlog in backlogs {
+    if backlog.work > 0 and crew(old candidates, stage) > 0 { crew(result, stage) > 0 }
+  }
+
+  // Wherever someone is sent, there's a piece for each trainee.
+  claim every index, candidate in result {
+    if candidate.station is some(to) and (old candidates)[index].station != to {
+      to < backlogs.size and crew(result, to) <= backlogs[to].pieces
+    }
   }
 
   // It stops just when nobody can be sent.
-  claim nobody_can_be_sent(loads_of(work, result), result)
-  claim if nobody_can_be_sent(loads_of(work, old candidates), old candidates) {
+  claim nobody_can_be_sent(loads_of(backlogs, result), result)
+  claim if nobody_can_be_sent(loads_of(backlogs, old candidates), old candidates) {
     result == old candidates
   }
 
   // This ends, since each step lowers a load, and raises another only to less than that one was.
   loop {
-    invariant if nobody_can_be_sent(loads_of(work, old candidates), old candidates) {
+    invariant if nobody_can_be_sent(loads_of(backlogs, old candidates), old candidates) {
       candidates == old candidates
     }
 
-    loads = loads_of(work, candidates)
+    loads = loads_of(backlogs, candidates)
     to = next_operation(loads, candidates) else return candidates
     chosen = choose(loads, candidates, to) else panic("someone can be sent there")
     candidates[chosen].station = to
@@ -73,20 +83,22 @@ pub fn spread(work: [Size], take candidates: List<Candidate>) -> List<Candidate>
 }
 
 // This is only here for its claim, about two calls in a row.
-pub fn spreading_again_moves_nobody(work: [Size], take candidates: List<Candidate>) -> Bool {
+pub fn spreading_again_moves_nobody(backlogs: [Backlog], take candidates: List<Candidate>) -> Bool {
   claim result
 
-  once = spread(work, candidates)
-  spread(work, once) == once
+  once = spread(backlogs, candidates)
+  spread(backlogs, once) == once
 }
 
-fn loads_of(work: [Size], candidates: [Candidate]) -> List<Load> {
-  claim result.size == work.size
+fn loads_of(backlogs: [Backlog], candidates: [Candidate]) -> List<Load> {
+  claim result.size == backlogs.size
   claim every stage, load in result {
-    load.work == work[stage] and load.trainees == crew(candidates, stage)
+    load.work == backlogs[stage].work
+      and load.pieces == backlogs[stage].pieces
+      and load.trainees == crew(candidates, stage)
   }
 
-  var loads = work.map(seconds => Load { work: seconds, trainees: 0 })
+  var loads = backlogs.map(left => Load { work: left.work, trainees: 0, pieces: left.pieces })
   for candidate in candidates {
     if candidate.station is some(at) { loads[at].trainees += 1 }
   }
@@ -98,6 +110,7 @@ fn loads_of(work: [Size], candidates: [Candidate]) -> List<Load> {
 fn can_go(loads: [Load], from: Size?, to: Size) -> Bool {
   claim result == can_be_spared(loads, from, to)
 
+  if loads[to].trainees >= loads[to].pieces { return false }
   if from is some(at) { loads[at].without_one().is_below(loads[to]) } else { loads[to].work > 0 }
 }
 

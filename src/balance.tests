@@ -7,9 +7,15 @@ fn at(station: Size?, approved_for: List<Size> = [0, 1]) -> Candidate {
   Candidate { station, approved_for }
 }
 
-// Returns the stage where each candidate ends up, or a dash if they're left free.
-fn places(work: [Size], candidates: List<Candidate>) -> Text {
-  spread(work, candidates).map(who => who.station.map(stage => "{stage}") else "-").join("")
+// Returns the stage where each candidate ends up, or a dash if they're left free. Without `pieces`,
+// each piece takes a second.
+fn places(work: [Size], candidates: List<Candidate>, pieces: [Size] = []) -> Text {
+  backlogs = List.filled_by(work.size, stage => Backlog {
+    pieces: pieces.get(stage) else work[stage],
+    work: work[stage],
+  })
+
+  spread(backlogs, candidates).map(who => who.station.map(stage => "{stage}") else "-").join("")
 }
 
 test "each trainee goes to the highest load, and to the earliest in a tie" {
@@ -24,6 +30,14 @@ test "nobody is sent without approval, or to an operation with nothing left" {
 
 test "an operation that nobody can be sent to doesn't hold up the others" {
   expect places([9000, 60], [at(none, [1])]) == "1"
+}
+
+test "an operation takes trainees only while it has fewer than it has pieces" {
+  expect places([9000, 60], List.filled(5, at(none)), pieces: [1, 3]) == "0111-"
+
+  // One that has too many gets nobody, and gives them up by its load, like any other.
+  expect places([9000, 60], [at(0), at(0), at(1), at(none, [0])], pieces: [1, 3]) == "001-"
+  expect places([60, 9000], [at(0), at(0), at(0), at(1)], pieces: [1, 2]) == "1001"
 }
 
 test "a station gives up its last trainee only if it has nothing left" {
@@ -74,13 +88,17 @@ test "trainees end up where a plain model sends them" (seed: u64) {
   line = model.draw_line(edit rng, 0)  // so that a stage's id is its position
   ids = line.operations.map(operation => Size(operation.id))
   left = Map.of(ids, id => (Int(id), [0, 1, 2, 3, 4, 6, 12][rng.below(7)]))
-  work = line.stages().map(stage => Size((left.get(stage.id) else 0) * stage.seconds))
+  backlogs = line.stages().map(stage => {
+    pieces = left.get(stage.id) else 0
+    Backlog { pieces, work: pieces * stage.seconds }
+  })
+
   candidates = List.filled_by(rng.below(16), _ => Candidate {
     station: ids.get(rng.below(ids.size + 2)),
     approved_for: ids.filter(_ => rng.below(2) == 0),
   })
 
-  expect as_trainees(spread(work, candidates))
+  expect as_trainees(spread(backlogs, candidates))
     == expected_plan.send_all(line, left, as_trainees(candidates))
 }
 

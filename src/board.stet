@@ -259,7 +259,7 @@ fn outlook(line: Line, lots: [Lot], present: [Trainee]) -> Outlook {
     }
   }
 
-  suggested = moves.suggest(stations, prospects, candidates)
+  suggested = moves.suggest(stations, prospects, piles.pieces_left(line.flow, lots), candidates)
   shown = suggested.map(move => MoveView {
     trainee: Named { id: present[move.candidate].id, name: present[move.candidate].name },
     from: candidates[move.candidate].station.map(stage => line.label(stage)),

@@ -28,6 +28,14 @@ pub fn crew(trainees: [Trainee], operation: Int) -> Int {
   trainees.count(trainee => trainee.place == :at(operation))
 }
 
+pub fn pieces_left(line: Line, bundles: [Bundle], operation: Int) -> Int {
+  parts = line.parts.filter(part => line.path_from(part.id).has(operation))
+  bundles.flat_map(bundle => bundle.garments).count(garment => {
+    (not garment.sewn.has(operation) or garment.faulty.has(operation))
+      and not parts.any(part => garment.lost.has(part.id) or garment.on_order.has(part.id))
+  })
+}
+
 pub fn of(line: Line, bundles: [Bundle], trainees: [Trainee]) -> Text {
   batches = bundles.flat_map(bundle => batches_of(bundle))
   timed = stopwatch.run(line, batches, id => crew(trainees, id))
@@ -47,6 +55,7 @@ pub fn of(line: Line, bundles: [Bundle], trainees: [Trainee]) -> Text {
   var moves = List<Move>()
   for holdup in stations.filter_map(station => station.held_up_by) + unattended {
     if not busy.has(holdup.id) or moves.any(move => move.to == holdup) { continue }
+    if crew(trainees, holdup.id) >= pieces_left(line, bundles, holdup.id) { continue }
     offers = trainees.filter_map(trainee => {
       move = try offer(line, trainees, busy, timed.reached, moves, trainee, holdup)
       skills = line.operations.count(at => trainee.approvals.has(at.id))

@@ -1,7 +1,7 @@
 // The plan that the server should give, and its answer to a list of moves, worked out from the
 // model as NOTES.md describes them.
 import json { Json }
-import ./expected_outlook { Named, Trainee, batches_of, crew, named }
+import ./expected_outlook { Named, Trainee, batches_of, crew, named, pieces_left }
 import ./hall
 import ./model { Bundle, Line }
 import ./stopwatch
@@ -46,14 +46,6 @@ pub fn of(line: Line, bundles: [Bundle], trainees: [Trainee]) -> Text {
   })
 }
 
-fn pieces_left(line: Line, bundles: [Bundle], operation: Int) -> Int {
-  parts = line.parts.filter(part => line.path_from(part.id).has(operation))
-  bundles.flat_map(bundle => bundle.garments).count(garment => {
-    (not garment.sewn.has(operation) or garment.faulty.has(operation))
-      and not parts.any(part => garment.lost.has(part.id) or garment.on_order.has(part.id))
-  })
-}
-
 fn finish(line: Line, bundles: [Bundle], trainees: [Trainee]) -> Finish {
   batches = bundles.flat_map(bundle => batches_of(bundle))
   times = stopwatch.run(line, batches, id => crew(trainees, id)).finished_at
@@ -74,6 +66,7 @@ pub fn send_all(line: Line, left: Map<Int, Int>, start: [Trainee]) -> List<Train
     // Each way to send someone, and then its rank.
     var ways = List<((Size, Int), (F64, Size, F64, Int, Int))>()
     for order, to in line.operations {
+      if crew(trainees, to.id) >= left[to.id] { continue }
       need = load(line, left, to.id, crew(trainees, to.id))
       for index, who in trainees {
         left_behind = match who.place {

@@ -48,11 +48,19 @@ pub fn holdups(prospects: [Prospect]) -> List<Size> {
 }
 
 // The moves are safe together, and so is any one of them alone.
-pub fn suggest(stations: [Station], prospects: [Prospect], candidates: [Candidate]) -> List<Move> {
-  require stations.size == prospects.size
+pub fn suggest(
+  stations: [Station],
+  prospects: [Prospect],
+  pieces_left: [Size],
+  candidates: [Candidate],
+) -> List<Move> {
+  require stations.size == prospects.size == pieces_left.size
 
   // A trainee is suggested only for an operation that they're approved for, where work is waiting.
   claim every move in result { is_sensible(move, prospects, candidates) }
+
+  // Nobody is sent where there's no piece for them.
+  claim every move in result { stations[move.to].trainees < pieces_left[move.to] }
 
   // Nobody is sent to two places.
   claim every index in 0..candidates.size { result.count(move => move.candidate == index) <= 1 }
@@ -68,9 +76,12 @@ pub fn suggest(stations: [Station], prospects: [Prospect], candidates: [Candidat
   claim every move in result { is_holdup(prospects, move.to) }
   claim every stage in 0..stations.size { result.count(move => move.to == stage) <= 1 }
 
-  // A holdup that has work goes without a move only if there's nobody left to send.
+  // A holdup that has work, and a piece for one more, goes without a move only if there's nobody
+  // left to send.
   claim every stage, prospect in prospects {
-    if prospect.has_work and is_holdup(prospects, stage) {
+    if prospect.has_work
+        and stations[stage].trainees < pieces_left[stage]
+        and is_holdup(prospects, stage) {
       is_settled(stage, result, stations, prospects, candidates)
     }
   }
@@ -84,7 +95,9 @@ pub fn suggest(stations: [Station], prospects: [Prospect], candidates: [Candidat
     }
 
     invariant every stage in ranked[..rank] {
-      if stage < prospects.size and prospects[stage].has_work {
+      if stage < prospects.size
+          and prospects[stage].has_work
+          and stations[stage].trainees < pieces_left[stage] {
         is_settled(stage, moves, stations, prospects, candidates)
       }
     }
@@ -95,6 +108,7 @@ pub fn suggest(stations: [Station], prospects: [Prospect], candidates: [Candidat
     }
 
     if not prospects[holdup].has_work { continue }
+    if stations[holdup].trainees >= pieces_left[holdup] { continue }
     reasons = List.filled_by(stations.size, stage => {
       reason_to_leave(stations[stage], staying[stage], prospects[stage], stations[holdup])
     })

@@ -9,13 +9,17 @@ fn at(station: Size?, approved_for: List<Size> = [0]) -> Candidate {
   Candidate { station, approved_for }
 }
 
-fn moves_for(candidates: [Candidate], prospects: [Prospect] = three) -> List<Move> {
+fn moves_for(
+  candidates: [Candidate],
+  prospects: [Prospect] = three,
+  pieces: Size = 100,
+) -> List<Move> {
   stations = List.filled_by(prospects.size, stage => Station {
     seconds: if stage == 2 { 30 } else { 60 },
     trainees: candidates.count(candidate => candidate.station == stage),
   })
 
-  suggest(stations, prospects, candidates)
+  suggest(stations, prospects, List.filled(prospects.size, pieces), candidates)
 }
 
 fn move(candidate: Size, to: Size, reason: Reason) -> Move { Move { candidate, to, reason } }
@@ -65,6 +69,14 @@ test "the most urgent holdup is served first, by the trainee who can do least el
 
   // The station can spare one of its two, and not both.
   expect moves_for([at(2, [0, 1]), at(2, [0, 1])], prospects) == [move(0, 1, :station_keeps_up)]
+}
+
+test "a holdup with a trainee for each piece gets nobody, who is left for the next" {
+  var prospects = copy three
+  prospects[2].runs_out_in = none
+  candidates = [at(0), at(0), at(none, [0, 2])]
+  expect moves_for(candidates, prospects, pieces: 3) == [move(2, 0, :free)]
+  expect moves_for(candidates, prospects, pieces: each(1, 2)) == [move(2, 2, :free)]
 }
 
 test "nobody is sent to wait for work" {

@@ -171,6 +171,7 @@ pub fn pieces_left(flow: Flow, lots: [Lot]) -> List<Size> {
   require every lot in lots { lot.marks.size == flow.size() }
   claim result.size == flow.size()
   claim every stage in flow.part_count..flow.size() { result[stage] == left_at(flow, lots, stage) }
+  claim every part in 0..flow.part_count { result[part] == 0 }
 
   // Work that's waiting is never overlooked.
   claim every stage, pieces in result {

@@ -4,7 +4,7 @@ import server/db { Tx }
 import server/http
 import server/verbs { Verbs }
 import ./access { Supervisor }
-import ./balance { crew, stays_or_is_approved }
+import ./balance { Backlog, crew, stays_or_is_approved }
 import ./board { Named, crew_at, ids_differ, stands_for }
 import ./forecast { Finish }
 import ./lines { Label, Line }
@@ -94,7 +94,11 @@ fn plan(line: Line, lots: [Lot], present: [Trainee]) -> Plan {
   }
 
   left = piles.pieces_left(line.flow, lots)
-  work = List.filled_by(left.size, stage => Size(left[stage] * (line.stages[stage].seconds else 0)))
+  backlogs = List.filled_by(left.size, stage => Backlog {
+    pieces: left[stage],
+    work: left[stage] * (line.stages[stage].seconds else 0),
+  })
+
   placed = board.as_candidates(line, present)
   prove every position, stage in line.stages {
     if ids_differ(line) { crew(placed, position) == crew_at(present, stage.id.value) }
@@ -102,7 +106,7 @@ fn plan(line: Line, lots: [Lot], present: [Trainee]) -> Plan {
 
   as_placed = forecast.play(line.flow, board.stations_of(line, placed), lots).finish
 
-  var planned = balance.spread(work, placed)
+  var planned = balance.spread(backlogs, placed)
   var as_planned = forecast.play(line.flow, board.stations_of(line, planned), lots).finish
   if not is_better(as_planned, as_placed) {
     planned = copy placed
@@ -118,6 +122,12 @@ fn plan(line: Line, lots: [Lot], present: [Trainee]) -> Plan {
       trainees: placed.count(candidate => candidate.station == position),
       planned_trainees: planned.count(candidate => candidate.station == position),
     })
+  }
+
+  prove every index, candidate in planned {
+    if candidate.station is some(to) and placed[index].station != to {
+      0 < crew(planned, to) <= left[to] and left[to] == left_at(line.flow, lots, to)
+    }
   }
 
   shown = moves_between(line, present, placed, planned)
@@ -137,6 +147,14 @@ fn moves_between(
 
   claim every move in result {
     any trainee in present { move.suits(trainee) }
+  }
+
+  claim every move in result {
+    any index, candidate in planned {
+      candidate.station is some(to)
+        and placed[index].station != to
+        and line.stages.get(to)?.id == move.to.id
+    }
   }
 
   claim if planned == placed { result.is_empty() }
