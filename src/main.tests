@@ -5,7 +5,7 @@ import tasks
 import server/access_test { Customer }
 import server/db { Schema }
 import server/request_search
-import server/scenarios { Reply, anonymous, kill, start, wait }
+import server/scenarios { BodyType, Reply, anonymous, kill, start, wait }
 import server/test_db
 import ./access { Role }
 import ./hall {
@@ -1343,6 +1343,55 @@ test "a retried withdrawal is made once, and whole, whatever fails" {
 
     expect ann.with_key("W").withdraw(scan).json_at("pieces") == all_ten
     expect history().int_at("items.size") == 2 and at_hem("ready") == 10
+  })
+}
+
+// ## Stray bodies
+
+test "a withdrawal, a deletion or an approval that's sent a body is refused" {
+  with_plain_line([10, 10], () => {
+    ann = add_person("ann")
+    withdrawal = "/scans/{ann.scan_hem("A").int_at("id")}/withdrawal"
+    expect ann.client.post(withdrawal, `{"pieces": [1]}`).status() == 400
+    expect ann.client.post(withdrawal, "junk", :text).status() == 400
+    expect at_hem("output") == 10 and history().int_at("items.size") == 1
+    expect ann.client.post(withdrawal, `{}`).status() == 201
+
+    expect admin().call("DELETE", "/bundles/2", `{"pieces": [1]}`).status() == 400
+    expect admin().get("/bundles/2").status() == 200
+
+    (approval, unapproved) = ("/trainees/{ann.id}/approvals/{plain_hem}", `{"approved": false}`)
+    expect admin().put(approval, unapproved).status() == 400
+    expect admin().get("/trainees").json_at("items.0.approved_for") == "[]"
+    expect ann.client.put(approval, unapproved).status() == 403
+    expect anonymous().put(approval, unapproved).status() == 401
+  })
+}
+
+test "a stray body is refused ahead of the route's own refusals" {
+  with_plain_shirts((ann, _) => {
+    scan = ann.scan_hem("A").int_at("id")
+    for (client, method, path, status) in [
+      (add_person("bo").client, "POST", "/scans/{scan}/withdrawal", 403),
+      (admin(), "POST", "/scans/99/withdrawal", 404),
+      (admin(), "DELETE", "/bundles/1", 409),
+      (admin(), "DELETE", "/accounts/1", 409),
+      (admin(), "POST", "/accounts/1/token", 409),
+      (admin(), "PUT", "/trainees/99/approvals/{plain_hem}", 404),
+      (admin(), "DELETE", "/trainees/{ann.id}/approvals/{plain_hem}", 404),
+      (admin(), "DELETE", "/trainees/99/place", 404),
+    ] {
+      for stray in [`{"pieces": [1]}`, "junk", "[]", "null", `{}{}`] {
+        expect client.call(method, path, stray).status() == 400
+      }
+
+      // None of these counts as a body, whatever type it's said to have.
+      for empty in ["", `{}`, " \{ }\n"] {
+        for body_type in [BodyType.json, :form, :text] {
+          expect client.call(method, path, empty, body_type).status() == status
+        }
+      }
+    }
   })
 }
 
