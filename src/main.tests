@@ -13,6 +13,7 @@ import ./hall {
   cut_bundle, hem, make_moves, moves_in, outcome, place, run_collar, set_sleeves, sleeve,
 }
 import ./shift
+import ./writes { Write }
 
 with scenarios
 with Keys, KeyChecks = hall.test_keys()
@@ -1724,6 +1725,21 @@ fn set_up_line(name: Str) -> Customer {
 test "trainees and inspectors make only their own kinds of change, and a closed account does nothing" {
   set_time_limit(5m)
   access_test.run(with_server, set_up_line, [:shared("/*")])
+}
+
+test "no write is made if its body says more than the route understands" {
+  with_server(() => {
+    for write in writes.all() {
+      fields = if write.body.is_empty() { "}" } else { ",{write.body[1..]}" }
+      before = test_db.read_rows()
+      for odd in [`{"only":[1]` + fields, "junk", "[1]"] {
+        status = Write { ..write, body: odd }.send(hall.new_key()).status()
+        expect (write.route, status) == (write.route, 400) and test_db.read_rows() == before
+      }
+
+      expect write.send(hall.new_key()).status() < 300 and test_db.read_rows() != before
+    }
+  })
 }
 
 test "no request gets a 500" (seed: request_search.Seed) {
