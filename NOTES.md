@@ -25,6 +25,9 @@ Should a trainee be able to withdraw their own scan if it finished a garment? Th
 19. Suggested moves never bring an operation to more trainees than it has pieces left.
 
 ## Other rules
+**Requests**
+- The 400 for a body that a write doesn't take comes before the route's own refusals. It comes after 401, 403 for a wrong role, 413 for a body over 64 KiB and 409 `key_reused`, as any route's 400 for its body does.
+
 **Lines**
 - A line makes one style. Each part and operation is taken by exactly one later operation, and the last one finishes the garment. Only its times can be changed afterward.
 - A part that a garment has two of is either listed twice, as left and right, or handled as a pair.
@@ -48,7 +51,7 @@ Should a trainee be able to withdraw their own scan if it finished a garment? Th
 **Withdrawals**
 - A scan is withdrawn whole, however old it is. Its pieces become unsewn at its operation, or sent back there if it was a repair.
 - The withdrawal is a new event, with the action `withdraw`, the caller's `account_id`, and the scan's `bundle_id`, `stage_id` and `pieces`.
-- It's refused with the first of these that fits:
+- If it has no body, it's refused with the first of these that fits:
   1. 404: the id isn't that of a scan, whether of sewing or of a repair.
   2. 403: the caller is a trainee, and the scan is someone else's.
   3. 409 `too_late`: a later event of that bundle names any of the scan's piece numbers, at any part or operation.

@@ -49,6 +49,8 @@ A line refuses a bundle that would give it over 20,000 unfinished garments, but 
 ## Routes
 A supervisor may do all that an inspector may, and an inspector all that a trainee may. A list comes in pages: pass its `next` as `?after=`. A refusal is `{"error": …}`, often with a `code`.
 
+A write that takes no body gets 400 if it's sent one, and changes nothing. Those are a withdrawal, a request for a token, giving an approval and every `DELETE`. An empty body or `{}` counts as none.
+
 A write that's sent again within a day, with the same `Idempotency-Key` header, gets the first reply. Every scan needs that header, or it gets 400 `key_required`, and other writes may leave it out. A scan with a new key, or one that comes again after more than a day, is a new scan. So a scanner should make a random key for each scan, keep it for that scan's retries, and give up on them within a day.
 
 | Route | Who | What it does |
@@ -126,6 +128,7 @@ It refuses any change that would break one of these, whichever route or program 
 - Setting up a line and the history of events, on examples.
 - That each account has just its latest token, with every kind of account asking for every other's.
 - That a closed account is refused by every route and never suggested, and what becomes of requests that race with closing it.
+- That every write refuses a body that it doesn't understand, and changes nothing.
 - That a scan needs a key, and counts once for a day.
 - That a withdrawal never undoes a later scan or report, when it races with one or with another withdrawal, and that it's made once and whole through crashes. The order of its refusals, and withdrawing scans that an earlier build saved.
 - Roles, scans that race with each other or with a recut or a deletion, and retries through crashes and lost replies.

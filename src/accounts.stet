@@ -10,6 +10,7 @@ import server/row
 import server/verbs { Verbs }
 import ./access { Role, Supervisor }
 import ./flow { Name }
+import ./no_body { NoBody }
 
 pub fn add_routes(edit router: http.Router<Text>) {
   router.change("POST /accounts", add_account)
@@ -37,7 +38,7 @@ fn list_accounts(supervisor: Supervisor, paging: owned.Wanted<100>) -> Page<Acco
 }
 
 // The row stays, since events refer to it.
-fn close_account(supervisor: Supervisor, edit tx: Tx, id: Int) {
+fn close_account(supervisor: Supervisor, edit tx: Tx, id: Int, _body: NoBody) {
   if id == access.admin_id {
     fail error.conflict("the admin's account can't be closed", code: "admin_account")
   }
@@ -50,7 +51,7 @@ fn close_account(supervisor: Supervisor, edit tx: Tx, id: Int) {
 }
 
 // The account's last token stops working.
-fn replace_token(supervisor: Supervisor, edit tx: Tx, id: Int) -> http.Response {
+fn replace_token(supervisor: Supervisor, edit tx: Tx, id: Int, _body: NoBody) -> http.Response {
   if id == access.admin_id {
     fail error.conflict("to replace the admin's token, change ADMIN_TOKEN", code: "admin_token")
   }

@@ -11,6 +11,7 @@ import server/verbs { Verbs }
 import ./access { Bundles, Stages, Supervisor, Worker }
 import ./garment { Mark, is_complete_set, is_wholly_done }
 import ./lines { Line }
+import ./no_body { NoBody }
 import ./ticket { Ticket }
 
 pub fn add_routes(edit router: http.Router<Text>) {
@@ -99,7 +100,7 @@ fn show_bundle(_: Worker, edit tx: Tx, id: Int) -> BundleView {
 }
 
 // This is for a bundle that was entered by mistake.
-fn delete_bundle(supervisor: Supervisor, edit tx: Tx, id: Int) {
+fn delete_bundle(supervisor: Supervisor, edit tx: Tx, id: Int, _body: NoBody) {
   if tx.one<Int>("select id from {access.events()} where bundle_id = {id} limit 1") is not none {
     fail error.conflict("work on that bundle has begun", code: "bundle_in_use")
   }

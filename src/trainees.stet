@@ -7,6 +7,7 @@ import server/http
 import server/owned
 import server/verbs { Verbs }
 import ./access { Supervisor }
+import ./no_body { NoBody }
 
 pub fn add_routes(edit router: http.Router<Text>) {
   router.read("GET /trainees", list_trainees)
@@ -43,7 +44,7 @@ fn list_trainees(supervisor: Supervisor, paging: owned.Wanted<100>) -> Page<Trai
   db.page<Trainee>(all(supervisor), "id", paging.page())
 }
 
-fn approve(supervisor: Supervisor, edit tx: Tx, id: Int, operation_id: Int) {
+fn approve(supervisor: Supervisor, edit tx: Tx, id: Int, operation_id: Int, _body: NoBody) {
   check_trainee(edit tx, supervisor, id)
   check_operation(edit tx, operation_id)
   tx.execute("""
@@ -52,7 +53,13 @@ fn approve(supervisor: Supervisor, edit tx: Tx, id: Int, operation_id: Int) {
     """)
 }
 
-fn withdraw_approval(supervisor: Supervisor, edit tx: Tx, id: Int, operation_id: Int) {
+fn withdraw_approval(
+  supervisor: Supervisor,
+  edit tx: Tx,
+  id: Int,
+  operation_id: Int,
+  _body: NoBody,
+) {
   check_trainee(edit tx, supervisor, id)
   tx.must_change("""
     delete from {access.approvals(supervisor)}
@@ -74,7 +81,7 @@ fn place(supervisor: Supervisor, edit tx: Tx, id: Int, wanted: Place) {
     """)
 }
 
-fn send_home(supervisor: Supervisor, edit tx: Tx, id: Int) {
+fn send_home(supervisor: Supervisor, edit tx: Tx, id: Int, _body: NoBody) {
   check_trainee(edit tx, supervisor, id)
   tx.execute("delete from {access.places(supervisor)} where trainee_id = {id}")
 }

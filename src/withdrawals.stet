@@ -7,12 +7,13 @@ import ./access { Worker }
 import ./bundles
 import ./events { Event }
 import ./garment { Action }
+import ./no_body { NoBody }
 
 pub fn add_routes(edit router: http.Router<Text>) {
   router.change("POST /scans/:id/withdrawal", withdraw)
 }
 
-fn withdraw(worker: Worker, edit tx: Tx, id: Int) -> Created<Event> {
+fn withdraw(worker: Worker, edit tx: Tx, id: Int, _body: NoBody) -> Created<Event> {
   scan = find_scan(edit tx, id)
   if not access.may_withdraw(worker, scan.account_id) {
     fail error.forbidden("that scan is someone else's, so ask an inspector")
