@@ -22,6 +22,15 @@ fn with_server(scene: fn()) { test_db.run(main, database.Migrations.steps, scene
 
 // ## Accounts
 
+fn Person.ask_for_token(self, owner: Person, key: Str) -> Reply {
+  @with_key(key).client.post("/accounts/{owner.id}/token", "")
+}
+
+// Returns the status that a request gets with the token in this reply.
+fn lists_lines(handed_out: Reply) -> Int {
+  hall.with_token("holder", handed_out.text_at("token")).get("/lines").status()
+}
+
 test "only supervisors hand out tokens, and a new token ends the last one" {
   with_server(() => {
     ida = add_person("ida", "inspector")
@@ -50,6 +59,36 @@ test "whoever asks for whose token, each account is left with just its latest on
         for person in people { expect person.client.get("/lines").status() == 200 }
       }
     }
+  })
+}
+
+test "a repeated request for a token changes nothing" {
+  with_server(() => {
+    (ann, bo, sue) = (add_person("ann"), add_person("bo"), add_person("sue", "supervisor"))
+    first = sue.ask_for_token(ann, "A")
+    expect first.status() == 201
+    expect outcome(sue.ask_for_token(ann, "A")) == "409 already_done" and lists_lines(first) == 200
+
+    second = sue.ask_for_token(ann, "B")
+    expect second.status() == 201 and lists_lines(first) == 401
+    wait(24h - 1m)
+    expect outcome(sue.ask_for_token(ann, "A")) == "409 already_done" and lists_lines(second) == 200
+    expect outcome(sue.ask_for_token(bo, "A")) == "409 key_reused"
+    expect bo.client.get("/lines").status() == 200
+
+    (earlier, later) = (sue.ask_for_token(bo, ""), sue.ask_for_token(bo, ""))
+    expect earlier.status() == 201 and later.status() == 201
+    expect lists_lines(earlier) == 401 and lists_lines(later) == 200
+  })
+}
+
+test "of copies of a request for a token that come at once, one gets a token, which works" {
+  with_server(() => {
+    (ann, sue) = (add_person("ann"), add_person("sue", "supervisor"))
+    replies = tasks.map_index(4, _ => sue.ask_for_token(ann, "A"))
+    expect replies.map(reply => outcome(reply)).sorted()
+      == ["201", "409 already_done", "409 already_done", "409 already_done"]
+    expect replies.all(reply => reply.status() == 409 or lists_lines(reply) == 200)
   })
 }
 
