@@ -1781,6 +1781,32 @@ test "no write is made if its body says more than the route understands" {
   })
 }
 
+test "no write changes anything when it's repeated with its key, whatever has happened since" {
+  with_server(() => {
+    every_write = writes.all()
+    var made = List<(Write, Text, Reply)>()
+    for write in every_write {
+      key = hall.new_key()
+      made.push((write, key, write.send(key)))
+      before = test_db.read_rows()
+      for (earlier, its_key, first) in made {
+        repeat = earlier.send(its_key)
+        expect first.status() < 300 and test_db.read_rows() == before
+
+        // A token isn't kept, and nor are the tickets of a bundle that has been deleted.
+        shows_deleted = first.contains(`"2-1"`) and admin().get("/bundles/2").status() == 404
+        if earlier.route == "POST /accounts/:id/token" or shows_deleted {
+          expect outcome(repeat) == "409 already_done"
+        } else {
+          expect (repeat.status(), repeat.body) == (first.status(), first.body)
+        }
+      }
+
+      wait(24h / every_write.size)  // The first is nearly a day old when it's last repeated.
+    }
+  })
+}
+
 test "no request gets a 500" (seed: request_search.Seed) {
   set_time_limit(5m)
   request_search.run(with_server, seed, set_up_line)
