@@ -23,6 +23,7 @@ Should a trainee be able to withdraw their own scan if it finished a garment? Th
 17. A withdrawal never undoes a later scan or report, even one that races with it.
 18. Making any of the outlook's moves never lowers the number of garments that the line finishes as placed.
 19. Suggested moves never bring an operation to more trainees than it has pieces left.
+20. Repeating an accepted write within a day, with the same key, changes nothing.
 
 ## Other rules
 **Requests**

@@ -51,7 +51,9 @@ A supervisor may do all that an inspector may, and an inspector all that a train
 
 A write that takes no body gets 400 if it's sent one, and changes nothing. Those are a withdrawal, a request for a token, giving an approval and every `DELETE`. An empty body or `{}` counts as none.
 
-A write that's sent again within a day, with the same `Idempotency-Key` header, gets the first reply. Every scan needs that header, or it gets 400 `key_required`, and other writes may leave it out. A scan with a new key, or one that comes again after more than a day, is a new scan. So a scanner should make a random key for each scan, keep it for that scan's retries, and give up on them within a day.
+A write that's sent again within a day, with the same `Idempotency-Key` header, changes nothing and gets the first reply. There are two exceptions to that reply, which get 409 `already_done` in its place: a request for a token, since tokens aren't stored, and the cutting of a bundle that has since been deleted. If the reply with a token was lost, ask again with a new key.
+
+Every scan needs that header, or it gets 400 `key_required`, and other writes may leave it out. A scan with a new key, or one that comes again after more than a day, is a new scan. So a scanner should make a random key for each scan, keep it for that scan's retries, and give up on them within a day.
 
 | Route | Who | What it does |
 |-|-|-|
@@ -129,6 +131,7 @@ It refuses any change that would break one of these, whichever route or program 
 - That each account has just its latest token, with every kind of account asking for every other's.
 - That a closed account is refused by every route and never suggested, and what becomes of requests that race with closing it.
 - That every write refuses a body that it doesn't understand, and changes nothing.
+- That no write changes anything when it's repeated with its key.
 - That a scan needs a key, and counts once for a day.
 - That a withdrawal never undoes a later scan or report, when it races with one or with another withdrawal, and that it's made once and whole through crashes. The order of its refusals, and withdrawing scans that an earlier build saved.
 - Roles, scans that race with each other or with a recut or a deletion, and retries through crashes and lost replies.

@@ -17,8 +17,8 @@ pub fn add_routes(edit router: http.Router<Text>) {
   router.read("GET /accounts", list_accounts)
   router.change("DELETE /accounts/:id", close_account)
 
-  // A token is never stored, so a retry can't be sent the same one. It gets a new one.
-  router.change("POST /accounts/:id/token", replace_token, key: :ignored)
+  // A token is never stored, so a retry can't be sent the same one. It gets 409 `already_done`.
+  router.change("POST /accounts/:id/token", replace_token)
 }
 
 data NewAccount is Json { name: Name, role: Role }
