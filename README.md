@@ -46,6 +46,17 @@ A scan that was made by mistake can be withdrawn, by the `id` in its reply, unti
 
 A line refuses a bundle that would give it over 20,000 unfinished garments, but inspectors can take it past that by finding fault with finished ones or withdrawing their scans. On the largest line, of 50 parts and 150 operations, the outlook and the plan can run out of memory and fail with 507 from about 120,000 unfinished garments, if no two in a bundle are alike.
 
+## Backing up and restoring
+All that the hall has saved is in the database. Back it up at any time, even while the server runs:
+
+    pg_dump --format=custom --file=hall.dump "$DATABASE_URL"
+
+To restore it, stop every copy of the server, point `DATABASE_URL` at a new, empty database, and run:
+
+    pg_restore --single-transaction --no-owner --dbname="$DATABASE_URL" hall.dump
+
+Then start the server on that database.
+
 ## Routes
 A supervisor may do all that an inspector may, and an inspector all that a trainee may. A list comes in pages: pass its `next` as `?after=`. A refusal is `{"error": …}`, often with a `code`.
 

@@ -1,0 +1,91 @@
+#!/usr/bin/env python3
+"""Backs up and restores the built server's database, with README.md's commands as they're shown."""
+import json, os, pathlib, re, subprocess, time, urllib.error, urllib.request, uuid
+
+TOKEN = "the-admin-token-for-this-script"
+HEM = 3
+
+readme = (pathlib.Path(__file__).resolve().parent.parent / "README.md").read_text()
+section = readme.split("## Backing up and restoring")[1].split("\n## ")[0]
+BACK_UP, *RESTORE = re.findall(r"(?:^    .*\n)+", section, re.MULTILINE)
+
+
+def call(method, path, body=None):
+    headers = {"authorization": f"Bearer {TOKEN}", "content-type": "application/json", "idempotency-key": str(uuid.uuid4())}
+    data = None if body is None else json.dumps(body).encode()
+    try:
+        reply = urllib.request.urlopen(urllib.request.Request(os.environ["URL"] + path, data, headers, method=method), timeout=60)
+    except urllib.error.HTTPError as refusal:
+        reply = refusal
+    return reply.status, json.loads(reply.read() or "null")
+
+
+def ok(method, path, body=None):
+    status, reply = call(method, path, body)
+    assert status < 300, (method, path, status, reply)
+    return reply
+
+
+def run(commands):
+    subprocess.run(["bash", "-ec", commands], stdout=subprocess.DEVNULL, check=True)
+
+
+def start():
+    global server
+    server = subprocess.Popen([os.environ["PROGRAM"]], env={**os.environ, "ADMIN_TOKEN": TOKEN}, stdout=subprocess.DEVNULL, stderr=open("server.log", "a"))
+    for _ in range(1200):
+        try:
+            return urllib.request.urlopen(os.environ["URL"] + "/healthz")
+        except OSError:
+            time.sleep(0.05)
+    raise SystemExit("the server didn't start")
+
+
+def stop():
+    server.terminate()
+    server.wait()
+
+
+def restore():
+    stop()
+    run('psql "$DATABASE_URL" -qc "drop owned by current_user"')  # A script can't make a new database.
+    run("".join(RESTORE))
+    start()
+
+
+def cut():
+    return ok("POST", "/lines/1/bundles", {"size": 10})
+
+
+def tickets(bundle):
+    return [part["ticket"] for part in bundle["parts"]]
+
+
+def scan_sleeves(bundle):
+    return call("POST", "/scans", {"operation_id": HEM, "tickets": tickets(bundle)[:1]})
+
+
+def check_lost_bundle():
+    first = cut()
+    run(BACK_UP)
+    second = cut()
+    restore()
+    third = cut()
+    assert not set(tickets(third)) & set(tickets(second)), (tickets(second), tickets(third))
+    assert all(re.fullmatch(r"\d+-\d+", ticket) for ticket in tickets(third))
+    assert scan_sleeves(second)[0] == 404
+    assert ok("GET", "/lines/1/piles")["operations"][0]["ready"] == 20
+    assert scan_sleeves(first)[0] == 201 and scan_sleeves(third)[0] == 201
+
+
+try:
+    start()
+    ok("POST", "/lines", {"name": "shirts", "parts": ["sleeve", "body"], "operations": [
+        {"name": "hem", "seconds": 60, "takes": ["sleeve"]},
+        {"name": "set sleeves", "seconds": 30, "takes": ["hem", "body"]}]})
+    check_lost_bundle()
+except BaseException:
+    print("".join(line for line in open("server.log") if "audit:" not in line)[-4000:])
+    raise
+finally:
+    stop()
