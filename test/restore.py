@@ -1,6 +1,6 @@
 #!/usr/bin/env python3
 """Backs up and restores the built server's database, with README.md's commands as they're shown."""
-import json, os, pathlib, re, subprocess, time, urllib.error, urllib.request, uuid
+import json, os, pathlib, random, re, subprocess, time, urllib.error, urllib.request, uuid
 
 TOKEN = "the-admin-token-for-this-script"
 HEM = 3
@@ -78,12 +78,41 @@ def check_lost_bundle():
     assert scan_sleeves(first)[0] == 201 and scan_sleeves(third)[0] == 201
 
 
+def check_any_history(rng):
+    """Any backup may be restored, even twice or after an older one. No ticket or scan's id comes twice."""
+    dump = pathlib.Path("hall.dump")
+    made, kept, backups = [], [], []  # `made` and `kept` have a bundle and its scan
+    for step in ["back up", "work", "restore", "work", "restore", "work"] + rng.choices(["work", "back up", "restore"], [2, 1, 1], k=30):
+        if step == "work":
+            for _ in range(rng.randint(1, 5)):
+                bundle = cut()
+                status, scan = scan_sleeves(bundle)
+                assert status == 201, scan
+                for old_bundle, old_scan in made:
+                    assert not set(tickets(bundle)) & set(tickets(old_bundle)), tickets(bundle)
+                    assert scan["id"] != old_scan["id"], scan
+                made.append((bundle, scan))
+                kept.append((bundle, scan))
+        elif step == "back up":
+            run(BACK_UP)
+            backups.append((dump.read_bytes(), kept[:]))
+        else:
+            saved, kept[:] = rng.choice(backups)
+            dump.write_bytes(saved)
+            restore()
+
+    for bundle, scan in made:
+        answers = [call("POST", f"/scans/{scan['id']}/withdrawal")[0], scan_sleeves(bundle)[0]]
+        assert answers == ([201, 201] if (bundle, scan) in kept else [404, 404]), (scan, answers)
+
+
 try:
     start()
     ok("POST", "/lines", {"name": "shirts", "parts": ["sleeve", "body"], "operations": [
         {"name": "hem", "seconds": 60, "takes": ["sleeve"]},
         {"name": "set sleeves", "seconds": 30, "takes": ["hem", "body"]}]})
     check_lost_bundle()
+    check_any_history(random.Random(1))
 except BaseException:
     print("".join(line for line in open("server.log") if "audit:" not in line)[-4000:])
     raise
