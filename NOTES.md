@@ -24,6 +24,7 @@ Should a trainee be able to withdraw their own scan if it finished a garment? Th
 18. Making any of the outlook's moves never lowers the number of garments that the line finishes as placed.
 19. Suggested moves never bring an operation to more trainees than it has pieces left.
 20. Repeating an accepted write within a day, with the same key, changes nothing.
+21. No two bundles get the same ticket, and no two scans the same id, even across a restore that's followed by README.md's step. A restore takes the hall back to its backup, so the rules above don't cover what it loses or brings back.
 
 ## Other rules
 **Requests**

@@ -55,7 +55,16 @@ To restore it, stop every copy of the server, point `DATABASE_URL` at a new, emp
 
     pg_restore --single-transaction --no-owner --dbname="$DATABASE_URL" hall.dump
 
-Then start the server on that database.
+**Then take this step, before the server starts.** Without it, new bundles get the tickets of those that were cut since the backup, so that parts of two bundles can be joined, and new scans get the ids of lost ones.
+
+    psql "$DATABASE_URL" -c "select setval(ids, greatest(nextval(ids), (extract(epoch from now()) * 1000)::bigint))
+      from unnest('{bundle_id_seq, event_id_seq}'::regclass[]) as ids"
+
+It has the ids of bundles and events go on from the time in milliseconds, so a new ticket looks like `1799486441780-1`, and a lost bundle's gets 404. Take it after every restore, even of a backup that was restored before. Its limit is that it only skips the ids that the database's clock has passed. That's all of them if the clock is right, was right at each earlier restore, and the hall has since averaged under 1,000 bundles and 1,000 events a second. It doesn't mend a bundle that was cut before it was taken.
+
+A restore puts the whole hall back as it was at the backup:
+- **It loses** every later bundle, scan, report, line, account, token, approval, place and change of time. Enter a lost bundle again, and replace its tickets. Lost lines' and accounts' ids are given out again, so look those up afresh. Later keys are lost too, so a retry of a lost write is made as a new one.
+- **It brings back** what was ended since. Closed accounts are open again, and their tokens and replaced ones work, so close or replace those again at once. Deleted bundles, withdrawn scans and withdrawn approvals are back too.
 
 ## Routes
 A supervisor may do all that an inspector may, and an inspector all that a trainee may. A list comes in pages: pass its `next` as `?after=`. A refusal is `{"error": …}`, often with a `code`.
@@ -146,4 +155,5 @@ It refuses any change that would break one of these, whichever route or program 
 - That a scan needs a key, and counts once for a day.
 - That a withdrawal never undoes a later scan or report, when it races with one or with another withdrawal, and that it's made once and whole through crashes. The order of its refusals, and withdrawing scans that an earlier build saved.
 - Roles, scans that race with each other or with a recut or a deletion, and retries through crashes and lost replies.
+- The commands for backing up and restoring, on the built server, through a drawn history of restores. No ticket or scan's id is given out twice, and a closed account and a replaced token come back.
 - The largest line on the built server, whose outlook takes about 0.3 s, and the example above. With 300 trainees, its plan and a list that moves them all each have to take under two seconds. Withdrawals race with scans there too.

@@ -10,8 +10,8 @@ section = readme.split("## Backing up and restoring")[1].split("\n## ")[0]
 BACK_UP, *RESTORE = re.findall(r"(?:^    .*\n)+", section, re.MULTILINE)
 
 
-def call(method, path, body=None):
-    headers = {"authorization": f"Bearer {TOKEN}", "content-type": "application/json", "idempotency-key": str(uuid.uuid4())}
+def call(method, path, body=None, token=TOKEN):
+    headers = {"authorization": f"Bearer {token}", "content-type": "application/json", "idempotency-key": str(uuid.uuid4())}
     data = None if body is None else json.dumps(body).encode()
     try:
         reply = urllib.request.urlopen(urllib.request.Request(os.environ["URL"] + path, data, headers, method=method), timeout=60)
@@ -78,6 +78,16 @@ def check_lost_bundle():
     assert scan_sleeves(first)[0] == 201 and scan_sleeves(third)[0] == 201
 
 
+def check_accounts_come_back():
+    ann, bo = (ok("POST", "/accounts", {"name": name, "role": "trainee"})["id"] for name in ["ann", "bo"])
+    tokens = [ok("POST", f"/accounts/{person}/token")["token"] for person in [ann, bo]]
+    run(BACK_UP)
+    ok("DELETE", f"/accounts/{ann}")
+    tokens.append(ok("POST", f"/accounts/{bo}/token")["token"])
+    restore()
+    assert [call("GET", "/lines", token=token)[0] for token in tokens] == [200, 200, 401]
+
+
 def check_any_history(rng):
     """Any backup may be restored, even twice or after an older one. No ticket or scan's id comes twice."""
     dump = pathlib.Path("hall.dump")
@@ -112,6 +122,7 @@ try:
         {"name": "hem", "seconds": 60, "takes": ["sleeve"]},
         {"name": "set sleeves", "seconds": 30, "takes": ["hem", "body"]}]})
     check_lost_bundle()
+    check_accounts_come_back()
     check_any_history(random.Random(1))
 except BaseException:
     print("".join(line for line in open("server.log") if "audit:" not in line)[-4000:])
