@@ -1,8 +1,5 @@
 # Notes
 
-## Open question
-Should a trainee be able to withdraw their own scan if it finished a garment? The ticket on withdrawals lets them withdraw any of their own, but rule 11 forbids that one, and the ticket doesn't name the rule. So the rule is kept: they get 403 `finished`, and an inspector withdraws it for them. That covers every scan of sewing at a line's last operation, and any repair that finished a garment.
-
 ## What must always hold
 1. Parts are joined only with parts cut for the same bundle.
 2. Only complete, sound sets count as ready to join.
@@ -57,7 +54,7 @@ Should a trainee be able to withdraw their own scan if it finished a garment? Th
   1. 404: the id isn't that of a scan, whether of sewing or of a repair.
   2. 403: the caller is a trainee, and the scan is someone else's.
   3. 409 `too_late`: a later event of that bundle names any of the scan's piece numbers, at any part or operation.
-  4. 403 `finished`: the caller is a trainee, and the scan finished any of its garments.
+  4. 403 `finished`: the caller is a trainee, and the scan finished any of its garments, as every scan of sewing at a line's last operation does.
 - Withdrawals, and scans that were withdrawn, count as later events. So a scan is withdrawn only once, and withdrawing it doesn't let the one before it be withdrawn.
 
 **The outlook**
