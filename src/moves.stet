@@ -180,6 +180,7 @@ fn reason_to_leave(
   prospect: Prospect,
   holdup: Station,
 ) -> Reason? {
+  claim if prospect.gets_work and result is not none { trainees > 1 }
   claim (result is none) == is_needed(station, trainees, prospect, holdup)
 
   if prospect.gets_work and trainees <= 1 { return none }
