@@ -104,6 +104,7 @@ pub fn play(flow: Flow, stations: [Station], lots: [Lot]) -> Forecast {
       arrivals[index].is_now() == is_complete_set(flow, lot.marks, stage)
         and arrivals[index].comes() == is_complete_set(flow, played_out(flow, stations, lot), stage)
     } by {
+      // The same lemma does for the lot as it is, and as it's going to be.
       complete_when_inputs_have_passed(flow, lot.marks, stage)
       complete_when_inputs_have_passed(flow, played_out(flow, stations, lot), stage)
     }
@@ -120,6 +121,7 @@ pub fn play(flow: Flow, stations: [Station], lots: [Lot]) -> Forecast {
       }
     )
 
+    // The arrivals are now those at the next stage, as far as this input goes.
     prove every index, lot in lots {
       arrivals[index].is_now() == has_passed(flow, lot.marks, stage)
         and arrivals[index].comes() == has_passed(flow, played_out(flow, stations, lot), stage)

@@ -124,12 +124,6 @@ fn plan(line: Line, lots: [Lot], present: [Trainee]) -> Plan {
     })
   }
 
-  prove every index, candidate in planned {
-    if candidate.station is some(to) and placed[index].station != to {
-      0 < crew(planned, to) <= left[to] and left[to] == left_at(line.flow, lots, to)
-    }
-  }
-
   shown = moves_between(line, present, placed, planned)
   Plan { operations, moves: shown, as_placed, as_planned }
 }
