@@ -55,12 +55,14 @@ To restore it, stop every copy of the server, point `DATABASE_URL` at a new, emp
 
     pg_restore --single-transaction --no-owner --dbname="$DATABASE_URL" hall.dump
 
-**Then take this step, before the server starts.** Without it, new bundles get the tickets of those that were cut since the backup, so that parts of two bundles can be joined, and new scans get the ids of lost ones.
+**Then take this step, and only after it start the server.** Without it, new bundles get the tickets of those that were cut since the backup, so that parts of two bundles can be joined, and new scans get the ids of lost ones.
 
     psql "$DATABASE_URL" -c "select setval(ids, greatest(nextval(ids), (extract(epoch from now()) * 1000)::bigint))
       from unnest('{bundle_id_seq, event_id_seq}'::regclass[]) as ids"
 
-It has the ids of bundles and events go on from the time in milliseconds, so a new ticket looks like `1799486441780-1`, and a lost bundle's gets 404. Take it after every restore, even of a backup that was restored before. Its limit is that it only skips the ids that the database's clock has passed. That's all of them if the clock is right, was right at each earlier restore, and the hall has since averaged under 1,000 bundles and 1,000 events a second. It doesn't mend a bundle that was cut before it was taken.
+It moves the ids of bundles and events on to the time in milliseconds, so a new ticket looks like `1799486441780-1`, and a lost bundle's gets 404. Take it after every restore, even of a backup that was restored before.
+
+The step's limit is that it only skips the ids that the database's clock has passed. That's all of them if the clock is right, was right at each earlier restore, and the hall has since averaged under 1,000 bundles and 1,000 events a second. If the server was started first, a bundle that it cut may already have a lost one's tickets, and the step doesn't change those.
 
 A restore puts the whole hall back as it was at the backup:
 - **It loses** every later bundle, scan, report, line, account, token, approval, place and change of time. Enter a lost bundle again, and replace its tickets. Lost lines' and accounts' ids are given out again, so look those up afresh. Later keys are lost too, so a retry of a lost write is made as a new one.
@@ -73,7 +75,7 @@ A write that takes no body gets 400 if it's sent one, and changes nothing. Those
 
 A write that's sent again within a day, with the same `Idempotency-Key` header, changes nothing and gets the first reply. There are two exceptions to that reply, which get 409 `already_done` in its place: a request for a token, since tokens aren't stored, and the cutting of a bundle that has since been deleted. If the reply with a token was lost, ask again with a new key.
 
-Every scan needs that header, or it gets 400 `key_required`, and other writes may leave it out. A scan with a new key, or one that comes again after more than a day, is a new scan. So a scanner should make a random key for each scan, keep it for that scan's retries, and give up on them within a day.
+Every scan needs an `Idempotency-Key`, or it gets 400 `key_required`, and other writes may leave it out. A scan with a new key, or one that comes again after more than a day, is a new scan. So a scanner should make a random key for each scan, keep it for that scan's retries, and give up on them within a day.
 
 | Route | Who | What it does |
 |-|-|-|
@@ -96,7 +98,7 @@ Every scan needs that header, or it gets 400 `key_required`, and other writes ma
 | `DELETE /bundles/:id` | supervisor | Removes a bundle that nothing has been reported about |
 | `POST /accounts` | supervisor | Adds a person: `name`, and a `role` of trainee, inspector or supervisor |
 | `GET /accounts` | supervisor | Every account, oldest first, with its `id`, `name`, `role` and `is_closed` |
-| `POST /accounts/:id/token` | supervisor | Returns a new bearer token for them, which ends their last one. It refuses account 1, whose token is `ADMIN_TOKEN` |
+| `POST /accounts/:id/token` | supervisor | Returns a new bearer token for them, which ends their last one. A repeat with the same key gets 409 `already_done`. It refuses account 1, whose token is `ADMIN_TOKEN` |
 | `DELETE /accounts/:id` | supervisor | Closes an account for good. It refuses account 1 |
 | `GET /trainees` | supervisor | Each trainee's place and approvals |
 | `PUT`, `DELETE /trainees/:id/approvals/:operation_id` | supervisor | Gives or withdraws an approval |
