@@ -1,31 +1,40 @@
 # Notes
 
 ## What must always hold
-1. Parts are joined only with parts cut for the same bundle.
-2. Only complete, sound sets count as ready to join.
-3. A repaired piece never counts twice as output.
-4. Finished garments never outnumber their scarcest part.
-5. A trainee is suggested, by the outlook or a plan, only for an operation they have been approved to do.
-6. Suggested moves never take the last trainee from waiting work. That holds for any of the outlook's moves, and for all of a plan's together.
-7. Every accepted scan has an `Idempotency-Key`, is never lost, and counts once however often it is sent with that key within a day. One that's withdrawn stays in its bundle's events, and such a repeat doesn't make it count again.
-8. A bundle keeps as many garments as were cut, each with a mark for every stage of its line.
-9. The piles, a bundle's view and the list of bundles agree on which garments are finished.
-10. An account has at most one token that works. The admin's is `ADMIN_TOKEN`.
-11. Nothing that a trainee does makes a finished garment unfinished.
-12. A piece counts as repaired only when a scan has named it.
-13. A closed account can do nothing, and is never suggested. The admin is never shut out.
+**Pieces and counts**
+
+1. Parts are joined only with parts cut for the same bundle, and only complete, sound sets count as ready to join.
+2. A piece counts as repaired only when a scan has named it, and never counts twice as output.
+3. Finished garments never outnumber their scarcest part.
+4. The piles, a bundle's view and the list of bundles agree on which garments are finished.
+5. Nothing that a trainee does makes a finished garment unfinished.
+6. A bundle keeps as many garments as were cut, each with a mark for every stage of its line.
+
+**Scans and other writes**
+
+7. Repeating an accepted write within a day, with the same `Idempotency-Key`, changes nothing. Every accepted scan has a key, so it counts once, and a repeat doesn't make it count again after it's withdrawn.
+8. An accepted scan is never lost. One that's withdrawn stays in its bundle's events.
+9. A withdrawal leaves the scan's pieces just as they were before that scan, and changes no other piece. It never undoes a later scan or report, even one that races with it.
+10. No two bundles get the same ticket, and no two scans the same id, even across a restore that's followed by README.md's step.
+
+**Moves**
+
+11. A trainee is suggested, by the outlook or a plan, only for an operation they have been approved to do.
+12. Suggested moves never take the last trainee from waiting work. That holds for any of the outlook's moves, and for all of a plan's together. Nor does making any of the outlook's moves lower the number of garments that the line finishes as placed.
+13. Suggested moves never bring an operation to more trainees than it has pieces left.
 14. A plan has moves only if they finish more garments, or as many sooner. Once they're made, with nothing else changed, it has none.
 15. A list of moves is made whole or not at all. Lists that race act as if one came first.
-16. A withdrawal leaves the scan's pieces just as they were before that scan, and changes no other piece.
-17. A withdrawal never undoes a later scan or report, even one that races with it.
-18. Making any of the outlook's moves never lowers the number of garments that the line finishes as placed.
-19. Suggested moves never bring an operation to more trainees than it has pieces left.
-20. Repeating an accepted write within a day, with the same key, changes nothing.
-21. No two bundles get the same ticket, and no two scans the same id, even across a restore that's followed by README.md's step. A restore takes the hall back to its backup, so the rules above don't cover what it loses or brings back.
+
+**Accounts**
+
+16. An account has at most one token that works. The admin's is `ADMIN_TOKEN`, and the admin is never shut out.
+17. A closed account can do nothing, and is never suggested.
+
+A restore takes the hall back to its backup, so only rule 10 covers what it loses or brings back.
 
 ## Other rules
 **Requests**
-- The 400 for a body that a write doesn't take comes before the route's own refusals. It comes after 401, 403 for a wrong role, 413 for a body over 64 KiB and 409 `key_reused`, as any route's 400 for its body does.
+- The 400 for a body that a write doesn't take, or can't read, comes before 409 `key_reused` and the route's own refusals. It comes after 401, 403 for a wrong role and 413 for a body that's too large.
 
 **Lines**
 - A line makes one style. Each part and operation is taken by exactly one later operation, and the last one finishes the garment. Only its times can be changed afterward.
@@ -58,7 +67,8 @@
 - Withdrawals, and scans that were withdrawn, count as later events. So a scan is withdrawn only once, and withdrawing it doesn't let the one before it be withdrawn.
 
 **The outlook**
-- It plays the line forward from now, with everyone staying where they are, and nothing more being cut or found. Each station starts afresh on what's waiting, takes bundles as they reach it, oldest first in a tie, and passes on together the pieces of a bundle that are in the same state. Its trainees share the work evenly, and a repair takes as long as sewing.
+- It plays the line forward from now, with everyone staying where they are, and nothing more being cut or found. Each station starts afresh on what's waiting, takes bundles as they reach it, oldest first in a tie, and passes on together the pieces of a bundle that are in the same state. A repair takes as long as sewing.
+- A station's trainees share the work evenly, and the time for each group of pieces that travel together is rounded up to a whole second. So three trainees sew 100 pieces of 10 seconds in 334 seconds as one bundle, and in 400 as bundles of one.
 - A station runs out when it first has nothing to sew. One that already has nothing shows 0 seconds, and isn't `next_to_run_out`.
 - Its holdup is the operation where the next work to reach it spends longest, following the piece that comes last at each join. If none will reach it, that's an operation with no trainees, or a part that's missing or being recut if all of its remaining work is short of one. If it has sewn all that's cut, it has none.
 - Trainees are only sent to work that's waiting now. So a holdup that gets its work in a second has nobody suggested for it yet.
@@ -89,7 +99,7 @@
 - On the largest line, with 300 trainees, a plan and a list of moves are each answered within two seconds, and a whole plan fits in one list.
 
 **Accounts**
-- A new account's name can't be blank, by the same rule as a line's, but one that was saved blank stays so. A name may be the same as another's, and can't be changed.
+- A new account's name can't be blank, by the same rule as a line's. A name may be the same as another's, and can't be changed.
 - An account is closed for good. Its token gets 401, even on a repeat of an earlier request, and asking for a new one gets 409. Closing it again gets 204.
 - A write that races with closing its account either counts as made before that, or gets 401. A supervisor's that was already being saved can finish just after the 204.
 - A supervisor may close any account but the admin's, including their own. Closing a supervisor's doesn't close the accounts that they added, or end the tokens that they handed out.
