@@ -2,7 +2,7 @@
 // model as NOTES.md describes them.
 import json { Json }
 import ./expected_outlook { Named, Trainee, batches_of, crew, named, pieces_left }
-import ./hall
+import ./scenes/hall
 import ./model { Bundle, Line }
 import ./stopwatch
 

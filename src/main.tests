@@ -8,17 +8,17 @@ import server/request_search
 import server/scenarios { BodyType, Reply, anonymous, kill, start, wait }
 import server/test_db
 import ./access { Role }
-import ./hall {
-  Person, ScanBody, add_person, add_shirt_line, admin, approve, attach_collar, body, close, collar,
-  cut_bundle, hem, make_moves, moves_in, outcome, place, run_collar, set_sleeves, sleeve,
+import ./scenes/collared
+import ./scenes/hall {
+  Person, ScanBody, add_line, add_person, admin, approve, close, cut_bundle, make_moves, moves_in,
+  outcome, place, with_line, with_server,
 }
-import ./shift
-import ./writes { Write }
+import ./scenes/plain
+import ./scenes/shift
+import ./scenes/writes { Write }
 
 with scenarios
 with Keys, KeyChecks = hall.test_keys()
-
-fn with_server(scene: fn()) { test_db.run(main, database.Migrations.steps, scene) }
 
 // ## Accounts
 
@@ -122,7 +122,7 @@ test "a new account's name follows the same rule as a line's" {
     ] {
       account = json.object().text("name", name).text("role", "trainee").finish()
       expect admin().post("/accounts", account).status() == status
-      expect admin().post("/lines", hall.shirt_line(name)).status() == status
+      expect admin().post("/lines", collared.line(name)).status() == status
     }
 
     expect admin().get("/accounts").int_at("items.size") == 3
@@ -165,9 +165,9 @@ test "accounts are listed in pages, oldest first" {
 test "a supervisor sets up a line, and anyone in the hall can read it" {
   with_server(() => {
     ann = add_person("ann").client
-    expect ann.post("/lines", hall.shirt_line()).status() == 403
-    expect add_shirt_line() == 1
-    expect admin().post("/lines", hall.shirt_line()).text_at("code") == "name_taken"
+    expect ann.post("/lines", collared.line()).status() == 403
+    expect add_line(collared.line()).int_at("id") == 1
+    expect admin().post("/lines", collared.line()).text_at("code") == "name_taken"
     expect ann.get("/lines").json_at("items") == `[{"id":1,"name":"shirts"}]`
 
     line = ann.get("/lines/1")
@@ -191,11 +191,10 @@ test "a line whose parts never meet is refused" {
 }
 
 test "an operation's time can be changed, and a part has none" {
-  with_server(() => {
-    _ = add_shirt_line()
-    expect admin().patch("/operations/{hem}", `{"seconds":75}`).status() == 204
-    expect admin().patch("/operations/{hem}", `{"seconds":0}`).status() == 400
-    expect admin().patch("/operations/{sleeve}", `{"seconds":75}`).status() == 404
+  with_line(collared.line(), bundles: [], () => {
+    expect admin().patch("/operations/{collared.hem}", `{"seconds":75}`).status() == 204
+    expect admin().patch("/operations/{collared.hem}", `{"seconds":0}`).status() == 400
+    expect admin().patch("/operations/{collared.sleeve}", `{"seconds":75}`).status() == 404
     expect admin().get("/lines/1").int_at("operations.0.seconds") == 75
   })
 }
@@ -203,8 +202,7 @@ test "an operation's time can be changed, and a part has none" {
 // ## Bundles
 
 test "a new bundle has a ticket for each part, and waits at the first operations" {
-  with_server(() => {
-    _ = add_shirt_line()
+  with_line(collared.line(), bundles: [], () => {
     ann = add_person("ann").client
     expect ann.post("/lines/1/bundles", `{"size":3}`).status() == 403
     expect admin().post("/lines/2/bundles", `{"size":3}`).status() == 404
@@ -219,9 +217,7 @@ test "a new bundle has a ticket for each part, and waits at the first operations
 }
 
 test "bundles are listed newest first, and a mistaken one can be deleted" {
-  with_server(() => {
-    _ = add_shirt_line()
-    for size in [10, 20, 30] { _ = cut_bundle(size) }
+  with_line(collared.line(), bundles: [10, 20, 30], () => {
     expect add_person("ida", "inspector").client.delete("/bundles/2").status() == 403
     expect admin().delete("/bundles/2").status() == 204
     expect admin().get("/bundles/2").status() == 404
@@ -234,23 +230,15 @@ test "bundles are listed newest first, and a mistaken one can be deleted" {
 
 // ## Scans
 
-// Runs a scene with the shirt line, bundles 1 and 2 of three garments each, and a trainee.
-fn with_shirts(scene: fn(Person)) {
-  with_server(() => {
-    _ = add_shirt_line()
-    for _ in 0..2 { _ = cut_bundle(3) }
-    scene(add_person("ann"))
-  })
-}
-
 test "scans take a bundle through the line, and a join gets only matching sets" {
-  with_shirts(ann => {
-    expect ann.scan(1, set_sleeves).text_at("code") == "nothing_waiting"
-    expect ann.scan(1, hem, [3, 1]).json_at("pieces") == "[1,3]"
-    expect ann.scan(1, set_sleeves, [1, 2]).text_at("code") == "not_ready"
-    expect ann.scan(1, set_sleeves).json_at("pieces") == "[1,3]"
-    expect ann.scan(1, run_collar, [2, 3]).status() == 201
-    expect ann.scan(1, attach_collar).json_at("pieces") == "[3]"
+  with_line(collared.line(), bundles: [3, 3], () => {
+    ann = add_person("ann")
+    expect ann.scan(1, collared.set_sleeves).text_at("code") == "nothing_waiting"
+    expect ann.scan(1, collared.hem, [3, 1]).json_at("pieces") == "[1,3]"
+    expect ann.scan(1, collared.set_sleeves, [1, 2]).text_at("code") == "not_ready"
+    expect ann.scan(1, collared.set_sleeves).json_at("pieces") == "[1,3]"
+    expect ann.scan(1, collared.run_collar, [2, 3]).status() == 201
+    expect ann.scan(1, collared.attach_collar).json_at("pieces") == "[3]"
     expect admin().get("/bundles/1").json_at("finished") == "[3]"
     expect admin().get("/lines/1/bundles").int_at("items.1.finished") == 1
 
@@ -261,8 +249,9 @@ test "scans take a bundle through the line, and a join gets only matching sets" 
 }
 
 test "a join needs a ticket for each input, all from one bundle" {
-  with_shirts(ann => {
-    for bundle in [1, 2] { _ = ann.scan(bundle, hem) }
+  with_line(collared.line(), bundles: [3, 3], () => {
+    ann = add_person("ann")
+    for bundle in [1, 2] { _ = ann.scan(bundle, collared.hem) }
     for (tickets, code) in [
       (`["1-1","2-2"]`, "mixed_bundles"),
       (`["1-1"]`, "ticket_needed"),
@@ -278,9 +267,10 @@ test "a join needs a ticket for each input, all from one bundle" {
 }
 
 test "a scan of what doesn't exist is refused" {
-  with_shirts(ann => {
-    _ = add_shirt_line("blouses")
-    expect ann.scan(3, hem).status() == 404
+  with_line(collared.line(), bundles: [3, 3], () => {
+    ann = add_person("ann")
+    _ = add_line(collared.line("blouses"))
+    expect ann.scan(3, collared.hem).status() == 404
     for scan in [
       `{"operation_id":1,"tickets":["1-1"]}`,   // a part
       `{"operation_id":11,"tickets":["1-1"]}`,  // the other line's operation
@@ -290,14 +280,19 @@ test "a scan of what doesn't exist is refused" {
     }
 
     bad_lists: List<List<Int>> = [[], [0], [1, 4], [2, 2]]
-    for pieces in bad_lists { expect ann.scan(1, hem, pieces).status() == 400 }
+    for pieces in bad_lists { expect ann.scan(1, collared.hem, pieces).status() == 400 }
   })
 }
 
 test "of several scans at once, each piece counts in one" {
-  with_shirts(ann => {
-    bo = add_person("bo")
-    scans = [(ann, hem), (bo, hem), (bo, run_collar), (ann, run_collar)]
+  with_line(collared.line(), bundles: [3, 3], () => {
+    (ann, bo) = (add_person("ann"), add_person("bo"))
+    scans = [
+      (ann, collared.hem),
+      (bo, collared.hem),
+      (bo, collared.run_collar),
+      (ann, collared.run_collar),
+    ]
     statuses = tasks.map_index(scans.size, i => scans[i].0.scan(1, scans[i].1).status())
     expect statuses[..2].sorted() == [201, 409] and statuses[2..].sorted() == [201, 409]
 
@@ -308,8 +303,9 @@ test "of several scans at once, each piece counts in one" {
 }
 
 test "an accepted scan outlasts a kill" {
-  with_shirts(ann => {
-    expect ann.scan(1, hem).status() == 201
+  with_line(collared.line(), bundles: [3, 3], () => {
+    ann = add_person("ann")
+    expect ann.scan(1, collared.hem).status() == 201
     kill()
     start([])
     expect admin().get("/lines/1/piles").int_at("operations.2.ready") == 3
@@ -318,60 +314,37 @@ test "an accepted scan outlasts a kill" {
 
 test "a retried scan counts once, whatever fails" {
   set_time_limit(5m)
-  with_shirts(ann => {
-    _ = simulate(() => ann.scan(1, hem, key: "k"))
-    expect ann.scan(1, hem, key: "k").json_at("pieces") == "[1,2,3]"
+  with_line(collared.line(), bundles: [3, 3], () => {
+    ann = add_person("ann")
+    _ = simulate(() => ann.scan(1, collared.hem, key: "k"))
+    expect ann.scan(1, collared.hem, key: "k").json_at("pieces") == "[1,2,3]"
     expect admin().get("/bundles/1/events").int_at("items.size") == 1
     expect admin().get("/bundles/1").json_at("operations.0.done") == "[1,2,3]"
   })
 }
 
 test "a late repeat of a scan doesn't finish what has come since" {
-  with_shirts(ann => {
-    ida = add_person("ida", "inspector")
-    _ = ann.scan(1, hem)
-    _ = ida.send_back(1, hem, [2])
-    first = ann.scan(1, hem, [2], repair: true, key: "k")
-    expect ida.send_back(1, hem, [2, 3]).status() == 201
-    expect ann.scan(1, hem, [2], repair: true, key: "k").body == first.body
+  with_line(collared.line(), bundles: [3, 3], () => {
+    (ann, ida) = (add_person("ann"), add_person("ida", "inspector"))
+    _ = ann.scan(1, collared.hem)
+    _ = ida.send_back(1, collared.hem, [2])
+    first = ann.scan(1, collared.hem, [2], repair: true, key: "k")
+    expect ida.send_back(1, collared.hem, [2, 3]).status() == 201
+    expect ann.scan(1, collared.hem, [2], repair: true, key: "k").body == first.body
     expect admin().get("/bundles/1").json_at("operations.0.sent_back") == "[2,3]"
   })
 }
 
-// The ids of the operations on README.md's line, which has no collars.
-const plain_hem = 3
-const plain_join = 4
-
-// Runs a scene with that line, and bundles of these sizes.
-fn with_plain_line(sizes: [Int], scene: fn()) {
-  with_server(() => {
-    _ = admin().post(
-      "/lines",
-      """
-        \{"name": "shirts", "parts": ["sleeve", "body"], "operations": [
-          \{"name": "hem", "seconds": 60, "takes": ["sleeve"]},
-          \{"name": "set sleeves", "seconds": 30, "takes": ["hem", "body"]}]}
-        """,
-    )
-    for size in sizes { _ = cut_bundle(size) }
-    scene()
-  })
-}
-
-// Runs a scene with that line, a bundle of ten, a trainee and an inspector.
-fn with_plain_shirts(scene: fn(Person, Person)) {
-  with_plain_line([10], () => scene(add_person("ann"), add_person("ida", "inspector")))
-}
-
 fn Person.scan_hem(self, key: Str, pieces: List<Int>? = none, repair: Bool = false) -> Reply {
-  sent = ScanBody { operation_id: plain_hem, tickets: ["1-1"], pieces, repair }
+  sent = ScanBody { operation_id: plain.hem, tickets: ["1-1"], pieces, repair }
   @post_scan(json.encode(sent), key)
 }
 
 fn at_hem(pile: Str) -> Int { admin().get("/lines/1/piles").int_at("operations.0.{pile}") }
 
 test "a scan with no key is refused, whoever sends it, and a report isn't" {
-  with_plain_shirts((ann, ida) => {
+  with_line(plain.line(), bundles: [10], () => {
+    (ann, ida) = (add_person("ann"), add_person("ida", "inspector"))
     for person in [ann, ida, Person { id: 1, client: admin() }] {
       refused = person.scan_hem("")
       expect refused.status() == 400 and refused.text_at("code") == "key_required"
@@ -379,16 +352,17 @@ test "a scan with no key is refused, whoever sends it, and a report isn't" {
 
     expect at_hem("ready") == 10 and at_hem("output") == 0
     expect admin().get("/bundles/1/events").json_at("items") == "[]"
-    expect ann.report("missing", 1, sleeve, [7]).status() == 201
+    expect ann.report("missing", 1, plain.sleeve, [7]).status() == 201
   })
 }
 
 test "a sleeve that's found isn't hemmed by a repeat of an earlier scan" {
-  with_plain_shirts((ann, ida) => {
-    _ = ann.report("missing", 1, sleeve, [7])
+  with_line(plain.line(), bundles: [10], () => {
+    (ann, ida) = (add_person("ann"), add_person("ida", "inspector"))
+    _ = ann.report("missing", 1, plain.sleeve, [7])
     first = ann.scan_hem("A")
     expect first.status() == 201 and first.json_at("pieces") == "[1,2,3,4,5,6,8,9,10]"
-    expect ida.report("arrivals", 1, sleeve, [7]).status() == 201
+    expect ida.report("arrivals", 1, plain.sleeve, [7]).status() == 201
 
     _ = ann.scan_hem("")
     repeat = ann.scan_hem("A")
@@ -401,10 +375,11 @@ test "a sleeve that's found isn't hemmed by a repeat of an earlier scan" {
 }
 
 test "a key lasts a day, through a restart, and is for one scan by one account" {
-  with_plain_shirts((ann, ida) => {
-    _ = ann.report("missing", 1, sleeve, [7, 8])
+  with_line(plain.line(), bundles: [10], () => {
+    (ann, ida) = (add_person("ann"), add_person("ida", "inspector"))
+    _ = ann.report("missing", 1, plain.sleeve, [7, 8])
     first = ann.scan_hem("A")
-    _ = ida.report("arrivals", 1, sleeve, [7, 8])
+    _ = ida.report("arrivals", 1, plain.sleeve, [7, 8])
     kill()
     start([])
 
@@ -419,15 +394,17 @@ test "a key lasts a day, through a restart, and is for one scan by one account" 
 }
 
 test "a scan that was refused is tried afresh when it comes again" {
-  with_shirts(ann => {
-    expect ann.scan(1, set_sleeves, key: "k").text_at("code") == "nothing_waiting"
-    _ = ann.scan(1, hem)
-    expect ann.scan(1, set_sleeves, key: "k").json_at("pieces") == "[1,2,3]"
+  with_line(collared.line(), bundles: [3, 3], () => {
+    ann = add_person("ann")
+    expect ann.scan(1, collared.set_sleeves, key: "k").text_at("code") == "nothing_waiting"
+    _ = ann.scan(1, collared.hem)
+    expect ann.scan(1, collared.set_sleeves, key: "k").json_at("pieces") == "[1,2,3]"
   })
 }
 
 test "copies of a scan that come at once all get one reply" {
-  with_plain_shirts((ann, _) => {
+  with_line(plain.line(), bundles: [10], () => {
+    ann = add_person("ann")
     replies = tasks.map_index(4, _ => ann.scan_hem("A"))
     expect replies.all(reply => reply.status() == 201 and reply.body == replies[0].body)
     expect admin().get("/bundles/1/events").int_at("items.size") == 1
@@ -436,13 +413,13 @@ test "copies of a scan that come at once all get one reply" {
 
 test "a join that races with a recut and a fault loses neither" {
   set_time_limit(5m)
-  with_shirts(ann => {
-    ida = add_person("ida", "inspector")
-    _ = ann.scan(1, hem)
+  with_line(collared.line(), bundles: [3, 3], () => {
+    (ann, ida) = (add_person("ann"), add_person("ida", "inspector"))
+    _ = ann.scan(1, collared.hem)
     statuses = simulate(only: [], () => tasks.map_index(3, turn => match turn {
-      0 => ann.scan(1, set_sleeves).status()
-      1 => ida.report("recuts", 1, sleeve, [1]).status()
-      else => ida.send_back(1, hem, [2]).status()
+      0 => ann.scan(1, collared.set_sleeves).status()
+      1 => ida.report("recuts", 1, collared.sleeve, [1]).status()
+      else => ida.send_back(1, collared.hem, [2]).status()
     }))
 
     expect statuses == [201, 201, 201]
@@ -458,9 +435,14 @@ test "a join that races with a recut and a fault loses neither" {
 
 test "a bundle is scanned or deleted, and never both" {
   set_time_limit(5m)
-  with_shirts(ann => {
+  with_line(collared.line(), bundles: [3, 3], () => {
+    ann = add_person("ann")
     statuses = simulate(only: [], () => tasks.map_index(2, turn => {
-      if turn == 0 { ann.scan(1, hem).status() } else { admin().delete("/bundles/1").status() }
+      if turn == 0 {
+        ann.scan(1, collared.hem).status()
+      } else {
+        admin().delete("/bundles/1").status()
+      }
     }))
 
     hemmed = admin().get("/lines/1/piles").int_at("operations.0.output")
@@ -471,32 +453,35 @@ test "a bundle is scanned or deleted, and never both" {
 // ## Faults
 
 fn finish_bundle(trainee: Person, bundle: Int) {
-  for operation in hem..=attach_collar { expect trainee.scan(bundle, operation).status() == 201 }
+  for operation in collared.hem..=collared.attach_collar {
+    expect trainee.scan(bundle, operation).status() == 201
+  }
 }
 
 fn finished_in(bundle: Int) -> Text { admin().get("/bundles/{bundle}").json_at("finished") }
 
 test "a piece that's sent back isn't finished until a scan says that it's repaired" {
-  with_shirts(ann => {
-    ida = add_person("ida", "inspector")
-    expect ida.send_back(1, hem, [2]).text_at("code") == "wrong_state"
+  with_line(collared.line(), bundles: [3, 3], () => {
+    (ann, ida) = (add_person("ann"), add_person("ida", "inspector"))
+    expect ida.send_back(1, collared.hem, [2]).text_at("code") == "wrong_state"
     finish_bundle(ann, 1)
-    expect ann.send_back(1, hem, [2]).status() == 403
+    expect ann.send_back(1, collared.hem, [2]).status() == 403
 
     rework = `{"operation_id":4,"pieces":[2],"note":"skipped stitches"}`
     expect ida.client.post("/bundles/1/rework", rework).text_at("note") == "skipped stitches"
     expect finished_in(1) == "[1,3]"
-    expect ann.scan(1, hem).text_at("code") == "nothing_waiting"
-    expect ann.scan(1, hem, [2], repair: true).json_at("pieces") == "[2]"
-    expect ann.scan(1, hem, [2], repair: true).text_at("code") == "wrong_state"
+    expect ann.scan(1, collared.hem).text_at("code") == "nothing_waiting"
+    expect ann.scan(1, collared.hem, [2], repair: true).json_at("pieces") == "[2]"
+    expect ann.scan(1, collared.hem, [2], repair: true).text_at("code") == "wrong_state"
     expect finished_in(1) == "[1,2,3]"
   })
 }
 
 test "a repair passes only the pieces that it names, and only once" {
-  with_plain_shirts((ann, ida) => {
+  with_line(plain.line(), bundles: [10], () => {
+    (ann, ida) = (add_person("ann"), add_person("ida", "inspector"))
     _ = ann.scan_hem("A")
-    for piece in [3, 5] { _ = ida.send_back(1, plain_hem, [piece]) }
+    for piece in [3, 5] { _ = ida.send_back(1, plain.hem, [piece]) }
     unnamed = ann.scan_hem("B", repair: true)
     expect at_hem("sent_back") == 2 and at_hem("output") == 8
     expect unnamed.status() == 400
@@ -510,7 +495,7 @@ test "a repair passes only the pieces that it names, and only once" {
     expect first.status() == 201 and at_hem("sent_back") == 1 and at_hem("output") == 9
     expect admin().get("/lines/1/faults").int_at("items.0.piece") == 5
 
-    _ = ida.send_back(1, plain_hem, [3])
+    _ = ida.send_back(1, plain.hem, [3])
     repeat = ann.scan_hem("C", [3], repair: true)
     expect repeat.status() == 201 and repeat.body == first.body
     expect at_hem("sent_back") == 2 and at_hem("output") == 8
@@ -518,17 +503,17 @@ test "a repair passes only the pieces that it names, and only once" {
 }
 
 test "a missing piece holds up its garment until it's recut and sewn" {
-  with_shirts(ann => {
-    ida = add_person("ida", "inspector")
-    expect ann.report("missing", 1, collar, [2]).status() == 201
+  with_line(collared.line(), bundles: [3, 3], () => {
+    (ann, ida) = (add_person("ann"), add_person("ida", "inspector"))
+    expect ann.report("missing", 1, collared.collar, [2]).status() == 201
     finish_bundle(ann, 1)
     expect finished_in(1) == "[1,3]"
-    expect ann.report(each("recuts", "arrivals"), 1, collar, [2]).status() == 403
+    expect ann.report(each("recuts", "arrivals"), 1, collared.collar, [2]).status() == 403
 
-    expect ida.report("recuts", 1, collar, [2]).status() == 201
-    expect ann.scan(1, run_collar).text_at("code") == "nothing_waiting"
-    expect ida.report("arrivals", 1, collar, [2]).status() == 201
-    for operation in [run_collar, attach_collar] {
+    expect ida.report("recuts", 1, collared.collar, [2]).status() == 201
+    expect ann.scan(1, collared.run_collar).text_at("code") == "nothing_waiting"
+    expect ida.report("arrivals", 1, collared.collar, [2]).status() == 201
+    for operation in [collared.run_collar, collared.attach_collar] {
       expect ann.scan(1, operation).json_at("pieces") == "[2]"
     }
 
@@ -537,33 +522,33 @@ test "a missing piece holds up its garment until it's recut and sewn" {
 }
 
 test "it takes an inspector to report a piece of a finished garment missing" {
-  with_shirts(ann => {
-    ida = add_person("ida", "inspector")
-    _ = ann.report("missing", 1, collar, [3])
+  with_line(collared.line(), bundles: [3, 3], () => {
+    (ann, ida) = (add_person("ann"), add_person("ida", "inspector"))
+    _ = ann.report("missing", 1, collared.collar, [3])
     finish_bundle(ann, 1)
-    refused = ann.report("missing", 1, sleeve, [3, 1])
+    refused = ann.report("missing", 1, collared.sleeve, [3, 1])
     expect refused.status() == 403 and refused.text_at("code") == "finished"
     expect admin().get("/bundles/1").json_at("parts.0.missing") == "[]"
 
-    expect ann.scan(1, hem, [1]).text_at("code") == "wrong_state"
-    expect ann.report("missing", 1, sleeve, [3]).status() == 201
-    expect ida.report("missing", 1, sleeve, [1]).status() == 201
+    expect ann.scan(1, collared.hem, [1]).text_at("code") == "wrong_state"
+    expect ann.report("missing", 1, collared.sleeve, [3]).status() == 201
+    expect ida.report("missing", 1, collared.sleeve, [1]).status() == 201
     expect finished_in(1) == "[2]"
   })
 }
 
 test "open faults are listed, and a report that's partly wrong changes nothing" {
-  with_shirts(ann => {
-    ida = add_person("ida", "inspector")
-    _ = ann.scan(2, hem, [1])
-    expect ida.send_back(2, hem, [1, 2]).status() == 409
-    expect ida.send_back(2, sleeve, [1]).status() == 404
-    expect ida.report("recuts", 2, hem, [1]).status() == 404
+  with_line(collared.line(), bundles: [3, 3], () => {
+    (ann, ida) = (add_person("ann"), add_person("ida", "inspector"))
+    _ = ann.scan(2, collared.hem, [1])
+    expect ida.send_back(2, collared.hem, [1, 2]).status() == 409
+    expect ida.send_back(2, collared.sleeve, [1]).status() == 404
+    expect ida.report("recuts", 2, collared.hem, [1]).status() == 404
     expect ann.client.get("/lines/1/faults").json_at("items") == "[]"
 
-    _ = ida.send_back(2, hem, [1])
-    _ = ida.report("recuts", 1, collar, [3])
-    _ = ida.report("missing", 1, sleeve, [3])
+    _ = ida.send_back(2, collared.hem, [1])
+    _ = ida.report("recuts", 1, collared.collar, [3])
+    _ = ida.report("missing", 1, collared.sleeve, [3])
     faults = ann.client.get("/lines/1/faults")
     expect faults.int_at("items.size") == 2 and faults.int_at("items.0.faults.size") == 2
     expect faults.text_at("items.0.faults.0.mark") == "missing"
@@ -576,22 +561,24 @@ test "open faults are listed, and a report that's partly wrong changes nothing" 
 // ## Piles
 
 test "the piles count only sets that match within a bundle" {
-  with_shirts(ann => {
-    _ = ann.scan(1, hem)
-    _ = ann.scan(1, set_sleeves)
-    _ = ann.scan(2, run_collar)
+  with_line(collared.line(), bundles: [3, 3], () => {
+    ann = add_person("ann")
+    _ = ann.scan(1, collared.hem)
+    _ = ann.scan(1, collared.set_sleeves)
+    _ = ann.scan(2, collared.run_collar)
     join = ann.client.get("/lines/1/piles")
     expect join.int_at("operations.3.ready") == 0
     expect join.json_at("operations.3.unmatched")
       == `[{"id":5,"name":"run collar","pieces":3},{"id":6,"name":"set sleeves","pieces":3}]`
 
-    _ = ann.scan(1, run_collar, [2])
+    _ = ann.scan(1, collared.run_collar, [2])
     expect ann.client.get("/lines/1/piles").int_at("operations.3.ready") == 1
   })
 }
 
 test "a piece that's repaired again and again is output once" {
-  with_shirts(ann => {
+  with_line(collared.line(), bundles: [3, 3], () => {
+    ann = add_person("ann")
     finish_bundle(ann, 1)
     before = admin().get("/lines/1/piles")
     expect before.int_at("cut") == 6 and before.int_at("finished") == 3
@@ -600,16 +587,18 @@ test "a piece that's repaired again and again is output once" {
       _ = admin().post("/bundles/1/rework", `{"operation_id":4,"pieces":[2]}`)
       during = admin().get("/lines/1/piles")
       expect during.int_at("operations.0.output") == 2 and during.int_at("finished") == 2
-      _ = ann.scan(1, hem, [2], repair: true)
+      _ = ann.scan(1, collared.hem, [2], repair: true)
       expect admin().get("/lines/1/piles").body == before.body
     }
   })
 }
 
 test "one line's piles have nothing of another's" {
-  with_shirts(ann => {
+  with_line(collared.line(), bundles: [3, 3], () => {
+    ann = add_person("ann")
     finish_bundle(ann, 1)
-    other = admin().get("/lines/{add_shirt_line("blouses")}/piles")
+    blouses = add_line(collared.line("blouses")).int_at("id")
+    other = admin().get("/lines/{blouses}/piles")
     expect other.int_at("cut") == 0 and other.int_at("finished") == 0
     expect admin().get("/lines/3/piles").status() == 404
   })
@@ -620,11 +609,15 @@ test "one line's piles have nothing of another's" {
 fn first_trainee() -> Text { admin().get("/trainees").json_at("items.0") }
 
 test "supervisors approve trainees and place them" {
-  with_shirts(ann => {
+  with_line(collared.line(), bundles: [3, 3], () => {
+    ann = add_person("ann")
     expect first_trainee()
       == `{"id":2,"name":"ann","is_present":false,"operation_id":null,"approved_for":[]}`
-    for operation in [run_collar, hem, hem] { expect approve(ann, operation) == 204 }
-    for operation in [hem, set_sleeves] { expect place(ann, operation) == 204 }
+    for operation in [collared.run_collar, collared.hem, collared.hem] {
+      expect approve(ann, operation) == 204
+    }
+
+    for operation in [collared.hem, collared.set_sleeves] { expect place(ann, operation) == 204 }
     expect first_trainee()
       == `{"id":2,"name":"ann","is_present":true,"operation_id":6,"approved_for":[4,5]}`
 
@@ -640,10 +633,10 @@ test "supervisors approve trainees and place them" {
 }
 
 test "only a trainee is approved or placed, only at an operation, and only by a supervisor" {
-  with_shirts(ann => {
-    ida = add_person("ida", "inspector")
-    expect approve(ida, hem) == 404 and place(ida, hem) == 404
-    expect approve(ann, sleeve) == 404 and place(ann, sleeve) == 404
+  with_line(collared.line(), bundles: [3, 3], () => {
+    (ann, ida) = (add_person("ann"), add_person("ida", "inspector"))
+    expect approve(ida, collared.hem) == 404 and place(ida, collared.hem) == 404
+    expect approve(ann, collared.sleeve) == 404 and place(ann, collared.sleeve) == 404
     expect admin().get("/trainees").int_at("items.size") == 1
     for client in [ann.client, ida.client] {
       expect client.put("/trainees/2/approvals/4", "").status() == 403
@@ -659,11 +652,12 @@ fn outlook() -> Reply { admin().get("/lines/1/outlook") }
 
 // Bundle 1 is being set while bundle 2 is hemmed, which takes twice as long.
 fn with_slow_hem(scene: fn(Person)) {
-  with_shirts(ann => {
-    _ = ann.scan(1, hem)
-    for bundle in [1, 2] { _ = ann.scan(bundle, run_collar) }
-    _ = place(ann, hem)
-    _ = place(add_person("bo"), set_sleeves)
+  with_line(collared.line(), bundles: [3, 3], () => {
+    ann = add_person("ann")
+    _ = ann.scan(1, collared.hem)
+    for bundle in [1, 2] { _ = ann.scan(bundle, collared.run_collar) }
+    _ = place(ann, collared.hem)
+    _ = place(add_person("bo"), collared.set_sleeves)
     scene(add_person("cy"))
   })
 }
@@ -671,8 +665,8 @@ fn with_slow_hem(scene: fn(Person)) {
 test "a supervisor sees who runs out next, and who could relieve the holdup" {
   with_slow_hem(cy => {
     expect cy.client.get("/lines/1/outlook").status() == 403
-    _ = approve(cy, hem)
-    for person in [cy, add_person("di")] { _ = place(person, attach_collar) }
+    _ = approve(cy, collared.hem)
+    for person in [cy, add_person("di")] { _ = place(person, collared.attach_collar) }
     before = outlook()
     expect before.text_at("next_to_run_out.name") == "set sleeves"
     expect before.int_at("stations.0.runs_out_in_seconds") == 0
@@ -682,10 +676,10 @@ test "a supervisor sees who runs out next, and who could relieve the holdup" {
     // Cy is waiting for bundle 1 with Di, but isn't approved to set its sleeves.
     expect before.int_at("moves.size") == 1 and before.text_at("moves.0.reason") == "idle"
     expect before.json_at("moves.0.trainee") == `{"id":4,"name":"cy"}`
-    expect before.int_at("moves.0.from.id") == attach_collar
-      and before.int_at("moves.0.to.id") == hem
+    expect before.int_at("moves.0.from.id") == collared.attach_collar
+      and before.int_at("moves.0.to.id") == collared.hem
 
-    _ = place(cy, hem)
+    _ = place(cy, collared.hem)
     after = outlook()
     expect after.json_at("stations.2")
       == `{"operation":{"id":6,"name":"set sleeves"},"trainees":1,"runs_out_in_seconds":180,"held_up_by":null}`
@@ -695,16 +689,15 @@ test "a supervisor sees who runs out next, and who could relieve the holdup" {
 
 test "a trainee is suggested only while approved, in the hall and not on another line" {
   with_slow_hem(cy => {
-    _ = add_shirt_line("blouses")
-    blouse_hem = hem + 7
+    blouse_hem = add_line(collared.line("blouses")).int_at("operations.0.id")
     _ = place(cy, none)
-    for other in [run_collar, blouse_hem] { _ = approve(cy, other) }
+    for other in [collared.run_collar, blouse_hem] { _ = approve(cy, other) }
     expect outlook().json_at("moves") == "[]"
 
-    _ = approve(cy, hem)
+    _ = approve(cy, collared.hem)
     expect outlook().text_at("moves.0.reason") == "free"
     expect 204 == match each(0..3) {
-      0 => admin().delete("/trainees/{cy.id}/approvals/{hem}").status()
+      0 => admin().delete("/trainees/{cy.id}/approvals/{collared.hem}").status()
       1 => admin().delete("/trainees/{cy.id}/place").status()
       else => place(cy, blouse_hem)
     }
@@ -714,19 +707,21 @@ test "a trainee is suggested only while approved, in the hall and not on another
 }
 
 test "work with nobody at it is a holdup, even if nobody is waiting for it" {
-  with_shirts(ann => {
-    _ = approve(ann, run_collar)
+  with_line(collared.line(), bundles: [3, 3], () => {
+    ann = add_person("ann")
+    _ = approve(ann, collared.run_collar)
     _ = place(ann, none)
     shown = outlook()
     expect shown.json_at("next_to_run_out") == "null" and shown.json_at("stations") == "[]"
     expect shown.json_at("unattended") == `[{"id":4,"name":"hem"},{"id":5,"name":"run collar"}]`
-    expect shown.json_at("moves.0.from") == "null" and shown.int_at("moves.0.to.id") == run_collar
+    expect shown.json_at("moves.0.from") == "null"
+      and shown.int_at("moves.0.to.id") == collared.run_collar
   })
 }
 
 // ## Plans
 
-const both_operations: List<Int> = [plain_hem, plain_join]
+const both_operations: List<Int> = [plain.hem, plain.set_sleeves]
 
 fn add_trainee(name: Str, at: Int?, approved_for: [Int] = []) -> Person {
   trainee = add_person(name)
@@ -736,7 +731,12 @@ fn add_trainee(name: Str, at: Int?, approved_for: [Int] = []) -> Person {
 }
 
 fn Person.scan_plain(self, bundle: Int, operation_id: Int) -> Int {
-  parts: List<Int> = if operation_id == plain_hem { [sleeve] } else { [sleeve, body] }
+  parts: List<Int> = if operation_id == plain.hem {
+    [plain.sleeve]
+  } else {
+    [plain.sleeve, plain.body]
+  }
+
   tickets = parts.map(part => "{bundle}-{part}")
   @post_scan(json.encode(ScanBody { operation_id, tickets, pieces: none, repair: false })).status()
 }
@@ -765,11 +765,11 @@ fn destinations(shown: Reply) -> Text {
 
 // Ten bundles are hemmed. Ann is still at hem, Bo is at the join, and Cy is free.
 fn with_pile_at_join(scene: fn()) {
-  with_plain_line(List.filled(10, 20), () => {
-    ann = add_trainee("ann", plain_hem, [plain_join])
-    _ = add_trainee("bo", plain_join)
-    _ = add_trainee("cy", none, [plain_join])
-    for bundle in 1..=10 { expect ann.scan_plain(bundle, plain_hem) == 201 }
+  with_line(plain.line(), bundles: List.filled(10, 20), () => {
+    ann = add_trainee("ann", plain.hem, [plain.set_sleeves])
+    _ = add_trainee("bo", plain.set_sleeves)
+    _ = add_trainee("cy", none, [plain.set_sleeves])
+    for bundle in 1..=10 { expect ann.scan_plain(bundle, plain.hem) == 201 }
     scene()
   })
 }
@@ -795,11 +795,11 @@ test "a plan sends trainees to a pile that starves nobody, and changes nothing" 
 }
 
 test "a plan staffs an empty line, with nobody who's out of the hall or on another line" {
-  with_plain_line([10, 10, 10, 10], () => {
+  with_line(plain.line(), bundles: [10, 10, 10, 10], () => {
     for name in ["a", "b", "c", "d", "e", "f"] { _ = add_trainee(name, none, both_operations) }
     away = add_person("g")
     for operation in both_operations { _ = approve(away, operation) }
-    blouse_hem = admin().post("/lines", hall.shirt_line("blouses")).int_at("operations.0.id")
+    blouse_hem = add_line(collared.line("blouses")).int_at("operations.0.id")
     _ = add_trainee("h", blouse_hem, both_operations)
 
     shown = get_plan()
@@ -814,8 +814,8 @@ test "a plan staffs an empty line, with nobody who's out of the hall or on anoth
 
 // Only Ann can set sleeves, and she can leave hem only if Bo takes it over.
 fn with_ann_needed_twice(scene: fn(Person, Person)) {
-  with_plain_line([10], () => {
-    scene(add_trainee("ann", plain_hem, both_operations), add_trainee("bo", none, [plain_hem]))
+  with_line(plain.line(), bundles: [10], () => {
+    scene(add_trainee("ann", plain.hem, both_operations), add_trainee("bo", none, [plain.hem]))
   })
 }
 
@@ -827,20 +827,20 @@ test "a plan's moves may depend on each other" {
 }
 
 test "a plan allows for work that's on its way, missing parts and repairs" {
-  with_plain_line([10], () => {
-    ann = add_trainee("ann", plain_hem)
-    bo = add_trainee("bo", plain_join, [plain_hem])
+  with_line(plain.line(), bundles: [10], () => {
+    ann = add_trainee("ann", plain.hem)
+    bo = add_trainee("bo", plain.set_sleeves, [plain.hem])
     ida = add_person("ida", "inspector")
-    _ = ann.report("missing", 1, body, [7])
+    _ = ann.report("missing", 1, plain.body, [7])
     expect outlook().json_at("moves") == "[]" and get_plan().json_at("moves") == "[]"
     expect at_each_operation(get_plan(), "pieces_left") == [10, 9]
     expect finishes(get_plan()) == "9 in 810, 9 in 810"
 
-    _ = ida.report("arrivals", 1, body, [7])
+    _ = ida.report("arrivals", 1, plain.body, [7])
     for operation in both_operations { expect ann.scan_plain(1, operation) == 201 }
     expect finishes(get_plan()) == "0 in 0, 0 in 0"
 
-    _ = ida.send_back(1, plain_hem, [3])
+    _ = ida.send_back(1, plain.hem, [3])
     _ = admin().delete("/trainees/{bo.id}/place")
     expect at_each_operation(get_plan(), "pieces_left") == [1, 0]
     expect finishes(get_plan()) == "1 in 60, 1 in 60"
@@ -848,10 +848,10 @@ test "a plan allows for work that's on its way, missing parts and repairs" {
 }
 
 test "a plan has no moves if evening the loads would finish later" {
-  with_plain_line([10], () => {
-    _ = admin().patch("/operations/{plain_hem}", `{"seconds":50}`)
-    _ = admin().patch("/operations/{plain_join}", `{"seconds":20}`)
-    crew = [plain_hem, plain_hem, plain_join, plain_join].map(at => {
+  with_line(plain.line(), bundles: [10], () => {
+    _ = admin().patch("/operations/{plain.hem}", `{"seconds":50}`)
+    _ = admin().patch("/operations/{plain.set_sleeves}", `{"seconds":20}`)
+    crew = [plain.hem, plain.hem, plain.set_sleeves, plain.set_sleeves].map(at => {
       add_trainee("at {at}", at, both_operations)
     })
 
@@ -859,20 +859,20 @@ test "a plan has no moves if evening the loads would finish later" {
     expect shown.json_at("moves") == "[]" and at_each_operation(shown, "planned_trainees") == [2, 2]
     expect finishes(shown) == "10 in 350, 10 in 350"
 
-    _ = place(crew[2], plain_hem)
+    _ = place(crew[2], plain.hem)
     expect finishes(get_plan()) == "10 in 367, 10 in 367"
   })
 }
 
 test "a plan has no moves if they'd finish no more, and no sooner" {
-  with_plain_line([10], () => {
+  with_line(plain.line(), bundles: [10], () => {
     _ = add_trainee("ann", none, both_operations)
     expect get_plan().json_at("moves") == "[]" and finishes(get_plan()) == "0 in 0, 0 in 0"
   })
 }
 
 test "a plan is for supervisors, and for any line that exists" {
-  with_plain_line([], () => {
+  with_line(plain.line(), bundles: [], () => {
     for person in [add_trainee("ann", none, both_operations), add_person("ida", "inspector")] {
       expect person.client.get("/lines/1/plan").status() == 403
     }
@@ -893,7 +893,7 @@ fn only_move(shown: Reply) -> Text {
 }
 
 test "the outlook doesn't undo a plan by taking the only trainee that work is coming to" {
-  with_plain_line([10], () => {
+  with_line(plain.line(), bundles: [10], () => {
     for name in ["ann", "bo"] { _ = add_trainee(name, none, both_operations) }
     plan = get_plan()
     expect destinations(plan) == "ann to hem, bo to set sleeves"
@@ -902,37 +902,37 @@ test "the outlook doesn't undo a plan by taking the only trainee that work is co
     expect outlook().json_at("stations.0")
       == `{"operation":{"id":4,"name":"set sleeves"},"trainees":1,"runs_out_in_seconds":0,"held_up_by":{"id":3,"name":"hem"}}`
 
-    _ = add_trainee("cy", plain_join, [plain_hem])
+    _ = add_trainee("cy", plain.set_sleeves, [plain.hem])
     expect only_move(outlook()) == "cy to hem as idle"
     expect make_moves(moves_in(outlook())) == "204" and outlook().json_at("moves") == "[]"
   })
 }
 
 test "a station loses its last trainee to the outlook only if no work will reach it" {
-  with_plain_line([10], () => {
-    (ann, bo) = (add_person("ann"), add_trainee("bo", plain_join, [plain_hem]))
-    expect ann.report("missing", 1, body, [7]).status() == 201
+  with_line(plain.line(), bundles: [10], () => {
+    (ann, bo) = (add_person("ann"), add_trainee("bo", plain.set_sleeves, [plain.hem]))
+    expect ann.report("missing", 1, plain.body, [7]).status() == 201
     expect only_move(outlook()) == "bo to hem as idle"
 
-    _ = place(ann, plain_hem)
+    _ = place(ann, plain.hem)
     expect outlook().json_at("moves") == "[]"
-    expect make_moves([bo.move(plain_join, plain_hem)]) == "204"
+    expect make_moves([bo.move(plain.set_sleeves, plain.hem)]) == "204"
   })
 }
 
 test "nobody is sent to share the last piece" {
-  with_plain_line([1], () => {
-    _ = admin().patch("/operations/{plain_join}", `{"seconds":600}`)
-    expect add_trainee("ann", plain_join).scan_plain(1, plain_hem) == 201
-    for n in 1..=9 { _ = add_trainee("free {n}", none, [plain_join]) }
+  with_line(plain.line(), bundles: [1], () => {
+    _ = admin().patch("/operations/{plain.set_sleeves}", `{"seconds":600}`)
+    expect add_trainee("ann", plain.set_sleeves).scan_plain(1, plain.hem) == 201
+    for n in 1..=9 { _ = add_trainee("free {n}", none, [plain.set_sleeves]) }
     expect get_plan().json_at("moves") == "[]" and finishes(get_plan()) == "1 in 600, 1 in 600"
   })
 }
 
 test "a plan sends trainees only until each has a piece" {
-  with_plain_line([3], () => {
-    expect add_trainee("ann", plain_join).scan_plain(1, plain_hem) == 201
-    for n in 1..=9 { _ = add_trainee("free {n}", none, [plain_join]) }
+  with_line(plain.line(), bundles: [3], () => {
+    expect add_trainee("ann", plain.set_sleeves).scan_plain(1, plain.hem) == 201
+    for n in 1..=9 { _ = add_trainee("free {n}", none, [plain.set_sleeves]) }
     shown = get_plan()
     expect destinations(shown) == "free 1 to set sleeves, free 2 to set sleeves"
     expect at_each_operation(shown, "planned_trainees") == [0, 3]
@@ -942,10 +942,10 @@ test "a plan sends trainees only until each has a piece" {
 }
 
 test "a holdup is relieved only once it has more pieces left than trainees" {
-  with_plain_line([1], () => {
-    _ = add_trainee("ann", plain_hem)
-    _ = add_trainee("bo", plain_join)
-    _ = add_trainee("cy", none, [plain_hem])
+  with_line(plain.line(), bundles: [1], () => {
+    _ = add_trainee("ann", plain.hem)
+    _ = add_trainee("bo", plain.set_sleeves)
+    _ = add_trainee("cy", none, [plain.hem])
     expect outlook().json_at("moves") == "[]" and get_plan().json_at("moves") == "[]"
     expect finishes(get_plan()) == "1 in 90, 1 in 90"
 
@@ -966,7 +966,7 @@ fn places() -> List<Int?> {
 test "once a plan's moves are made, it has none" {
   with_pile_at_join(() => {
     expect make_moves(moves_in(get_plan())) == "204"
-    expect places() == [plain_join, plain_join, plain_join]
+    expect places() == [plain.set_sleeves, plain.set_sleeves, plain.set_sleeves]
     expect get_plan().json_at("moves") == "[]"
     expect finishes(get_plan()) == "200 in 2000, 200 in 2000"
   })
@@ -974,9 +974,9 @@ test "once a plan's moves are made, it has none" {
 
 test "moves are judged together, and go stale once they're made" {
   with_ann_needed_twice((ann, bo) => {
-    both = [ann.move(plain_hem, plain_join), bo.move(none, plain_hem)]
-    expect make_moves(both[..1]) == "409 leaves_work" and places() == [plain_hem, none]
-    expect make_moves(both) == "204" and places() == [plain_join, plain_hem]
+    both = [ann.move(plain.hem, plain.set_sleeves), bo.move(none, plain.hem)]
+    expect make_moves(both[..1]) == "409 leaves_work" and places() == [plain.hem, none]
+    expect make_moves(both) == "204" and places() == [plain.set_sleeves, plain.hem]
     expect make_moves(both) == "409 moved"
   })
 }
@@ -986,122 +986,134 @@ test "a list that's sent again with its key gets its first reply, and moves nobo
     keyed = admin().with_header("idempotency-key", "k")
     unplaced = `{"moves":[{"trainee_id":3,"to_id":3}]}`
     expect keyed.post("/lines/1/moves", unplaced).status() == 204
-    expect places() == [plain_hem, plain_hem]
+    expect places() == [plain.hem, plain.hem]
 
     _ = place(bo, none)
-    expect keyed.post("/lines/1/moves", unplaced).status() == 204 and places() == [plain_hem, none]
+    expect keyed.post("/lines/1/moves", unplaced).status() == 204 and places() == [plain.hem, none]
   })
 }
 
 test "a list is refused once a trainee has lost their approval, gone home or been closed" {
   with_ann_needed_twice((ann, bo) => {
-    both = [ann.move(plain_hem, plain_join), bo.move(none, plain_hem)]
+    both = [ann.move(plain.hem, plain.set_sleeves), bo.move(none, plain.hem)]
     for (path, answer) in [
-      ("/trainees/{bo.id}/approvals/{plain_hem}", "409 not_approved"),
+      ("/trainees/{bo.id}/approvals/{plain.hem}", "409 not_approved"),
       ("/trainees/{bo.id}/place", "409 moved"),
       ("/accounts/{bo.id}", "404"),
     ] {
       expect admin().delete(path).status() == 204
-      expect make_moves(both) == answer and places()[0] == plain_hem
+      expect make_moves(both) == answer and places()[0] == plain.hem
     }
   })
 }
 
 test "a list gets the first refusal that fits any of its moves, wherever that move is" {
   with_ann_needed_twice((ann, bo) => {
-    (cy, di) = (add_trainee("cy", plain_join, both_operations), add_trainee("di", plain_join))
+    (cy, di) =
+      (add_trainee("cy", plain.set_sleeves, both_operations), add_trainee("di", plain.set_sleeves))
     ida = add_person("ida", "inspector")
     var moves = List<hall.Move>()
     for (move, answer) in [
-      (ann.move(plain_hem, plain_join), "409 leaves_work"),
-      (bo.move(none, plain_join), "409 not_approved"),
-      (cy.move(none, plain_hem), "409 moved"),
-      (ida.move(none, plain_hem), "404"),
-      (di.move(plain_join, plain_join), "400"),
+      (ann.move(plain.hem, plain.set_sleeves), "409 leaves_work"),
+      (bo.move(none, plain.set_sleeves), "409 not_approved"),
+      (cy.move(none, plain.hem), "409 moved"),
+      (ida.move(none, plain.hem), "404"),
+      (di.move(plain.set_sleeves, plain.set_sleeves), "400"),
     ] {
       moves.push(move)
       expect make_moves(moves) == answer and make_moves(moves.reversed()) == answer
     }
 
     expect make_moves(moves, line_id: 2) == "400"
-    expect places() == [plain_hem, none, plain_join, plain_join]
+    expect places() == [plain.hem, none, plain.set_sleeves, plain.set_sleeves]
   })
 }
 
 test "a list has to be well formed, from a supervisor, and about this line's operations" {
   with_ann_needed_twice((ann, bo) => {
-    good = bo.move(none, plain_hem)
+    good = bo.move(none, plain.hem)
     for person in [ann, add_person("ida", "inspector")] {
       expect make_moves([good], client: person.client) == "403"
     }
 
     expect make_moves([good], line_id: 2) == "404"
-    expect make_moves([]) == "400" and make_moves([ann.move(plain_hem, plain_hem)]) == "400"
-    expect make_moves([ann.move(plain_hem, plain_join), good, ann.move(none, plain_hem)]) == "400"
+    expect make_moves([]) == "400" and make_moves([ann.move(plain.hem, plain.hem)]) == "400"
+    expect make_moves([ann.move(plain.hem, plain.set_sleeves), good, ann.move(none, plain.hem)])
+      == "400"
     expect admin().post("/lines/1/moves", `{"moves":[{"trainee_id":2,"from_id":3}]}`).status()
       == 400
 
-    blouse_hem = admin().post("/lines", hall.shirt_line("blouses")).int_at("operations.0.id")
+    blouse_hem = add_line(collared.line("blouses")).int_at("operations.0.id")
     _ = approve(bo, blouse_hem)
-    for other in [sleeve, blouse_hem, Int.max_value()] {
+    for other in [plain.sleeve, blouse_hem, Int.max_value()] {
       expect make_moves([bo.move(none, other)]) == "404"
-      expect make_moves([bo.move(other, plain_hem)]) == "404"
+      expect make_moves([bo.move(other, plain.hem)]) == "404"
     }
 
     _ = place(bo, blouse_hem)
-    expect make_moves([bo.move(blouse_hem, plain_hem)]) == "404"
+    expect make_moves([bo.move(blouse_hem, plain.hem)]) == "404"
       and make_moves([good]) == "409 moved"
-    expect places() == [plain_hem, blouse_hem]
+    expect places() == [plain.hem, blouse_hem]
   })
 }
 
 test "an operation can be left empty unless it could sew or repair a piece now" {
-  with_plain_line([10], () => {
-    ann = add_trainee("ann", plain_join, both_operations)
+  with_line(plain.line(), bundles: [10], () => {
+    ann = add_trainee("ann", plain.set_sleeves, both_operations)
     ida = add_person("ida", "inspector")
-    expect make_moves([ann.move(plain_join, plain_hem)]) == "204"  // Its work hasn't come yet.
 
-    _ = ann.scan_plain(1, plain_hem)
-    _ = ida.send_back(1, plain_hem, [3])
-    expect make_moves([ann.move(plain_hem, plain_join)]) == "409 leaves_work"
-    _ = ida.report("missing", 1, sleeve, [3])
-    expect make_moves([ann.move(plain_hem, plain_join)]) == "204"
+    // Its work hasn't come yet.
+    expect make_moves([ann.move(plain.set_sleeves, plain.hem)]) == "204"
+
+    _ = ann.scan_plain(1, plain.hem)
+    _ = ida.send_back(1, plain.hem, [3])
+    expect make_moves([ann.move(plain.hem, plain.set_sleeves)]) == "409 leaves_work"
+    _ = ida.report("missing", 1, plain.sleeve, [3])
+    expect make_moves([ann.move(plain.hem, plain.set_sleeves)]) == "204"
 
     // Placing her by hand asks nothing.
-    expect make_moves([ann.move(plain_join, plain_hem)]) == "409 leaves_work"
-    expect place(ann, plain_hem) == 204
+    expect make_moves([ann.move(plain.set_sleeves, plain.hem)]) == "409 leaves_work"
+    expect place(ann, plain.hem) == 204
   })
 }
 
 test "of two lists that would together leave work with nobody, one is refused" {
   set_time_limit(5m)
-  with_plain_line([10], () => {
-    crew = ["ann", "bo"].map(name => add_trainee(name, plain_hem, [plain_join]))
+  with_line(plain.line(), bundles: [10], () => {
+    crew = ["ann", "bo"].map(name => add_trainee(name, plain.hem, [plain.set_sleeves]))
     supervisors = ["sue", "tom"].map(name => add_person(name, "supervisor"))
     answers = simulate(only: [], () => tasks.map_index(2, turn => {
-      make_moves([crew[turn].move(plain_hem, plain_join)], client: supervisors[turn].client)
+      make_moves([crew[turn].move(plain.hem, plain.set_sleeves)], client: supervisors[turn].client)
     }))
 
     expect answers.sorted() == ["204", "409 leaves_work"]
     expect places()
-      == if answers[0] == "204" { [plain_join, plain_hem] } else { [plain_hem, plain_join] }
+      == if answers[0] == "204" {
+        [plain.set_sleeves, plain.hem]
+      } else {
+        [plain.hem, plain.set_sleeves]
+      }
   })
 }
 
 test "of two lists that move the same trainees at once, one is made whole" {
   set_time_limit(5m)
-  with_plain_line([], () => {
+  with_line(plain.line(), bundles: [], () => {
     (ann, bo) =
       (add_trainee("ann", none, both_operations), add_trainee("bo", none, both_operations))
     lists = [
-      [ann.move(none, plain_hem), bo.move(none, plain_hem)],
-      [bo.move(none, plain_join), ann.move(none, plain_join)],
+      [ann.move(none, plain.hem), bo.move(none, plain.hem)],
+      [bo.move(none, plain.set_sleeves), ann.move(none, plain.set_sleeves)],
     ]
     answers = simulate(only: [], () => tasks.map_index(2, turn => make_moves(lists[turn])))
 
     expect answers.sorted() == ["204", "409 moved"]
     expect places()
-      == if answers[0] == "204" { [plain_hem, plain_hem] } else { [plain_join, plain_join] }
+      == if answers[0] == "204" {
+        [plain.hem, plain.hem]
+      } else {
+        [plain.set_sleeves, plain.set_sleeves]
+      }
   })
 }
 
@@ -1111,12 +1123,12 @@ test "a list that races with one of its trainees leaving doesn't bring them back
     (path, refusal) = each(("/accounts/{bo.id}", "404"), ("/trainees/{bo.id}/place", "409 moved"))
     answers = simulate(only: [], () => tasks.map_index(2, turn => {
       if turn == 1 { return "{admin().delete(path).status()}" }
-      make_moves([ann.move(plain_hem, plain_join), bo.move(none, plain_hem)])
+      make_moves([ann.move(plain.hem, plain.set_sleeves), bo.move(none, plain.hem)])
     }))
 
     expect answers == ["204", "204"] or answers == [refusal, "204"]
     expect test_db.rows("select trainee_id, operation_id from place")
-      == [["{ann.id}", "{if answers[0] == "204" { plain_join } else { plain_hem }}"]]
+      == [["{ann.id}", "{if answers[0] == "204" { plain.set_sleeves } else { plain.hem }}"]]
   })
 }
 
@@ -1124,11 +1136,11 @@ test "a list is made whole or not at all, whatever fails" {
   set_time_limit(5m)
   with_ann_needed_twice((ann, bo) => {
     sent = json.object()
-      .put("moves", [ann.move(plain_hem, plain_join), bo.move(none, plain_hem)])
+      .put("moves", [ann.move(plain.hem, plain.set_sleeves), bo.move(none, plain.hem)])
       .finish()
     reply = simulate(() => admin().post("/lines/1/moves", sent))
-    expect places() == [plain_join, plain_hem]
-      or (places() == [plain_hem, none] and reply.end is not :status(204))
+    expect places() == [plain.set_sleeves, plain.hem]
+      or (places() == [plain.hem, none] and reply.end is not :status(204))
   })
 }
 
@@ -1149,13 +1161,14 @@ fn views() -> List<Text> {
 }
 
 test "a withdrawn scan leaves no fault, stays in the events, and can be made again" {
-  with_plain_shirts((ann, _) => {
+  with_line(plain.line(), bundles: [10], () => {
+    ann = add_person("ann")
     before = views()
     scan = ann.scan_hem("A")
     withdrawal = ann.withdraw(scan.int_at("id"))
     expect withdrawal.status() == 201 and withdrawal.text_at("action") == "withdraw"
     expect withdrawal.json_at("pieces") == all_ten and withdrawal.int_at("account_id") == ann.id
-    expect withdrawal.int_at("bundle_id") == 1 and withdrawal.int_at("stage_id") == plain_hem
+    expect withdrawal.int_at("bundle_id") == 1 and withdrawal.int_at("stage_id") == plain.hem
 
     expect at_hem("ready") == 10 and at_hem("output") == 0 and at_join("ready") == 0
     expect admin().get("/lines/1/piles").json_at("operations.1.unmatched")
@@ -1169,7 +1182,8 @@ test "a withdrawn scan leaves no fault, stays in the events, and can be made aga
 }
 
 test "a trainee withdraws only their own scans, and an inspector or a supervisor anyone's" {
-  with_plain_shirts((ann, ida) => {
+  with_line(plain.line(), bundles: [10], () => {
+    (ann, ida) = (add_person("ann"), add_person("ida", "inspector"))
     anns = ann.scan_hem("A", [1, 2, 3, 4]).int_at("id")
     bos = add_person("bo").scan_hem("B").int_at("id")
     expect outcome(ann.withdraw(bos)) == "403" and ann.withdraw(anns).status() == 201
@@ -1182,9 +1196,10 @@ test "a trainee withdraws only their own scans, and an inspector or a supervisor
 }
 
 test "a withdrawn repair leaves its pieces sent back" {
-  with_plain_shirts((ann, ida) => {
+  with_line(plain.line(), bundles: [10], () => {
+    (ann, ida) = (add_person("ann"), add_person("ida", "inspector"))
     first = ann.scan_hem("A").int_at("id")
-    _ = ida.send_back(1, plain_hem, [2, 3])
+    _ = ida.send_back(1, plain.hem, [2, 3])
     before = views()
     repair = ann.scan_hem("B", [2, 3], repair: true).int_at("id")
     expect ann.withdraw(repair).status() == 201
@@ -1198,15 +1213,16 @@ test "a withdrawn repair leaves its pieces sent back" {
 }
 
 test "it's too late once a later event names one of the scan's pieces, at any part" {
-  with_plain_shirts((ann, ida) => {
-    _ = ann.report("missing", 1, sleeve, [7])
+  with_line(plain.line(), bundles: [10], () => {
+    (ann, ida) = (add_person("ann"), add_person("ida", "inspector"))
+    _ = ann.report("missing", 1, plain.sleeve, [7])
     first = ann.scan_hem("A").int_at("id")
-    _ = ida.report("arrivals", 1, sleeve, [7])
+    _ = ida.report("arrivals", 1, plain.sleeve, [7])
     expect ann.withdraw(first).json_at("pieces") == "[1,2,3,4,5,6,8,9,10]"
     expect at_hem("ready") == 10
 
     second = ann.scan_hem("B").int_at("id")
-    _ = ann.report("missing", 1, body, [7])
+    _ = ann.report("missing", 1, plain.body, [7])
     before = (views(), history().body)
     expect outcome(ann.withdraw(second)) == "409 too_late" and (views(), history().body) == before
     expect at_hem("output") == 10
@@ -1214,19 +1230,20 @@ test "it's too late once a later event names one of the scan's pieces, at any pa
 }
 
 test "a later scan of that bundle makes it too late, even once that's withdrawn" {
-  with_plain_shirts((ann, ida) => {
+  with_line(plain.line(), bundles: [10], () => {
+    (ann, ida) = (add_person("ann"), add_person("ida", "inspector"))
     first = ann.scan_hem("A").int_at("id")
     join = ann.scan_join().int_at("id")
-    expect ann.scan_plain(cut_bundle(10), plain_hem) == 201
+    expect ann.scan_plain(cut_bundle(10), plain.hem) == 201
     expect ida.withdraw(join).status() == 201
     expect outcome(ida.withdraw(first)) == "409 too_late" and at_hem("output") == 20
   })
 }
 
 test "the plan shows a withdrawal at once" {
-  with_plain_line([10], () => {
-    ann = add_trainee("ann", plain_hem)
-    _ = add_trainee("bo", plain_join)
+  with_line(plain.line(), bundles: [10], () => {
+    ann = add_trainee("ann", plain.hem)
+    _ = add_trainee("bo", plain.set_sleeves)
     scan = ann.scan_hem("A").int_at("id")
     expect get_plan().int_at("operations.0.pieces_left") == 0
     expect finishes(get_plan()) == "10 in 300, 10 in 300"
@@ -1238,12 +1255,13 @@ test "the plan shows a withdrawal at once" {
 }
 
 test "each event names its action, and both kinds of withdrawal have one name" {
-  with_plain_shirts((ann, ida) => {
+  with_line(plain.line(), bundles: [10], () => {
+    (ann, ida) = (add_person("ann"), add_person("ida", "inspector"))
     _ = ann.withdraw(ann.scan_hem("A").int_at("id"))
     _ = ann.scan_hem("B")
-    _ = ida.send_back(1, plain_hem, [1])
+    _ = ida.send_back(1, plain.hem, [1])
     _ = ann.withdraw(ann.scan_hem("C", [1], repair: true).int_at("id"))
-    for kind in ["missing", "recuts", "arrivals"] { _ = ida.report(kind, 1, body, [1]) }
+    for kind in ["missing", "recuts", "arrivals"] { _ = ida.report(kind, 1, plain.body, [1]) }
     listed = json.parse(history().body)
     expect listed.at("items").items().map(event => event.at("action").text()).join(" ")
       == "sew withdraw sew send_back repair withdraw report_missing recut arrive"
@@ -1251,11 +1269,12 @@ test "each event names its action, and both kinds of withdrawal have one name" {
 }
 
 test "only a scan can be withdrawn" {
-  with_plain_shirts((ann, ida) => {
+  with_line(plain.line(), bundles: [10], () => {
+    (ann, ida) = (add_person("ann"), add_person("ida", "inspector"))
     withdrawal = ann.withdraw(ann.scan_hem("A").int_at("id"))
-    reports = ["missing", "recuts", "arrivals"].map(kind => ida.report(kind, 1, body, [1]))
+    reports = ["missing", "recuts", "arrivals"].map(kind => ida.report(kind, 1, plain.body, [1]))
     _ = ann.scan_hem("B")
-    others = reports + [withdrawal, ida.send_back(1, plain_hem, [1])]
+    others = reports + [withdrawal, ida.send_back(1, plain.hem, [1])]
     for person in [add_person("sue", "supervisor"), ann] {
       for id in others.map(event => event.int_at("id")) + [0, 99, Int.max_value()] {
         expect person.withdraw(id).status() == 404
@@ -1265,7 +1284,8 @@ test "only a scan can be withdrawn" {
 }
 
 test "it takes an inspector to withdraw a scan that finished a garment" {
-  with_plain_shirts((ann, ida) => {
+  with_line(plain.line(), bundles: [10], () => {
+    (ann, ida) = (add_person("ann"), add_person("ida", "inspector"))
     _ = ann.scan_hem("A")
     join = ann.scan_join().int_at("id")
     expect outcome(ann.withdraw(join)) == "403 finished" and finished_in(1) == all_ten
@@ -1274,8 +1294,8 @@ test "it takes an inspector to withdraw a scan that finished a garment" {
 
     // This repair finishes just one of its two garments.
     join_again = ann.scan_join().int_at("id")
-    _ = ida.send_back(1, plain_hem, [2, 3])
-    _ = ida.report("missing", 1, body, [2])
+    _ = ida.send_back(1, plain.hem, [2, 3])
+    _ = ida.report("missing", 1, plain.body, [2])
     repair = ann.scan_hem("B", [2, 3], repair: true).int_at("id")
     before = (views(), history().body)
     expect outcome(ann.withdraw(repair)) == "403 finished" and (views(), history().body) == before
@@ -1285,7 +1305,8 @@ test "it takes an inspector to withdraw a scan that finished a garment" {
 }
 
 test "a repeat of a withdrawn scan or of its withdrawal gets its first reply, and changes nothing" {
-  with_plain_shirts((ann, _) => {
+  with_line(plain.line(), bundles: [10], () => {
+    ann = add_person("ann")
     scan = ann.scan_hem("A")
     withdrawal = ann.with_key("W").withdraw(scan.int_at("id"))
     expect ann.scan_hem("A").body == scan.body and at_hem("output") == 0
@@ -1322,7 +1343,8 @@ test "scans from before there were withdrawals can be withdrawn, even a closed t
 
 test "of a withdrawal and a scan of the next operation at once, just one is made" {
   set_time_limit(5m)
-  with_plain_shirts((ann, ida) => {
+  with_line(plain.line(), bundles: [10], () => {
+    (ann, ida) = (add_person("ann"), add_person("ida", "inspector"))
     (bo, scan) = (add_person("bo"), ann.scan_hem("A").int_at("id"))
     answers = simulate(only: [], () => tasks.map_index(2, turn => {
       outcome(if turn == 0 { ida.withdraw(scan) } else { bo.scan_join() })
@@ -1340,12 +1362,13 @@ test "of a withdrawal and a scan of the next operation at once, just one is made
 
 test "a withdrawal that races with reports comes before one of its pieces', or is too late" {
   set_time_limit(5m)
-  with_plain_shirts((ann, ida) => {
+  with_line(plain.line(), bundles: [10], () => {
+    (ann, ida) = (add_person("ann"), add_person("ida", "inspector"))
     scan = ann.scan_hem("A", [1, 2]).int_at("id")
     replies = simulate(only: [], () => tasks.map_index(3, turn => match turn {
       0 => ann.withdraw(scan)
-      1 => ida.report("missing", 1, body, [2])
-      else => ida.report("missing", 1, body, [3])
+      1 => ida.report("missing", 1, plain.body, [2])
+      else => ida.report("missing", 1, plain.body, [3])
     }))
 
     bundle = admin().get("/bundles/1")
@@ -1360,7 +1383,8 @@ test "a withdrawal that races with reports comes before one of its pieces', or i
 
 test "of two withdrawals at once, the second doesn't undo the scan that follows the first" {
   set_time_limit(5m)
-  with_plain_shirts((ann, ida) => {
+  with_line(plain.line(), bundles: [10], () => {
+    (ann, ida) = (add_person("ann"), add_person("ida", "inspector"))
     scan = ann.scan_hem("A").int_at("id")
     answers = simulate(only: [], () => tasks.map([ann, ida], person => {
       answer = outcome(person.withdraw(scan))
@@ -1375,7 +1399,8 @@ test "of two withdrawals at once, the second doesn't undo the scan that follows 
 
 test "a retried withdrawal is made once, and whole, whatever fails" {
   set_time_limit(5m)
-  with_plain_shirts((ann, _) => {
+  with_line(plain.line(), bundles: [10], () => {
+    ann = add_person("ann")
     scan = ann.scan_hem("A").int_at("id")
     reply = simulate(() => ann.with_key("W").withdraw(scan))
     saved = (history().int_at("items.size"), at_hem("ready"))
@@ -1389,7 +1414,7 @@ test "a retried withdrawal is made once, and whole, whatever fails" {
 // ## Stray bodies
 
 test "a withdrawal, a deletion or an approval that's sent a body is refused" {
-  with_plain_line([10, 10], () => {
+  with_line(plain.line(), bundles: [10, 10], () => {
     ann = add_person("ann")
     withdrawal = "/scans/{ann.scan_hem("A").int_at("id")}/withdrawal"
     expect ann.client.post(withdrawal, `{"pieces": [1]}`).status() == 400
@@ -1400,7 +1425,7 @@ test "a withdrawal, a deletion or an approval that's sent a body is refused" {
     expect admin().call("DELETE", "/bundles/2", `{"pieces": [1]}`).status() == 400
     expect admin().get("/bundles/2").status() == 200
 
-    (approval, unapproved) = ("/trainees/{ann.id}/approvals/{plain_hem}", `{"approved": false}`)
+    (approval, unapproved) = ("/trainees/{ann.id}/approvals/{plain.hem}", `{"approved": false}`)
     expect admin().put(approval, unapproved).status() == 400
     expect admin().get("/trainees").json_at("items.0.approved_for") == "[]"
     expect ann.client.put(approval, unapproved).status() == 403
@@ -1409,7 +1434,8 @@ test "a withdrawal, a deletion or an approval that's sent a body is refused" {
 }
 
 test "a stray body is refused ahead of the route's own refusals" {
-  with_plain_shirts((ann, _) => {
+  with_line(plain.line(), bundles: [10], () => {
+    ann = add_person("ann")
     scan = ann.scan_hem("A").int_at("id")
     for (client, method, path, status) in [
       (add_person("bo").client, "POST", "/scans/{scan}/withdrawal", 403),
@@ -1417,8 +1443,8 @@ test "a stray body is refused ahead of the route's own refusals" {
       (admin(), "DELETE", "/bundles/1", 409),
       (admin(), "DELETE", "/accounts/1", 409),
       (admin(), "POST", "/accounts/1/token", 409),
-      (admin(), "PUT", "/trainees/99/approvals/{plain_hem}", 404),
-      (admin(), "DELETE", "/trainees/{ann.id}/approvals/{plain_hem}", 404),
+      (admin(), "PUT", "/trainees/99/approvals/{plain.hem}", 404),
+      (admin(), "DELETE", "/trainees/{ann.id}/approvals/{plain.hem}", 404),
       (admin(), "DELETE", "/trainees/99/place", 404),
     ] {
       for stray in [`{"pieces": [1]}`, "junk", "[]", "null", `{}{}`] {
@@ -1438,17 +1464,17 @@ test "a stray body is refused ahead of the route's own refusals" {
 // ## Closed accounts
 
 test "closed trainees have left the hall, and their work still counts" {
-  with_plain_shirts((ann, _) => {
-    bo = add_person("bo")
+  with_line(plain.line(), bundles: [10], () => {
+    (ann, _, bo) = (add_person("ann"), add_person("ida", "inspector"), add_person("bo"))
     expect ann.scan_hem("D").status() == 201
     _ = cut_bundle(10)
-    expect place(ann, plain_join) == 204
+    expect place(ann, plain.set_sleeves) == 204
       and place(bo, none) == 204
-      and approve(bo, plain_hem) == 204
+      and approve(bo, plain.hem) == 204
     before = outlook()
     expect before.int_at("stations.0.runs_out_in_seconds") == 300
     expect before.int_at("moves.0.trainee.id") == bo.id
-      and before.int_at("moves.0.to.id") == plain_hem
+      and before.int_at("moves.0.to.id") == plain.hem
 
     expect close(bo) == 204 and outlook().json_at("moves") == "[]"
     expect close(ann) == 204 and outlook().json_at("stations") == "[]"
@@ -1461,9 +1487,9 @@ test "closed trainees have left the hall, and their work still counts" {
     expect close(ann) == 204
     token = admin().post("/accounts/{ann.id}/token", "")
     expect token.status() == 409 and token.text_at("code") == "account_closed"
-    expect place(ann, plain_hem) == 404 and approve(ann, plain_hem) == 404
+    expect place(ann, plain.hem) == 404 and approve(ann, plain.hem) == 404
     expect admin().delete("/trainees/{ann.id}/place").status() == 404
-    expect admin().delete("/trainees/{bo.id}/approvals/{plain_hem}").status() == 404
+    expect admin().delete("/trainees/{bo.id}/approvals/{plain.hem}").status() == 404
     expect admin().get("/trainees").json_at("items") == "[]"
 
     listed = admin().get("/accounts")
@@ -1517,7 +1543,7 @@ test "trainees and inspectors can't list accounts or close one, even their own" 
 test "a request that's still arriving when its account is closed changes nothing" {
   with_server(() => {
     sue = add_person("sue", "supervisor")
-    line = hall.shirt_line() + " ".repeat(each(0, 100_000))
+    line = collared.line() + " ".repeat(each(0, 100_000))
     statuses = tasks.map_index(2, turn => {
       if turn == 0 {
         return sue.client.with_slow_body(20s).post("/lines", line).status()
@@ -1533,7 +1559,8 @@ test "a request that's still arriving when its account is closed changes nothing
 
 test "a scan that races with closing its account counts before that, or not at all" {
   set_time_limit(5m)
-  with_plain_shirts((ann, _) => {
+  with_line(plain.line(), bundles: [10], () => {
+    ann = add_person("ann")
     [status, hemmed_by_then] = simulate(only: [], () => tasks.map_index(2, turn => {
       if turn == 0 { return ann.scan_hem("A").status() }
       expect close(ann) == 204
@@ -1562,8 +1589,9 @@ test "of two supervisors who close each other at once, one is left" {
 
 test "a place or a token that races with closing a trainee doesn't bring them back" {
   set_time_limit(5m)
-  with_plain_shirts((ann, _) => {
-    _ = approve(ann, plain_hem)
+  with_line(plain.line(), bundles: [10], () => {
+    ann = add_person("ann")
+    _ = approve(ann, plain.hem)
     statuses = simulate(only: [], () => tasks.map_index(3, turn => match turn {
       0 => place(ann, none)
       1 => admin().post("/accounts/{ann.id}/token", "").status()
@@ -1593,8 +1621,9 @@ fn refuser_of(statements: [Sql]) -> Text? {
 }
 
 test "the database refuses a change that would break a rule" {
-  with_shirts(ann => {
-    _ = ann.scan(1, hem)
+  with_line(collared.line(), bundles: [3, 3], () => {
+    ann = add_person("ann")
+    _ = ann.scan(1, collared.hem)
     _ = close(ann)
     changes: List<(Text, Sql)> = [
       ("bundle_keeps_its_garments", "delete from garment where number = 2"),
@@ -1635,7 +1664,7 @@ test "the database refuses a change that would break a rule" {
 }
 
 test "the database refuses to resize a bundle, even along with its garments" {
-  with_shirts(_ => {
+  with_line(collared.line(), bundles: [3, 3], () => {
     expect refuser_of(["update bundle set size = 2", "delete from garment where number = 3"])
       == "bundle_stays_as_it_was_cut"
   })
@@ -1652,8 +1681,8 @@ fn what_was_cut() -> List<List<Text?>> {
 
 // One statement can cover for another, so this tries every set of up to three.
 test "no mix of statements changes what was cut" {
-  with_shirts(_ => {
-    _ = add_shirt_line("blouses")
+  with_line(collared.line(), bundles: [3, 3], () => {
+    _ = add_line(collared.line("blouses"))
     statements: List<Sql> = [
       "delete from garment where bundle_id = 1",
       "delete from garment where bundle_id = 1 and number = 3",
@@ -1717,7 +1746,7 @@ test "a hall that was in use before the database had rules carries on" {
 
 // The hall shares everything, so a customer here is just a line and some people who have used it.
 fn set_up_line(name: Str) -> Customer {
-  line = admin().post("/lines", hall.shirt_line(name))
+  line = add_line(collared.line(name))
   (part_id, operation_id) = (line.int_at("parts.0.id"), line.int_at("operations.0.id"))
   (sue, ida, ann) = (
     add_person("{name}-sue", "supervisor"),

@@ -3,13 +3,12 @@
 import json
 import random
 import server/scenarios { Reply }
-import ./expected
-import ./expected_outlook { Place, Trainee }
-import ./expected_plan
-import ./hall {
-  Person, ScanBody, admin, attach_collar, body, collar, hem, run_collar, set_sleeves, sleeve,
-}
-import ./model { Bundle, Garment, Line, Stage }
+import ../expected
+import ../expected_outlook { Place, Trainee }
+import ../expected_plan
+import ../model { Bundle, Garment, Line, Stage }
+import ./collared { attach_collar, body, collar, hem, run_collar, set_sleeves, sleeve }
+import ./hall { Person, ScanBody, admin }
 
 // Line n is `lines[n - 1]`.
 data Shift {

@@ -1,5 +1,6 @@
 // Sends every kind of write that the server has, for tests of what has to hold for all of them.
 import server/scenarios { Reply, served_routes }
+import ./collared
 import ./hall { admin }
 
 pub data Write { route: Text, path: Text, body: Text = "" }
@@ -10,7 +11,7 @@ fn write(route: Str, path: Str, body: Str = "") -> Write { Write { route, path, 
 pub fn all() -> List<Write> {
   (scan, piece) = (`{"operation_id":4,"tickets":["1-1"]}`, `{"part_id":2,"pieces":[2]}`)
   writes: List<Write> = [
-    write("POST /lines", "/lines", hall.shirt_line()),
+    write("POST /lines", "/lines", collared.line()),
     write("PATCH /operations/:id", "/operations/4", `{"seconds":50}`),
     write("PATCH /operations/:id", "/operations/4", `{"seconds":70}`),
     write("POST /lines/:line_id/bundles", "/lines/1/bundles", `{"size":3}`),

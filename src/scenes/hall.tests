@@ -3,13 +3,29 @@ import codec
 import json
 import keys { FakeKeys }
 import server/scenarios { Reply, TestClient, as_user }
-import ./flow
+import server/test_db
+import ../database
+import ../flow
+import ../main
+import ./collared
 
 const admin_token: Str = "the admin's token for tests"
 
 // The test database accepts any client, so its password is empty.
 pub fn test_keys() -> FakeKeys {
   FakeKeys.with_keys([("DATABASE_URL", "".bytes), ("ADMIN_TOKEN", admin_token.bytes)])
+}
+
+pub fn with_server(scene: fn()) { test_db.run(main.main, database.Migrations.steps, scene) }
+
+// Runs a scene in a hall that has this line, bundles of these sizes, and no account but the
+// admin's.
+pub fn with_line(described: Str, bundles: [Int], scene: fn()) {
+  with_server(() => {
+    _ = add_line(described)
+    for size in bundles { _ = cut_bundle(size) }
+    scene()
+  })
 }
 
 pub fn with_token(name: Str, token: Str) -> TestClient {
@@ -36,30 +52,15 @@ pub fn add_person(name: Str, role: Str = "trainee") -> Person {
 
 pub fn close(person: Person) -> Int { admin().delete("/accounts/{person.id}").status() }
 
-// The ids that the stages of a hall's first line get, if that's the shirt line.
-pub const sleeve = 1
-pub const body = 2
-pub const collar = 3
-pub const hem = 4
-pub const run_collar = 5
-pub const set_sleeves = 6
-pub const attach_collar = 7
-
-pub fn shirt_line(name: Str = "shirts") -> Text {
-  json.object()
-    .text("name", name)
-    .put("parts", ["sleeve", "body", "collar"])
-    .put("operations", [
-      flow.Operation { name: "hem", seconds: 60, takes: ["sleeve"] },
-      flow.Operation { name: "run collar", seconds: 20, takes: ["collar"] },
-      flow.Operation { name: "set sleeves", seconds: 30, takes: ["body", "hem"] },
-      flow.Operation { name: "attach collar", seconds: 40, takes: ["set sleeves", "run collar"] },
-    ])
-    .finish()
+// Returns the body of a request that sets up a line.
+pub fn describe_line(name: Str, parts: [Text], operations: [flow.Operation]) -> Text {
+  json.object().text("name", name).put("parts", parts).put("operations", operations).finish()
 }
 
-pub fn add_shirt_line(name: Str = "shirts") -> Int {
-  admin().post("/lines", shirt_line(name)).int_at("id")
+pub fn add_line(described: Str) -> Reply {
+  reply = admin().post("/lines", described)
+  expect reply.status() == 201
+  reply
 }
 
 pub fn cut_bundle(size: Int, line_id: Int = 1) -> Int {
@@ -88,10 +89,10 @@ pub fn Person.scan(
   key: Str? = none,
 ) -> Reply {
   parts: List<Int> = match operation_id {
-    hall.hem => [sleeve]
-    hall.run_collar => [collar]
-    hall.set_sleeves => [sleeve, body]
-    else => [body, collar]
+    collared.hem => [collared.sleeve]
+    collared.run_collar => [collared.collar]
+    collared.set_sleeves => [collared.sleeve, collared.body]
+    else => [collared.body, collared.collar]
   }
 
   tickets = parts.map(part => "{bundle}-{part}")
