@@ -10,8 +10,8 @@ import server/test_db
 import ./access { Role }
 import ./scenes/collared
 import ./scenes/hall {
-  Person, ScanBody, add_line, add_person, admin, approve, close, cut_bundle, make_moves, moves_in,
-  outcome, place, with_line, with_server,
+  Operation, Person, add_line, add_person, admin, approve, close, cut_bundle, make_moves, moves_in,
+  outcome, pile, place, with_line, with_server,
 }
 import ./scenes/plain
 import ./scenes/shift
@@ -192,8 +192,8 @@ test "a line whose parts never meet is refused" {
 
 test "an operation's time can be changed, and a part has none" {
   with_line(collared.line(), bundles: [], () => {
-    expect admin().patch("/operations/{collared.hem}", `{"seconds":75}`).status() == 204
-    expect admin().patch("/operations/{collared.hem}", `{"seconds":0}`).status() == 400
+    expect admin().patch("/operations/{collared.hem.id}", `{"seconds":75}`).status() == 204
+    expect admin().patch("/operations/{collared.hem.id}", `{"seconds":0}`).status() == 400
     expect admin().patch("/operations/{collared.sleeve}", `{"seconds":75}`).status() == 404
     expect admin().get("/lines/1").int_at("operations.0.seconds") == 75
   })
@@ -308,7 +308,7 @@ test "an accepted scan outlasts a kill" {
     expect ann.scan(1, collared.hem).status() == 201
     kill()
     start([])
-    expect admin().get("/lines/1/piles").int_at("operations.2.ready") == 3
+    expect pile(collared.set_sleeves, "ready") == 3
   })
 }
 
@@ -335,22 +335,15 @@ test "a late repeat of a scan doesn't finish what has come since" {
   })
 }
 
-fn Person.scan_hem(self, key: Str, pieces: List<Int>? = none, repair: Bool = false) -> Reply {
-  sent = ScanBody { operation_id: plain.hem, tickets: ["1-1"], pieces, repair }
-  @post_scan(json.encode(sent), key)
-}
-
-fn at_hem(pile: Str) -> Int { admin().get("/lines/1/piles").int_at("operations.0.{pile}") }
-
 test "a scan with no key is refused, whoever sends it, and a report isn't" {
   with_line(plain.line(), bundles: [10], () => {
     (ann, ida) = (add_person("ann"), add_person("ida", "inspector"))
     for person in [ann, ida, Person { id: 1, client: admin() }] {
-      refused = person.scan_hem("")
+      refused = person.scan(1, plain.hem, key: "")
       expect refused.status() == 400 and refused.text_at("code") == "key_required"
     }
 
-    expect at_hem("ready") == 10 and at_hem("output") == 0
+    expect pile(plain.hem, "ready") == 10 and pile(plain.hem, "output") == 0
     expect admin().get("/bundles/1/events").json_at("items") == "[]"
     expect ann.report("missing", 1, plain.sleeve, [7]).status() == 201
   })
@@ -360,17 +353,19 @@ test "a sleeve that's found isn't hemmed by a repeat of an earlier scan" {
   with_line(plain.line(), bundles: [10], () => {
     (ann, ida) = (add_person("ann"), add_person("ida", "inspector"))
     _ = ann.report("missing", 1, plain.sleeve, [7])
-    first = ann.scan_hem("A")
+    first = ann.scan(1, plain.hem, key: "A")
     expect first.status() == 201 and first.json_at("pieces") == "[1,2,3,4,5,6,8,9,10]"
     expect ida.report("arrivals", 1, plain.sleeve, [7]).status() == 201
 
-    _ = ann.scan_hem("")
-    repeat = ann.scan_hem("A")
+    _ = ann.scan(1, plain.hem, key: "")
+    repeat = ann.scan(1, plain.hem, key: "A")
     expect repeat.status() == 201 and repeat.body == first.body
-    expect at_hem("ready") == 1 and at_hem("output") == 9
+    expect pile(plain.hem, "ready") == 1 and pile(plain.hem, "output") == 9
 
-    next = ann.scan_hem("B")
-    expect next.status() == 201 and next.json_at("pieces") == "[7]" and at_hem("output") == 10
+    next = ann.scan(1, plain.hem, key: "B")
+    expect next.status() == 201
+      and next.json_at("pieces") == "[7]"
+      and pile(plain.hem, "output") == 10
   })
 }
 
@@ -378,18 +373,18 @@ test "a key lasts a day, through a restart, and is for one scan by one account" 
   with_line(plain.line(), bundles: [10], () => {
     (ann, ida) = (add_person("ann"), add_person("ida", "inspector"))
     _ = ann.report("missing", 1, plain.sleeve, [7, 8])
-    first = ann.scan_hem("A")
+    first = ann.scan(1, plain.hem, key: "A")
     _ = ida.report("arrivals", 1, plain.sleeve, [7, 8])
     kill()
     start([])
 
     wait(24h - 1m)
-    expect ann.scan_hem("A").body == first.body and at_hem("output") == 8
-    expect ann.scan_hem("A", [7]).text_at("code") == "key_reused"
-    expect ida.scan_hem("A", [8]).status() == 201
+    expect ann.scan(1, plain.hem, key: "A").body == first.body and pile(plain.hem, "output") == 8
+    expect ann.scan(1, plain.hem, [7], key: "A").text_at("code") == "key_reused"
+    expect ida.scan(1, plain.hem, [8], key: "A").status() == 201
 
     wait(2m)
-    expect ann.scan_hem("A").json_at("pieces") == "[7]"
+    expect ann.scan(1, plain.hem, key: "A").json_at("pieces") == "[7]"
   })
 }
 
@@ -405,7 +400,7 @@ test "a scan that was refused is tried afresh when it comes again" {
 test "copies of a scan that come at once all get one reply" {
   with_line(plain.line(), bundles: [10], () => {
     ann = add_person("ann")
-    replies = tasks.map_index(4, _ => ann.scan_hem("A"))
+    replies = tasks.map_index(4, _ => ann.scan(1, plain.hem, key: "A"))
     expect replies.all(reply => reply.status() == 201 and reply.body == replies[0].body)
     expect admin().get("/bundles/1/events").int_at("items.size") == 1
   })
@@ -445,7 +440,7 @@ test "a bundle is scanned or deleted, and never both" {
       }
     }))
 
-    hemmed = admin().get("/lines/1/piles").int_at("operations.0.output")
+    hemmed = pile(collared.hem, "output")
     expect (statuses == [201, 409] and hemmed == 3) or (statuses == [404, 204] and hemmed == 0)
   })
 }
@@ -453,9 +448,7 @@ test "a bundle is scanned or deleted, and never both" {
 // ## Faults
 
 fn finish_bundle(trainee: Person, bundle: Int) {
-  for operation in collared.hem..=collared.attach_collar {
-    expect trainee.scan(bundle, operation).status() == 201
-  }
+  for operation in collared.operations { expect trainee.scan(bundle, operation).status() == 201 }
 }
 
 fn finished_in(bundle: Int) -> Text { admin().get("/bundles/{bundle}").json_at("finished") }
@@ -480,25 +473,27 @@ test "a piece that's sent back isn't finished until a scan says that it's repair
 test "a repair passes only the pieces that it names, and only once" {
   with_line(plain.line(), bundles: [10], () => {
     (ann, ida) = (add_person("ann"), add_person("ida", "inspector"))
-    _ = ann.scan_hem("A")
+    _ = ann.scan(1, plain.hem, key: "A")
     for piece in [3, 5] { _ = ida.send_back(1, plain.hem, [piece]) }
-    unnamed = ann.scan_hem("B", repair: true)
-    expect at_hem("sent_back") == 2 and at_hem("output") == 8
+    unnamed = ann.scan(1, plain.hem, repair: true, key: "B")
+    expect pile(plain.hem, "sent_back") == 2 and pile(plain.hem, "output") == 8
     expect unnamed.status() == 400
     expect unnamed.text_at("error") == "pieces: a repair has to name them"
-    expect ann.scan_hem("B", [], repair: true).status() == 400
+    expect ann.scan(1, plain.hem, [], repair: true, key: "B").status() == 400
     expect ann.post_scan(`{"operation_id":3,"tickets":["1-1"],"repair":true,"pieces":null}`)
         .status()
       == 400
 
-    first = ann.scan_hem("C", [3], repair: true)
-    expect first.status() == 201 and at_hem("sent_back") == 1 and at_hem("output") == 9
+    first = ann.scan(1, plain.hem, [3], repair: true, key: "C")
+    expect first.status() == 201
+      and pile(plain.hem, "sent_back") == 1
+      and pile(plain.hem, "output") == 9
     expect admin().get("/lines/1/faults").int_at("items.0.piece") == 5
 
     _ = ida.send_back(1, plain.hem, [3])
-    repeat = ann.scan_hem("C", [3], repair: true)
+    repeat = ann.scan(1, plain.hem, [3], repair: true, key: "C")
     expect repeat.status() == 201 and repeat.body == first.body
-    expect at_hem("sent_back") == 2 and at_hem("output") == 8
+    expect pile(plain.hem, "sent_back") == 2 and pile(plain.hem, "output") == 8
   })
 }
 
@@ -542,8 +537,8 @@ test "open faults are listed, and a report that's partly wrong changes nothing" 
     (ann, ida) = (add_person("ann"), add_person("ida", "inspector"))
     _ = ann.scan(2, collared.hem, [1])
     expect ida.send_back(2, collared.hem, [1, 2]).status() == 409
-    expect ida.send_back(2, collared.sleeve, [1]).status() == 404
-    expect ida.report("recuts", 2, collared.hem, [1]).status() == 404
+    expect ida.send_back(2, Operation { id: collared.sleeve }, [1]).status() == 404
+    expect ida.report("recuts", 2, collared.hem.id, [1]).status() == 404
     expect ann.client.get("/lines/1/faults").json_at("items") == "[]"
 
     _ = ida.send_back(2, collared.hem, [1])
@@ -636,7 +631,8 @@ test "only a trainee is approved or placed, only at an operation, and only by a 
   with_line(collared.line(), bundles: [3, 3], () => {
     (ann, ida) = (add_person("ann"), add_person("ida", "inspector"))
     expect approve(ida, collared.hem) == 404 and place(ida, collared.hem) == 404
-    expect approve(ann, collared.sleeve) == 404 and place(ann, collared.sleeve) == 404
+    part = Operation { id: collared.sleeve }
+    expect approve(ann, part) == 404 and place(ann, part) == 404
     expect admin().get("/trainees").int_at("items.size") == 1
     for client in [ann.client, ida.client] {
       expect client.put("/trainees/2/approvals/4", "").status() == 403
@@ -676,8 +672,8 @@ test "a supervisor sees who runs out next, and who could relieve the holdup" {
     // Cy is waiting for bundle 1 with Di, but isn't approved to set its sleeves.
     expect before.int_at("moves.size") == 1 and before.text_at("moves.0.reason") == "idle"
     expect before.json_at("moves.0.trainee") == `{"id":4,"name":"cy"}`
-    expect before.int_at("moves.0.from.id") == collared.attach_collar
-      and before.int_at("moves.0.to.id") == collared.hem
+    expect before.int_at("moves.0.from.id") == collared.attach_collar.id
+      and before.int_at("moves.0.to.id") == collared.hem.id
 
     _ = place(cy, collared.hem)
     after = outlook()
@@ -689,7 +685,7 @@ test "a supervisor sees who runs out next, and who could relieve the holdup" {
 
 test "a trainee is suggested only while approved, in the hall and not on another line" {
   with_slow_hem(cy => {
-    blouse_hem = add_line(collared.line("blouses")).int_at("operations.0.id")
+    blouse_hem = Operation { id: add_line(collared.line("blouses")).int_at("operations.0.id") }
     _ = place(cy, none)
     for other in [collared.run_collar, blouse_hem] { _ = approve(cy, other) }
     expect outlook().json_at("moves") == "[]"
@@ -697,7 +693,7 @@ test "a trainee is suggested only while approved, in the hall and not on another
     _ = approve(cy, collared.hem)
     expect outlook().text_at("moves.0.reason") == "free"
     expect 204 == match each(0..3) {
-      0 => admin().delete("/trainees/{cy.id}/approvals/{collared.hem}").status()
+      0 => admin().delete("/trainees/{cy.id}/approvals/{collared.hem.id}").status()
       1 => admin().delete("/trainees/{cy.id}/place").status()
       else => place(cy, blouse_hem)
     }
@@ -715,30 +711,17 @@ test "work with nobody at it is a holdup, even if nobody is waiting for it" {
     expect shown.json_at("next_to_run_out") == "null" and shown.json_at("stations") == "[]"
     expect shown.json_at("unattended") == `[{"id":4,"name":"hem"},{"id":5,"name":"run collar"}]`
     expect shown.json_at("moves.0.from") == "null"
-      and shown.int_at("moves.0.to.id") == collared.run_collar
+      and shown.int_at("moves.0.to.id") == collared.run_collar.id
   })
 }
 
 // ## Plans
 
-const both_operations: List<Int> = [plain.hem, plain.set_sleeves]
-
-fn add_trainee(name: Str, at: Int?, approved_for: [Int] = []) -> Person {
+fn add_trainee(name: Str, at: Operation?, approved_for: [Operation] = []) -> Person {
   trainee = add_person(name)
   expect place(trainee, at) == 204
   for operation in approved_for { expect approve(trainee, operation) == 204 }
   trainee
-}
-
-fn Person.scan_plain(self, bundle: Int, operation_id: Int) -> Int {
-  parts: List<Int> = if operation_id == plain.hem {
-    [plain.sleeve]
-  } else {
-    [plain.sleeve, plain.body]
-  }
-
-  tickets = parts.map(part => "{bundle}-{part}")
-  @post_scan(json.encode(ScanBody { operation_id, tickets, pieces: none, repair: false })).status()
 }
 
 fn get_plan() -> Reply { admin().get("/lines/1/plan") }
@@ -769,7 +752,7 @@ fn with_pile_at_join(scene: fn()) {
     ann = add_trainee("ann", plain.hem, [plain.set_sleeves])
     _ = add_trainee("bo", plain.set_sleeves)
     _ = add_trainee("cy", none, [plain.set_sleeves])
-    for bundle in 1..=10 { expect ann.scan_plain(bundle, plain.hem) == 201 }
+    for bundle in 1..=10 { expect ann.scan(bundle, plain.hem).status() == 201 }
     scene()
   })
 }
@@ -796,11 +779,11 @@ test "a plan sends trainees to a pile that starves nobody, and changes nothing" 
 
 test "a plan staffs an empty line, with nobody who's out of the hall or on another line" {
   with_line(plain.line(), bundles: [10, 10, 10, 10], () => {
-    for name in ["a", "b", "c", "d", "e", "f"] { _ = add_trainee(name, none, both_operations) }
+    for name in ["a", "b", "c", "d", "e", "f"] { _ = add_trainee(name, none, plain.operations) }
     away = add_person("g")
-    for operation in both_operations { _ = approve(away, operation) }
-    blouse_hem = add_line(collared.line("blouses")).int_at("operations.0.id")
-    _ = add_trainee("h", blouse_hem, both_operations)
+    for operation in plain.operations { _ = approve(away, operation) }
+    blouse_hem = Operation { id: add_line(collared.line("blouses")).int_at("operations.0.id") }
+    _ = add_trainee("h", blouse_hem, plain.operations)
 
     shown = get_plan()
     expect destinations(shown)
@@ -815,7 +798,7 @@ test "a plan staffs an empty line, with nobody who's out of the hall or on anoth
 // Only Ann can set sleeves, and she can leave hem only if Bo takes it over.
 fn with_ann_needed_twice(scene: fn(Person, Person)) {
   with_line(plain.line(), bundles: [10], () => {
-    scene(add_trainee("ann", plain.hem, both_operations), add_trainee("bo", none, [plain.hem]))
+    scene(add_trainee("ann", plain.hem, plain.operations), add_trainee("bo", none, [plain.hem]))
   })
 }
 
@@ -837,7 +820,7 @@ test "a plan allows for work that's on its way, missing parts and repairs" {
     expect finishes(get_plan()) == "9 in 810, 9 in 810"
 
     _ = ida.report("arrivals", 1, plain.body, [7])
-    for operation in both_operations { expect ann.scan_plain(1, operation) == 201 }
+    for operation in plain.operations { expect ann.scan(1, operation).status() == 201 }
     expect finishes(get_plan()) == "0 in 0, 0 in 0"
 
     _ = ida.send_back(1, plain.hem, [3])
@@ -849,10 +832,10 @@ test "a plan allows for work that's on its way, missing parts and repairs" {
 
 test "a plan has no moves if evening the loads would finish later" {
   with_line(plain.line(), bundles: [10], () => {
-    _ = admin().patch("/operations/{plain.hem}", `{"seconds":50}`)
-    _ = admin().patch("/operations/{plain.set_sleeves}", `{"seconds":20}`)
+    _ = admin().patch("/operations/{plain.hem.id}", `{"seconds":50}`)
+    _ = admin().patch("/operations/{plain.set_sleeves.id}", `{"seconds":20}`)
     crew = [plain.hem, plain.hem, plain.set_sleeves, plain.set_sleeves].map(at => {
-      add_trainee("at {at}", at, both_operations)
+      add_trainee("at {at.id}", at, plain.operations)
     })
 
     shown = get_plan()
@@ -866,14 +849,14 @@ test "a plan has no moves if evening the loads would finish later" {
 
 test "a plan has no moves if they'd finish no more, and no sooner" {
   with_line(plain.line(), bundles: [10], () => {
-    _ = add_trainee("ann", none, both_operations)
+    _ = add_trainee("ann", none, plain.operations)
     expect get_plan().json_at("moves") == "[]" and finishes(get_plan()) == "0 in 0, 0 in 0"
   })
 }
 
 test "a plan is for supervisors, and for any line that exists" {
   with_line(plain.line(), bundles: [], () => {
-    for person in [add_trainee("ann", none, both_operations), add_person("ida", "inspector")] {
+    for person in [add_trainee("ann", none, plain.operations), add_person("ida", "inspector")] {
       expect person.client.get("/lines/1/plan").status() == 403
     }
 
@@ -894,7 +877,7 @@ fn only_move(shown: Reply) -> Text {
 
 test "the outlook doesn't undo a plan by taking the only trainee that work is coming to" {
   with_line(plain.line(), bundles: [10], () => {
-    for name in ["ann", "bo"] { _ = add_trainee(name, none, both_operations) }
+    for name in ["ann", "bo"] { _ = add_trainee(name, none, plain.operations) }
     plan = get_plan()
     expect destinations(plan) == "ann to hem, bo to set sleeves"
     expect finishes(plan) == "0 in 0, 10 in 900" and make_moves(moves_in(plan)) == "204"
@@ -922,8 +905,8 @@ test "a station loses its last trainee to the outlook only if no work will reach
 
 test "nobody is sent to share the last piece" {
   with_line(plain.line(), bundles: [1], () => {
-    _ = admin().patch("/operations/{plain.set_sleeves}", `{"seconds":600}`)
-    expect add_trainee("ann", plain.set_sleeves).scan_plain(1, plain.hem) == 201
+    _ = admin().patch("/operations/{plain.set_sleeves.id}", `{"seconds":600}`)
+    expect add_trainee("ann", plain.set_sleeves).scan(1, plain.hem).status() == 201
     for n in 1..=9 { _ = add_trainee("free {n}", none, [plain.set_sleeves]) }
     expect get_plan().json_at("moves") == "[]" and finishes(get_plan()) == "1 in 600, 1 in 600"
   })
@@ -931,7 +914,7 @@ test "nobody is sent to share the last piece" {
 
 test "a plan sends trainees only until each has a piece" {
   with_line(plain.line(), bundles: [3], () => {
-    expect add_trainee("ann", plain.set_sleeves).scan_plain(1, plain.hem) == 201
+    expect add_trainee("ann", plain.set_sleeves).scan(1, plain.hem).status() == 201
     for n in 1..=9 { _ = add_trainee("free {n}", none, [plain.set_sleeves]) }
     shown = get_plan()
     expect destinations(shown) == "free 1 to set sleeves, free 2 to set sleeves"
@@ -966,7 +949,7 @@ fn places() -> List<Int?> {
 test "once a plan's moves are made, it has none" {
   with_pile_at_join(() => {
     expect make_moves(moves_in(get_plan())) == "204"
-    expect places() == [plain.set_sleeves, plain.set_sleeves, plain.set_sleeves]
+    expect places() == [plain.set_sleeves.id, plain.set_sleeves.id, plain.set_sleeves.id]
     expect get_plan().json_at("moves") == "[]"
     expect finishes(get_plan()) == "200 in 2000, 200 in 2000"
   })
@@ -975,8 +958,8 @@ test "once a plan's moves are made, it has none" {
 test "moves are judged together, and go stale once they're made" {
   with_ann_needed_twice((ann, bo) => {
     both = [ann.move(plain.hem, plain.set_sleeves), bo.move(none, plain.hem)]
-    expect make_moves(both[..1]) == "409 leaves_work" and places() == [plain.hem, none]
-    expect make_moves(both) == "204" and places() == [plain.set_sleeves, plain.hem]
+    expect make_moves(both[..1]) == "409 leaves_work" and places() == [plain.hem.id, none]
+    expect make_moves(both) == "204" and places() == [plain.set_sleeves.id, plain.hem.id]
     expect make_moves(both) == "409 moved"
   })
 }
@@ -986,10 +969,11 @@ test "a list that's sent again with its key gets its first reply, and moves nobo
     keyed = admin().with_header("idempotency-key", "k")
     unplaced = `{"moves":[{"trainee_id":3,"to_id":3}]}`
     expect keyed.post("/lines/1/moves", unplaced).status() == 204
-    expect places() == [plain.hem, plain.hem]
+    expect places() == [plain.hem.id, plain.hem.id]
 
     _ = place(bo, none)
-    expect keyed.post("/lines/1/moves", unplaced).status() == 204 and places() == [plain.hem, none]
+    expect keyed.post("/lines/1/moves", unplaced).status() == 204
+      and places() == [plain.hem.id, none]
   })
 }
 
@@ -997,12 +981,12 @@ test "a list is refused once a trainee has lost their approval, gone home or bee
   with_ann_needed_twice((ann, bo) => {
     both = [ann.move(plain.hem, plain.set_sleeves), bo.move(none, plain.hem)]
     for (path, answer) in [
-      ("/trainees/{bo.id}/approvals/{plain.hem}", "409 not_approved"),
+      ("/trainees/{bo.id}/approvals/{plain.hem.id}", "409 not_approved"),
       ("/trainees/{bo.id}/place", "409 moved"),
       ("/accounts/{bo.id}", "404"),
     ] {
       expect admin().delete(path).status() == 204
-      expect make_moves(both) == answer and places()[0] == plain.hem
+      expect make_moves(both) == answer and places()[0] == plain.hem.id
     }
   })
 }
@@ -1010,7 +994,7 @@ test "a list is refused once a trainee has lost their approval, gone home or bee
 test "a list gets the first refusal that fits any of its moves, wherever that move is" {
   with_ann_needed_twice((ann, bo) => {
     (cy, di) =
-      (add_trainee("cy", plain.set_sleeves, both_operations), add_trainee("di", plain.set_sleeves))
+      (add_trainee("cy", plain.set_sleeves, plain.operations), add_trainee("di", plain.set_sleeves))
     ida = add_person("ida", "inspector")
     var moves = List<hall.Move>()
     for (move, answer) in [
@@ -1025,7 +1009,7 @@ test "a list gets the first refusal that fits any of its moves, wherever that mo
     }
 
     expect make_moves(moves, line_id: 2) == "400"
-    expect places() == [plain.hem, none, plain.set_sleeves, plain.set_sleeves]
+    expect places() == [plain.hem.id, none, plain.set_sleeves.id, plain.set_sleeves.id]
   })
 }
 
@@ -1043,9 +1027,10 @@ test "a list has to be well formed, from a supervisor, and about this line's ope
     expect admin().post("/lines/1/moves", `{"moves":[{"trainee_id":2,"from_id":3}]}`).status()
       == 400
 
-    blouse_hem = add_line(collared.line("blouses")).int_at("operations.0.id")
+    blouse_hem = Operation { id: add_line(collared.line("blouses")).int_at("operations.0.id") }
     _ = approve(bo, blouse_hem)
-    for other in [plain.sleeve, blouse_hem, Int.max_value()] {
+    for id in [plain.sleeve, blouse_hem.id, Int.max_value()] {
+      other = Operation { id }
       expect make_moves([bo.move(none, other)]) == "404"
       expect make_moves([bo.move(other, plain.hem)]) == "404"
     }
@@ -1053,19 +1038,19 @@ test "a list has to be well formed, from a supervisor, and about this line's ope
     _ = place(bo, blouse_hem)
     expect make_moves([bo.move(blouse_hem, plain.hem)]) == "404"
       and make_moves([good]) == "409 moved"
-    expect places() == [plain.hem, blouse_hem]
+    expect places() == [plain.hem.id, blouse_hem.id]
   })
 }
 
 test "an operation can be left empty unless it could sew or repair a piece now" {
   with_line(plain.line(), bundles: [10], () => {
-    ann = add_trainee("ann", plain.set_sleeves, both_operations)
+    ann = add_trainee("ann", plain.set_sleeves, plain.operations)
     ida = add_person("ida", "inspector")
 
     // Its work hasn't come yet.
     expect make_moves([ann.move(plain.set_sleeves, plain.hem)]) == "204"
 
-    _ = ann.scan_plain(1, plain.hem)
+    _ = ann.scan(1, plain.hem)
     _ = ida.send_back(1, plain.hem, [3])
     expect make_moves([ann.move(plain.hem, plain.set_sleeves)]) == "409 leaves_work"
     _ = ida.report("missing", 1, plain.sleeve, [3])
@@ -1089,9 +1074,9 @@ test "of two lists that would together leave work with nobody, one is refused" {
     expect answers.sorted() == ["204", "409 leaves_work"]
     expect places()
       == if answers[0] == "204" {
-        [plain.set_sleeves, plain.hem]
+        [plain.set_sleeves.id, plain.hem.id]
       } else {
-        [plain.hem, plain.set_sleeves]
+        [plain.hem.id, plain.set_sleeves.id]
       }
   })
 }
@@ -1100,7 +1085,7 @@ test "of two lists that move the same trainees at once, one is made whole" {
   set_time_limit(5m)
   with_line(plain.line(), bundles: [], () => {
     (ann, bo) =
-      (add_trainee("ann", none, both_operations), add_trainee("bo", none, both_operations))
+      (add_trainee("ann", none, plain.operations), add_trainee("bo", none, plain.operations))
     lists = [
       [ann.move(none, plain.hem), bo.move(none, plain.hem)],
       [bo.move(none, plain.set_sleeves), ann.move(none, plain.set_sleeves)],
@@ -1110,9 +1095,9 @@ test "of two lists that move the same trainees at once, one is made whole" {
     expect answers.sorted() == ["204", "409 moved"]
     expect places()
       == if answers[0] == "204" {
-        [plain.hem, plain.hem]
+        [plain.hem.id, plain.hem.id]
       } else {
-        [plain.set_sleeves, plain.set_sleeves]
+        [plain.set_sleeves.id, plain.set_sleeves.id]
       }
   })
 }
@@ -1128,7 +1113,7 @@ test "a list that races with one of its trainees leaving doesn't bring them back
 
     expect answers == ["204", "204"] or answers == [refusal, "204"]
     expect test_db.rows("select trainee_id, operation_id from place")
-      == [["{ann.id}", "{if answers[0] == "204" { plain.set_sleeves } else { plain.hem }}"]]
+      == [["{ann.id}", "{if answers[0] == "204" { plain.set_sleeves.id } else { plain.hem.id }}"]]
   })
 }
 
@@ -1139,18 +1124,14 @@ test "a list is made whole or not at all, whatever fails" {
       .put("moves", [ann.move(plain.hem, plain.set_sleeves), bo.move(none, plain.hem)])
       .finish()
     reply = simulate(() => admin().post("/lines/1/moves", sent))
-    expect places() == [plain.set_sleeves, plain.hem]
-      or (places() == [plain.hem, none] and reply.end is not :status(204))
+    expect places() == [plain.set_sleeves.id, plain.hem.id]
+      or (places() == [plain.hem.id, none] and reply.end is not :status(204))
   })
 }
 
 // ## Withdrawals
 
 const all_ten: Str = "[1,2,3,4,5,6,7,8,9,10]"
-
-fn Person.scan_join(self) -> Reply { @post_scan(`{"operation_id":4,"tickets":["1-1","1-2"]}`) }
-
-fn at_join(pile: Str) -> Int { admin().get("/lines/1/piles").int_at("operations.1.{pile}") }
 
 fn history() -> Reply { admin().get("/bundles/1/events") }
 
@@ -1164,33 +1145,35 @@ test "a withdrawn scan leaves no fault, stays in the events, and can be made aga
   with_line(plain.line(), bundles: [10], () => {
     ann = add_person("ann")
     before = views()
-    scan = ann.scan_hem("A")
+    scan = ann.scan(1, plain.hem)
     withdrawal = ann.withdraw(scan.int_at("id"))
     expect withdrawal.status() == 201 and withdrawal.text_at("action") == "withdraw"
     expect withdrawal.json_at("pieces") == all_ten and withdrawal.int_at("account_id") == ann.id
-    expect withdrawal.int_at("bundle_id") == 1 and withdrawal.int_at("stage_id") == plain.hem
+    expect withdrawal.int_at("bundle_id") == 1 and withdrawal.int_at("stage_id") == plain.hem.id
 
-    expect at_hem("ready") == 10 and at_hem("output") == 0 and at_join("ready") == 0
+    expect pile(plain.hem, "ready") == 10
+      and pile(plain.hem, "output") == 0
+      and pile(plain.set_sleeves, "ready") == 0
     expect admin().get("/lines/1/piles").json_at("operations.1.unmatched")
       == `[{"id":2,"name":"body","pieces":10}]`
     expect admin().get("/lines/1/faults").json_at("items") == "[]" and views() == before
     expect history().json_at("items") == "[{scan.body},{withdrawal.body}]"
 
     expect outcome(ann.withdraw(scan.int_at("id"))) == "409 too_late"
-    expect ann.scan_hem("B").status() == 201 and at_hem("output") == 10
+    expect ann.scan(1, plain.hem).status() == 201 and pile(plain.hem, "output") == 10
   })
 }
 
 test "a trainee withdraws only their own scans, and an inspector or a supervisor anyone's" {
   with_line(plain.line(), bundles: [10], () => {
     (ann, ida) = (add_person("ann"), add_person("ida", "inspector"))
-    anns = ann.scan_hem("A", [1, 2, 3, 4]).int_at("id")
-    bos = add_person("bo").scan_hem("B").int_at("id")
+    anns = ann.scan(1, plain.hem, [1, 2, 3, 4]).int_at("id")
+    bos = add_person("bo").scan(1, plain.hem).int_at("id")
     expect outcome(ann.withdraw(bos)) == "403" and ann.withdraw(anns).status() == 201
-    expect at_hem("ready") == 4 and at_hem("output") == 6
+    expect pile(plain.hem, "ready") == 4 and pile(plain.hem, "output") == 6
 
     senior = if each(true, false) { ida } else { add_person("sue", "supervisor") }
-    expect senior.withdraw(bos).int_at("account_id") == senior.id and at_hem("ready") == 10
+    expect senior.withdraw(bos).int_at("account_id") == senior.id and pile(plain.hem, "ready") == 10
     expect outcome(ann.withdraw(bos)) == "403"  // It's too late as well.
   })
 }
@@ -1198,12 +1181,14 @@ test "a trainee withdraws only their own scans, and an inspector or a supervisor
 test "a withdrawn repair leaves its pieces sent back" {
   with_line(plain.line(), bundles: [10], () => {
     (ann, ida) = (add_person("ann"), add_person("ida", "inspector"))
-    first = ann.scan_hem("A").int_at("id")
+    first = ann.scan(1, plain.hem).int_at("id")
     _ = ida.send_back(1, plain.hem, [2, 3])
     before = views()
-    repair = ann.scan_hem("B", [2, 3], repair: true).int_at("id")
+    repair = ann.scan(1, plain.hem, [2, 3], repair: true).int_at("id")
     expect ann.withdraw(repair).status() == 201
-    expect at_hem("sent_back") == 2 and at_hem("output") == 8 and views() == before
+    expect pile(plain.hem, "sent_back") == 2
+      and pile(plain.hem, "output") == 8
+      and views() == before
 
     faults = admin().get("/lines/1/faults")
     expect faults.int_at("items.size") == 2
@@ -1216,27 +1201,27 @@ test "it's too late once a later event names one of the scan's pieces, at any pa
   with_line(plain.line(), bundles: [10], () => {
     (ann, ida) = (add_person("ann"), add_person("ida", "inspector"))
     _ = ann.report("missing", 1, plain.sleeve, [7])
-    first = ann.scan_hem("A").int_at("id")
+    first = ann.scan(1, plain.hem).int_at("id")
     _ = ida.report("arrivals", 1, plain.sleeve, [7])
     expect ann.withdraw(first).json_at("pieces") == "[1,2,3,4,5,6,8,9,10]"
-    expect at_hem("ready") == 10
+    expect pile(plain.hem, "ready") == 10
 
-    second = ann.scan_hem("B").int_at("id")
+    second = ann.scan(1, plain.hem).int_at("id")
     _ = ann.report("missing", 1, plain.body, [7])
     before = (views(), history().body)
     expect outcome(ann.withdraw(second)) == "409 too_late" and (views(), history().body) == before
-    expect at_hem("output") == 10
+    expect pile(plain.hem, "output") == 10
   })
 }
 
 test "a later scan of that bundle makes it too late, even once that's withdrawn" {
   with_line(plain.line(), bundles: [10], () => {
     (ann, ida) = (add_person("ann"), add_person("ida", "inspector"))
-    first = ann.scan_hem("A").int_at("id")
-    join = ann.scan_join().int_at("id")
-    expect ann.scan_plain(cut_bundle(10), plain.hem) == 201
+    first = ann.scan(1, plain.hem).int_at("id")
+    join = ann.scan(1, plain.set_sleeves).int_at("id")
+    expect ann.scan(cut_bundle(10), plain.hem).status() == 201
     expect ida.withdraw(join).status() == 201
-    expect outcome(ida.withdraw(first)) == "409 too_late" and at_hem("output") == 20
+    expect outcome(ida.withdraw(first)) == "409 too_late" and pile(plain.hem, "output") == 20
   })
 }
 
@@ -1244,7 +1229,7 @@ test "the plan shows a withdrawal at once" {
   with_line(plain.line(), bundles: [10], () => {
     ann = add_trainee("ann", plain.hem)
     _ = add_trainee("bo", plain.set_sleeves)
-    scan = ann.scan_hem("A").int_at("id")
+    scan = ann.scan(1, plain.hem).int_at("id")
     expect get_plan().int_at("operations.0.pieces_left") == 0
     expect finishes(get_plan()) == "10 in 300, 10 in 300"
 
@@ -1257,10 +1242,10 @@ test "the plan shows a withdrawal at once" {
 test "each event names its action, and both kinds of withdrawal have one name" {
   with_line(plain.line(), bundles: [10], () => {
     (ann, ida) = (add_person("ann"), add_person("ida", "inspector"))
-    _ = ann.withdraw(ann.scan_hem("A").int_at("id"))
-    _ = ann.scan_hem("B")
+    _ = ann.withdraw(ann.scan(1, plain.hem).int_at("id"))
+    _ = ann.scan(1, plain.hem)
     _ = ida.send_back(1, plain.hem, [1])
-    _ = ann.withdraw(ann.scan_hem("C", [1], repair: true).int_at("id"))
+    _ = ann.withdraw(ann.scan(1, plain.hem, [1], repair: true).int_at("id"))
     for kind in ["missing", "recuts", "arrivals"] { _ = ida.report(kind, 1, plain.body, [1]) }
     listed = json.parse(history().body)
     expect listed.at("items").items().map(event => event.at("action").text()).join(" ")
@@ -1271,9 +1256,9 @@ test "each event names its action, and both kinds of withdrawal have one name" {
 test "only a scan can be withdrawn" {
   with_line(plain.line(), bundles: [10], () => {
     (ann, ida) = (add_person("ann"), add_person("ida", "inspector"))
-    withdrawal = ann.withdraw(ann.scan_hem("A").int_at("id"))
+    withdrawal = ann.withdraw(ann.scan(1, plain.hem).int_at("id"))
     reports = ["missing", "recuts", "arrivals"].map(kind => ida.report(kind, 1, plain.body, [1]))
-    _ = ann.scan_hem("B")
+    _ = ann.scan(1, plain.hem)
     others = reports + [withdrawal, ida.send_back(1, plain.hem, [1])]
     for person in [add_person("sue", "supervisor"), ann] {
       for id in others.map(event => event.int_at("id")) + [0, 99, Int.max_value()] {
@@ -1286,34 +1271,34 @@ test "only a scan can be withdrawn" {
 test "it takes an inspector to withdraw a scan that finished a garment" {
   with_line(plain.line(), bundles: [10], () => {
     (ann, ida) = (add_person("ann"), add_person("ida", "inspector"))
-    _ = ann.scan_hem("A")
-    join = ann.scan_join().int_at("id")
+    _ = ann.scan(1, plain.hem)
+    join = ann.scan(1, plain.set_sleeves).int_at("id")
     expect outcome(ann.withdraw(join)) == "403 finished" and finished_in(1) == all_ten
     expect ida.withdraw(join).status() == 201 and finished_in(1) == "[]"
     expect admin().get("/lines/1/bundles").int_at("items.0.finished") == 0
 
     // This repair finishes just one of its two garments.
-    join_again = ann.scan_join().int_at("id")
+    join_again = ann.scan(1, plain.set_sleeves).int_at("id")
     _ = ida.send_back(1, plain.hem, [2, 3])
     _ = ida.report("missing", 1, plain.body, [2])
-    repair = ann.scan_hem("B", [2, 3], repair: true).int_at("id")
+    repair = ann.scan(1, plain.hem, [2, 3], repair: true).int_at("id")
     before = (views(), history().body)
     expect outcome(ann.withdraw(repair)) == "403 finished" and (views(), history().body) == before
     expect outcome(ann.withdraw(join_again)) == "409 too_late"
-    expect ida.withdraw(repair).status() == 201 and at_hem("sent_back") == 2
+    expect ida.withdraw(repair).status() == 201 and pile(plain.hem, "sent_back") == 2
   })
 }
 
 test "a repeat of a withdrawn scan or of its withdrawal gets its first reply, and changes nothing" {
   with_line(plain.line(), bundles: [10], () => {
     ann = add_person("ann")
-    scan = ann.scan_hem("A")
+    scan = ann.scan(1, plain.hem, key: "A")
     withdrawal = ann.with_key("W").withdraw(scan.int_at("id"))
-    expect ann.scan_hem("A").body == scan.body and at_hem("output") == 0
+    expect ann.scan(1, plain.hem, key: "A").body == scan.body and pile(plain.hem, "output") == 0
 
-    _ = ann.scan_hem("B")
+    _ = ann.scan(1, plain.hem, key: "B")
     expect ann.with_key("W").withdraw(scan.int_at("id")).body == withdrawal.body
-    expect at_hem("output") == 10 and history().int_at("items.size") == 3
+    expect pile(plain.hem, "output") == 10 and history().int_at("items.size") == 3
   })
 }
 
@@ -1345,17 +1330,17 @@ test "of a withdrawal and a scan of the next operation at once, just one is made
   set_time_limit(5m)
   with_line(plain.line(), bundles: [10], () => {
     (ann, ida) = (add_person("ann"), add_person("ida", "inspector"))
-    (bo, scan) = (add_person("bo"), ann.scan_hem("A").int_at("id"))
+    (bo, scan) = (add_person("bo"), ann.scan(1, plain.hem).int_at("id"))
     answers = simulate(only: [], () => tasks.map_index(2, turn => {
-      outcome(if turn == 0 { ida.withdraw(scan) } else { bo.scan_join() })
+      outcome(if turn == 0 { ida.withdraw(scan) } else { bo.scan(1, plain.set_sleeves) })
     }))
 
     if answers[0] == "201" {
-      expect answers[1] == "409 nothing_waiting" and at_hem("ready") == 10
+      expect answers[1] == "409 nothing_waiting" and pile(plain.hem, "ready") == 10
       expect admin().get("/bundles/1").json_at("operations.1.done") == "[]"
     } else {
       expect answers == ["409 too_late", "201"]
-      expect at_hem("output") == 10 and at_join("output") == 10
+      expect pile(plain.hem, "output") == 10 and pile(plain.set_sleeves, "output") == 10
     }
   })
 }
@@ -1364,7 +1349,7 @@ test "a withdrawal that races with reports comes before one of its pieces', or i
   set_time_limit(5m)
   with_line(plain.line(), bundles: [10], () => {
     (ann, ida) = (add_person("ann"), add_person("ida", "inspector"))
-    scan = ann.scan_hem("A", [1, 2]).int_at("id")
+    scan = ann.scan(1, plain.hem, [1, 2]).int_at("id")
     replies = simulate(only: [], () => tasks.map_index(3, turn => match turn {
       0 => ann.withdraw(scan)
       1 => ida.report("missing", 1, plain.body, [2])
@@ -1374,9 +1359,9 @@ test "a withdrawal that races with reports comes before one of its pieces', or i
     bundle = admin().get("/bundles/1")
     expect bundle.json_at("parts.1.missing") == "[2,3]"
     if replies[0].status() == 201 {
-      expect replies[0].int_at("id") < replies[1].int_at("id") and at_hem("ready") == 10
+      expect replies[0].int_at("id") < replies[1].int_at("id") and pile(plain.hem, "ready") == 10
     } else {
-      expect outcome(replies[0]) == "409 too_late" and at_hem("output") == 2
+      expect outcome(replies[0]) == "409 too_late" and pile(plain.hem, "output") == 2
     }
   })
 }
@@ -1385,15 +1370,15 @@ test "of two withdrawals at once, the second doesn't undo the scan that follows 
   set_time_limit(5m)
   with_line(plain.line(), bundles: [10], () => {
     (ann, ida) = (add_person("ann"), add_person("ida", "inspector"))
-    scan = ann.scan_hem("A").int_at("id")
+    scan = ann.scan(1, plain.hem).int_at("id")
     answers = simulate(only: [], () => tasks.map([ann, ida], person => {
       answer = outcome(person.withdraw(scan))
-      if answer == "201" { expect person.scan_hem("B").status() == 201 }
+      if answer == "201" { expect person.scan(1, plain.hem).status() == 201 }
       answer
     }))
 
     expect answers.sorted() == ["201", "409 too_late"]
-    expect at_hem("output") == 10 and history().int_at("items.size") == 3
+    expect pile(plain.hem, "output") == 10 and history().int_at("items.size") == 3
   })
 }
 
@@ -1401,13 +1386,13 @@ test "a retried withdrawal is made once, and whole, whatever fails" {
   set_time_limit(5m)
   with_line(plain.line(), bundles: [10], () => {
     ann = add_person("ann")
-    scan = ann.scan_hem("A").int_at("id")
+    scan = ann.scan(1, plain.hem).int_at("id")
     reply = simulate(() => ann.with_key("W").withdraw(scan))
-    saved = (history().int_at("items.size"), at_hem("ready"))
+    saved = (history().int_at("items.size"), pile(plain.hem, "ready"))
     expect saved == (2, 10) or (saved == (1, 0) and reply.end is not :status(201))
 
     expect ann.with_key("W").withdraw(scan).json_at("pieces") == all_ten
-    expect history().int_at("items.size") == 2 and at_hem("ready") == 10
+    expect history().int_at("items.size") == 2 and pile(plain.hem, "ready") == 10
   })
 }
 
@@ -1416,16 +1401,16 @@ test "a retried withdrawal is made once, and whole, whatever fails" {
 test "a withdrawal, a deletion or an approval that's sent a body is refused" {
   with_line(plain.line(), bundles: [10, 10], () => {
     ann = add_person("ann")
-    withdrawal = "/scans/{ann.scan_hem("A").int_at("id")}/withdrawal"
+    withdrawal = "/scans/{ann.scan(1, plain.hem).int_at("id")}/withdrawal"
     expect ann.client.post(withdrawal, `{"pieces": [1]}`).status() == 400
     expect ann.client.post(withdrawal, "junk", :text).status() == 400
-    expect at_hem("output") == 10 and history().int_at("items.size") == 1
+    expect pile(plain.hem, "output") == 10 and history().int_at("items.size") == 1
     expect ann.client.post(withdrawal, `{}`).status() == 201
 
     expect admin().call("DELETE", "/bundles/2", `{"pieces": [1]}`).status() == 400
     expect admin().get("/bundles/2").status() == 200
 
-    (approval, unapproved) = ("/trainees/{ann.id}/approvals/{plain.hem}", `{"approved": false}`)
+    (approval, unapproved) = ("/trainees/{ann.id}/approvals/{plain.hem.id}", `{"approved": false}`)
     expect admin().put(approval, unapproved).status() == 400
     expect admin().get("/trainees").json_at("items.0.approved_for") == "[]"
     expect ann.client.put(approval, unapproved).status() == 403
@@ -1436,15 +1421,15 @@ test "a withdrawal, a deletion or an approval that's sent a body is refused" {
 test "a stray body is refused ahead of the route's own refusals" {
   with_line(plain.line(), bundles: [10], () => {
     ann = add_person("ann")
-    scan = ann.scan_hem("A").int_at("id")
+    scan = ann.scan(1, plain.hem).int_at("id")
     for (client, method, path, status) in [
       (add_person("bo").client, "POST", "/scans/{scan}/withdrawal", 403),
       (admin(), "POST", "/scans/99/withdrawal", 404),
       (admin(), "DELETE", "/bundles/1", 409),
       (admin(), "DELETE", "/accounts/1", 409),
       (admin(), "POST", "/accounts/1/token", 409),
-      (admin(), "PUT", "/trainees/99/approvals/{plain.hem}", 404),
-      (admin(), "DELETE", "/trainees/{ann.id}/approvals/{plain.hem}", 404),
+      (admin(), "PUT", "/trainees/99/approvals/{plain.hem.id}", 404),
+      (admin(), "DELETE", "/trainees/{ann.id}/approvals/{plain.hem.id}", 404),
       (admin(), "DELETE", "/trainees/99/place", 404),
     ] {
       for stray in [`{"pieces": [1]}`, "junk", "[]", "null", `{}{}`] {
@@ -1466,7 +1451,7 @@ test "a stray body is refused ahead of the route's own refusals" {
 test "closed trainees have left the hall, and their work still counts" {
   with_line(plain.line(), bundles: [10], () => {
     (ann, _, bo) = (add_person("ann"), add_person("ida", "inspector"), add_person("bo"))
-    expect ann.scan_hem("D").status() == 201
+    expect ann.scan(1, plain.hem, key: "D").status() == 201
     _ = cut_bundle(10)
     expect place(ann, plain.set_sleeves) == 204
       and place(bo, none) == 204
@@ -1474,22 +1459,23 @@ test "closed trainees have left the hall, and their work still counts" {
     before = outlook()
     expect before.int_at("stations.0.runs_out_in_seconds") == 300
     expect before.int_at("moves.0.trainee.id") == bo.id
-      and before.int_at("moves.0.to.id") == plain.hem
+      and before.int_at("moves.0.to.id") == plain.hem.id
 
     expect close(bo) == 204 and outlook().json_at("moves") == "[]"
     expect close(ann) == 204 and outlook().json_at("stations") == "[]"
     expect outlook().json_at("unattended")
       == `[{"id":3,"name":"hem"},{"id":4,"name":"set sleeves"}]`
-    expect at_hem("output") == 10
+    expect pile(plain.hem, "output") == 10
     expect admin().get("/bundles/1/events").int_at("items.0.account_id") == ann.id
-    expect ann.scan_hem("D").status() == 401 and ann.client.get("/lines").status() == 401
+    expect ann.scan(1, plain.hem, key: "D").status() == 401
+      and ann.client.get("/lines").status() == 401
 
     expect close(ann) == 204
     token = admin().post("/accounts/{ann.id}/token", "")
     expect token.status() == 409 and token.text_at("code") == "account_closed"
     expect place(ann, plain.hem) == 404 and approve(ann, plain.hem) == 404
     expect admin().delete("/trainees/{ann.id}/place").status() == 404
-    expect admin().delete("/trainees/{bo.id}/approvals/{plain.hem}").status() == 404
+    expect admin().delete("/trainees/{bo.id}/approvals/{plain.hem.id}").status() == 404
     expect admin().get("/trainees").json_at("items") == "[]"
 
     listed = admin().get("/accounts")
@@ -1562,13 +1548,13 @@ test "a scan that races with closing its account counts before that, or not at a
   with_line(plain.line(), bundles: [10], () => {
     ann = add_person("ann")
     [status, hemmed_by_then] = simulate(only: [], () => tasks.map_index(2, turn => {
-      if turn == 0 { return ann.scan_hem("A").status() }
+      if turn == 0 { return ann.scan(1, plain.hem).status() }
       expect close(ann) == 204
-      at_hem("output")
+      pile(plain.hem, "output")
     })) else panic("there are two tasks")
 
     expect (status, hemmed_by_then) is (201, 10) | (401, 0)
-    expect at_hem("output") == hemmed_by_then
+    expect pile(plain.hem, "output") == hemmed_by_then
   })
 }
 
@@ -1747,7 +1733,8 @@ test "a hall that was in use before the database had rules carries on" {
 // The hall shares everything, so a customer here is just a line and some people who have used it.
 fn set_up_line(name: Str) -> Customer {
   line = add_line(collared.line(name))
-  (part_id, operation_id) = (line.int_at("parts.0.id"), line.int_at("operations.0.id"))
+  sleeve = line.int_at("parts.0.id")
+  hem = Operation { id: line.int_at("operations.0.id"), parts: [sleeve] }
   (sue, ida, ann) = (
     add_person("{name}-sue", "supervisor"),
     add_person("{name}-ida", "inspector"),
@@ -1756,19 +1743,18 @@ fn set_up_line(name: Str) -> Customer {
 
   bundle = cut_bundle(3, line.int_at("id"))
   _ = cut_bundle(1, line.int_at("id"))
-  _ = approve(ann, operation_id)
-  _ = place(ann, operation_id)
-  scan = json.object().put("operation_id", operation_id).put("tickets", ["{bundle}-{part_id}"])
-  _ = ann.withdraw(ann.post_scan(scan.finish()).int_at("id"))
-  _ = ann.post_scan(scan.finish())
-  _ = ida.send_back(bundle, operation_id, [1])
+  _ = approve(ann, hem)
+  _ = place(ann, hem)
+  _ = ann.withdraw(ann.scan(bundle, hem).int_at("id"))
+  _ = ann.scan(bundle, hem)
+  _ = ida.send_back(bundle, hem, [1])
   for kind in ["missing", "recuts", "arrivals", "missing"] {
-    _ = ida.report(kind, bundle, part_id, [2])
+    _ = ida.report(kind, bundle, sleeve, [2])
   }
 
   // Bo is freed again, so that the same move can be made once more.
-  bo = add_trainee("{name}-bo", none, [operation_id])
-  _ = make_moves([bo.move(none, operation_id)], line.int_at("id"), sue.client)
+  bo = add_trainee("{name}-bo", none, [hem])
+  _ = make_moves([bo.move(none, hem)], line.int_at("id"), sue.client)
   _ = place(bo, none)
 
   gone = add_person("{name}-gone", "supervisor")

@@ -5,16 +5,18 @@
 //     body -----------+                 +-> attach collar
 //     collar -> run collar -------------+
 import ../flow
-import ./hall
+import ./hall { Operation }
 
 // The ids that its stages get, if it's the hall's first line.
 pub const sleeve = 1
 pub const body = 2
 pub const collar = 3
-pub const hem = 4
-pub const run_collar = 5
-pub const set_sleeves = 6
-pub const attach_collar = 7
+pub const hem = Operation { id: 4, parts: [sleeve] }
+pub const run_collar = Operation { id: 5, parts: [collar] }
+pub const set_sleeves = Operation { id: 6, parts: [sleeve, body] }
+pub const attach_collar = Operation { id: 7, parts: [body, collar] }
+
+pub const operations: List<Operation> = [hem, run_collar, set_sleeves, attach_collar]
 
 pub fn line(name: Str = "shirts") -> Text {
   hall.describe_line(

@@ -7,7 +7,6 @@ import server/test_db
 import ../database
 import ../flow
 import ../main
-import ./collared
 
 const admin_token: Str = "the admin's token for tests"
 
@@ -52,6 +51,9 @@ pub fn add_person(name: Str, role: Str = "trainee") -> Person {
 
 pub fn close(person: Person) -> Int { admin().delete("/accounts/{person.id}").status() }
 
+// A scan there shows the tickets of `parts`.
+pub data Operation { id: Int, parts: List<Int> = [] }
+
 // Returns the body of a request that sets up a line.
 pub fn describe_line(name: Str, parts: [Text], operations: [flow.Operation]) -> Text {
   json.object().text("name", name).put("parts", parts).put("operations", operations).finish()
@@ -79,24 +81,16 @@ pub fn Person.post_scan(self, sent: Str, key: Str? = none) -> Reply {
   @with_key(key else new_key()).client.post("/scans", sent)
 }
 
-// Scans the tickets that an operation of the shirt line needs.
 pub fn Person.scan(
   self,
   bundle: Int,
-  operation_id: Int,
+  at: Operation,
   pieces: List<Int>? = none,
   repair: Bool = false,
   key: Str? = none,
 ) -> Reply {
-  parts: List<Int> = match operation_id {
-    collared.hem => [collared.sleeve]
-    collared.run_collar => [collared.collar]
-    collared.set_sleeves => [collared.sleeve, collared.body]
-    else => [collared.body, collared.collar]
-  }
-
-  tickets = parts.map(part => "{bundle}-{part}")
-  @post_scan(json.encode(ScanBody { operation_id, tickets, pieces, repair }), key)
+  tickets = at.parts.map(part => "{bundle}-{part}")
+  @post_scan(json.encode(ScanBody { operation_id: at.id, tickets, pieces, repair }), key)
 }
 
 pub fn Person.withdraw(self, scan_id: Int) -> Reply {
@@ -105,12 +99,12 @@ pub fn Person.withdraw(self, scan_id: Int) -> Reply {
 
 // Returns a reply's status, and its code too if it has one, as in "409 too_late".
 pub fn outcome(reply: Reply) -> Text {
-  code = json.parse(reply.body).at("code").opt_text() else return "{reply.status()}"
-  "{reply.status()} {code}"
+  if reply.status() < 400 or not reply.body.contains(`"code":`) { return "{reply.status()}" }
+  "{reply.status()} {reply.text_at("code")}"
 }
 
-pub fn Person.send_back(self, bundle: Int, operation_id: Int, pieces: List<Int>) -> Reply {
-  rework = json.object().put("operation_id", operation_id).put("pieces", pieces).finish()
+pub fn Person.send_back(self, bundle: Int, at: Operation, pieces: List<Int>) -> Reply {
+  rework = json.object().put("operation_id", at.id).put("pieces", pieces).finish()
   @client.post("/bundles/{bundle}/rework", rework)
 }
 
@@ -120,20 +114,20 @@ pub fn Person.report(self, kind: Str, bundle: Int, part_id: Int, pieces: List<In
   @client.post("/bundles/{bundle}/{kind}", sent)
 }
 
-pub fn approve(trainee: Person, operation_id: Int) -> Int {
-  admin().put("/trainees/{trainee.id}/approvals/{operation_id}", "").status()
+pub fn approve(trainee: Person, operation: Operation) -> Int {
+  admin().put("/trainees/{trainee.id}/approvals/{operation.id}", "").status()
 }
 
-pub fn place(trainee: Person, operation_id: Int?) -> Int {
-  wanted = json.object().put("operation_id", operation_id).finish()
+pub fn place(trainee: Person, at: Operation?) -> Int {
+  wanted = json.object().put("operation_id", at?.id).finish()
   admin().put("/trainees/{trainee.id}/place", wanted).status()
 }
 
 pub data Move { trainee_id: Int, from_id: Int?, to_id: Int }
 pub Move is json.Json { writes_null = true }
 
-pub fn Person.move(self, from_id: Int?, to_id: Int) -> Move {
-  Move { trainee_id: @id, from_id, to_id }
+pub fn Person.move(self, from: Operation?, to: Operation) -> Move {
+  Move { trainee_id: @id, from_id: from?.id, to_id: to.id }
 }
 
 // Returns the moves of a plan or an outlook.
@@ -146,9 +140,15 @@ pub fn moves_in(shown: Reply) -> List<Move> {
   })
 }
 
-// Returns the reply's status, and its code too if it's a conflict, as in "409 moved".
 pub fn make_moves(moves: [Move], line_id: Int = 1, client: TestClient? = none) -> Text {
   sent = json.object().put("moves", moves).finish()
-  reply = (client else admin()).post("/lines/{line_id}/moves", sent)
-  if reply.status() == 409 { "409 {reply.text_at("code")}" } else { "{reply.status()}" }
+  outcome((client else admin()).post("/lines/{line_id}/moves", sent))
+}
+
+// Returns one of an operation's counts in line 1's piles, such as "ready".
+pub fn pile(at: Operation, count: Str) -> Int {
+  shown = json.parse(admin().get("/lines/1/piles").body)
+  operation = shown.at("operations").items().first_where(item => item.at("id").int() == at.id)
+    else panic("line 1 has that operation")
+  operation.at(count).int()
 }

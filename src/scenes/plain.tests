@@ -4,13 +4,15 @@
 //                     +-> set sleeves
 //     body -----------+
 import ../flow
-import ./hall
+import ./hall { Operation }
 
 // The ids that its stages get, if it's the hall's first line.
 pub const sleeve = 1
 pub const body = 2
-pub const hem = 3
-pub const set_sleeves = 4
+pub const hem = Operation { id: 3, parts: [sleeve] }
+pub const set_sleeves = Operation { id: 4, parts: [sleeve, body] }
+
+pub const operations: List<Operation> = [hem, set_sleeves]
 
 pub fn line() -> Text {
   hall.describe_line(

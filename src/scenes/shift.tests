@@ -30,14 +30,14 @@ fn shirts() -> Line {
       Stage { id: collar, name: "collar" },
     ],
     operations: [
-      Stage { id: hem, name: "hem", seconds: 6, takes: [sleeve] },
-      Stage { id: run_collar, name: "run collar", seconds: 2, takes: [collar] },
-      Stage { id: set_sleeves, name: "set sleeves", seconds: 3, takes: [body, hem] },
+      Stage { id: hem.id, name: "hem", seconds: 6, takes: [sleeve] },
+      Stage { id: run_collar.id, name: "run collar", seconds: 2, takes: [collar] },
+      Stage { id: set_sleeves.id, name: "set sleeves", seconds: 3, takes: [body, hem.id] },
       Stage {
-        id: attach_collar,
+        id: attach_collar.id,
         name: "attach collar",
         seconds: 4,
-        takes: [run_collar, set_sleeves],
+        takes: [run_collar.id, set_sleeves.id],
       },
     ],
   }
@@ -48,7 +48,7 @@ pub fn run(seed: u64) {
   var shift = Shift { rng: random.new(seed), inspector, sewer }
   shift.trainees.push(Trainee { id: sewer.id, name: "hal" })
   shift.add_line(shirts())
-  drawn = model.draw_line(edit shift.rng, attach_collar + 1)
+  drawn = model.draw_line(edit shift.rng, attach_collar.id + 1)
   shift.add_line(drawn)
   for name in ["gus", "flo", "ed", "di", "cy", "bo", "ann"] { shift.add_trainee(name) }
   for _ in 0..60 {
@@ -135,7 +135,7 @@ fn Shift.take_step(edit self, index: Size) {
       }
     }
     :send_back => @agree(
-      @inspector.send_back(bundle.id, at.id, pieces),
+      @inspector.send_back(bundle.id, hall.Operation { id: at.id }, pieces),
       index,
       pieces,
       garment => garment.send_back(at.id),
@@ -356,7 +356,7 @@ fn Shift.add_trainee(edit self, name: Str) {
   var trainee = Trainee { id: person.id, name }
   for at in @lines.flat_map(line => line.operations) {
     if @rng.below(3) == 0 { continue }
-    expect hall.approve(person, at.id) == 204
+    expect hall.approve(person, hall.Operation { id: at.id }) == 204
     trainee.approvals.add(at.id)
   }
 
