@@ -103,7 +103,7 @@ test "the admin's token is a setting, so no request can replace it" {
 // The token's hash is what an earlier build stored when it was asked for one.
 test "a token that was once handed out for the admin no longer signs in" {
   handed_out: List<Sql> = ["update account set token_hash = sha256('a token') where id = 1"]
-  test_db.run(main, database.Migrations.steps[..15], inserts: handed_out, () => {
+  hall.with_rows(handed_out, saved_before: :admin_has_no_stored_token, () => {
     expect hall.with_token("sue", "a token").get("/trainees").status() == 401
     expect admin().get("/trainees").status() == 200
   })
@@ -133,7 +133,7 @@ test "an account from before they could be closed stays open, even with a blank 
   saved: List<Sql> = [
     "insert into account (name, role, token_hash) values ('  ', 'trainee', sha256('a token'))",
   ]
-  test_db.run(main, database.Migrations.steps[..18], inserts: saved, () => {
+  hall.with_rows(saved, saved_before: :add_account_is_closed, () => {
     blank = Person { id: 2, client: hall.with_token("blank", "a token") }
     expect admin().get("/accounts").json_at("items.1")
       == `{"id":2,"name":"  ","role":"trainee","is_closed":false}`
@@ -1318,7 +1318,7 @@ test "scans from before there were withdrawals can be withdrawn, even a closed t
         (1, 2, 'send_back', array[2], 1), (1, 2, 'repair', array[2], 2)
       """,
   ]
-  test_db.run(main, database.Migrations.steps[..20], inserts: in_use, () => {
+  hall.with_rows(in_use, saved_before: :event_may_be_withdrawal, () => {
     ida = add_person("ida", "inspector")
     expect [1, 2, 3, 4].map(id => ida.withdraw(id).status()) == [201, 409, 404, 201]
     expect admin().get("/bundles/1").json_at("operations.0")
@@ -1720,7 +1720,7 @@ test "a hall that was in use before the database had rules carries on" {
     "insert into bundle (line_id, size) values (1, 2)",
     "insert into garment values (1, 1, 1, 'dd'), (1, 1, 2, 'du')",
   ]
-  test_db.run(main, database.Migrations.steps[..7], inserts: in_use, () => {
+  hall.with_rows(in_use, saved_before: :bundle_keeps_its_garments, () => {
     expect add_person("ann").post_scan(`{"operation_id":2,"tickets":["1-1"]}`).json_at("pieces")
       == "[2]"
     expect finished_in(1) == "[1,2]"

@@ -2,6 +2,7 @@
 import codec
 import json
 import keys { FakeKeys }
+import sql
 import server/scenarios { Reply, TestClient, as_user }
 import server/test_db
 import ../database
@@ -16,6 +17,20 @@ pub fn test_keys() -> FakeKeys {
 }
 
 pub fn with_server(scene: fn()) { test_db.run(main.main, database.Migrations.steps, scene) }
+
+// Some of the steps in src/database.stet, by name. A step doesn't tell its name to a test.
+pub table Migration         | position: Size {
+  bundle_keeps_its_garments | 7
+  admin_has_no_stored_token | 15
+  add_account_is_closed     | 18
+  event_may_be_withdrawal   | 20
+}
+
+// Runs a scene on rows that an earlier build saved. The server makes that migration and the later
+// ones as it starts.
+pub fn with_rows(rows: [Sql], saved_before: Migration, scene: fn()) {
+  test_db.run(main.main, database.Migrations.steps[..saved_before.position], inserts: rows, scene)
+}
 
 // Runs a scene in a hall that has this line, bundles of these sizes, and no account but the
 // admin's.
