@@ -10,11 +10,15 @@ import server/test_db
 import ./access { Role }
 import ./scenes/collared
 import ./scenes/hall {
-  Operation, Person, add_line, add_person, admin, approve, close, cut_bundle, make_moves, moves_in,
-  outcome, pile, place, with_line, with_server,
+  Operation, Person, add_line, add_person, add_trainee, admin, approve, close, cut_bundle,
+  make_moves, outcome, place, with_line, with_server,
 }
 import ./scenes/plain
 import ./scenes/shift
+import ./scenes/views {
+  at_each_operation, destinations, finished_in, finishes, history, moves_in, only_move, outlook,
+  pile, plan,
+}
 import ./scenes/writes { Write }
 
 with scenarios
@@ -239,11 +243,10 @@ test "scans take a bundle through the line, and a join gets only matching sets" 
     expect ann.scan(1, collared.set_sleeves).json_at("pieces") == "[1,3]"
     expect ann.scan(1, collared.run_collar, [2, 3]).status() == 201
     expect ann.scan(1, collared.attach_collar).json_at("pieces") == "[3]"
-    expect admin().get("/bundles/1").json_at("finished") == "[3]"
+    expect finished_in(1) == "[3]"
     expect admin().get("/lines/1/bundles").int_at("items.1.finished") == 1
 
-    history = admin().get("/bundles/1/events")
-    expect history.int_at("items.size") == 4 and history.int_at("items.3.account_id") == ann.id
+    expect history().int_at("items.size") == 4 and history().int_at("items.3.account_id") == ann.id
     expect admin().delete("/bundles/1").text_at("code") == "bundle_in_use"
   })
 }
@@ -318,7 +321,7 @@ test "a retried scan counts once, whatever fails" {
     ann = add_person("ann")
     _ = simulate(() => ann.scan(1, collared.hem, key: "k"))
     expect ann.scan(1, collared.hem, key: "k").json_at("pieces") == "[1,2,3]"
-    expect admin().get("/bundles/1/events").int_at("items.size") == 1
+    expect history().int_at("items.size") == 1
     expect admin().get("/bundles/1").json_at("operations.0.done") == "[1,2,3]"
   })
 }
@@ -344,7 +347,7 @@ test "a scan with no key is refused, whoever sends it, and a report isn't" {
     }
 
     expect pile(plain.hem, "ready") == 10 and pile(plain.hem, "output") == 0
-    expect admin().get("/bundles/1/events").json_at("items") == "[]"
+    expect history().json_at("items") == "[]"
     expect ann.report("missing", 1, plain.sleeve, [7]).status() == 201
   })
 }
@@ -402,7 +405,7 @@ test "copies of a scan that come at once all get one reply" {
     ann = add_person("ann")
     replies = tasks.map_index(4, _ => ann.scan(1, plain.hem, key: "A"))
     expect replies.all(reply => reply.status() == 201 and reply.body == replies[0].body)
-    expect admin().get("/bundles/1/events").int_at("items.size") == 1
+    expect history().int_at("items.size") == 1
   })
 }
 
@@ -447,17 +450,11 @@ test "a bundle is scanned or deleted, and never both" {
 
 // ## Faults
 
-fn finish_bundle(trainee: Person, bundle: Int) {
-  for operation in collared.operations { expect trainee.scan(bundle, operation).status() == 201 }
-}
-
-fn finished_in(bundle: Int) -> Text { admin().get("/bundles/{bundle}").json_at("finished") }
-
 test "a piece that's sent back isn't finished until a scan says that it's repaired" {
   with_line(collared.line(), bundles: [3, 3], () => {
     (ann, ida) = (add_person("ann"), add_person("ida", "inspector"))
     expect ida.send_back(1, collared.hem, [2]).text_at("code") == "wrong_state"
-    finish_bundle(ann, 1)
+    collared.finish_bundle(ann, 1)
     expect ann.send_back(1, collared.hem, [2]).status() == 403
 
     rework = `{"operation_id":4,"pieces":[2],"note":"skipped stitches"}`
@@ -501,7 +498,7 @@ test "a missing piece holds up its garment until it's recut and sewn" {
   with_line(collared.line(), bundles: [3, 3], () => {
     (ann, ida) = (add_person("ann"), add_person("ida", "inspector"))
     expect ann.report("missing", 1, collared.collar, [2]).status() == 201
-    finish_bundle(ann, 1)
+    collared.finish_bundle(ann, 1)
     expect finished_in(1) == "[1,3]"
     expect ann.report(each("recuts", "arrivals"), 1, collared.collar, [2]).status() == 403
 
@@ -520,7 +517,7 @@ test "it takes an inspector to report a piece of a finished garment missing" {
   with_line(collared.line(), bundles: [3, 3], () => {
     (ann, ida) = (add_person("ann"), add_person("ida", "inspector"))
     _ = ann.report("missing", 1, collared.collar, [3])
-    finish_bundle(ann, 1)
+    collared.finish_bundle(ann, 1)
     refused = ann.report("missing", 1, collared.sleeve, [3, 1])
     expect refused.status() == 403 and refused.text_at("code") == "finished"
     expect admin().get("/bundles/1").json_at("parts.0.missing") == "[]"
@@ -574,7 +571,7 @@ test "the piles count only sets that match within a bundle" {
 test "a piece that's repaired again and again is output once" {
   with_line(collared.line(), bundles: [3, 3], () => {
     ann = add_person("ann")
-    finish_bundle(ann, 1)
+    collared.finish_bundle(ann, 1)
     before = admin().get("/lines/1/piles")
     expect before.int_at("cut") == 6 and before.int_at("finished") == 3
     expect before.int_at("operations.0.output") == 3
@@ -591,7 +588,7 @@ test "a piece that's repaired again and again is output once" {
 test "one line's piles have nothing of another's" {
   with_line(collared.line(), bundles: [3, 3], () => {
     ann = add_person("ann")
-    finish_bundle(ann, 1)
+    collared.finish_bundle(ann, 1)
     blouses = add_line(collared.line("blouses")).int_at("id")
     other = admin().get("/lines/{blouses}/piles")
     expect other.int_at("cut") == 0 and other.int_at("finished") == 0
@@ -643,8 +640,6 @@ test "only a trainee is approved or placed, only at an operation, and only by a 
 }
 
 // ## Outlook
-
-fn outlook() -> Reply { admin().get("/lines/1/outlook") }
 
 // Bundle 1 is being set while bundle 2 is hemmed, which takes twice as long.
 fn with_slow_hem(scene: fn(Person)) {
@@ -717,35 +712,6 @@ test "work with nobody at it is a holdup, even if nobody is waiting for it" {
 
 // ## Plans
 
-fn add_trainee(name: Str, at: Operation?, approved_for: [Operation] = []) -> Person {
-  trainee = add_person(name)
-  expect place(trainee, at) == 204
-  for operation in approved_for { expect approve(trainee, operation) == 204 }
-  trainee
-}
-
-fn get_plan() -> Reply { admin().get("/lines/1/plan") }
-
-fn at_each_operation(shown: Reply, field: Str) -> List<Int> {
-  List.filled_by(shown.int_at("operations.size"), at => shown.int_at("operations.{at}.{field}"))
-}
-
-// As in "0 in 0, 10 in 900", for the line as it's placed and then as it's planned.
-fn finishes(shown: Reply) -> Text {
-  ["as_placed", "as_planned"]
-    .map(way => "{shown.int_at("{way}.garments")} in {shown.int_at("{way}.seconds")}")
-    .join(", ")
-}
-
-// As in "ann to hem, bo to hem".
-fn destinations(shown: Reply) -> Text {
-  List
-    .filled_by(shown.int_at("moves.size"), at => {
-      "{shown.text_at("moves.{at}.trainee.name")} to {shown.text_at("moves.{at}.to.name")}"
-    })
-    .join(", ")
-}
-
 // Ten bundles are hemmed. Ann is still at hem, Bo is at the join, and Cy is free.
 fn with_pile_at_join(scene: fn()) {
   with_line(plain.line(), bundles: List.filled(10, 20), () => {
@@ -762,7 +728,7 @@ test "a plan sends trainees to a pile that starves nobody, and changes nothing" 
     before = admin().get("/trainees").body
     expect outlook().json_at("moves") == "[]"
 
-    shown = get_plan()
+    shown = plan()
     expect shown.json_at("operations.0")
       == `{"id":3,"name":"hem","pieces_left":0,"trainees":1,"planned_trainees":0}`
     expect shown.json_at("operations.1")
@@ -785,7 +751,7 @@ test "a plan staffs an empty line, with nobody who's out of the hall or on anoth
     blouse_hem = Operation { id: add_line(collared.line("blouses")).int_at("operations.0.id") }
     _ = add_trainee("h", blouse_hem, plain.operations)
 
-    shown = get_plan()
+    shown = plan()
     expect destinations(shown)
       == "a to hem, b to set sleeves, c to hem, d to hem, e to set sleeves, f to hem"
     expect at_each_operation(shown, "pieces_left") == [40, 40]
@@ -795,17 +761,10 @@ test "a plan staffs an empty line, with nobody who's out of the hall or on anoth
   })
 }
 
-// Only Ann can set sleeves, and she can leave hem only if Bo takes it over.
-fn with_ann_needed_twice(scene: fn(Person, Person)) {
-  with_line(plain.line(), bundles: [10], () => {
-    scene(add_trainee("ann", plain.hem, plain.operations), add_trainee("bo", none, [plain.hem]))
-  })
-}
-
 test "a plan's moves may depend on each other" {
-  with_ann_needed_twice((_, _) => {
-    expect destinations(get_plan()) == "ann to set sleeves, bo to hem"
-    expect finishes(get_plan()) == "0 in 0, 10 in 900"
+  plain.with_ann_needed_twice((_, _) => {
+    expect destinations(plan()) == "ann to set sleeves, bo to hem"
+    expect finishes(plan()) == "0 in 0, 10 in 900"
   })
 }
 
@@ -815,18 +774,18 @@ test "a plan allows for work that's on its way, missing parts and repairs" {
     bo = add_trainee("bo", plain.set_sleeves, [plain.hem])
     ida = add_person("ida", "inspector")
     _ = ann.report("missing", 1, plain.body, [7])
-    expect outlook().json_at("moves") == "[]" and get_plan().json_at("moves") == "[]"
-    expect at_each_operation(get_plan(), "pieces_left") == [10, 9]
-    expect finishes(get_plan()) == "9 in 810, 9 in 810"
+    expect outlook().json_at("moves") == "[]" and plan().json_at("moves") == "[]"
+    expect at_each_operation(plan(), "pieces_left") == [10, 9]
+    expect finishes(plan()) == "9 in 810, 9 in 810"
 
     _ = ida.report("arrivals", 1, plain.body, [7])
     for operation in plain.operations { expect ann.scan(1, operation).status() == 201 }
-    expect finishes(get_plan()) == "0 in 0, 0 in 0"
+    expect finishes(plan()) == "0 in 0, 0 in 0"
 
     _ = ida.send_back(1, plain.hem, [3])
     _ = admin().delete("/trainees/{bo.id}/place")
-    expect at_each_operation(get_plan(), "pieces_left") == [1, 0]
-    expect finishes(get_plan()) == "1 in 60, 1 in 60"
+    expect at_each_operation(plan(), "pieces_left") == [1, 0]
+    expect finishes(plan()) == "1 in 60, 1 in 60"
   })
 }
 
@@ -838,19 +797,19 @@ test "a plan has no moves if evening the loads would finish later" {
       add_trainee("at {at.id}", at, plain.operations)
     })
 
-    shown = get_plan()
+    shown = plan()
     expect shown.json_at("moves") == "[]" and at_each_operation(shown, "planned_trainees") == [2, 2]
     expect finishes(shown) == "10 in 350, 10 in 350"
 
     _ = place(crew[2], plain.hem)
-    expect finishes(get_plan()) == "10 in 367, 10 in 367"
+    expect finishes(plan()) == "10 in 367, 10 in 367"
   })
 }
 
 test "a plan has no moves if they'd finish no more, and no sooner" {
   with_line(plain.line(), bundles: [10], () => {
     _ = add_trainee("ann", none, plain.operations)
-    expect get_plan().json_at("moves") == "[]" and finishes(get_plan()) == "0 in 0, 0 in 0"
+    expect plan().json_at("moves") == "[]" and finishes(plan()) == "0 in 0, 0 in 0"
   })
 }
 
@@ -869,18 +828,12 @@ test "a plan is for supervisors, and for any line that exists" {
 
 // ## What a suggestion mustn't do
 
-// As in "cy to hem as idle".
-fn only_move(shown: Reply) -> Text {
-  expect shown.int_at("moves.size") == 1
-  "{destinations(shown)} as {shown.text_at("moves.0.reason")}"
-}
-
 test "the outlook doesn't undo a plan by taking the only trainee that work is coming to" {
   with_line(plain.line(), bundles: [10], () => {
     for name in ["ann", "bo"] { _ = add_trainee(name, none, plain.operations) }
-    plan = get_plan()
-    expect destinations(plan) == "ann to hem, bo to set sleeves"
-    expect finishes(plan) == "0 in 0, 10 in 900" and make_moves(moves_in(plan)) == "204"
+    planned = plan()
+    expect destinations(planned) == "ann to hem, bo to set sleeves"
+    expect finishes(planned) == "0 in 0, 10 in 900" and make_moves(moves_in(planned)) == "204"
     expect outlook().json_at("moves") == "[]"
     expect outlook().json_at("stations.0")
       == `{"operation":{"id":4,"name":"set sleeves"},"trainees":1,"runs_out_in_seconds":0,"held_up_by":{"id":3,"name":"hem"}}`
@@ -908,7 +861,7 @@ test "nobody is sent to share the last piece" {
     _ = admin().patch("/operations/{plain.set_sleeves.id}", `{"seconds":600}`)
     expect add_trainee("ann", plain.set_sleeves).scan(1, plain.hem).status() == 201
     for n in 1..=9 { _ = add_trainee("free {n}", none, [plain.set_sleeves]) }
-    expect get_plan().json_at("moves") == "[]" and finishes(get_plan()) == "1 in 600, 1 in 600"
+    expect plan().json_at("moves") == "[]" and finishes(plan()) == "1 in 600, 1 in 600"
   })
 }
 
@@ -916,11 +869,11 @@ test "a plan sends trainees only until each has a piece" {
   with_line(plain.line(), bundles: [3], () => {
     expect add_trainee("ann", plain.set_sleeves).scan(1, plain.hem).status() == 201
     for n in 1..=9 { _ = add_trainee("free {n}", none, [plain.set_sleeves]) }
-    shown = get_plan()
+    shown = plan()
     expect destinations(shown) == "free 1 to set sleeves, free 2 to set sleeves"
     expect at_each_operation(shown, "planned_trainees") == [0, 3]
     expect finishes(shown) == "3 in 90, 3 in 30"
-    expect make_moves(moves_in(shown)) == "204" and get_plan().json_at("moves") == "[]"
+    expect make_moves(moves_in(shown)) == "204" and plan().json_at("moves") == "[]"
   })
 }
 
@@ -929,12 +882,12 @@ test "a holdup is relieved only once it has more pieces left than trainees" {
     _ = add_trainee("ann", plain.hem)
     _ = add_trainee("bo", plain.set_sleeves)
     _ = add_trainee("cy", none, [plain.hem])
-    expect outlook().json_at("moves") == "[]" and get_plan().json_at("moves") == "[]"
-    expect finishes(get_plan()) == "1 in 90, 1 in 90"
+    expect outlook().json_at("moves") == "[]" and plan().json_at("moves") == "[]"
+    expect finishes(plan()) == "1 in 90, 1 in 90"
 
     _ = cut_bundle(1)
-    expect only_move(outlook()) == "cy to hem as free" and destinations(get_plan()) == "cy to hem"
-    expect finishes(get_plan()) == "2 in 150, 2 in 90"
+    expect only_move(outlook()) == "cy to hem as free" and destinations(plan()) == "cy to hem"
+    expect finishes(plan()) == "2 in 150, 2 in 90"
   })
 }
 
@@ -948,15 +901,15 @@ fn places() -> List<Int?> {
 
 test "once a plan's moves are made, it has none" {
   with_pile_at_join(() => {
-    expect make_moves(moves_in(get_plan())) == "204"
+    expect make_moves(moves_in(plan())) == "204"
     expect places() == [plain.set_sleeves.id, plain.set_sleeves.id, plain.set_sleeves.id]
-    expect get_plan().json_at("moves") == "[]"
-    expect finishes(get_plan()) == "200 in 2000, 200 in 2000"
+    expect plan().json_at("moves") == "[]"
+    expect finishes(plan()) == "200 in 2000, 200 in 2000"
   })
 }
 
 test "moves are judged together, and go stale once they're made" {
-  with_ann_needed_twice((ann, bo) => {
+  plain.with_ann_needed_twice((ann, bo) => {
     both = [ann.move(plain.hem, plain.set_sleeves), bo.move(none, plain.hem)]
     expect make_moves(both[..1]) == "409 leaves_work" and places() == [plain.hem.id, none]
     expect make_moves(both) == "204" and places() == [plain.set_sleeves.id, plain.hem.id]
@@ -965,7 +918,7 @@ test "moves are judged together, and go stale once they're made" {
 }
 
 test "a list that's sent again with its key gets its first reply, and moves nobody again" {
-  with_ann_needed_twice((_, bo) => {
+  plain.with_ann_needed_twice((_, bo) => {
     keyed = admin().with_header("idempotency-key", "k")
     unplaced = `{"moves":[{"trainee_id":3,"to_id":3}]}`
     expect keyed.post("/lines/1/moves", unplaced).status() == 204
@@ -978,7 +931,7 @@ test "a list that's sent again with its key gets its first reply, and moves nobo
 }
 
 test "a list is refused once a trainee has lost their approval, gone home or been closed" {
-  with_ann_needed_twice((ann, bo) => {
+  plain.with_ann_needed_twice((ann, bo) => {
     both = [ann.move(plain.hem, plain.set_sleeves), bo.move(none, plain.hem)]
     for (path, answer) in [
       ("/trainees/{bo.id}/approvals/{plain.hem.id}", "409 not_approved"),
@@ -992,7 +945,7 @@ test "a list is refused once a trainee has lost their approval, gone home or bee
 }
 
 test "a list gets the first refusal that fits any of its moves, wherever that move is" {
-  with_ann_needed_twice((ann, bo) => {
+  plain.with_ann_needed_twice((ann, bo) => {
     (cy, di) =
       (add_trainee("cy", plain.set_sleeves, plain.operations), add_trainee("di", plain.set_sleeves))
     ida = add_person("ida", "inspector")
@@ -1014,7 +967,7 @@ test "a list gets the first refusal that fits any of its moves, wherever that mo
 }
 
 test "a list has to be well formed, from a supervisor, and about this line's operations" {
-  with_ann_needed_twice((ann, bo) => {
+  plain.with_ann_needed_twice((ann, bo) => {
     good = bo.move(none, plain.hem)
     for person in [ann, add_person("ida", "inspector")] {
       expect make_moves([good], client: person.client) == "403"
@@ -1104,7 +1057,7 @@ test "of two lists that move the same trainees at once, one is made whole" {
 
 test "a list that races with one of its trainees leaving doesn't bring them back" {
   set_time_limit(5m)
-  with_ann_needed_twice((ann, bo) => {
+  plain.with_ann_needed_twice((ann, bo) => {
     (path, refusal) = each(("/accounts/{bo.id}", "404"), ("/trainees/{bo.id}/place", "409 moved"))
     answers = simulate(only: [], () => tasks.map_index(2, turn => {
       if turn == 1 { return "{admin().delete(path).status()}" }
@@ -1119,7 +1072,7 @@ test "a list that races with one of its trainees leaving doesn't bring them back
 
 test "a list is made whole or not at all, whatever fails" {
   set_time_limit(5m)
-  with_ann_needed_twice((ann, bo) => {
+  plain.with_ann_needed_twice((ann, bo) => {
     sent = json.object()
       .put("moves", [ann.move(plain.hem, plain.set_sleeves), bo.move(none, plain.hem)])
       .finish()
@@ -1133,10 +1086,8 @@ test "a list is made whole or not at all, whatever fails" {
 
 const all_ten: Str = "[1,2,3,4,5,6,7,8,9,10]"
 
-fn history() -> Reply { admin().get("/bundles/1/events") }
-
 // All that the server shows about line 1 and bundle 1, but for its events.
-fn views() -> List<Text> {
+fn all_shown() -> List<Text> {
   paths = ["piles", "faults", "bundles", "outlook", "plan"].map(view => "/lines/1/{view}")
   (paths + ["/bundles/1"]).map(path => admin().get(path).body)
 }
@@ -1144,7 +1095,7 @@ fn views() -> List<Text> {
 test "a withdrawn scan leaves no fault, stays in the events, and can be made again" {
   with_line(plain.line(), bundles: [10], () => {
     ann = add_person("ann")
-    before = views()
+    before = all_shown()
     scan = ann.scan(1, plain.hem)
     withdrawal = ann.withdraw(scan.int_at("id"))
     expect withdrawal.status() == 201 and withdrawal.text_at("action") == "withdraw"
@@ -1156,7 +1107,7 @@ test "a withdrawn scan leaves no fault, stays in the events, and can be made aga
       and pile(plain.set_sleeves, "ready") == 0
     expect admin().get("/lines/1/piles").json_at("operations.1.unmatched")
       == `[{"id":2,"name":"body","pieces":10}]`
-    expect admin().get("/lines/1/faults").json_at("items") == "[]" and views() == before
+    expect admin().get("/lines/1/faults").json_at("items") == "[]" and all_shown() == before
     expect history().json_at("items") == "[{scan.body},{withdrawal.body}]"
 
     expect outcome(ann.withdraw(scan.int_at("id"))) == "409 too_late"
@@ -1183,12 +1134,12 @@ test "a withdrawn repair leaves its pieces sent back" {
     (ann, ida) = (add_person("ann"), add_person("ida", "inspector"))
     first = ann.scan(1, plain.hem).int_at("id")
     _ = ida.send_back(1, plain.hem, [2, 3])
-    before = views()
+    before = all_shown()
     repair = ann.scan(1, plain.hem, [2, 3], repair: true).int_at("id")
     expect ann.withdraw(repair).status() == 201
     expect pile(plain.hem, "sent_back") == 2
       and pile(plain.hem, "output") == 8
-      and views() == before
+      and all_shown() == before
 
     faults = admin().get("/lines/1/faults")
     expect faults.int_at("items.size") == 2
@@ -1208,8 +1159,9 @@ test "it's too late once a later event names one of the scan's pieces, at any pa
 
     second = ann.scan(1, plain.hem).int_at("id")
     _ = ann.report("missing", 1, plain.body, [7])
-    before = (views(), history().body)
-    expect outcome(ann.withdraw(second)) == "409 too_late" and (views(), history().body) == before
+    before = (all_shown(), history().body)
+    expect outcome(ann.withdraw(second)) == "409 too_late"
+      and (all_shown(), history().body) == before
     expect pile(plain.hem, "output") == 10
   })
 }
@@ -1230,12 +1182,12 @@ test "the plan shows a withdrawal at once" {
     ann = add_trainee("ann", plain.hem)
     _ = add_trainee("bo", plain.set_sleeves)
     scan = ann.scan(1, plain.hem).int_at("id")
-    expect get_plan().int_at("operations.0.pieces_left") == 0
-    expect finishes(get_plan()) == "10 in 300, 10 in 300"
+    expect plan().int_at("operations.0.pieces_left") == 0
+    expect finishes(plan()) == "10 in 300, 10 in 300"
 
     _ = ann.withdraw(scan)
-    expect get_plan().int_at("operations.0.pieces_left") == 10
-    expect finishes(get_plan()) == "10 in 900, 10 in 900"
+    expect plan().int_at("operations.0.pieces_left") == 10
+    expect finishes(plan()) == "10 in 900, 10 in 900"
   })
 }
 
@@ -1282,8 +1234,9 @@ test "it takes an inspector to withdraw a scan that finished a garment" {
     _ = ida.send_back(1, plain.hem, [2, 3])
     _ = ida.report("missing", 1, plain.body, [2])
     repair = ann.scan(1, plain.hem, [2, 3], repair: true).int_at("id")
-    before = (views(), history().body)
-    expect outcome(ann.withdraw(repair)) == "403 finished" and (views(), history().body) == before
+    before = (all_shown(), history().body)
+    expect outcome(ann.withdraw(repair)) == "403 finished"
+      and (all_shown(), history().body) == before
     expect outcome(ann.withdraw(join_again)) == "409 too_late"
     expect ida.withdraw(repair).status() == 201 and pile(plain.hem, "sent_back") == 2
   })
@@ -1466,7 +1419,7 @@ test "closed trainees have left the hall, and their work still counts" {
     expect outlook().json_at("unattended")
       == `[{"id":3,"name":"hem"},{"id":4,"name":"set sleeves"}]`
     expect pile(plain.hem, "output") == 10
-    expect admin().get("/bundles/1/events").int_at("items.0.account_id") == ann.id
+    expect history().int_at("items.0.account_id") == ann.id
     expect ann.scan(1, plain.hem, key: "D").status() == 401
       and ann.client.get("/lines").status() == 401
 

@@ -5,7 +5,7 @@
 //     body -----------+                 +-> attach collar
 //     collar -> run collar -------------+
 import ../flow
-import ./hall { Operation }
+import ./hall { Operation, Person }
 
 // The ids that its stages get, if it's the hall's first line.
 pub const sleeve = 1
@@ -29,4 +29,8 @@ pub fn line(name: Str = "shirts") -> Text {
       flow.Operation { name: "attach collar", seconds: 40, takes: ["set sleeves", "run collar"] },
     ],
   )
+}
+
+pub fn finish_bundle(trainee: Person, bundle: Int) {
+  for operation in operations { expect trainee.scan(bundle, operation).status() == 201 }
 }

@@ -1,4 +1,5 @@
-// Helpers for the tests that run the real server beside an empty database.
+// A *scene* is a test that runs the real server beside its own database, on a simulated network and
+// clock. These helpers start one and act in it, and those in views.tests read what it then shows.
 import codec
 import json
 import keys { FakeKeys }
@@ -15,6 +16,8 @@ const admin_token: Str = "the admin's token for tests"
 pub fn test_keys() -> FakeKeys {
   FakeKeys.with_keys([("DATABASE_URL", "".bytes), ("ADMIN_TOKEN", admin_token.bytes)])
 }
+
+// ## Starting a scene
 
 pub fn with_server(scene: fn()) { test_db.run(main.main, database.Migrations.steps, scene) }
 
@@ -42,6 +45,14 @@ pub fn with_line(described: Str, bundles: [Int], scene: fn()) {
   })
 }
 
+// Returns a reply's status, and its code too if it has one, as in "409 too_late".
+pub fn outcome(reply: Reply) -> Text {
+  if reply.status() < 400 or not reply.body.contains(`"code":`) { return "{reply.status()}" }
+  "{reply.status()} {reply.text_at("code")}"
+}
+
+// ## People
+
 pub fn with_token(name: Str, token: Str) -> TestClient {
   as_user(name).with_header("authorization", "Bearer {token}")
 }
@@ -66,6 +77,8 @@ pub fn add_person(name: Str, role: Str = "trainee") -> Person {
 
 pub fn close(person: Person) -> Int { admin().delete("/accounts/{person.id}").status() }
 
+// ## Lines and bundles
+
 // A scan there shows the tickets of `parts`.
 pub data Operation { id: Int, parts: List<Int> = [] }
 
@@ -83,6 +96,8 @@ pub fn add_line(described: Str) -> Reply {
 pub fn cut_bundle(size: Int, line_id: Int = 1) -> Int {
   admin().post("/lines/{line_id}/bundles", json.object().put("size", size).finish()).int_at("id")
 }
+
+// ## Scans and reports
 
 pub data ScanBody is json.Json {
   operation_id: Int,
@@ -112,12 +127,6 @@ pub fn Person.withdraw(self, scan_id: Int) -> Reply {
   @client.post("/scans/{scan_id}/withdrawal", "")
 }
 
-// Returns a reply's status, and its code too if it has one, as in "409 too_late".
-pub fn outcome(reply: Reply) -> Text {
-  if reply.status() < 400 or not reply.body.contains(`"code":`) { return "{reply.status()}" }
-  "{reply.status()} {reply.text_at("code")}"
-}
-
 pub fn Person.send_back(self, bundle: Int, at: Operation, pieces: List<Int>) -> Reply {
   rework = json.object().put("operation_id", at.id).put("pieces", pieces).finish()
   @client.post("/bundles/{bundle}/rework", rework)
@@ -129,6 +138,8 @@ pub fn Person.report(self, kind: Str, bundle: Int, part_id: Int, pieces: List<In
   @client.post("/bundles/{bundle}/{kind}", sent)
 }
 
+// ## Places and moves
+
 pub fn approve(trainee: Person, operation: Operation) -> Int {
   admin().put("/trainees/{trainee.id}/approvals/{operation.id}", "").status()
 }
@@ -138,6 +149,13 @@ pub fn place(trainee: Person, at: Operation?) -> Int {
   admin().put("/trainees/{trainee.id}/place", wanted).status()
 }
 
+pub fn add_trainee(name: Str, at: Operation?, approved_for: [Operation] = []) -> Person {
+  trainee = add_person(name)
+  expect place(trainee, at) == 204
+  for operation in approved_for { expect approve(trainee, operation) == 204 }
+  trainee
+}
+
 pub data Move { trainee_id: Int, from_id: Int?, to_id: Int }
 pub Move is json.Json { writes_null = true }
 
@@ -145,25 +163,7 @@ pub fn Person.move(self, from: Operation?, to: Operation) -> Move {
   Move { trainee_id: @id, from_id: from?.id, to_id: to.id }
 }
 
-// Returns the moves of a plan or an outlook.
-pub fn moves_in(shown: Reply) -> List<Move> {
-  reply = json.parse(shown.body)
-  reply.at("moves").items().map(move => Move {
-    trainee_id: move.at("trainee").at("id").int(),
-    from_id: move.at("from").at("id").opt_int(),
-    to_id: move.at("to").at("id").int(),
-  })
-}
-
 pub fn make_moves(moves: [Move], line_id: Int = 1, client: TestClient? = none) -> Text {
   sent = json.object().put("moves", moves).finish()
   outcome((client else admin()).post("/lines/{line_id}/moves", sent))
-}
-
-// Returns one of an operation's counts in line 1's piles, such as "ready".
-pub fn pile(at: Operation, count: Str) -> Int {
-  shown = json.parse(admin().get("/lines/1/piles").body)
-  operation = shown.at("operations").items().first_where(item => item.at("id").int() == at.id)
-    else panic("line 1 has that operation")
-  operation.at(count).int()
 }

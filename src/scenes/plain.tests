@@ -4,7 +4,7 @@
 //                     +-> set sleeves
 //     body -----------+
 import ../flow
-import ./hall { Operation }
+import ./hall { Operation, Person, add_trainee, with_line }
 
 // The ids that its stages get, if it's the hall's first line.
 pub const sleeve = 1
@@ -23,4 +23,11 @@ pub fn line() -> Text {
       flow.Operation { name: "set sleeves", seconds: 30, takes: ["hem", "body"] },
     ],
   )
+}
+
+// Only Ann can set sleeves, and she can leave hem only if Bo takes it over.
+pub fn with_ann_needed_twice(scene: fn(Person, Person)) {
+  with_line(line(), bundles: [10], () => {
+    scene(add_trainee("ann", hem, operations), add_trainee("bo", none, [hem]))
+  })
 }

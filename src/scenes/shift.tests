@@ -9,6 +9,7 @@ import ../expected_plan
 import ../model { Bundle, Garment, Line, Stage }
 import ./collared { attach_collar, body, collar, hem, run_collar, set_sleeves, sleeve }
 import ./hall { Person, ScanBody, admin }
+import ./views
 
 // Line n is `lines[n - 1]`.
 data Shift {
@@ -423,7 +424,7 @@ fn Shift.move_trainees(edit self, line_id: Int) {
 
 fn Shift.follow_plan(edit self, line_id: Int) {
   before = admin().get("/lines/{line_id}/plan")
-  moves = hall.moves_in(before)
+  moves = views.moves_in(before)
   if moves.is_empty() { return }
   expect @try_moves(line_id, moves) == "204"
 
@@ -434,7 +435,7 @@ fn Shift.follow_plan(edit self, line_id: Int) {
 
 // Makes some or all of its moves.
 fn Shift.follow_outlook(edit self, line_id: Int) {
-  var moves = hall.moves_in(admin().get("/lines/{line_id}/outlook"))
+  var moves = views.moves_in(admin().get("/lines/{line_id}/outlook"))
   if moves.is_empty() { return }
   @rng.shuffle(edit moves)
   moves.truncate(@pick([1, moves.size]))
