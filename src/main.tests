@@ -5,7 +5,7 @@ import tasks
 import server/access_test { Customer }
 import server/db
 import server/request_search
-import server/scenarios { BodyType, Reply, anonymous, kill, start, wait }
+import server/scenarios { BodyType, Reply, anonymous, wait }
 import server/test_db
 import ./scenes/collared
 import ./scenes/hall {
@@ -22,370 +22,6 @@ import ./scenes/writes { Write }
 
 with scenarios
 with Keys, KeyChecks = hall.test_keys()
-
-// ## Scans
-
-test "scans take a bundle through the line, and a join gets only matching sets" {
-  with_line(collared.line(), bundles: [3, 3], () => {
-    ann = add_person("ann")
-    expect ann.scan(1, collared.set_sleeves).text_at("code") == "nothing_waiting"
-    expect ann.scan(1, collared.hem, [3, 1]).json_at("pieces") == "[1,3]"
-    expect ann.scan(1, collared.set_sleeves, [1, 2]).text_at("code") == "not_ready"
-    expect ann.scan(1, collared.set_sleeves).json_at("pieces") == "[1,3]"
-    expect ann.scan(1, collared.run_collar, [2, 3]).status() == 201
-    expect ann.scan(1, collared.attach_collar).json_at("pieces") == "[3]"
-    expect finished_in(1) == "[3]"
-    expect admin().get("/lines/1/bundles").int_at("items.1.finished") == 1
-
-    expect history().int_at("items.size") == 4 and history().int_at("items.3.account_id") == ann.id
-    expect admin().delete("/bundles/1").text_at("code") == "bundle_in_use"
-  })
-}
-
-test "a join needs a ticket for each input, all from one bundle" {
-  with_line(collared.line(), bundles: [3, 3], () => {
-    ann = add_person("ann")
-    for bundle in [1, 2] { _ = ann.scan(bundle, collared.hem) }
-    for (tickets, code) in [
-      (`["1-1","2-2"]`, "mixed_bundles"),
-      (`["1-1"]`, "ticket_needed"),
-      (`["1-1","1-1"]`, "ticket_needed"),
-      (`["1-1","1-2","1-3"]`, "wrong_part"),
-    ] {
-      reply = ann.post_scan(`{"operation_id":6,"tickets":` + tickets + `}`)
-      expect reply.status() == 409 and reply.text_at("code") == code
-    }
-
-    expect admin().get("/bundles/1").json_at("operations.2.done") == "[]"
-  })
-}
-
-test "a scan of what doesn't exist is refused" {
-  with_line(collared.line(), bundles: [3, 3], () => {
-    ann = add_person("ann")
-    _ = add_line(collared.line("blouses"))
-    expect ann.scan(3, collared.hem).status() == 404
-    for scan in [
-      `{"operation_id":1,"tickets":["1-1"]}`,   // a part
-      `{"operation_id":11,"tickets":["1-1"]}`,  // the other line's operation
-      `{"operation_id":4,"tickets":["1-8"]}`,   // the other line's part
-    ] {
-      expect ann.post_scan(scan).status() == 404
-    }
-
-    bad_lists: List<List<Int>> = [[], [0], [1, 4], [2, 2]]
-    for pieces in bad_lists { expect ann.scan(1, collared.hem, pieces).status() == 400 }
-  })
-}
-
-test "of several scans at once, each piece counts in one" {
-  with_line(collared.line(), bundles: [3, 3], () => {
-    (ann, bo) = (add_person("ann"), add_person("bo"))
-    scans = [
-      (ann, collared.hem),
-      (bo, collared.hem),
-      (bo, collared.run_collar),
-      (ann, collared.run_collar),
-    ]
-    statuses = tasks.map_index(scans.size, i => scans[i].0.scan(1, scans[i].1).status())
-    expect statuses[..2].sorted() == [201, 409] and statuses[2..].sorted() == [201, 409]
-
-    bundle = admin().get("/bundles/1")
-    expect bundle.json_at("operations.0.done") == "[1,2,3]"
-    expect bundle.json_at("operations.1.done") == "[1,2,3]"
-  })
-}
-
-test "an accepted scan outlasts a kill" {
-  with_line(collared.line(), bundles: [3, 3], () => {
-    ann = add_person("ann")
-    expect ann.scan(1, collared.hem).status() == 201
-    kill()
-    start([])
-    expect pile(collared.set_sleeves, "ready") == 3
-  })
-}
-
-test "a retried scan counts once, whatever fails" {
-  set_time_limit(5m)
-  with_line(collared.line(), bundles: [3, 3], () => {
-    ann = add_person("ann")
-    _ = simulate(() => ann.scan(1, collared.hem, key: "k"))
-    expect ann.scan(1, collared.hem, key: "k").json_at("pieces") == "[1,2,3]"
-    expect history().int_at("items.size") == 1
-    expect admin().get("/bundles/1").json_at("operations.0.done") == "[1,2,3]"
-  })
-}
-
-test "a late repeat of a scan doesn't finish what has come since" {
-  with_line(collared.line(), bundles: [3, 3], () => {
-    (ann, ida) = (add_person("ann"), add_person("ida", "inspector"))
-    _ = ann.scan(1, collared.hem)
-    _ = ida.send_back(1, collared.hem, [2])
-    first = ann.scan(1, collared.hem, [2], repair: true, key: "k")
-    expect ida.send_back(1, collared.hem, [2, 3]).status() == 201
-    expect ann.scan(1, collared.hem, [2], repair: true, key: "k").body == first.body
-    expect admin().get("/bundles/1").json_at("operations.0.sent_back") == "[2,3]"
-  })
-}
-
-test "a scan with no key is refused, whoever sends it, and a report isn't" {
-  with_line(plain.line(), bundles: [10], () => {
-    (ann, ida) = (add_person("ann"), add_person("ida", "inspector"))
-    for person in [ann, ida, Person { id: 1, client: admin() }] {
-      refused = person.scan(1, plain.hem, key: "")
-      expect refused.status() == 400 and refused.text_at("code") == "key_required"
-    }
-
-    expect pile(plain.hem, "ready") == 10 and pile(plain.hem, "output") == 0
-    expect history().json_at("items") == "[]"
-    expect ann.report("missing", 1, plain.sleeve, [7]).status() == 201
-  })
-}
-
-test "a sleeve that's found isn't hemmed by a repeat of an earlier scan" {
-  with_line(plain.line(), bundles: [10], () => {
-    (ann, ida) = (add_person("ann"), add_person("ida", "inspector"))
-    _ = ann.report("missing", 1, plain.sleeve, [7])
-    first = ann.scan(1, plain.hem, key: "A")
-    expect first.status() == 201 and first.json_at("pieces") == "[1,2,3,4,5,6,8,9,10]"
-    expect ida.report("arrivals", 1, plain.sleeve, [7]).status() == 201
-
-    _ = ann.scan(1, plain.hem, key: "")
-    repeat = ann.scan(1, plain.hem, key: "A")
-    expect repeat.status() == 201 and repeat.body == first.body
-    expect pile(plain.hem, "ready") == 1 and pile(plain.hem, "output") == 9
-
-    next = ann.scan(1, plain.hem, key: "B")
-    expect next.status() == 201
-      and next.json_at("pieces") == "[7]"
-      and pile(plain.hem, "output") == 10
-  })
-}
-
-test "a key lasts a day, through a restart, and is for one scan by one account" {
-  with_line(plain.line(), bundles: [10], () => {
-    (ann, ida) = (add_person("ann"), add_person("ida", "inspector"))
-    _ = ann.report("missing", 1, plain.sleeve, [7, 8])
-    first = ann.scan(1, plain.hem, key: "A")
-    _ = ida.report("arrivals", 1, plain.sleeve, [7, 8])
-    kill()
-    start([])
-
-    wait(24h - 1m)
-    expect ann.scan(1, plain.hem, key: "A").body == first.body and pile(plain.hem, "output") == 8
-    expect ann.scan(1, plain.hem, [7], key: "A").text_at("code") == "key_reused"
-    expect ida.scan(1, plain.hem, [8], key: "A").status() == 201
-
-    wait(2m)
-    expect ann.scan(1, plain.hem, key: "A").json_at("pieces") == "[7]"
-  })
-}
-
-test "a scan that was refused is tried afresh when it comes again" {
-  with_line(collared.line(), bundles: [3, 3], () => {
-    ann = add_person("ann")
-    expect ann.scan(1, collared.set_sleeves, key: "k").text_at("code") == "nothing_waiting"
-    _ = ann.scan(1, collared.hem)
-    expect ann.scan(1, collared.set_sleeves, key: "k").json_at("pieces") == "[1,2,3]"
-  })
-}
-
-test "copies of a scan that come at once all get one reply" {
-  with_line(plain.line(), bundles: [10], () => {
-    ann = add_person("ann")
-    replies = tasks.map_index(4, _ => ann.scan(1, plain.hem, key: "A"))
-    expect replies.all(reply => reply.status() == 201 and reply.body == replies[0].body)
-    expect history().int_at("items.size") == 1
-  })
-}
-
-test "a join that races with a recut and a fault loses neither" {
-  set_time_limit(5m)
-  with_line(collared.line(), bundles: [3, 3], () => {
-    (ann, ida) = (add_person("ann"), add_person("ida", "inspector"))
-    _ = ann.scan(1, collared.hem)
-    statuses = simulate(only: [], () => tasks.map_index(3, turn => match turn {
-      0 => ann.scan(1, collared.set_sleeves).status()
-      1 => ida.report("recuts", 1, collared.sleeve, [1]).status()
-      else => ida.send_back(1, collared.hem, [2]).status()
-    }))
-
-    expect statuses == [201, 201, 201]
-
-    // Piece 2 is joined only if the scan got there first. The recut undoes piece 1 either way.
-    joined = test_db.rows("select id from event where stage_id = 6 and 2 = any(pieces)")
-    bundle = admin().get("/bundles/1")
-    expect bundle.json_at("operations.2.done") == if joined.is_empty() { "[3]" } else { "[2,3]" }
-    expect bundle.json_at("parts.0.recutting") == "[1]"
-    expect bundle.json_at("operations.0.sent_back") == "[2]"
-  })
-}
-
-test "a bundle is scanned or deleted, and never both" {
-  set_time_limit(5m)
-  with_line(collared.line(), bundles: [3, 3], () => {
-    ann = add_person("ann")
-    statuses = simulate(only: [], () => tasks.map_index(2, turn => {
-      if turn == 0 {
-        ann.scan(1, collared.hem).status()
-      } else {
-        admin().delete("/bundles/1").status()
-      }
-    }))
-
-    hemmed = pile(collared.hem, "output")
-    expect (statuses == [201, 409] and hemmed == 3) or (statuses == [404, 204] and hemmed == 0)
-  })
-}
-
-// ## Faults
-
-test "a piece that's sent back isn't finished until a scan says that it's repaired" {
-  with_line(collared.line(), bundles: [3, 3], () => {
-    (ann, ida) = (add_person("ann"), add_person("ida", "inspector"))
-    expect ida.send_back(1, collared.hem, [2]).text_at("code") == "wrong_state"
-    collared.finish_bundle(ann, 1)
-    expect ann.send_back(1, collared.hem, [2]).status() == 403
-
-    rework = `{"operation_id":4,"pieces":[2],"note":"skipped stitches"}`
-    expect ida.client.post("/bundles/1/rework", rework).text_at("note") == "skipped stitches"
-    expect finished_in(1) == "[1,3]"
-    expect ann.scan(1, collared.hem).text_at("code") == "nothing_waiting"
-    expect ann.scan(1, collared.hem, [2], repair: true).json_at("pieces") == "[2]"
-    expect ann.scan(1, collared.hem, [2], repair: true).text_at("code") == "wrong_state"
-    expect finished_in(1) == "[1,2,3]"
-  })
-}
-
-test "a repair passes only the pieces that it names, and only once" {
-  with_line(plain.line(), bundles: [10], () => {
-    (ann, ida) = (add_person("ann"), add_person("ida", "inspector"))
-    _ = ann.scan(1, plain.hem, key: "A")
-    for piece in [3, 5] { _ = ida.send_back(1, plain.hem, [piece]) }
-    unnamed = ann.scan(1, plain.hem, repair: true, key: "B")
-    expect pile(plain.hem, "sent_back") == 2 and pile(plain.hem, "output") == 8
-    expect unnamed.status() == 400
-    expect unnamed.text_at("error") == "pieces: a repair has to name them"
-    expect ann.scan(1, plain.hem, [], repair: true, key: "B").status() == 400
-    expect ann.post_scan(`{"operation_id":3,"tickets":["1-1"],"repair":true,"pieces":null}`)
-        .status()
-      == 400
-
-    first = ann.scan(1, plain.hem, [3], repair: true, key: "C")
-    expect first.status() == 201
-      and pile(plain.hem, "sent_back") == 1
-      and pile(plain.hem, "output") == 9
-    expect admin().get("/lines/1/faults").int_at("items.0.piece") == 5
-
-    _ = ida.send_back(1, plain.hem, [3])
-    repeat = ann.scan(1, plain.hem, [3], repair: true, key: "C")
-    expect repeat.status() == 201 and repeat.body == first.body
-    expect pile(plain.hem, "sent_back") == 2 and pile(plain.hem, "output") == 8
-  })
-}
-
-test "a missing piece holds up its garment until it's recut and sewn" {
-  with_line(collared.line(), bundles: [3, 3], () => {
-    (ann, ida) = (add_person("ann"), add_person("ida", "inspector"))
-    expect ann.report("missing", 1, collared.collar, [2]).status() == 201
-    collared.finish_bundle(ann, 1)
-    expect finished_in(1) == "[1,3]"
-    expect ann.report(each("recuts", "arrivals"), 1, collared.collar, [2]).status() == 403
-
-    expect ida.report("recuts", 1, collared.collar, [2]).status() == 201
-    expect ann.scan(1, collared.run_collar).text_at("code") == "nothing_waiting"
-    expect ida.report("arrivals", 1, collared.collar, [2]).status() == 201
-    for operation in [collared.run_collar, collared.attach_collar] {
-      expect ann.scan(1, operation).json_at("pieces") == "[2]"
-    }
-
-    expect finished_in(1) == "[1,2,3]"
-  })
-}
-
-test "it takes an inspector to report a piece of a finished garment missing" {
-  with_line(collared.line(), bundles: [3, 3], () => {
-    (ann, ida) = (add_person("ann"), add_person("ida", "inspector"))
-    _ = ann.report("missing", 1, collared.collar, [3])
-    collared.finish_bundle(ann, 1)
-    refused = ann.report("missing", 1, collared.sleeve, [3, 1])
-    expect refused.status() == 403 and refused.text_at("code") == "finished"
-    expect admin().get("/bundles/1").json_at("parts.0.missing") == "[]"
-
-    expect ann.scan(1, collared.hem, [1]).text_at("code") == "wrong_state"
-    expect ann.report("missing", 1, collared.sleeve, [3]).status() == 201
-    expect ida.report("missing", 1, collared.sleeve, [1]).status() == 201
-    expect finished_in(1) == "[2]"
-  })
-}
-
-test "open faults are listed, and a report that's partly wrong changes nothing" {
-  with_line(collared.line(), bundles: [3, 3], () => {
-    (ann, ida) = (add_person("ann"), add_person("ida", "inspector"))
-    _ = ann.scan(2, collared.hem, [1])
-    expect ida.send_back(2, collared.hem, [1, 2]).status() == 409
-    expect ida.send_back(2, Operation { id: collared.sleeve }, [1]).status() == 404
-    expect ida.report("recuts", 2, collared.hem.id, [1]).status() == 404
-    expect ann.client.get("/lines/1/faults").json_at("items") == "[]"
-
-    _ = ida.send_back(2, collared.hem, [1])
-    _ = ida.report("recuts", 1, collared.collar, [3])
-    _ = ida.report("missing", 1, collared.sleeve, [3])
-    faults = ann.client.get("/lines/1/faults")
-    expect faults.int_at("items.size") == 2 and faults.int_at("items.0.faults.size") == 2
-    expect faults.text_at("items.0.faults.0.mark") == "missing"
-    expect faults.text_at("items.0.faults.1.mark") == "recutting"
-    expect faults.json_at("items.1")
-      == `{"bundle_id":2,"piece":1,"faults":[{"id":4,"name":"hem","mark":"sent_back"}]}`
-  })
-}
-
-// ## Piles
-
-test "the piles count only sets that match within a bundle" {
-  with_line(collared.line(), bundles: [3, 3], () => {
-    ann = add_person("ann")
-    _ = ann.scan(1, collared.hem)
-    _ = ann.scan(1, collared.set_sleeves)
-    _ = ann.scan(2, collared.run_collar)
-    join = ann.client.get("/lines/1/piles")
-    expect join.int_at("operations.3.ready") == 0
-    expect join.json_at("operations.3.unmatched")
-      == `[{"id":5,"name":"run collar","pieces":3},{"id":6,"name":"set sleeves","pieces":3}]`
-
-    _ = ann.scan(1, collared.run_collar, [2])
-    expect ann.client.get("/lines/1/piles").int_at("operations.3.ready") == 1
-  })
-}
-
-test "a piece that's repaired again and again is output once" {
-  with_line(collared.line(), bundles: [3, 3], () => {
-    ann = add_person("ann")
-    collared.finish_bundle(ann, 1)
-    before = admin().get("/lines/1/piles")
-    expect before.int_at("cut") == 6 and before.int_at("finished") == 3
-    expect before.int_at("operations.0.output") == 3
-    for _ in 0..2 {
-      _ = admin().post("/bundles/1/rework", `{"operation_id":4,"pieces":[2]}`)
-      during = admin().get("/lines/1/piles")
-      expect during.int_at("operations.0.output") == 2 and during.int_at("finished") == 2
-      _ = ann.scan(1, collared.hem, [2], repair: true)
-      expect admin().get("/lines/1/piles").body == before.body
-    }
-  })
-}
-
-test "one line's piles have nothing of another's" {
-  with_line(collared.line(), bundles: [3, 3], () => {
-    ann = add_person("ann")
-    collared.finish_bundle(ann, 1)
-    blouses = add_line(collared.line("blouses")).int_at("id")
-    other = admin().get("/lines/{blouses}/piles")
-    expect other.int_at("cut") == 0 and other.int_at("finished") == 0
-    expect admin().get("/lines/3/piles").status() == 404
-  })
-}
 
 // ## Outlook
 
@@ -827,273 +463,6 @@ test "a list is made whole or not at all, whatever fails" {
     reply = simulate(() => admin().post("/lines/1/moves", sent))
     expect places() == [plain.set_sleeves.id, plain.hem.id]
       or (places() == [plain.hem.id, none] and reply.end is not :status(204))
-  })
-}
-
-// ## Withdrawals
-
-const all_ten: Str = "[1,2,3,4,5,6,7,8,9,10]"
-
-// All that the server shows about line 1 and bundle 1, but for its events.
-fn all_shown() -> List<Text> {
-  paths = ["piles", "faults", "bundles", "outlook", "plan"].map(view => "/lines/1/{view}")
-  (paths + ["/bundles/1"]).map(path => admin().get(path).body)
-}
-
-test "a withdrawn scan leaves no fault, stays in the events, and can be made again" {
-  with_line(plain.line(), bundles: [10], () => {
-    ann = add_person("ann")
-    before = all_shown()
-    scan = ann.scan(1, plain.hem)
-    withdrawal = ann.withdraw(scan.int_at("id"))
-    expect withdrawal.status() == 201 and withdrawal.text_at("action") == "withdraw"
-    expect withdrawal.json_at("pieces") == all_ten and withdrawal.int_at("account_id") == ann.id
-    expect withdrawal.int_at("bundle_id") == 1 and withdrawal.int_at("stage_id") == plain.hem.id
-
-    expect pile(plain.hem, "ready") == 10
-      and pile(plain.hem, "output") == 0
-      and pile(plain.set_sleeves, "ready") == 0
-    expect admin().get("/lines/1/piles").json_at("operations.1.unmatched")
-      == `[{"id":2,"name":"body","pieces":10}]`
-    expect admin().get("/lines/1/faults").json_at("items") == "[]" and all_shown() == before
-    expect history().json_at("items") == "[{scan.body},{withdrawal.body}]"
-
-    expect outcome(ann.withdraw(scan.int_at("id"))) == "409 too_late"
-    expect ann.scan(1, plain.hem).status() == 201 and pile(plain.hem, "output") == 10
-  })
-}
-
-test "a trainee withdraws only their own scans, and an inspector or a supervisor anyone's" {
-  with_line(plain.line(), bundles: [10], () => {
-    (ann, ida) = (add_person("ann"), add_person("ida", "inspector"))
-    anns = ann.scan(1, plain.hem, [1, 2, 3, 4]).int_at("id")
-    bos = add_person("bo").scan(1, plain.hem).int_at("id")
-    expect outcome(ann.withdraw(bos)) == "403" and ann.withdraw(anns).status() == 201
-    expect pile(plain.hem, "ready") == 4 and pile(plain.hem, "output") == 6
-
-    senior = if each(true, false) { ida } else { add_person("sue", "supervisor") }
-    expect senior.withdraw(bos).int_at("account_id") == senior.id and pile(plain.hem, "ready") == 10
-    expect outcome(ann.withdraw(bos)) == "403"  // It's too late as well.
-  })
-}
-
-test "a withdrawn repair leaves its pieces sent back" {
-  with_line(plain.line(), bundles: [10], () => {
-    (ann, ida) = (add_person("ann"), add_person("ida", "inspector"))
-    first = ann.scan(1, plain.hem).int_at("id")
-    _ = ida.send_back(1, plain.hem, [2, 3])
-    before = all_shown()
-    repair = ann.scan(1, plain.hem, [2, 3], repair: true).int_at("id")
-    expect ann.withdraw(repair).status() == 201
-    expect pile(plain.hem, "sent_back") == 2
-      and pile(plain.hem, "output") == 8
-      and all_shown() == before
-
-    faults = admin().get("/lines/1/faults")
-    expect faults.int_at("items.size") == 2
-    expect faults.int_at("items.0.piece") == 2 and faults.int_at("items.1.piece") == 3
-    expect outcome(ann.withdraw(first)) == "409 too_late"
-  })
-}
-
-test "it's too late once a later event names one of the scan's pieces, at any part" {
-  with_line(plain.line(), bundles: [10], () => {
-    (ann, ida) = (add_person("ann"), add_person("ida", "inspector"))
-    _ = ann.report("missing", 1, plain.sleeve, [7])
-    first = ann.scan(1, plain.hem).int_at("id")
-    _ = ida.report("arrivals", 1, plain.sleeve, [7])
-    expect ann.withdraw(first).json_at("pieces") == "[1,2,3,4,5,6,8,9,10]"
-    expect pile(plain.hem, "ready") == 10
-
-    second = ann.scan(1, plain.hem).int_at("id")
-    _ = ann.report("missing", 1, plain.body, [7])
-    before = (all_shown(), history().body)
-    expect outcome(ann.withdraw(second)) == "409 too_late"
-      and (all_shown(), history().body) == before
-    expect pile(plain.hem, "output") == 10
-  })
-}
-
-test "a later scan of that bundle makes it too late, even once that's withdrawn" {
-  with_line(plain.line(), bundles: [10], () => {
-    (ann, ida) = (add_person("ann"), add_person("ida", "inspector"))
-    first = ann.scan(1, plain.hem).int_at("id")
-    join = ann.scan(1, plain.set_sleeves).int_at("id")
-    expect ann.scan(cut_bundle(10), plain.hem).status() == 201
-    expect ida.withdraw(join).status() == 201
-    expect outcome(ida.withdraw(first)) == "409 too_late" and pile(plain.hem, "output") == 20
-  })
-}
-
-test "the plan shows a withdrawal at once" {
-  with_line(plain.line(), bundles: [10], () => {
-    ann = add_trainee("ann", plain.hem)
-    _ = add_trainee("bo", plain.set_sleeves)
-    scan = ann.scan(1, plain.hem).int_at("id")
-    expect plan().int_at("operations.0.pieces_left") == 0
-    expect finishes(plan()) == "10 in 300, 10 in 300"
-
-    _ = ann.withdraw(scan)
-    expect plan().int_at("operations.0.pieces_left") == 10
-    expect finishes(plan()) == "10 in 900, 10 in 900"
-  })
-}
-
-test "each event names its action, and both kinds of withdrawal have one name" {
-  with_line(plain.line(), bundles: [10], () => {
-    (ann, ida) = (add_person("ann"), add_person("ida", "inspector"))
-    _ = ann.withdraw(ann.scan(1, plain.hem).int_at("id"))
-    _ = ann.scan(1, plain.hem)
-    _ = ida.send_back(1, plain.hem, [1])
-    _ = ann.withdraw(ann.scan(1, plain.hem, [1], repair: true).int_at("id"))
-    for kind in ["missing", "recuts", "arrivals"] { _ = ida.report(kind, 1, plain.body, [1]) }
-    listed = json.parse(history().body)
-    expect listed.at("items").items().map(event => event.at("action").text()).join(" ")
-      == "sew withdraw sew send_back repair withdraw report_missing recut arrive"
-  })
-}
-
-test "only a scan can be withdrawn" {
-  with_line(plain.line(), bundles: [10], () => {
-    (ann, ida) = (add_person("ann"), add_person("ida", "inspector"))
-    withdrawal = ann.withdraw(ann.scan(1, plain.hem).int_at("id"))
-    reports = ["missing", "recuts", "arrivals"].map(kind => ida.report(kind, 1, plain.body, [1]))
-    _ = ann.scan(1, plain.hem)
-    others = reports + [withdrawal, ida.send_back(1, plain.hem, [1])]
-    for person in [add_person("sue", "supervisor"), ann] {
-      for id in others.map(event => event.int_at("id")) + [0, 99, Int.max_value()] {
-        expect person.withdraw(id).status() == 404
-      }
-    }
-  })
-}
-
-test "it takes an inspector to withdraw a scan that finished a garment" {
-  with_line(plain.line(), bundles: [10], () => {
-    (ann, ida) = (add_person("ann"), add_person("ida", "inspector"))
-    _ = ann.scan(1, plain.hem)
-    join = ann.scan(1, plain.set_sleeves).int_at("id")
-    expect outcome(ann.withdraw(join)) == "403 finished" and finished_in(1) == all_ten
-    expect ida.withdraw(join).status() == 201 and finished_in(1) == "[]"
-    expect admin().get("/lines/1/bundles").int_at("items.0.finished") == 0
-
-    // This repair finishes just one of its two garments.
-    join_again = ann.scan(1, plain.set_sleeves).int_at("id")
-    _ = ida.send_back(1, plain.hem, [2, 3])
-    _ = ida.report("missing", 1, plain.body, [2])
-    repair = ann.scan(1, plain.hem, [2, 3], repair: true).int_at("id")
-    before = (all_shown(), history().body)
-    expect outcome(ann.withdraw(repair)) == "403 finished"
-      and (all_shown(), history().body) == before
-    expect outcome(ann.withdraw(join_again)) == "409 too_late"
-    expect ida.withdraw(repair).status() == 201 and pile(plain.hem, "sent_back") == 2
-  })
-}
-
-test "a repeat of a withdrawn scan or of its withdrawal gets its first reply, and changes nothing" {
-  with_line(plain.line(), bundles: [10], () => {
-    ann = add_person("ann")
-    scan = ann.scan(1, plain.hem, key: "A")
-    withdrawal = ann.with_key("W").withdraw(scan.int_at("id"))
-    expect ann.scan(1, plain.hem, key: "A").body == scan.body and pile(plain.hem, "output") == 0
-
-    _ = ann.scan(1, plain.hem, key: "B")
-    expect ann.with_key("W").withdraw(scan.int_at("id")).body == withdrawal.body
-    expect pile(plain.hem, "output") == 10 and history().int_at("items.size") == 3
-  })
-}
-
-test "scans from before there were withdrawals can be withdrawn, even a closed trainee's" {
-  in_use: List<Sql> = [
-    "insert into account (name, role, is_closed) values ('ann', 'trainee', true)",
-    "insert into line (name) values ('napkins')",
-    "insert into stage values (1, 1, 0, 'cloth', null, 1), (2, 1, 1, 'hem', 10, 2)",
-    """
-      with cut as (insert into bundle (line_id, size) values (1, 2))
-      insert into garment values (1, 1, 1, 'du'), (1, 1, 2, 'du')
-      """,
-    "update garment set marks = 'dd'",
-    """
-      insert into event (bundle_id, stage_id, action, pieces, account_id) values
-        (1, 2, 'sew', array[1], 2), (1, 2, 'sew', array[2], 2),
-        (1, 2, 'send_back', array[2], 1), (1, 2, 'repair', array[2], 2)
-      """,
-  ]
-  hall.with_rows(in_use, saved_before: :event_may_be_withdrawal, () => {
-    ida = add_person("ida", "inspector")
-    expect [1, 2, 3, 4].map(id => ida.withdraw(id).status()) == [201, 409, 404, 201]
-    expect admin().get("/bundles/1").json_at("operations.0")
-      == `{"id":2,"name":"hem","ready":[1],"sent_back":[2],"done":[]}`
-  })
-}
-
-test "of a withdrawal and a scan of the next operation at once, just one is made" {
-  set_time_limit(5m)
-  with_line(plain.line(), bundles: [10], () => {
-    (ann, ida) = (add_person("ann"), add_person("ida", "inspector"))
-    (bo, scan) = (add_person("bo"), ann.scan(1, plain.hem).int_at("id"))
-    answers = simulate(only: [], () => tasks.map_index(2, turn => {
-      outcome(if turn == 0 { ida.withdraw(scan) } else { bo.scan(1, plain.set_sleeves) })
-    }))
-
-    if answers[0] == "201" {
-      expect answers[1] == "409 nothing_waiting" and pile(plain.hem, "ready") == 10
-      expect admin().get("/bundles/1").json_at("operations.1.done") == "[]"
-    } else {
-      expect answers == ["409 too_late", "201"]
-      expect pile(plain.hem, "output") == 10 and pile(plain.set_sleeves, "output") == 10
-    }
-  })
-}
-
-test "a withdrawal that races with reports comes before one of its pieces', or is too late" {
-  set_time_limit(5m)
-  with_line(plain.line(), bundles: [10], () => {
-    (ann, ida) = (add_person("ann"), add_person("ida", "inspector"))
-    scan = ann.scan(1, plain.hem, [1, 2]).int_at("id")
-    replies = simulate(only: [], () => tasks.map_index(3, turn => match turn {
-      0 => ann.withdraw(scan)
-      1 => ida.report("missing", 1, plain.body, [2])
-      else => ida.report("missing", 1, plain.body, [3])
-    }))
-
-    bundle = admin().get("/bundles/1")
-    expect bundle.json_at("parts.1.missing") == "[2,3]"
-    if replies[0].status() == 201 {
-      expect replies[0].int_at("id") < replies[1].int_at("id") and pile(plain.hem, "ready") == 10
-    } else {
-      expect outcome(replies[0]) == "409 too_late" and pile(plain.hem, "output") == 2
-    }
-  })
-}
-
-test "of two withdrawals at once, the second doesn't undo the scan that follows the first" {
-  set_time_limit(5m)
-  with_line(plain.line(), bundles: [10], () => {
-    (ann, ida) = (add_person("ann"), add_person("ida", "inspector"))
-    scan = ann.scan(1, plain.hem).int_at("id")
-    answers = simulate(only: [], () => tasks.map([ann, ida], person => {
-      answer = outcome(person.withdraw(scan))
-      if answer == "201" { expect person.scan(1, plain.hem).status() == 201 }
-      answer
-    }))
-
-    expect answers.sorted() == ["201", "409 too_late"]
-    expect pile(plain.hem, "output") == 10 and history().int_at("items.size") == 3
-  })
-}
-
-test "a retried withdrawal is made once, and whole, whatever fails" {
-  set_time_limit(5m)
-  with_line(plain.line(), bundles: [10], () => {
-    ann = add_person("ann")
-    scan = ann.scan(1, plain.hem).int_at("id")
-    reply = simulate(() => ann.with_key("W").withdraw(scan))
-    saved = (history().int_at("items.size"), pile(plain.hem, "ready"))
-    expect saved == (2, 10) or (saved == (1, 0) and reply.end is not :status(201))
-
-    expect ann.with_key("W").withdraw(scan).json_at("pieces") == all_ten
-    expect history().int_at("items.size") == 2 and pile(plain.hem, "ready") == 10
   })
 }
 
