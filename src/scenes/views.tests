@@ -16,6 +16,12 @@ pub fn finished_in(bundle: Int) -> Text { admin().get("/bundles/{bundle}").json_
 // The events of bundle 1.
 pub fn history() -> Reply { admin().get("/bundles/1/events") }
 
+// Each trainee's operation, oldest account first.
+pub fn places() -> List<Int?> {
+  listed = json.parse(admin().get("/trainees").body)
+  listed.at("items").items().map(trainee => trainee.at("operation_id").opt_int())
+}
+
 // ## The outlook and the plan
 
 pub fn outlook() -> Reply { admin().get("/lines/1/outlook") }
