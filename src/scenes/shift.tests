@@ -1,6 +1,7 @@
 // A random shift in a hall with two lines. Each step is taken on both the server and the model,
 // and then their answers are compared.
 import json
+import keys
 import random
 import server/scenarios { Reply }
 import ../expected
@@ -10,6 +11,14 @@ import ../model { Bundle, Garment, Line, Stage }
 import ./collared { attach_collar, body, collar, hem, run_collar, set_sleeves, sleeve }
 import ./hall { Person, ScanBody, admin }
 import ./views
+
+with scenarios
+with Keys, keys.KeyChecks = hall.test_keys()
+
+test "the server agrees with a plain model, on the shirt line and a drawn one" (seed: u64) {
+  set_time_limit(5m)
+  hall.with_server(() => run(seed))
+}
 
 // Line n is `lines[n - 1]`.
 data Shift {
@@ -44,7 +53,7 @@ fn shirts() -> Line {
   }
 }
 
-pub fn run(seed: u64) {
+fn run(seed: u64) {
   (inspector, sewer) = (hall.add_person("ida", "inspector"), hall.add_person("hal"))
   var shift = Shift { rng: random.new(seed), inspector, sewer }
   shift.trainees.push(Trainee { id: sewer.id, name: "hal" })
