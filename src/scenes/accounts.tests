@@ -13,7 +13,7 @@ import ./hall {
   Person, add_person, admin, approve, close, cut_bundle, outcome, place, with_line, with_server,
 }
 import ./plain
-import ./views { history, outlook, pile }
+import ./views { history, outlook, pages_of, pile }
 
 with scenarios
 with Keys, keys.KeyChecks = hall.test_keys()
@@ -55,14 +55,8 @@ test "accounts are listed in pages, oldest first" {
   ]
   test_db.run(main.main, database.Migrations.steps, inserts: many, () => {
     expect admin().delete("/accounts/2").status() == 204
-    var ids = List<Int>(), path = "/accounts"
-    loop {
-      page = json.parse(admin().get(path).body)
-      for account in page.at("items").items() { ids.push(account.at("id").int()) }
-      path = "/accounts?after={page.at("next").opt_text() else break}"
-    }
-
-    expect path != "/accounts" and ids == List.filled_by(150, index => index + 1)
+    pages = pages_of("/accounts", "id")
+    expect pages.size > 1 and pages.join([]) == List.filled_by(150, index => index + 1)
   })
 }
 

@@ -1,10 +1,11 @@
 // Pieces that are sent back, missing or recut.
+import json
 import keys
 import server/scenarios
 import ./collared
 import ./hall { Operation, add_person, admin, with_line }
 import ./plain
-import ./views { finished_in, pile }
+import ./views { finished_in, history, pages_of, pile }
 
 with scenarios
 with Keys, keys.KeyChecks = hall.test_keys()
@@ -106,5 +107,34 @@ test "open faults are listed, and a report that's partly wrong changes nothing" 
     expect faults.text_at("items.0.faults.1.mark") == "recutting"
     expect faults.json_at("items.1")
       == `{"bundle_id":2,"piece":1,"faults":[{"id":4,"name":"hem","mark":"sent_back"}]}`
+  })
+}
+
+test "faults come in pages in order of piece, and events in the order that they happened" {
+  with_line(plain.line(), bundles: [150], () => {
+    ann = add_person("ann")
+    for piece in reverse 1..151 { _ = ann.report("missing", 1, plain.sleeve, [piece]) }
+    pieces = List.filled_by(150, index => index + 1)
+    expect pages_of("/lines/1/faults", "piece") == [copy pieces[..100], copy pieces[100..]]
+    expect pages_of("/bundles/1/events", "pieces.0")
+      == [pieces[50..].reversed(), pieces[..50].reversed()]
+  })
+}
+
+test "a note has up to 500 characters, and an event shows one only if it was given" {
+  with_line(plain.line(), bundles: [10], () => {
+    for (size, status) in [(501, 400), (500, 201)] {
+      sent = json.object()
+        .put("part_id", plain.sleeve)
+        .put("pieces", [1])
+        .text("note", "縫".repeat(size))
+      expect admin().post("/bundles/1/missing", sent.finish()).status() == status
+    }
+
+    expect add_person("ann").report("missing", 1, plain.sleeve, [2]).status() == 201
+    events = history()
+    expect events.int_at("items.size") == 2
+    expect events.text_at("items.0.note") == "縫".repeat(500)
+    expect not events.json_at("items.1").contains("note")
   })
 }

@@ -122,3 +122,17 @@ test "a holdup is relieved only once it has more pieces left than trainees" {
     expect finishes(plan()) == "2 in 150, 2 in 90"
   })
 }
+
+test "the forecast rounds up to a second for each group of pieces that travel together" {
+  (sizes, missing, seconds): (List<Int>, List<Int>, Int) =
+    each(([100], [], 334), (List.filled(100, 1), [], 400), ([2], [], 7), ([2], [2], 8))
+  with_line(plain.line(), bundles: sizes, () => {
+    _ = admin().patch("/operations/{plain.hem.id}", `{"seconds":10}`)
+    crew = ["ann", "bo", "cy"].map(name => add_trainee(name, plain.hem))
+    for piece in missing {
+      expect crew[0].report("missing", 1, plain.body, [piece]).status() == 201
+    }
+
+    expect outlook().int_at("stations.0.runs_out_in_seconds") == seconds
+  })
+}

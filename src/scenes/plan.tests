@@ -1,12 +1,15 @@
 // Planning where everyone on a line should work.
 import keys
 import server/scenarios
+import ../flow
 import ./collared
 import ./hall {
   Operation, add_line, add_person, add_trainee, admin, approve, make_moves, place, with_line,
 }
 import ./plain
-import ./views { at_each_operation, destinations, finishes, moves_in, outlook, places, plan }
+import ./views {
+  at_each_operation, destinations, finishes, moves_in, only_move, outlook, places, plan,
+}
 
 with scenarios
 with Keys, keys.KeyChecks = hall.test_keys()
@@ -152,5 +155,40 @@ test "a plan is for supervisors, and for any line that exists" {
     expect shown.json_at("moves") == "[]" and at_each_operation(shown, "pieces_left") == [0, 0]
     expect finishes(shown) == "0 in 0, 0 in 0"
     expect admin().get("/lines/2/plan").status() == 404
+  })
+}
+
+// ## Beside the outlook
+
+test "the outlook's move has a reason, and the plan's has none" {
+  with_line(plain.line(), bundles: [10], () => {
+    _ = add_trainee("ann", plain.set_sleeves)
+    _ = add_trainee("bo", none, [plain.hem])
+    expect outlook().json_at("moves")
+      == `[{"trainee":{"id":3,"name":"bo"},"from":null,"to":{"id":3,"name":"hem"},"reason":"free"}]`
+    expect plan().json_at("moves")
+      == `[{"trainee":{"id":3,"name":"bo"},"from":null,"to":{"id":3,"name":"hem"}}]`
+  })
+}
+
+test "a plan fills a place that one of its moves leaves, and the outlook doesn't" {
+  with_pockets = hall.describe_line(
+    "shirts",
+    ["sleeve", "body"],
+    [
+      flow.Operation { name: "hem", seconds: 60, takes: ["sleeve"] },
+      flow.Operation { name: "pocket", seconds: 60, takes: ["body"] },
+      flow.Operation { name: "set sleeves", seconds: 30, takes: ["hem", "pocket"] },
+    ],
+  )
+  (hem, pocket, set_sleeves) = (Operation { id: 3 }, Operation { id: 4 }, Operation { id: 5 })
+  with_line(with_pockets, bundles: [2], () => {
+    _ = add_trainee("ann", hem, [pocket])
+    _ = add_trainee("bo", hem)
+    _ = add_trainee("cy", set_sleeves)
+    _ = add_trainee("di", none, [hem])
+    expect only_move(outlook()) == "ann to pocket as station_keeps_up"
+    expect destinations(plan()) == "ann to pocket, di to hem"
+    expect finishes(plan()) == "0 in 0, 2 in 180"
   })
 }

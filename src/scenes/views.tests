@@ -16,6 +16,16 @@ pub fn finished_in(bundle: Int) -> Text { admin().get("/bundles/{bundle}").json_
 // The events of bundle 1.
 pub fn history() -> Reply { admin().get("/bundles/1/events") }
 
+// Returns the number at `field` of each item of a list, page by page.
+pub fn pages_of(path: Str, field: Str) -> List<List<Int>> {
+  var pages = List<List<Int>>(), query = ""
+  loop {
+    page = admin().get("{path}{query}")
+    pages.push(List.filled_by(page.int_at("items.size"), at => page.int_at("items.{at}.{field}")))
+    query = "?after={json.parse(page.body).at("next").opt_text() else return pages}"
+  }
+}
+
 // Each trainee's operation, oldest account first.
 pub fn places() -> List<Int?> {
   listed = json.parse(admin().get("/trainees").body)

@@ -145,3 +145,25 @@ test "a stray body is refused ahead of the route's own refusals" {
     }
   })
 }
+
+test "a stray body is refused ahead of a reused key, unless it's too large to read" {
+  with_line(plain.line(), bundles: [10], () => {
+    ann = add_person("ann")
+    keyed = ann.with_key("W")
+    expect keyed.withdraw(ann.scan(1, plain.hem).int_at("id")).status() == 201
+
+    path = "/scans/{ann.scan(1, plain.hem).int_at("id")}/withdrawal"
+    expect outcome(keyed.client.post(path, "")) == "409 key_reused"
+    expect keyed.client.post(path, "junk").status() == 400
+    expect ann.client.post(path, "x".repeat(65_536)).status() == 400
+    expect ann.client.post(path, "x".repeat(65_537)).status() == 413
+    expect pile(plain.hem, "output") == 10
+  })
+}
+
+test "a write ignores its query string" {
+  with_line(plain.line(), bundles: [10, 10], () => {
+    expect admin().delete("/bundles/2?pieces=1").status() == 204
+    expect admin().get("/bundles/2").status() == 404
+  })
+}
