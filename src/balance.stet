@@ -1,5 +1,5 @@
 // Spreads trainees over a line's operations, by the work that each has left.
-import ./moves { Candidate }
+import ./staffing { Candidate, crew }
 
 // The pieces that a stage has left, and the seconds that one trainee would take for all of them.
 pub data Backlog { pieces: Size, work: Size }
@@ -13,10 +13,6 @@ fn Load.is_below(self, other: Load) -> Bool {
 }
 
 fn Load.without_one(self) -> Load { Load { ..self, trainees: @trainees - 1 } }
-
-pub spec fn crew(candidates: [Candidate], stage: Int) -> Int {
-  candidates.count(candidate => candidate.station is some(at) and at == stage)
-}
 
 // The operation has work left and a piece for one more, and the trainee is free, or their station
 // would have a lower load without them.

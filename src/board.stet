@@ -1,17 +1,17 @@
 // Shows how the work on a line stands.
 import json { Json }
-import sql { Row }
 import server/db { Tx }
 import server/http
-import server/row
 import server/verbs { Verbs }
 import ./access { Supervisor, Worker }
-import ./forecast { Station, will_have_work }
-import ./garment { Mark }
-import ./lines { Label, Line }
-import ./moves { Candidate, leaving }
+import ./bundles
+import ./forecast { will_have_work }
+import ./lines { Label, Line, ids_differ }
+import ./moves { leaving }
 import ./piles { Lot, has_waiting_work, left_at }
+import ./staffing { crew_at }
 import ./trainees { Trainee }
+import ./garment
 
 pub fn add_routes(edit router: http.Router<Text>) {
   // The largest line takes about as long as a request is usually allowed.
@@ -19,27 +19,6 @@ pub fn add_routes(edit router: http.Router<Text>) {
     group.query("GET /lines/:id/piles", show_piles)
     group.query("GET /lines/:id/outlook", show_outlook)
   })
-}
-
-data StoredLot is Row { count: Size, marks: Text }
-
-// Returns the line's unfinished garments, starting with the oldest bundle's.
-pub fn load_lots(edit tx: Tx, line: Line) -> List<Lot> {
-  stored = tx.all<StoredLot>("""
-    select count(*), marks from {access.garments()} where line_id = {line.id} and not is_finished
-    group by bundle_id, marks order by bundle_id, min(number)
-    """)
-  stored.map(lot => Lot { count: lot.count, marks: garment.read_marks(lot.marks) })
-}
-
-// Finished garments are all alike, so one lot does for those of every bundle.
-fn load_finished(edit tx: Tx, line: Line) -> Lot {
-  count = row.required(
-    tx.one<Size>(
-      "select count(*) from {access.garments()} where line_id = {line.id} and is_finished"
-    )
-  )
-  Lot { count, marks: List.filled(line.flow.size(), Mark.done) }
 }
 
 // ## Piles
@@ -65,8 +44,8 @@ data PilesView is Json {
 
 fn show_piles(_: Worker, edit tx: Tx, id: Int) -> PilesView {
   line = lines.load(edit tx, id)
-  var lots = load_lots(edit tx, line)
-  lots.push(load_finished(edit tx, line))
+  var lots = bundles.load_lots(edit tx, line)
+  lots.push(bundles.load_finished(edit tx, line))
 
   counted = piles.count(line.flow, lots)
   var view = PilesView { cut: lots.sum(lot => lot.count), finished: counted.finished }
@@ -122,29 +101,8 @@ Outlook is Json { writes_null = true }
 
 fn show_outlook(supervisor: Supervisor, edit tx: Tx, id: Int) -> Outlook {
   line = lines.load(edit tx, id)
-  present = load_present(edit tx, supervisor, line)
-  outlook(line, load_lots(edit tx, line), present)
-}
-
-// Returns the trainees who are free or on this line, starting with the oldest account.
-pub fn load_present(edit tx: Tx, supervisor: Supervisor, line: Line) -> List<Trainee> {
-  available = trainees.all(supervisor).where("""
-    is_present and (
-      operation_id is null
-      or operation_id in (select id from {access.stages()} where line_id = {line.id}))
-    """)
-  tx.all<Trainee>("select * from {available} order by id")
-}
-
-// This is true of any stored line, since the id is a primary key, but a proof can't see that.
-pub spec fn ids_differ(line: Line) -> Bool {
-  every a in 0..line.stages.size, b in 0..line.stages.size {
-    a == b or line.stages[a].id.value != line.stages[b].id.value
-  }
-}
-
-pub spec fn crew_at(present: [Trainee], operation_id: Int) -> Int {
-  present.count(trainee => trainee.operation_id is some(id) and id == operation_id)
+  present = trainees.load_present(edit tx, supervisor, line)
+  outlook(line, bundles.load_lots(edit tx, line), present)
 }
 
 spec fn moves_from(shown: [MoveView], operation_id: Int) -> Int {
@@ -169,7 +127,12 @@ spec fn MoveView.suits(self, trainee: Trainee) -> Bool {
 
 // Each of the garment's parts is in hand, and each operation that it still needs keeps a trainee
 // when these moves have taken theirs. Nobody who's sent there is counted.
-spec fn gets_finished(line: Line, marks: [Mark], present: [Trainee], made: [MoveView]) -> Bool {
+spec fn gets_finished(
+  line: Line,
+  marks: [garment.Mark],
+  present: [Trainee],
+  made: [MoveView],
+) -> Bool {
   every position, stage in line.stages {
     marks.get(position) == :done
       or (position >= line.flow.part_count
@@ -197,7 +160,7 @@ fn outlook(line: Line, lots: [Lot], present: [Trainee]) -> Outlook {
     if ids_differ(line)
         and will_have_work(
           line.flow,
-          stations_of(line, as_candidates(line, present)),
+          staffing.stations_of(line, staffing.as_candidates(line, present)),
           lots,
           position,
         )
@@ -234,8 +197,8 @@ fn outlook(line: Line, lots: [Lot], present: [Trainee]) -> Outlook {
     }
   }
 
-  candidates = as_candidates(line, present)
-  stations = stations_of(line, candidates)
+  candidates = staffing.as_candidates(line, present)
+  stations = staffing.stations_of(line, candidates)
 
   // Counting by position and by id come to the same, both here and for the moves below.
   prove every position, stage in line.stages {
@@ -280,49 +243,4 @@ fn outlook(line: Line, lots: [Lot], present: [Trainee]) -> Outlook {
     unattended,
     moves: shown,
   }
-}
-
-pub fn stations_of(line: Line, candidates: [Candidate]) -> List<Station> {
-  List.filled_by(line.stages.size, position => Station {
-    seconds: line.stages[position].seconds else 0,
-    trainees: candidates.count(candidate => candidate.station == position),
-  })
-}
-
-// The candidate has the trainee's place, and only approvals that the trainee has.
-pub spec fn stands_for(line: Line, candidate: Candidate, trainee: Trainee) -> Bool {
-  (if candidate.station is some(at) {
-    at < line.stages.size and trainee.operation_id == line.stages[at].id.value
-  } else {
-    trainee.operation_id is none
-  })
-    and every at in candidate.approved_for {
-      at < line.stages.size and trainee.approved_for.has(line.stages[at].id.value)
-    }
-}
-
-// Turns the ids of operations into their positions, and leaves out approvals for other lines.
-pub fn as_candidates(line: Line, present: [Trainee]) -> List<Candidate> {
-  claim result.size == present.size
-  claim every index, candidate in result { stands_for(line, candidate, present[index]) }
-  claim every index, candidate in result {
-    every at, stage in line.stages {
-      if ids_differ(line) and present[index].approved_for.has(stage.id.value) {
-        candidate.approved_for.has(at)
-      }
-    }
-  }
-
-  var positions = Map<Int, Size>()
-  for position, stage in line.stages {
-    invariant every id, at in positions { at < position and line.stages[at].id.value == id }
-    invariant every at in 0..position { positions.has(line.stages[at].id.value) }
-
-    positions[stage.id.value] = position
-  }
-
-  present.map(trainee => Candidate {
-    station: trainee.operation_id.map(id => positions.get(id) else panic("they're on this line")),
-    approved_for: trainee.approved_for.filter_map(id => positions.get(id)),
-  })
 }

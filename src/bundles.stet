@@ -12,6 +12,7 @@ import ./access { Bundles, Stages, Supervisor, Worker }
 import ./garment { Mark, is_complete_set, is_wholly_done }
 import ./lines { Line }
 import ./no_body { NoBody }
+import ./piles { Lot }
 import ./ticket { Ticket }
 
 pub fn add_routes(edit router: http.Router<Text>) {
@@ -44,6 +45,27 @@ pub fn load_to_change(edit tx: Tx, worker: Worker, id: Int) -> Bundle {
   heading = tx.find_for_update<Heading>(access.bundles_to_lock(worker), id)
     else fail error.not_found("there's no bundle {id}")
   load(edit tx, heading)
+}
+
+data StoredLot is Row { count: Size, marks: Text }
+
+// Returns the line's unfinished garments, starting with the oldest bundle's.
+pub fn load_lots(edit tx: Tx, line: Line) -> List<Lot> {
+  stored = tx.all<StoredLot>("""
+    select count(*), marks from {access.garments()} where line_id = {line.id} and not is_finished
+    group by bundle_id, marks order by bundle_id, min(number)
+    """)
+  stored.map(lot => Lot { count: lot.count, marks: garment.read_marks(lot.marks) })
+}
+
+// Finished garments are all alike, so one lot does for those of every bundle.
+pub fn load_finished(edit tx: Tx, line: Line) -> Lot {
+  count = row.required(
+    tx.one<Size>(
+      "select count(*) from {access.garments()} where line_id = {line.id} and is_finished"
+    )
+  )
+  Lot { count, marks: List.filled(line.flow.size(), Mark.done) }
 }
 
 // ## Routes

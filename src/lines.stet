@@ -25,6 +25,13 @@ pub data Stage is Row { id: Id<Stages>, name: Text, seconds: Seconds?, next_posi
 pub data Line { id: Id<Lines>, name: Text, flow: Flow, stages: List<Stage> }
   where stages.size == flow.size()
 
+// This is true of any stored line, since the id is a primary key, but a proof can't see that.
+pub spec fn ids_differ(line: Line) -> Bool {
+  every a in 0..line.stages.size, b in 0..line.stages.size {
+    a == b or line.stages[a].id.value != line.stages[b].id.value
+  }
+}
+
 data Heading is Json, Row { id: Id<Lines>, name: Text }
 
 // Fails with 404 if there's no such line.

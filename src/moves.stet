@@ -1,9 +1,7 @@
 // Chooses a trainee to relieve each holdup.
 import json { Json }
 import ./forecast { Prospect, Station }
-
-// A trainee who is in the hall, and isn't working on another line.
-pub data Candidate { station: Size?, approved_for: List<Size> }
+import ./staffing { Candidate }
 
 // Why a trainee can be spared, from the least disruptive to the most.
 pub type Reason = free | idle | station_keeps_up

@@ -4,12 +4,13 @@ import server/db { Tx }
 import server/http
 import server/verbs { Verbs }
 import ./access { Supervisor }
-import ./balance { Backlog, crew, stays_or_is_approved }
-import ./board { Named, crew_at, ids_differ, stands_for }
+import ./balance { Backlog, stays_or_is_approved }
+import ./board { Named }
+import ./bundles
 import ./forecast { Finish }
-import ./lines { Label, Line }
-import ./moves { Candidate }
+import ./lines { Label, Line, ids_differ }
 import ./piles { Lot, has_waiting_work, left_at }
+import ./staffing { Candidate, crew, crew_at, stands_for }
 import ./trainees { Trainee }
 
 pub fn add_routes(edit router: http.Router<Text>) {
@@ -37,8 +38,8 @@ data Plan is Json {
 
 fn show_plan(supervisor: Supervisor, edit tx: Tx, id: Int) -> Plan {
   line = lines.load(edit tx, id)
-  present = board.load_present(edit tx, supervisor, line)
-  plan(line, board.load_lots(edit tx, line), present)
+  present = trainees.load_present(edit tx, supervisor, line)
+  plan(line, bundles.load_lots(edit tx, line), present)
 }
 
 // The move names this trainee and their place, and another operation that they're approved for.
@@ -99,15 +100,15 @@ fn plan(line: Line, lots: [Lot], present: [Trainee]) -> Plan {
     work: left[stage] * (line.stages[stage].seconds else 0),
   })
 
-  placed = board.as_candidates(line, present)
+  placed = staffing.as_candidates(line, present)
   prove every position, stage in line.stages {
     if ids_differ(line) { crew(placed, position) == crew_at(present, stage.id.value) }
   }
 
-  as_placed = forecast.play(line.flow, board.stations_of(line, placed), lots).finish
+  as_placed = forecast.play(line.flow, staffing.stations_of(line, placed), lots).finish
 
   var planned = balance.spread(backlogs, placed)
-  var as_planned = forecast.play(line.flow, board.stations_of(line, planned), lots).finish
+  var as_planned = forecast.play(line.flow, staffing.stations_of(line, planned), lots).finish
   if not is_better(as_planned, as_placed) {
     planned = copy placed
     as_planned = as_placed

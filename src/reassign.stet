@@ -5,7 +5,7 @@ import server/db { Tx }
 import server/http
 import server/verbs { Verbs }
 import ./access { Supervisor }
-import ./board
+import ./bundles
 import ./lines { Line }
 import ./piles { Lot, has_waiting_work }
 import ./trainees { Trainee }
@@ -38,7 +38,9 @@ fn make_moves(supervisor: Supervisor, edit tx: Tx, id: Int, sent: MoveList) {
 
   // The garments are only read if they matter, since every scan on the line conflicts with that.
   emptied = emptied_by(sent.moves, involved)
-  if not emptied.is_empty() { check_no_work(line, board.load_lots(edit tx, line), emptied) }
+  if not emptied.is_empty() {
+    check_no_work(line, bundles.load_lots(edit tx, line), emptied)
+  }
 
   // Lists that race lock their rows in the same order, so they can't deadlock.
   for move in sent.moves.sorted_by(move => move.trainee_id) {

@@ -7,6 +7,7 @@ import server/http
 import server/owned
 import server/verbs { Verbs }
 import ./access { Supervisor }
+import ./lines { Line }
 import ./no_body { NoBody }
 
 pub fn add_routes(edit router: http.Router<Text>) {
@@ -38,6 +39,16 @@ pub fn all(supervisor: Supervisor) -> sql.Rows<Trainee> {
     left join {access.places(supervisor)} on place.trainee_id = account.id
     where role = 'trainee'
     """
+}
+
+// Returns the trainees who are free or on this line, starting with the oldest account.
+pub fn load_present(edit tx: Tx, supervisor: Supervisor, line: Line) -> List<Trainee> {
+  available = all(supervisor).where("""
+    is_present and (
+      operation_id is null
+      or operation_id in (select id from {access.stages()} where line_id = {line.id}))
+    """)
+  tx.all<Trainee>("select * from {available} order by id")
 }
 
 fn list_trainees(supervisor: Supervisor, paging: owned.Wanted<100>) -> Page<Trainee> {
