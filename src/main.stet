@@ -11,12 +11,13 @@ import server/db { Db, Tx }
 import server/http
 import ./access { Role }
 import ./accounts
-import ./board
 import ./bundles
 import ./database
 import ./events
 import ./faults
 import ./lines
+import ./outlook
+import ./piles_view
 import ./plan
 import ./reassign
 import ./scans
@@ -78,7 +79,8 @@ fn add_routes(edit router: http.Router<Text>) {
   scans.add_routes(edit router)
   withdrawals.add_routes(edit router)
   faults.add_routes(edit router)
-  board.add_routes(edit router)
+  piles_view.add_routes(edit router)
+  outlook.add_routes(edit router)
   plan.add_routes(edit router)
   reassign.add_routes(edit router)
   trainees.add_routes(edit router)

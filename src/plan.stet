@@ -5,10 +5,10 @@ import server/http
 import server/verbs { Verbs }
 import ./access { Supervisor }
 import ./balance { Backlog, stays_or_is_approved }
-import ./board { Named }
 import ./bundles
 import ./forecast { Finish }
 import ./lines { Label, Line, ids_differ }
+import ./outlook { Named }
 import ./piles { Lot, has_waiting_work, left_at }
 import ./staffing { Candidate, crew, crew_at, stands_for }
 import ./trainees { Trainee }
