@@ -101,7 +101,7 @@ pub type Mistake =
   | never_taken(Text)
 
 // Fails unless all of the parts come together in the last operation.
-pub fn plan(parts: [Name], operations: [Operation]) -> Flow {
+pub fn connect(parts: [Name], operations: [Operation]) -> Flow {
   if operations.is_empty() { fail Mistake.no_operations }
 
   var stages = Map<Text, Size>()

@@ -3,7 +3,7 @@ import ./shirt { attach_collar, body, collar, hem, rack, set_sleeves, shirt_flow
 fn sewing(name: Name, takes: List<Name>) -> Operation { Operation { name, seconds: 30, takes } }
 
 test "a description becomes a flow" {
-  planned = plan(
+  paths = connect(
     ["sleeve", "body", "collar"],
     [
       sewing("hem", ["Sleeve "]),
@@ -12,23 +12,23 @@ test "a description becomes a flow" {
       sewing("attach collar", ["set sleeves", "run collar"]),
     ],
   )
-  expect planned == shirt_flow()
-  expect planned.inputs(set_sleeves) == [body, hem]
-  expect planned.leads_to(sleeve, attach_collar) and planned.leads_to(collar, rack)
-  expect not planned.leads_to(collar, set_sleeves) and not planned.leads_to(hem, sleeve)
+  expect paths == shirt_flow()
+  expect paths.inputs(set_sleeves) == [body, hem]
+  expect paths.leads_to(sleeve, attach_collar) and paths.leads_to(collar, rack)
+  expect not paths.leads_to(collar, set_sleeves) and not paths.leads_to(hem, sleeve)
 }
 
 test "a description has to end in one garment" {
-  expect plan(["a"], []) fails :no_operations
-  expect plan(["a", "A"], [sewing("x", ["a"])]) fails :repeated_name("A")
-  expect plan(["a"], [sewing("a", ["a"])]) fails :repeated_name("a")
-  expect plan([], [sewing("x", [])]) fails :takes_nothing("x")
-  expect plan(["a"], [sewing("x", ["a", "x"])]) fails :unknown_input("x")
-  expect plan(["a"], [sewing("x", ["y"]), sewing("y", ["a"])]) fails :unknown_input("y")
-  expect plan(["a"], [sewing("x", ["a", "a"])]) fails :taken_twice("a")
-  expect plan(["a"], [sewing("x", ["a"]), sewing("y", ["a", "x"])]) fails :taken_twice("a")
-  expect plan(["a", "b"], [sewing("x", ["a"])]) fails :never_taken("b")
-  expect plan(["a", "b"], [sewing("x", ["a"]), sewing("y", ["b"])]) fails :never_taken("x")
+  expect connect(["a"], []) fails :no_operations
+  expect connect(["a", "A"], [sewing("x", ["a"])]) fails :repeated_name("A")
+  expect connect(["a"], [sewing("a", ["a"])]) fails :repeated_name("a")
+  expect connect([], [sewing("x", [])]) fails :takes_nothing("x")
+  expect connect(["a"], [sewing("x", ["a", "x"])]) fails :unknown_input("x")
+  expect connect(["a"], [sewing("x", ["y"]), sewing("y", ["a"])]) fails :unknown_input("y")
+  expect connect(["a"], [sewing("x", ["a", "a"])]) fails :taken_twice("a")
+  expect connect(["a"], [sewing("x", ["a"]), sewing("y", ["a", "x"])]) fails :taken_twice("a")
+  expect connect(["a", "b"], [sewing("x", ["a"])]) fails :never_taken("b")
+  expect connect(["a", "b"], [sewing("x", ["a"]), sewing("y", ["b"])]) fails :never_taken("x")
 }
 
 test "a flow can't go backward, past the rack or into a part" {

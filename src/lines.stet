@@ -40,7 +40,7 @@ pub fn load(edit tx: Tx, id: Int) -> Line {
   stages = tx.all<Stage>("select * from {access.stages()} where line_id = {id} order by position")
   part_count = stages.count(stage => stage.seconds is none)
   paths = Flow.of(part_count, stages.map(stage => stage.next_position))
-    else panic("a stored line was planned")
+    else panic("a line's stages are connected before they're stored")
   Line { id: heading.id, name: heading.name, flow: paths, stages }
 }
 
@@ -73,7 +73,7 @@ data NewLine is Json { name: Name, parts: Parts, operations: Operations }
 data NewStage is Row { line_id: Int, position: Int, name: Text, seconds: Int?, next_position: Int }
 
 fn add_line(supervisor: Supervisor, edit tx: Tx, new: NewLine) -> Created<LineView> {
-  planned = flow.plan(new.parts, new.operations) catch mistake { fail explain(mistake) }
+  paths = flow.connect(new.parts, new.operations) catch mistake { fail explain(mistake) }
   line_id = tx.execute_one<Int>("""
     insert into {access.lines_to_add(supervisor)} (name) values ({new.name})
     on conflict (name) do nothing returning id
@@ -81,7 +81,7 @@ fn add_line(supervisor: Supervisor, edit tx: Tx, new: NewLine) -> Created<LineVi
     else fail error.conflict("another line has that name", code: "name_taken")
 
   var stages = List<NewStage>()
-  for position, next_position in planned.next {
+  for position, next_position in paths.next {
     operation = new.operations.get(position - new.parts.size)
     name = operation?.name else new.parts[position]
     stages.push(NewStage { line_id, position, name, seconds: operation?.seconds, next_position })

@@ -8,8 +8,8 @@ import ./bundles
 import ./forecast { will_have_work }
 import ./garment { Mark }
 import ./lines { Label, Line, ids_differ }
-import ./moves { leaving }
 import ./piles { Lot, has_waiting_work, left_at }
+import ./relief { leaving }
 import ./staffing { crew_at }
 import ./trainees { Trainee }
 
@@ -25,7 +25,7 @@ data StationView { operation: Label, trainees: Int, runs_out_in_seconds: Int, he
 StationView is Json { writes_null = true }
 
 pub data Named is Json { id: Int, name: Text }
-data MoveView { trainee: Named, from: Label?, to: Label, reason: moves.Reason }
+data MoveView { trainee: Named, from: Label?, to: Label, reason: relief.Reason }
 MoveView is Json { writes_null = true }
 
 data Outlook {
@@ -155,7 +155,7 @@ fn outlook(line: Line, lots: [Lot], present: [Trainee]) -> Outlook {
     }
   }
 
-  suggested = moves.suggest(stations, prospects, piles.pieces_left(line.flow, lots), candidates)
+  suggested = relief.suggest(stations, prospects, piles.pieces_left(line.flow, lots), candidates)
   shown = suggested.map(move => MoveView {
     trainee: Named { id: present[move.candidate].id, name: present[move.candidate].name },
     from: candidates[move.candidate].station.map(stage => line.label(stage)),

@@ -13,7 +13,7 @@ fn moves_for(
   candidates: [Candidate],
   prospects: [Prospect] = three,
   pieces: Size = 100,
-) -> List<Move> {
+) -> List<Relief> {
   stations = List.filled_by(prospects.size, stage => Station {
     seconds: if stage == 2 { 30 } else { 60 },
     trainees: candidates.count(candidate => candidate.station == stage),
@@ -22,7 +22,7 @@ fn moves_for(
   suggest(stations, prospects, List.filled(prospects.size, pieces), candidates)
 }
 
-fn move(candidate: Size, to: Size, reason: Reason) -> Move { Move { candidate, to, reason } }
+fn move(candidate: Size, to: Size, reason: Reason) -> Relief { Relief { candidate, to, reason } }
 
 test "a free trainee goes before an idle one, and an idle one before a busy one" {
   candidates = [at(0), at(2), at(2), at(1), at(none)]

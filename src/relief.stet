@@ -1,4 +1,4 @@
-// Chooses a trainee to relieve each holdup.
+// Chooses the outlook's moves, which send a trainee to relieve each holdup.
 import json { Json }
 import ./forecast { Prospect, Station }
 import ./staffing { Candidate }
@@ -7,7 +7,8 @@ import ./staffing { Candidate }
 pub type Reason = free | idle | station_keeps_up
 pub Reason is Json
 
-pub data Move { candidate: Size, to: Size, reason: Reason }
+// A move of one of the candidates, by their index, to a holdup.
+pub data Relief { candidate: Size, to: Size, reason: Reason }
 
 spec fn is_holdup(prospects: [Prospect], stage: Int) -> Bool {
   (any prospect in prospects { prospect.held_up_by is some(holdup) and holdup == stage })
@@ -51,7 +52,7 @@ pub fn suggest(
   prospects: [Prospect],
   pieces_left: [Size],
   candidates: [Candidate],
-) -> List<Move> {
+) -> List<Relief> {
   require stations.size == prospects.size == pieces_left.size
 
   // A trainee is suggested only for an operation that they're approved for, where work is waiting.
@@ -84,7 +85,7 @@ pub fn suggest(
     }
   }
 
-  var moves = List<Move>(), staying = stations.map(station => Int(station.trainees))
+  var moves = List<Relief>(), staying = stations.map(station => Int(station.trainees))
   ranked = holdups(prospects)
   for rank, holdup in ranked {
     invariant every move in moves { ranked[..rank].has(move.to) }
@@ -119,7 +120,7 @@ pub fn suggest(
   moves
 }
 
-spec fn is_sensible(move: Move, prospects: [Prospect], candidates: [Candidate]) -> Bool {
+spec fn is_sensible(move: Relief, prospects: [Prospect], candidates: [Candidate]) -> Bool {
   move.candidate < candidates.size
     and move.to < prospects.size
     and candidates[move.candidate].approved_for.has(move.to)
@@ -131,7 +132,7 @@ spec fn is_sensible(move: Move, prospects: [Prospect], candidates: [Candidate]) 
 // elsewhere or can't be spared.
 spec fn is_settled(
   holdup: Int,
-  moves: [Move],
+  moves: [Relief],
   stations: [Station],
   prospects: [Prospect],
   candidates: [Candidate],
@@ -165,7 +166,7 @@ spec fn is_faster(station: Station, trainees: Int, holdup: Station) -> Bool {
   trainees * holdup.seconds > holdup.trainees * station.seconds
 }
 
-pub spec fn leaving(moves: [Move], candidates: [Candidate], stage: Int) -> Int {
+pub spec fn leaving(moves: [Relief], candidates: [Candidate], stage: Int) -> Int {
   moves.count(
     move => candidates.get(move.candidate) is some(who) and who.station is some(at) and at == stage
   )
@@ -192,7 +193,7 @@ fn reason_to_leave(
 
 // `reasons` says which stations can spare someone. Of the trainees who are as easy to spare, this
 // takes the one with the fewest approvals, so that the others are left for other holdups.
-fn choose(candidates: [Candidate], made: [Move], holdup: Size, reasons: [Reason?]) -> Move? {
+fn choose(candidates: [Candidate], made: [Relief], holdup: Size, reasons: [Reason?]) -> Relief? {
   claim if result is some(move) {
     move.to == holdup and is_open(move, candidates, made, reasons)
   }
@@ -206,7 +207,7 @@ fn choose(candidates: [Candidate], made: [Move], holdup: Size, reasons: [Reason?
     }
   }
 
-  var options = List<Move>()
+  var options = List<Relief>()
   for index, candidate in candidates {
     invariant every move in options {
       move.to == holdup and is_open(move, candidates, made, reasons)
@@ -215,13 +216,13 @@ fn choose(candidates: [Candidate], made: [Move], holdup: Size, reasons: [Reason?
     if not candidate.approved_for.has(holdup) or candidate.station == holdup { continue }
     if made.any(move => move.candidate == index) { continue }
     reason = if candidate.station is some(stage) { reasons[stage] else continue } else { :free }
-    options.push(Move { candidate: index, to: holdup, reason })
+    options.push(Relief { candidate: index, to: holdup, reason })
   }
 
   options.min_by(move => (Int(move.reason), candidates[move.candidate].approved_for.size))
 }
 
-spec fn is_open(move: Move, candidates: [Candidate], made: [Move], reasons: [Reason?]) -> Bool {
+spec fn is_open(move: Relief, candidates: [Candidate], made: [Relief], reasons: [Reason?]) -> Bool {
   candidate = candidates.get(move.candidate) else return false
   candidate.approved_for.has(move.to)
     and candidate.station != move.to
