@@ -16,10 +16,10 @@ import ./database
 import ./events
 import ./faults
 import ./lines
+import ./moves
 import ./outlook
 import ./piles_view
 import ./plan
-import ./reassign
 import ./scans
 import ./trainees
 import ./withdrawals
@@ -82,7 +82,7 @@ fn add_routes(edit router: http.Router<Text>) {
   piles_view.add_routes(edit router)
   outlook.add_routes(edit router)
   plan.add_routes(edit router)
-  reassign.add_routes(edit router)
+  moves.add_routes(edit router)
   trainees.add_routes(edit router)
   router.health("/healthz", () => true)
 }
