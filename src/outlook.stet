@@ -11,6 +11,7 @@ import ./lines { Label, Line, ids_differ }
 import ./piles { Lot, has_waiting_work, left_at }
 import ./relief { leaving }
 import ./staffing { crew_at }
+import ./suggestion { Suggestion, are_approved, moves_from, moves_to }
 import ./trainees { Trainee }
 
 pub fn add_routes(edit router: http.Router<Text>) {
@@ -24,15 +25,11 @@ pub fn add_routes(edit router: http.Router<Text>) {
 data StationView { operation: Label, trainees: Int, runs_out_in_seconds: Int, held_up_by: Label? }
 StationView is Json { writes_null = true }
 
-pub data Named is Json { id: Int, name: Text }
-data MoveView { trainee: Named, from: Label?, to: Label, reason: relief.Reason }
-MoveView is Json { writes_null = true }
-
 data Outlook {
   next_to_run_out: Label?,      // of the stations that still have work
   stations: List<StationView>,  // those that have trainees, starting with the soonest to run out
   unattended: List<Label>,      // operations that have work and no trainees
-  moves: List<MoveView>,
+  moves: List<Suggestion>,
 }
 
 Outlook is Json { writes_null = true }
@@ -43,29 +40,9 @@ fn show_outlook(supervisor: Supervisor, edit tx: Tx, id: Int) -> Outlook {
   outlook(line, bundles.load_lots(edit tx, line), present)
 }
 
-spec fn moves_from(shown: [MoveView], operation_id: Int) -> Int {
-  shown.count(move => move.from is some(from) and from.id.value == operation_id)
-}
-
-spec fn moves_to(shown: [MoveView], operation_id: Int) -> Int {
-  shown.count(move => move.to.id.value == operation_id)
-}
-
-// The move names this trainee and their place, and an operation that they're approved for.
-spec fn MoveView.suits(self, trainee: Trainee) -> Bool {
-  @trainee.id == trainee.id
-    and @trainee.name == trainee.name
-    and (if @from is some(from) {
-      trainee.operation_id == from.id.value
-    } else {
-      trainee.operation_id is none
-    })
-    and trainee.approved_for.has(@to.id.value)
-}
-
 // Each of the garment's parts is in hand, and each operation that it still needs keeps a trainee
 // when these moves have taken theirs. Nobody who's sent there is counted.
-spec fn gets_finished(line: Line, marks: [Mark], present: [Trainee], made: [MoveView]) -> Bool {
+spec fn gets_finished(line: Line, marks: [Mark], present: [Trainee], made: [Suggestion]) -> Bool {
   every position, stage in line.stages {
     marks.get(position) == :done
       or (position >= line.flow.part_count
@@ -75,9 +52,7 @@ spec fn gets_finished(line: Line, marks: [Mark], present: [Trainee], made: [Move
 
 fn outlook(line: Line, lots: [Lot], present: [Trainee]) -> Outlook {
   // A trainee is suggested only for an operation that they've been approved to do.
-  claim every move in result.moves {
-    any trainee in present { move.suits(trainee) }
-  }
+  claim are_approved(result.moves, present)
 
   // Even if every move is made, a station that has work waiting keeps someone to sew it.
   claim every position, stage in line.stages {
@@ -156,11 +131,9 @@ fn outlook(line: Line, lots: [Lot], present: [Trainee]) -> Outlook {
   }
 
   suggested = relief.suggest(stations, prospects, piles.pieces_left(line.flow, lots), candidates)
-  shown = suggested.map(move => MoveView {
-    trainee: Named { id: present[move.candidate].id, name: present[move.candidate].name },
-    from: candidates[move.candidate].station.map(stage => line.label(stage)),
-    to: line.label(move.to),
-    reason: move.reason,
+  shown = suggested.map(move => {
+    from = candidates[move.candidate].station
+    Suggestion(line, present[move.candidate], from, move.to, some(move.reason))
   })
 
   prove every position, stage in line.stages {

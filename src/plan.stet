@@ -7,10 +7,10 @@ import ./access { Supervisor }
 import ./balance { Backlog, stays_or_is_approved }
 import ./bundles
 import ./forecast { Finish }
-import ./lines { Label, Line, ids_differ }
-import ./outlook { Named }
+import ./lines { Line, ids_differ }
 import ./piles { Lot, has_waiting_work, left_at }
 import ./staffing { Candidate, crew, crew_at, stands_for }
+import ./suggestion { Suggestion, are_approved, moves_from, moves_to }
 import ./trainees { Trainee }
 
 pub fn add_routes(edit router: http.Router<Text>) {
@@ -26,12 +26,9 @@ data PlannedOperation is Json {
   planned_trainees: Int,
 }
 
-data PlannedMove { trainee: Named, from: Label?, to: Label }
-PlannedMove is Json { writes_null = true }
-
 data Plan is Json {
   operations: List<PlannedOperation>,
-  moves: List<PlannedMove>,
+  moves: List<Suggestion>,
   as_placed: Finish,
   as_planned: Finish,
 }
@@ -42,44 +39,28 @@ fn show_plan(supervisor: Supervisor, edit tx: Tx, id: Int) -> Plan {
   plan(line, bundles.load_lots(edit tx, line), present)
 }
 
-// The move names this trainee and their place, and another operation that they're approved for.
-spec fn PlannedMove.suits(self, trainee: Trainee) -> Bool {
-  @trainee.id == trainee.id
-    and @trainee.name == trainee.name
-    and (if @from is some(from) {
-      trainee.operation_id == from.id.value
-    } else {
-      trainee.operation_id is none
-    })
-    and trainee.approved_for.has(@to.id.value)
-}
-
-// The trainees that the moves bring to an operation, less those that they take from it.
-spec fn gained(shown: [PlannedMove], operation_id: Int) -> Int {
-  shown.count(move => move.to.id.value == operation_id)
-    - shown.count(move => move.from is some(from) and from.id.value == operation_id)
+// The trainees at an operation once all of the moves are made.
+spec fn crew_after(moves: [Suggestion], present: [Trainee], operation_id: Int) -> Int {
+  crew_at(present, operation_id) + moves_to(moves, operation_id) - moves_from(moves, operation_id)
 }
 
 fn plan(line: Line, lots: [Lot], present: [Trainee]) -> Plan {
   // A trainee is sent only where they're approved.
-  claim every move in result.moves {
-    any trainee in present { move.suits(trainee) }
-  }
+  claim are_approved(result.moves, present)
 
   // Once every move is made, a station that has work waiting still has someone to sew it.
   claim every position, stage in line.stages {
     if ids_differ(line)
         and has_waiting_work(line.flow, lots, position)
         and crew_at(present, stage.id.value) > 0 {
-      crew_at(present, stage.id.value) + gained(result.moves, stage.id.value) > 0
+      crew_after(result.moves, present, stage.id.value) > 0
     }
   }
 
   // Wherever someone is sent, there's a piece for each trainee once every move is made.
   claim every position, stage in line.stages {
     if ids_differ(line) and any move in result.moves { move.to.id == stage.id } {
-      crew_at(present, stage.id.value) + gained(result.moves, stage.id.value)
-        <= left_at(line.flow, lots, position)
+      crew_after(result.moves, present, stage.id.value) <= left_at(line.flow, lots, position)
     }
   }
 
@@ -134,15 +115,13 @@ fn moves_between(
   present: [Trainee],
   placed: [Candidate],
   planned: [Candidate],
-) -> List<PlannedMove> {
+) -> List<Suggestion> {
   proved require placed.size == present.size, planned.size == present.size
   proved require every index, candidate in placed {
     stands_for(line, candidate, present[index]) and stays_or_is_approved(candidate, planned[index])
   }
 
-  claim every move in result {
-    any trainee in present { move.suits(trainee) }
-  }
+  claim are_approved(result, present)
 
   claim every move in result {
     any index, candidate in planned {
@@ -155,26 +134,23 @@ fn moves_between(
   claim if planned == placed { result.is_empty() }
   claim every position, stage in line.stages {
     if ids_differ(line) {
-      gained(result, stage.id.value) == crew(planned, position) - crew(placed, position)
+      moves_to(result, stage.id.value) - moves_from(result, stage.id.value)
+        == crew(planned, position) - crew(placed, position)
     }
   }
 
-  var shown = List<PlannedMove>()
+  var shown = List<Suggestion>()
   for index, trainee in present {
     invariant every position, stage in line.stages {
       if ids_differ(line) {
-        gained(shown, stage.id.value)
+        moves_to(shown, stage.id.value) - moves_from(shown, stage.id.value)
           == crew(planned[..index], position) - crew(placed[..index], position)
       }
     }
 
     (from, to) = (placed[index].station, planned[index].station)
     if from == to { continue }
-    shown.push(PlannedMove {
-      trainee: Named { id: trainee.id, name: trainee.name },
-      from: from.map(stage => line.label(stage)),
-      to: line.label(to else panic("nobody is taken off the line")),
-    })
+    shown.push(Suggestion(line, trainee, from, to else panic("nobody is taken off the line")))
   }
 
   shown
