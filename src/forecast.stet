@@ -18,6 +18,9 @@ pub data Prospect {
   held_up_by: Size? = none,  // the stage that it's then waiting for, or none if it has sewn all
 }
 
+// It has work now, and nobody to do it.
+pub fn Prospect.is_unattended(self) -> Bool { @has_work and @runs_out_in is none }
+
 // How many unfinished garments get finished, and the time until the last of them is.
 pub data Finish is Json { garments: Int = 0, seconds: Int = 0 }
 

@@ -9,7 +9,7 @@ import ./forecast { will_have_work }
 import ./garment { Mark }
 import ./lines { Label, Line, ids_differ }
 import ./piles { Lot, has_waiting_work, left_at }
-import ./relief { leaving }
+import ./relief { Standing, leaving }
 import ./staffing { crew_at }
 import ./suggestion { Suggestion, are_approved, moves_from, moves_to }
 import ./trainees { Trainee }
@@ -130,7 +130,14 @@ fn outlook(line: Line, lots: [Lot], present: [Trainee]) -> Outlook {
     }
   }
 
-  suggested = relief.suggest(stations, prospects, piles.pieces_left(line.flow, lots), candidates)
+  left = piles.pieces_left(line.flow, lots)
+  standings = List.filled_by(stations.size, stage => Standing {
+    station: stations[stage],
+    prospect: prospects[stage],
+    pieces_left: left[stage],
+  })
+
+  suggested = relief.suggest(standings, candidates)
   shown = suggested.map(move => {
     from = candidates[move.candidate].station
     Suggestion(line, present[move.candidate], from, move.to, some(move.reason))

@@ -10,106 +10,106 @@ pub Reason is Json
 // A move of one of the candidates, by their index, to a holdup.
 pub data Relief { candidate: Size, to: Size, reason: Reason }
 
-spec fn is_holdup(prospects: [Prospect], stage: Int) -> Bool {
-  (any prospect in prospects { prospect.held_up_by is some(holdup) and holdup == stage })
-    or (prospects.get(stage) is some(own) and own.has_work and own.runs_out_in is none)
+// How things stand at one stage.
+pub data Standing { station: Station, prospect: Prospect, pieces_left: Size }
+
+// It has work waiting, and a piece for one more trainee.
+spec fn Standing.could_use_help(self) -> Bool {
+  @prospect.has_work and @station.trainees < @pieces_left
+}
+
+spec fn is_holdup(standings: [Standing], stage: Int) -> Bool {
+  (any other in standings {
+    other.prospect.held_up_by is some(holdup) and holdup == stage
+  })
+    or (standings.get(stage) is some(own)
+      and own.prospect.has_work
+      and own.prospect.runs_out_in is none)
 }
 
 // Returns the stages that hold a station up, starting with the one that runs out soonest. Any other
 // that has work and no trainees follows, since nothing gets past it.
-pub fn holdups(prospects: [Prospect]) -> List<Size> {
-  claim every stage in result { is_holdup(prospects, stage) }
-  claim every stage in 0..prospects.size {
-    if is_holdup(prospects, stage) { result.has(stage) }
+fn holdups(standings: [Standing]) -> List<Size> {
+  claim every stage in result { is_holdup(standings, stage) }
+  claim every stage in 0..standings.size {
+    if is_holdup(standings, stage) { result.has(stage) }
   }
 
   claim every rank, stage in result { not result[..rank].has(stage) }
 
   var stages = List<Size>()
-  by_urgency = prospects.sorted_by(prospect => prospect.runs_out_in else 0)
-  for at, prospect in by_urgency {
+  by_urgency = standings.sorted_by(standing => standing.prospect.runs_out_in else 0)
+  for at, standing in by_urgency {
     invariant every earlier in by_urgency[..at] {
-      if earlier.held_up_by is some(stage) { stages.has(stage) }
+      if earlier.prospect.held_up_by is some(stage) { stages.has(stage) }
     }
 
-    if prospect.held_up_by is some(stage) { _ = stages.push_unique(stage) }
+    if standing.prospect.held_up_by is some(stage) { _ = stages.push_unique(stage) }
   }
 
-  for stage, prospect in prospects {
-    invariant every other in prospects {
-      if other.held_up_by is some(holdup) { stages.has(holdup) }
+  for stage, standing in standings {
+    invariant every other in standings {
+      if other.prospect.held_up_by is some(holdup) { stages.has(holdup) }
     }
 
-    if prospect.has_work and prospect.runs_out_in is none { _ = stages.push_unique(stage) }
+    if standing.prospect.is_unattended() { _ = stages.push_unique(stage) }
   }
 
   stages
 }
 
 // The moves are safe together, and so is any one of them alone.
-pub fn suggest(
-  stations: [Station],
-  prospects: [Prospect],
-  pieces_left: [Size],
-  candidates: [Candidate],
-) -> List<Relief> {
-  require stations.size == prospects.size == pieces_left.size
-
-  // A trainee is suggested only for an operation that they're approved for, where work is waiting.
-  claim every move in result { is_sensible(move, prospects, candidates) }
-
-  // Nobody is sent where there's no piece for them.
-  claim every move in result { stations[move.to].trainees < pieces_left[move.to] }
+pub fn suggest(standings: [Standing], candidates: [Candidate]) -> List<Relief> {
+  // A trainee is suggested only for an operation that they're approved for, where work is waiting
+  // and there's a piece for them.
+  claim every move in result { is_sensible(move, standings, candidates) }
 
   // Nobody is sent to two places.
   claim every index in 0..candidates.size { result.count(move => move.candidate == index) <= 1 }
 
   // A station that has work, or will get some, keeps at least one of its trainees.
-  claim every stage, station in stations {
-    if prospects[stage].gets_work and station.trainees > 0 {
-      leaving(result, candidates, stage) < station.trainees
+  claim every stage, standing in standings {
+    if standing.prospect.gets_work and standing.station.trainees > 0 {
+      leaving(result, candidates, stage) < standing.station.trainees
     }
   }
 
   // Each move goes to a holdup, and no holdup gets two.
-  claim every move in result { is_holdup(prospects, move.to) }
-  claim every stage in 0..stations.size { result.count(move => move.to == stage) <= 1 }
+  claim every move in result { is_holdup(standings, move.to) }
+  claim every stage in 0..standings.size { result.count(move => move.to == stage) <= 1 }
 
-  // A holdup that has work, and a piece for one more, goes without a move only if there's nobody
-  // left to send.
-  claim every stage, prospect in prospects {
-    if prospect.has_work
-        and stations[stage].trainees < pieces_left[stage]
-        and is_holdup(prospects, stage) {
-      is_settled(stage, result, stations, prospects, candidates)
+  // A holdup that could use help goes without a move only if there's nobody left to send.
+  claim every stage, standing in standings {
+    if standing.could_use_help() and is_holdup(standings, stage) {
+      is_settled(stage, result, standings, candidates)
     }
   }
 
-  var moves = List<Relief>(), staying = stations.map(station => Int(station.trainees))
-  ranked = holdups(prospects)
+  var moves = List<Relief>(), staying = standings.map(standing => Int(standing.station.trainees))
+  ranked = holdups(standings)
   for rank, holdup in ranked {
     invariant every move in moves { ranked[..rank].has(move.to) }
-    invariant every stage in 0..stations.size {
+    invariant every stage in 0..standings.size {
       moves.count(move => move.to == stage) <= Int(ranked[..rank].has(stage))
     }
 
     invariant every stage in ranked[..rank] {
-      if stage < prospects.size
-          and prospects[stage].has_work
-          and stations[stage].trainees < pieces_left[stage] {
-        is_settled(stage, moves, stations, prospects, candidates)
+      if stage < standings.size and standings[stage].could_use_help() {
+        is_settled(stage, moves, standings, candidates)
       }
     }
 
-    invariant every stage, station in stations {
-      staying[stage] == station.trainees - leaving(moves, candidates, stage)
-        and (if prospects[stage].gets_work and station.trainees > 0 { staying[stage] > 0 })
+    invariant every stage, standing in standings {
+      staying[stage] == standing.station.trainees - leaving(moves, candidates, stage)
+        and (if standing.prospect.gets_work and standing.station.trainees > 0 {
+          staying[stage] > 0
+        })
     }
 
-    if not prospects[holdup].has_work { continue }
-    if stations[holdup].trainees >= pieces_left[holdup] { continue }
-    reasons = List.filled_by(stations.size, stage => {
-      reason_to_leave(stations[stage], staying[stage], prospects[stage], stations[holdup])
+    held = standings[holdup]
+    if not held.prospect.has_work or held.station.trainees >= held.pieces_left { continue }
+    reasons = List.filled_by(standings.size, stage => {
+      reason_to_leave(standings[stage], staying[stage], held.station)
     })
 
     chosen = choose(candidates, moves, holdup, reasons) else continue
@@ -120,12 +120,12 @@ pub fn suggest(
   moves
 }
 
-spec fn is_sensible(move: Relief, prospects: [Prospect], candidates: [Candidate]) -> Bool {
+spec fn is_sensible(move: Relief, standings: [Standing], candidates: [Candidate]) -> Bool {
   move.candidate < candidates.size
-    and move.to < prospects.size
+    and move.to < standings.size
     and candidates[move.candidate].approved_for.has(move.to)
     and candidates[move.candidate].station != move.to
-    and prospects[move.to].has_work
+    and standings[move.to].could_use_help()
 }
 
 // The holdup has a move, or else each trainee who's approved for it is there already, is being sent
@@ -133,32 +133,30 @@ spec fn is_sensible(move: Relief, prospects: [Prospect], candidates: [Candidate]
 spec fn is_settled(
   holdup: Int,
   moves: [Relief],
-  stations: [Station],
-  prospects: [Prospect],
+  standings: [Standing],
   candidates: [Candidate],
 ) -> Bool {
-  require 0 <= holdup < stations.size == prospects.size
+  require 0 <= holdup < standings.size
 
   (any move in moves { move.to == holdup }) or every index, candidate in candidates {
     if (any approved in candidate.approved_for { approved == holdup })
         and every move in moves { move.candidate != index } {
       candidate.station is some(at)
         and (at == holdup
-          or (at < stations.size
+          or (at < standings.size
             and is_needed(
-              stations[at],
-              stations[at].trainees - leaving(moves, candidates, at),
-              prospects[at],
-              stations[holdup],
+              standings[at],
+              standings[at].station.trainees - leaving(moves, candidates, at),
+              standings[holdup].station,
             )))
     }
   }
 }
 
 // A station that has `trainees` left can't give one to the holdup.
-spec fn is_needed(station: Station, trainees: Int, prospect: Prospect, holdup: Station) -> Bool {
-  (prospect.gets_work and trainees <= 1)
-    or (prospect.has_work and not is_faster(station, trainees - 1, holdup))
+spec fn is_needed(own: Standing, trainees: Int, holdup: Station) -> Bool {
+  (own.prospect.gets_work and trainees <= 1)
+    or (own.prospect.has_work and not is_faster(own.station, trainees - 1, holdup))
 }
 
 // With this many trainees, the station sews more pieces a second than the holdup does.
@@ -173,21 +171,16 @@ pub spec fn leaving(moves: [Relief], candidates: [Candidate], stage: Int) -> Int
 }
 
 // Returns why a station that has `trainees` left can give one to the holdup, if it can.
-fn reason_to_leave(
-  station: Station,
-  trainees: Int,
-  prospect: Prospect,
-  holdup: Station,
-) -> Reason? {
-  claim if prospect.gets_work and result is not none { trainees > 1 }
-  claim (result is none) == is_needed(station, trainees, prospect, holdup)
+fn reason_to_leave(own: Standing, trainees: Int, holdup: Station) -> Reason? {
+  claim if own.prospect.gets_work and result is not none { trainees > 1 }
+  claim (result is none) == is_needed(own, trainees, holdup)
 
-  if prospect.gets_work and trainees <= 1 { return none }
-  if not prospect.has_work { return :idle }
+  if own.prospect.gets_work and trainees <= 1 { return none }
+  if not own.prospect.has_work { return :idle }
 
   // If it were left no faster than the holdup is now, it would just become the next holdup, and the
   // trainee would be sent back.
-  keeps_up = (trainees - 1) * holdup.seconds > holdup.trainees * station.seconds
+  keeps_up = (trainees - 1) * holdup.seconds > holdup.trainees * own.station.seconds
   if keeps_up { :station_keeps_up } else { none }
 }
 

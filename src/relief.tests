@@ -9,17 +9,27 @@ fn at(station: Size?, approved_for: List<Size> = [0]) -> Candidate {
   Candidate { station, approved_for }
 }
 
+fn standings_of(
+  candidates: [Candidate],
+  prospects: [Prospect],
+  pieces: Size = 100,
+) -> List<Standing> {
+  List.filled_by(prospects.size, stage => Standing {
+    station: Station {
+      seconds: if stage == 2 { 30 } else { 60 },
+      trainees: candidates.count(candidate => candidate.station == stage),
+    },
+    prospect: prospects[stage],
+    pieces_left: pieces,
+  })
+}
+
 fn moves_for(
   candidates: [Candidate],
   prospects: [Prospect] = three,
   pieces: Size = 100,
 ) -> List<Relief> {
-  stations = List.filled_by(prospects.size, stage => Station {
-    seconds: if stage == 2 { 30 } else { 60 },
-    trainees: candidates.count(candidate => candidate.station == stage),
-  })
-
-  suggest(stations, prospects, List.filled(prospects.size, pieces), candidates)
+  suggest(standings_of(candidates, prospects, pieces), candidates)
 }
 
 fn move(candidate: Size, to: Size, reason: Reason) -> Relief { Relief { candidate, to, reason } }
@@ -62,7 +72,7 @@ test "the most urgent holdup is served first, by the trainee who can do least el
     Prospect { has_work: true, gets_work: true, runs_out_in: 10, held_up_by: 1 },
     Prospect { has_work: true, gets_work: true },
   ]
-  expect holdups(prospects) == [1, 0, 4]
+  expect holdups(standings_of([], prospects)) == [1, 0, 4]
   expect moves_for([at(none, [0, 1])], prospects) == [move(0, 1, :free)]
   expect moves_for([at(none, [0, 1]), at(none, [1])], prospects)
     == [move(1, 1, :free), move(0, 0, :free)]
