@@ -2,33 +2,37 @@
 import ./staffing { Candidate, crew }
 
 // The pieces that a stage has left, and the seconds that one trainee would take for all of them.
-pub data Backlog { pieces: Size, work: Size }
+pub data Backlog { pieces: Size, seconds: Size }
 
-// The seconds of work that an operation has left, for each of its trainees. It's 0 with no work,
-// and otherwise infinite with no trainees.
-data Load { work: Size, trainees: Size, pieces: Size }
+// A stage's backlog, and the trainees who share it. Its *load* is the seconds for each trainee.
+// That's 0 with nothing left, and otherwise infinite with no trainees.
+data Workload { left: Backlog, trainees: Size }
 
-fn Load.is_below(self, other: Load) -> Bool {
-  other.work > 0 and (@work == 0 or @work * other.trainees < other.work * @trainees)
+fn Workload.has_lower_load(self, other: Workload) -> Bool {
+  other.left.seconds > 0
+    and (@left.seconds == 0 or @left.seconds * other.trainees < other.left.seconds * @trainees)
 }
 
-fn Load.without_one(self) -> Load { Load { ..self, trainees: @trainees - 1 } }
+fn Workload.has_piece_for_one_more(self) -> Bool { @trainees < @left.pieces }
+
+fn Workload.without_one(self) -> Workload { Workload { ..self, trainees: @trainees - 1 } }
 
 // The operation has work left and a piece for one more, and the trainee is free, or their station
 // would have a lower load without them.
-spec fn can_be_spared(loads: [Load], from: Size?, to: Int) -> Bool {
-  wanted = loads.get(to) else return false
-  if wanted.work == 0 or wanted.trainees >= wanted.pieces { return false }
+spec fn can_be_spared(workloads: [Workload], from: Size?, to: Int) -> Bool {
+  wanted = workloads.get(to) else return false
+  if wanted.left.seconds == 0 or wanted.trainees >= wanted.left.pieces { return false }
   at = from else return true
-  own = loads.get(at) else return false
-  if own.work == 0 { return true }
+  own = workloads.get(at) else return false
+  if own.left.seconds == 0 { return true }
   if own.trainees <= 1 { return false }
-  wanted.trainees == 0 or own.work * wanted.trainees < wanted.work * (own.trainees - 1)
+  wanted.trainees == 0
+    or own.left.seconds * wanted.trainees < wanted.left.seconds * (own.trainees - 1)
 }
 
-spec fn nobody_can_be_sent(loads: [Load], candidates: [Candidate]) -> Bool {
+spec fn nobody_can_be_sent(workloads: [Workload], candidates: [Candidate]) -> Bool {
   every candidate in candidates {
-    every to in candidate.approved_for { not can_be_spared(loads, candidate.station, to) }
+    every to in candidate.approved_for { not can_be_spared(workloads, candidate.station, to) }
   }
 }
 
@@ -49,7 +53,7 @@ pub fn spread(backlogs: [Backlog], take candidates: List<Candidate>) -> List<Can
 
   // An operation that has work left, and had trainees, ends up with at least one.
   claim every stage, backlog in backlogs {
-    if backlog.work > 0 and crew(old candidates, stage) > 0 { crew(result, stage) > 0 }
+    if backlog.seconds > 0 and crew(old candidates, stage) > 0 { crew(result, stage) > 0 }
   }
 
   // Wherever someone is sent, there's a piece for each trainee.
@@ -60,20 +64,20 @@ pub fn spread(backlogs: [Backlog], take candidates: List<Candidate>) -> List<Can
   }
 
   // It stops just when nobody can be sent.
-  claim nobody_can_be_sent(loads_of(backlogs, result), result)
-  claim if nobody_can_be_sent(loads_of(backlogs, old candidates), old candidates) {
+  claim nobody_can_be_sent(workloads_of(backlogs, result), result)
+  claim if nobody_can_be_sent(workloads_of(backlogs, old candidates), old candidates) {
     result == old candidates
   }
 
   // This ends, since each step lowers a load, and raises another only to less than that one was.
   loop {
-    invariant if nobody_can_be_sent(loads_of(backlogs, old candidates), old candidates) {
+    invariant if nobody_can_be_sent(workloads_of(backlogs, old candidates), old candidates) {
       candidates == old candidates
     }
 
-    loads = loads_of(backlogs, candidates)
-    to = next_operation(loads, candidates) else return candidates
-    chosen = choose(loads, candidates, to) else panic("someone can be sent there")
+    workloads = workloads_of(backlogs, candidates)
+    to = next_operation(workloads, candidates) else return candidates
+    chosen = choose(workloads, candidates, to) else panic("someone can be sent there")
     candidates[chosen].station = to
   }
 }
@@ -86,55 +90,55 @@ pub fn spreading_again_moves_nobody(backlogs: [Backlog], take candidates: List<C
   spread(backlogs, once) == once
 }
 
-fn loads_of(backlogs: [Backlog], candidates: [Candidate]) -> List<Load> {
+fn workloads_of(backlogs: [Backlog], candidates: [Candidate]) -> List<Workload> {
   claim result.size == backlogs.size
-  claim every stage, load in result {
-    load.work == backlogs[stage].work
-      and load.pieces == backlogs[stage].pieces
-      and load.trainees == crew(candidates, stage)
+  claim every stage, workload in result {
+    workload.left == backlogs[stage] and workload.trainees == crew(candidates, stage)
   }
 
-  var loads = backlogs.map(left => Load { work: left.work, trainees: 0, pieces: left.pieces })
+  var workloads = backlogs.map(left => Workload { left, trainees: 0 })
   for candidate in candidates {
-    if candidate.station is some(at) { loads[at].trainees += 1 }
+    if candidate.station is some(at) { workloads[at].trainees += 1 }
   }
 
-  loads
+  workloads
 }
 
 // Whether a trainee who's at `from`, or free, can be spared for `to`.
-fn can_go(loads: [Load], from: Size?, to: Size) -> Bool {
-  claim result == can_be_spared(loads, from, to)
+fn can_go(workloads: [Workload], from: Size?, to: Size) -> Bool {
+  claim result == can_be_spared(workloads, from, to)
 
-  if loads[to].trainees >= loads[to].pieces { return false }
-  if from is some(at) { loads[at].without_one().is_below(loads[to]) } else { loads[to].work > 0 }
+  wanted = workloads[to]
+  if not wanted.has_piece_for_one_more() { return false }
+  at = from else return wanted.left.seconds > 0
+  workloads[at].without_one().has_lower_load(wanted)
 }
 
 // Of the operations that someone can be sent to, returns the earliest with the highest load.
-fn next_operation(loads: [Load], candidates: [Candidate]) -> Size? {
-  claim if result is none { nobody_can_be_sent(loads, candidates) }
+fn next_operation(workloads: [Workload], candidates: [Candidate]) -> Size? {
+  claim if result is none { nobody_can_be_sent(workloads, candidates) }
 
-  var has_offer = List.filled(loads.size, false)
+  var has_offer = List.filled(workloads.size, false)
   for index, candidate in candidates {
     invariant every earlier in candidates[..index] {
       every to in earlier.approved_for {
-        if can_be_spared(loads, earlier.station, to) { has_offer.get(to) == true }
+        if can_be_spared(workloads, earlier.station, to) { has_offer.get(to) == true }
       }
     }
 
     for to in candidate.approved_for {
-      if can_go(loads, candidate.station, to) { has_offer[to] = true }
+      if can_go(workloads, candidate.station, to) { has_offer[to] = true }
     }
   }
 
   var highest: Size? = none
-  for stage, load in loads {
+  for stage, workload in workloads {
     invariant if highest is none {
       every earlier in 0..stage { not has_offer[earlier] }
     }
 
     if not has_offer[stage] { continue }
-    if highest is some(best) and not loads[best].is_below(load) { continue }
+    if highest is some(best) and not workloads[best].has_lower_load(workload) { continue }
     highest = stage
   }
 
@@ -142,17 +146,20 @@ fn next_operation(loads: [Load], candidates: [Candidate]) -> Size? {
 }
 
 // Of the candidates who can be sent to `to`, returns the first of those who are easiest to spare.
-fn choose(loads: [Load], candidates: [Candidate], to: Size) -> Size? {
+fn choose(workloads: [Workload], candidates: [Candidate], to: Size) -> Size? {
   claim if result is some(index) {
     index < candidates.size
       and candidates[index].approved_for.has(to)
-      and can_be_spared(loads, candidates[index].station, to)
+      and can_be_spared(workloads, candidates[index].station, to)
   }
 
   var chosen: Size? = none
   for index, candidate in candidates {
-    if not candidate.approved_for.has(to) or not can_go(loads, candidate.station, to) { continue }
-    if chosen is some(best) and not is_easier_to_spare(loads, candidate, candidates[best]) {
+    if not candidate.approved_for.has(to) or not can_go(workloads, candidate.station, to) {
+      continue
+    }
+
+    if chosen is some(best) and not is_easier_to_spare(workloads, candidate, candidates[best]) {
       continue
     }
 
@@ -162,14 +169,14 @@ fn choose(loads: [Load], candidates: [Candidate], to: Size) -> Size? {
   chosen
 }
 
-fn is_easier_to_spare(loads: [Load], candidate: Candidate, other: Candidate) -> Bool {
+fn is_easier_to_spare(workloads: [Workload], candidate: Candidate, other: Candidate) -> Bool {
   match (candidate.station, other.station) {
     (none, some(_)) => return true
     (some(_), none) => return false
     (some(at), some(other_at)) => {
-      (left, other_left) = (loads[at].without_one(), loads[other_at].without_one())
-      if left.is_below(other_left) { return true }
-      if other_left.is_below(left) { return false }
+      (own, others) = (workloads[at].without_one(), workloads[other_at].without_one())
+      if own.has_lower_load(others) { return true }
+      if others.has_lower_load(own) { return false }
     }
     (none, none) => {}
   }

@@ -9,10 +9,10 @@ fn at(station: Size?, approved_for: List<Size> = [0, 1]) -> Candidate {
 
 // Returns the stage where each candidate ends up, or a dash if they're left free. Without `pieces`,
 // each piece takes a second.
-fn places(work: [Size], candidates: List<Candidate>, pieces: [Size] = []) -> Text {
-  backlogs = List.filled_by(work.size, stage => Backlog {
-    pieces: pieces.get(stage) else work[stage],
-    work: work[stage],
+fn places(seconds: [Size], candidates: List<Candidate>, pieces: [Size] = []) -> Text {
+  backlogs = List.filled_by(seconds.size, stage => Backlog {
+    pieces: pieces.get(stage) else seconds[stage],
+    seconds: seconds[stage],
   })
 
   spread(backlogs, candidates).map(who => who.station.map(stage => "{stage}") else "-").join("")
@@ -90,7 +90,7 @@ test "trainees end up where a plain model sends them" (seed: u64) {
   left = Map.of(ids, id => (Int(id), [0, 1, 2, 3, 4, 6, 12][rng.below(7)]))
   backlogs = line.stages().map(stage => {
     pieces = left.get(stage.id) else 0
-    Backlog { pieces, work: pieces * stage.seconds }
+    Backlog { pieces, seconds: pieces * stage.seconds }
   })
 
   candidates = List.filled_by(rng.below(16), _ => Candidate {

@@ -78,7 +78,7 @@ fn plan(line: Line, lots: [Lot], present: [Trainee]) -> Plan {
   left = piles.pieces_left(line.flow, lots)
   backlogs = List.filled_by(left.size, stage => Backlog {
     pieces: left[stage],
-    work: left[stage] * (line.stages[stage].seconds else 0),
+    seconds: left[stage] * (line.stages[stage].seconds else 0),
   })
 
   placed = staffing.as_candidates(line, present)
