@@ -120,7 +120,7 @@ pub fn play(flow: Flow, stations: [Station], lots: [Lot]) -> Forecast {
 
         Prospect {}
       } else {
-        work(flow, stage, station, lots, edit arrivals)
+        play_station(flow, stage, station, lots, edit arrivals)
       }
     )
 
@@ -207,8 +207,10 @@ proof fn one_more_input(
   claim has_merged(flow, stations, lots, after, flow.next[input], input + 1)
 }
 
+// ## One station
+
 // Plays one station, and turns each lot's arrival there into its arrival at the next stage.
-fn work(
+fn play_station(
   flow: Flow,
   stage: Size,
   station: Station,
@@ -237,35 +239,15 @@ fn work(
       == ((lot.marks.get(stage) == :done or station.trainees > 0) and (old arrivals)[index].comes())
   }
 
-  var queue = List<(Size, Journey)>(), blockers = List<Size>()
-  for index, lot in lots {
-    invariant every entry in queue {
-      entry.0 < index
-        and lots[entry.0].marks.get(stage) != :done
-        and arrivals[entry.0] == :after(entry.1)
-    }
-
-    invariant every earlier in 0..index {
-      if lots[earlier].marks.get(stage) != :done and arrivals[earlier].comes() {
-        any entry in queue { entry.0 == earlier }
-      }
-    }
-
-    if lot.marks[stage] == Mark.done { continue }
-    match arrivals[index] {
-      :after(journey) => queue.push((index, journey))
-      :stuck_at(blocker) => blockers.push(blocker)
-    }
-  }
-
-  var prospect = Prospect {
-    has_work: queue.any(((_, journey)) => journey.seconds == 0),
-    gets_work: not queue.is_empty(),
+  queue = gather_queue(stage, lots, arrivals)
+  prospect = Prospect {
+    has_work: queue.coming.any(((_, journey)) => journey.seconds == 0),
+    gets_work: not queue.coming.is_empty(),
   }
 
   if station.trainees == 0 {
-    for at, (index, _) in queue {
-      invariant are_delayed(queue[..at], old arrivals, arrivals)
+    for at, (index, _) in queue.coming {
+      invariant are_delayed(queue.coming[..at], old arrivals, arrivals)
 
       arrivals[index] = :stuck_at(stage)
     }
@@ -273,14 +255,80 @@ fn work(
     return prospect
   }
 
-  queue.sort_by_int(((_, journey)) => journey.seconds)
-  var free_at = 0
-  for at, (index, journey) in queue {
-    invariant are_delayed(queue[..at], old arrivals, arrivals)
+  gap = time_queue(stage, station, lots, take queue.coming, edit arrivals)
+  Prospect { ..prospect, runs_out_in: gap.starts_at, held_up_by: holdup(flow, gap, queue.blockers) }
+}
 
-    if journey.seconds > free_at and prospect.runs_out_in is none {
-      prospect.runs_out_in = free_at
-      prospect.held_up_by = journey.slowest
+// The lots that a station has yet to sew or repair.
+data Queue {
+  coming: List<(Size, Journey)> = [],  // the index of each that gets there, and when it does
+  blockers: List<Size> = [],           // the stage where each of the others is stuck
+}
+
+fn gather_queue(stage: Size, lots: [Lot], arrivals: [Arrival]) -> Queue {
+  proved require arrivals.size == lots.size
+  claim has_gathered(result.coming, stage, lots, arrivals, lots.size)
+
+  var queue = Queue {}
+  for index, lot in lots {
+    invariant has_gathered(queue.coming, stage, lots, arrivals, index)
+
+    if lot.marks[stage] == Mark.done { continue }
+    match arrivals[index] {
+      :after(journey) => queue.coming.push((index, journey))
+      :stuck_at(blocker) => queue.blockers.push(blocker)
+    }
+  }
+
+  queue
+}
+
+// Of the lots before `end`, `coming` has just those that need the stage and will get there.
+spec fn has_gathered(
+  coming: [(Size, Journey)],
+  stage: Int,
+  lots: [Lot],
+  arrivals: [Arrival],
+  end: Int,
+) -> Bool {
+  require end <= lots.size == arrivals.size
+
+  (every entry in coming {
+    entry.0 < end
+      and lots[entry.0].marks.get(stage) != :done
+      and arrivals[entry.0] == :after(entry.1)
+  })
+    and every index in 0..end {
+      if lots[index].marks.get(stage) != :done and arrivals[index].comes() {
+        any entry in coming { entry.0 == index }
+      }
+    }
+}
+
+// When a station first has nothing to sew, and the next lot to reach it, if one does.
+data Gap { starts_at: Int, next: Journey? }
+
+// Sews the lots in the order that they come, and sets when each goes on to the next stage.
+fn time_queue(
+  stage: Size,
+  station: Station,
+  lots: [Lot],
+  take coming: List<(Size, Journey)>,
+  edit arrivals: List<Arrival>,
+) -> Gap {
+  proved require arrivals.size == lots.size, station.seconds > 0, station.trainees > 0
+  proved require every lot in lots { lot.count > 0 }
+  proved require every entry in coming { entry.0 < arrivals.size and arrivals[entry.0].comes() }
+  claim are_delayed(old coming, old arrivals, arrivals)
+  claim every index, arrival in arrivals { arrival.comes() == (old arrivals)[index].comes() }
+
+  coming.sort_by_int(((_, journey)) => journey.seconds)
+  var free_at = 0, first_gap: Gap? = none
+  for at, (index, journey) in coming {
+    invariant are_delayed(coming[..at], old arrivals, arrivals)
+
+    if journey.seconds > free_at and first_gap is none {
+      first_gap = Gap { starts_at: free_at, next: journey }
     }
 
     sewing = (lots[index].count * station.seconds).ceil_div(station.trainees)
@@ -288,15 +336,15 @@ fn work(
     arrivals[index] = :after(journey.leaving(stage, free_at))
   }
 
-  if prospect.runs_out_in is none {
-    prospect.runs_out_in = free_at
+  first_gap else Gap { starts_at: free_at, next: none }
+}
 
-    // An operation is named ahead of a part, since moving a trainee would help there.
-    prospect.held_up_by =
-      blockers.first_where(blocker => not flow.is_part(blocker)) else blockers.first()
-  }
+// Returns the stage that a station waits for in its gap, or none if it has sewn all.
+fn holdup(flow: Flow, gap: Gap, blockers: [Size]) -> Size? {
+  if gap.next is some(journey) { return journey.slowest }
 
-  prospect
+  // An operation is named ahead of a part, since moving a trainee would help there.
+  blockers.first_where(blocker => not flow.is_part(blocker)) else blockers.first()
 }
 
 // The lots in `queue` won't be at the next stage at once, and the rest arrive as they did.
