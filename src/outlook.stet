@@ -9,8 +9,8 @@ import ./forecast { will_have_work }
 import ./garment { Mark }
 import ./lines { Label, Line, ids_differ }
 import ./piles { Lot, has_waiting_work, left_at }
-import ./relief { Standing, leaving }
-import ./staffing { crew_at }
+import ./relief { Relief, Standing, leaving }
+import ./staffing { Candidate, crew_at }
 import ./suggestion { Suggestion, are_approved, moves_from, moves_to }
 import ./trainees { Trainee }
 
@@ -106,54 +106,68 @@ fn outlook(line: Line, lots: [Lot], present: [Trainee]) -> Outlook {
   }
 
   candidates = staffing.as_candidates(line, present)
+  standings = standings_of(line, lots, candidates)
+  stations = station_views(line, standings)
+  Outlook {
+    next_to_run_out: stations.first_where(station => station.runs_out_in_seconds > 0)?.operation,
+    stations,
+    unattended: unattended(line, standings),
+    moves: as_suggestions(line, present, candidates, relief.suggest(standings, candidates)),
+  }
+}
+
+fn standings_of(line: Line, lots: [Lot], candidates: [Candidate]) -> List<Standing> {
   stations = staffing.stations_of(line, candidates)
-
-  // Counting by position and by id come to the same, both here and for the moves below.
-  prove every position, stage in line.stages {
-    if ids_differ(line) {
-      stations[position].trainees == crew_at(present, stage.id.value)
-    }
-  }
-
   prospects = forecast.play(line.flow, stations, lots).prospects
-  var staffed = List<StationView>(), unattended = List<Label>()
-  for position, prospect in prospects {
-    if prospect.runs_out_in is some(seconds) {
-      staffed.push(StationView {
-        operation: line.label(position),
-        trainees: stations[position].trainees,
-        runs_out_in_seconds: seconds,
-        held_up_by: prospect.held_up_by.map(stage => line.label(stage)),
-      })
-    } else if prospect.has_work {
-      unattended.push(line.label(position))
-    }
-  }
-
   left = piles.pieces_left(line.flow, lots)
-  standings = List.filled_by(stations.size, stage => Standing {
+  List.filled_by(stations.size, stage => Standing {
     station: stations[stage],
     prospect: prospects[stage],
     pieces_left: left[stage],
   })
+}
 
-  suggested = relief.suggest(standings, candidates)
-  shown = suggested.map(move => {
-    from = candidates[move.candidate].station
-    Suggestion(line, present[move.candidate], from, move.to, some(move.reason))
-  })
+fn station_views(line: Line, standings: [Standing]) -> List<StationView> {
+  var views = List<StationView>()
+  for position, standing in standings {
+    seconds = standing.prospect.runs_out_in else continue
+    views.push(StationView {
+      operation: line.label(position),
+      trainees: standing.station.trainees,
+      runs_out_in_seconds: seconds,
+      held_up_by: standing.prospect.held_up_by.map(stage => line.label(stage)),
+    })
+  }
 
-  prove every position, stage in line.stages {
+  views.sort_by(view => view.runs_out_in_seconds)
+  views
+}
+
+fn unattended(line: Line, standings: [Standing]) -> List<Label> {
+  var labels = List<Label>()
+  for position, standing in standings {
+    if standing.prospect.is_unattended() { labels.push(line.label(position)) }
+  }
+
+  labels
+}
+
+fn as_suggestions(
+  line: Line,
+  present: [Trainee],
+  candidates: [Candidate],
+  moves: [Relief],
+) -> List<Suggestion> {
+  // Counting by id and by position come to the same.
+  claim every position, stage in line.stages {
     if ids_differ(line) {
-      moves_from(shown, stage.id.value) == leaving(suggested, candidates, position)
+      moves_from(result, stage.id.value) == leaving(moves, candidates, position)
+        and moves_to(result, stage.id.value) == moves.count(move => move.to == position)
     }
   }
 
-  staffed.sort_by(station => station.runs_out_in_seconds)
-  Outlook {
-    next_to_run_out: staffed.first_where(station => station.runs_out_in_seconds > 0)?.operation,
-    stations: staffed,
-    unattended,
-    moves: shown,
-  }
+  moves.map(move => {
+    from = candidates[move.candidate].station
+    Suggestion(line, present[move.candidate], from, move.to, some(move.reason))
+  })
 }

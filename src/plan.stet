@@ -82,10 +82,6 @@ fn plan(line: Line, lots: [Lot], present: [Trainee]) -> Plan {
   })
 
   placed = staffing.as_candidates(line, present)
-  prove every position, stage in line.stages {
-    if ids_differ(line) { crew(placed, position) == crew_at(present, stage.id.value) }
-  }
-
   as_placed = forecast.play(line.flow, staffing.stations_of(line, placed), lots).finish
 
   var planned = balance.spread(backlogs, placed)

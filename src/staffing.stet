@@ -39,6 +39,11 @@ pub fn as_candidates(line: Line, present: [Trainee]) -> List<Candidate> {
     }
   }
 
+  // Counting by position and by id come to the same.
+  claim every position, stage in line.stages {
+    if ids_differ(line) { crew(result, position) == crew_at(present, stage.id.value) }
+  }
+
   var positions = Map<Int, Size>()
   for position, stage in line.stages {
     invariant every id, at in positions { at < position and line.stages[at].id.value == id }
