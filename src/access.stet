@@ -92,10 +92,12 @@ pub fn sign_in(request: http.SignInRequest, admin_token: keys.Key) -> auth.SignI
   })
 }
 
-pub fn may_undo_finished(worker: Worker) -> Bool { worker.role >= Int(Role.inspector) }
+fn Worker.is_at_least_inspector(self) -> Bool { @role >= Int(Role.inspector) }
+
+pub fn may_undo_finished(worker: Worker) -> Bool { worker.is_at_least_inspector() }
 
 pub fn may_withdraw(worker: Worker, scanner_id: Int) -> Bool {
-  worker.id == scanner_id or worker.role >= Int(Role.inspector)
+  worker.id == scanner_id or worker.is_at_least_inspector()
 }
 
 // ## Tables

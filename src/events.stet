@@ -77,7 +77,7 @@ pub fn record(
       fail explain(reason, piece)
     }
 
-    if before.all(mark => mark == :done) and not access.may_undo_finished(worker) {
+    if garment.is_finished(before) and not access.may_undo_finished(worker) {
       fail error.forbidden("garment {piece} is finished, so ask an inspector", code: "finished")
     }
 

@@ -74,6 +74,9 @@ fn list_faults(
   paging: owned.Wanted<100>,
 ) -> Page<FaultyGarment> {
   line = lines.load(edit tx, line_id)
+
+  // A garment has a fault if any of its marks is neither done ('d') nor unsewn ('u'). Those are the
+  // letters that `garment.Mark` gives them, and `with_faults` leaves out the same two.
   faulty = access.garments().where("line_id = {line_id} and not is_finished and marks ~ '[^du]'")
   page = tx.page<StoredGarment>(faulty, "bundle_id, number", paging.page())
   Page { items: page.items.map(stored => with_faults(line, stored)), next: page.next }

@@ -23,6 +23,12 @@ pub spec fn is_wholly_done(marks: [Mark]) -> Bool {
   every mark in marks { mark == :done }
 }
 
+pub fn is_finished(marks: [Mark]) -> Bool {
+  claim result == is_wholly_done(marks)
+
+  marks.all(mark => mark == :done)
+}
+
 pub fn spell(marks: [Mark]) -> Text {
   claim result.size == marks.size and every stage, mark in marks { result[stage] == mark.letter }
 

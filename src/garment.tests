@@ -10,12 +10,12 @@ fn sewn_at(operations: [Size]) -> List<Mark> {
 
 fn finished() -> List<Mark> { sewn_at([hem, run_collar, set_sleeves, attach_collar]) }
 
-fn is_finished(marks: [Mark]) -> Bool { complete_sets(shirt_flow(), marks)[rack] }
+fn reaches_rack(marks: [Mark]) -> Bool { complete_sets(shirt_flow(), marks)[rack] }
 
 test "a join waits for each of its inputs" {
   expect sewn_at([set_sleeves]) fails :incomplete_set
   expect sewn_at([hem, set_sleeves, attach_collar]) fails :incomplete_set
-  expect not is_finished(sewn_at([hem, run_collar, set_sleeves])) and is_finished(finished())
+  expect not reaches_rack(sewn_at([hem, run_collar, set_sleeves])) and reaches_rack(finished())
 }
 
 test "work isn't done twice, or at the wrong kind of stage" {
@@ -38,9 +38,9 @@ test "a fault holds up all that the piece has been joined to, until it's repaire
 test "a piece that's found goes on from where it was" {
   var marks = finished()
   apply(shirt_flow(), edit marks, :report_missing, collar)
-  expect not is_finished(marks)
+  expect not reaches_rack(marks)
   apply(shirt_flow(), edit marks, :arrive, collar)
-  expect is_finished(marks)
+  expect reaches_rack(marks)
 }
 
 test "a recut piece starts again, and the other parts keep their work" {

@@ -91,7 +91,7 @@ pub fn count(flow: Flow, lots: [Lot]) -> Piles {
     invariant piles.finished == wholly_done(lots[..at])
 
     add_lot(flow, edit piles.by_stage, lot)
-    if lot.marks.all(mark => mark == :done) { piles.finished += lot.count }
+    if garment.is_finished(lot.marks) { piles.finished += lot.count }
   }
 
   piles
