@@ -10,7 +10,7 @@ import ./garment { Mark }
 import ./lines { Label, Line, ids_differ }
 import ./piles { Lot, has_waiting_work, left_at }
 import ./relief { Relief, Standing, leaving }
-import ./staffing { Candidate, crew_at }
+import ./staffing { Candidate, crew, crew_at }
 import ./suggestion { Suggestion, are_approved, moves_from, moves_to }
 import ./trainees { Trainee }
 
@@ -107,6 +107,18 @@ fn outlook(line: Line, lots: [Lot], present: [Trainee]) -> Outlook {
 
   candidates = staffing.as_candidates(line, present)
   standings = standings_of(line, lots, candidates)
+
+  // A garment that gets finished brings work to each operation that it still needs.
+  prove every lot in lots {
+    every position, standing in standings {
+      if ids_differ(line)
+          and gets_finished(line, lot.marks, present, [])
+          and lot.marks.get(position) != :done {
+        standing.prospect.gets_work
+      }
+    }
+  }
+
   stations = station_views(line, standings)
   Outlook {
     next_to_run_out: stations.first_where(station => station.runs_out_in_seconds > 0)?.operation,
@@ -117,6 +129,22 @@ fn outlook(line: Line, lots: [Lot], present: [Trainee]) -> Outlook {
 }
 
 fn standings_of(line: Line, lots: [Lot], candidates: [Candidate]) -> List<Standing> {
+  claim result.size == line.stages.size
+  claim every position, standing in result {
+    standing.station.trainees == crew(candidates, position)
+      and standing.pieces_left <= left_at(line.flow, lots, position)
+      and standing.prospect.has_work == has_waiting_work(line.flow, lots, position)
+      and standing.prospect.gets_work
+        == will_have_work(line.flow, staffing.stations_of(line, candidates), lots, position)
+  }
+
+  claim every standing in result {
+    if standing.prospect.has_work {
+      standing.pieces_left > 0
+        and (standing.prospect.runs_out_in is none) == (standing.station.trainees == 0)
+    }
+  }
+
   stations = staffing.stations_of(line, candidates)
   prospects = forecast.play(line.flow, stations, lots).prospects
   left = piles.pieces_left(line.flow, lots)
