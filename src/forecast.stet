@@ -53,6 +53,11 @@ pub spec fn will_have_work(flow: Flow, stations: [Station], lots: [Lot], stage: 
   }
 }
 
+// Work that's waiting now counts as work that a station will have, however the line is staffed.
+pub proof fn waiting_work_comes(flow: Flow, stations: [Station], lots: [Lot], stage: Int) {
+  claim if has_waiting_work(flow, lots, stage) { will_have_work(flow, stations, lots, stage) }
+}
+
 // A set is complete when the last of its pieces has come.
 fn later(a: Arrival, b: Arrival) -> Arrival {
   claim result.is_now() == (a.is_now() and b.is_now())

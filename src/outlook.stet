@@ -54,16 +54,8 @@ fn outlook(line: Line, lots: [Lot], present: [Trainee]) -> Outlook {
   // A trainee is suggested only for an operation that they've been approved to do.
   claim are_approved(result.moves, present)
 
-  // Even if every move is made, a station that has work waiting keeps someone to sew it.
-  claim every position, stage in line.stages {
-    if ids_differ(line)
-        and has_waiting_work(line.flow, lots, position)
-        and crew_at(present, stage.id.value) > 0 {
-      moves_from(result.moves, stage.id.value) < crew_at(present, stage.id.value)
-    }
-  }
-
-  // So does one that will get work as the line is played forward without the moves.
+  // Even if every move is made, a station keeps someone if it will have work as the line is played
+  // forward without them. By `forecast.waiting_work_comes`, that covers any where work is waiting.
   claim every position, stage in line.stages {
     if ids_differ(line)
         and will_have_work(
