@@ -1,29 +1,11 @@
 #!/usr/bin/env python3
 """Runs the built server on the largest line that it allows, with many scanners at once."""
-import json, os, random, subprocess, time, urllib.error, urllib.request, uuid
+import random, time
 from concurrent.futures import ThreadPoolExecutor
+import hall
+from hall import call, ok, withdraw
 
-TOKEN = "the-admin-token-for-this-script"
 PARTS, OPERATIONS, BUNDLES, SIZE = 50, 150, 100, 200
-
-
-def call(method, path, body=None, key=None):
-    headers = {"authorization": f"Bearer {TOKEN}", "content-type": "application/json"}
-    if key:
-        headers["idempotency-key"] = key
-    data = None if body is None else json.dumps(body).encode()
-    request = urllib.request.Request(os.environ["URL"] + path, data, headers, method=method)
-    try:
-        reply = urllib.request.urlopen(request, timeout=60)
-    except urllib.error.HTTPError as refusal:
-        reply = refusal
-    return reply.status, json.loads(reply.read() or "null")
-
-
-def ok(method, path, body=None):
-    status, reply = call(method, path, body)
-    assert status < 300, (method, path, status, reply)
-    return reply
 
 
 def timed(path):
@@ -47,15 +29,6 @@ def at_once(work, items):
         return list(pool.map(work, items))
 
 
-def wait_until_up():
-    for _ in range(600):
-        try:
-            return urllib.request.urlopen(os.environ["URL"] + "/healthz")
-        except OSError:
-            time.sleep(0.1)
-    raise SystemExit("the server didn't start")
-
-
 def add_line():
     """Each part has an operation, then all are joined, and the rest follow in a row."""
     def name(n):
@@ -69,9 +42,7 @@ def add_line():
 
 
 def scan(bundle, operation, parts, **more):
-    tickets = [part["ticket"] for part in bundle["parts"][parts]]
-    sent = {"operation_id": bundle["operations"][operation]["id"], "tickets": tickets, **more}
-    return call("POST", "/scans", sent, key=str(uuid.uuid4()))
+    return hall.scan(bundle["operations"][operation]["id"], bundle["parts"][parts], **more)
 
 
 def check_plan(trainees, operations):
@@ -101,10 +72,6 @@ def check_plan(trainees, operations):
     answers = at_once(lambda move: call("POST", "/lines/1/moves", {"moves": [move]}), leaving)
     assert [(status, reply.get("code")) for status, reply in answers if status != 204] == [(409, "leaves_work")] * PARTS, answers
     assert [operation["trainees"] for operation in ok("GET", "/lines/1/plan")["operations"][:PARTS]] == [1] * PARTS
-
-
-def withdraw(event):
-    return call("POST", f"/scans/{event['id']}/withdrawal")
 
 
 def check_withdrawals(bundles):
@@ -194,13 +161,5 @@ def check_hall():
     assert [account["is_closed"] for account in timed("/accounts")["items"]] == [False] + [True] * 99
 
 
-server = subprocess.Popen([os.environ["PROGRAM"]], env={**os.environ, "ADMIN_TOKEN": TOKEN}, stderr=open("server.log", "w"))
-try:
-    wait_until_up()
+with hall.Server():
     check_hall()
-except BaseException:
-    print("".join(line for line in open("server.log") if "audit:" not in line)[-4000:])
-    raise
-finally:
-    server.terminate()
-    server.wait()

@@ -1,9 +1,9 @@
 #!/usr/bin/env python3
 """Runs README.md's example on the built server, and checks what README.md says that it shows."""
-import json, pathlib, subprocess
+import json, subprocess
+import hall
 
-readme = (pathlib.Path(__file__).resolve().parent.parent / "README.md").read_text()
-section = readme.split("## Running it")[1].split("\n## ")[0]
+section = hall.readme_section("Running it")
 example = "\n".join(line[4:] for line in section.splitlines() if line.startswith("    "))
 
 # Only the database, the port and the program's path differ. A reader waits for it to start, too.

@@ -1,56 +1,23 @@
 #!/usr/bin/env python3
 """Backs up and restores the built server's database, with README.md's commands as they're shown."""
-import json, os, pathlib, random, re, subprocess, time, urllib.error, urllib.request, uuid
+import pathlib, random, re, subprocess
+import hall
+from hall import call, ok
 
-TOKEN = "the-admin-token-for-this-script"
 HEM = 3
 
-readme = (pathlib.Path(__file__).resolve().parent.parent / "README.md").read_text()
-section = readme.split("## Backing up and restoring")[1].split("\n## ")[0]
-BACK_UP, *RESTORE = re.findall(r"(?:^    .*\n)+", section, re.MULTILINE)
-
-
-def call(method, path, body=None, token=TOKEN):
-    headers = {"authorization": f"Bearer {token}", "content-type": "application/json", "idempotency-key": str(uuid.uuid4())}
-    data = None if body is None else json.dumps(body).encode()
-    try:
-        reply = urllib.request.urlopen(urllib.request.Request(os.environ["URL"] + path, data, headers, method=method), timeout=60)
-    except urllib.error.HTTPError as refusal:
-        reply = refusal
-    return reply.status, json.loads(reply.read() or "null")
-
-
-def ok(method, path, body=None):
-    status, reply = call(method, path, body)
-    assert status < 300, (method, path, status, reply)
-    return reply
+BACK_UP, *RESTORE = re.findall(r"(?:^    .*\n)+", hall.readme_section("Backing up and restoring"), re.MULTILINE)
 
 
 def run(commands):
     subprocess.run(["bash", "-ec", commands], stdout=subprocess.DEVNULL, check=True)
 
 
-def start():
-    global server
-    server = subprocess.Popen([os.environ["PROGRAM"]], env={**os.environ, "ADMIN_TOKEN": TOKEN}, stdout=subprocess.DEVNULL, stderr=open("server.log", "a"))
-    for _ in range(1200):
-        try:
-            return urllib.request.urlopen(os.environ["URL"] + "/healthz")
-        except OSError:
-            time.sleep(0.05)
-    raise SystemExit("the server didn't start")
-
-
-def stop():
-    server.terminate()
-    server.wait()
-
-
 def restore():
-    stop()
+    server.stop()
     run('psql "$DATABASE_URL" -qc "drop owned by current_user"')  # A script can't make a new database.
     run("".join(RESTORE))
-    start()
+    server.start()
 
 
 def cut():
@@ -62,7 +29,7 @@ def tickets(bundle):
 
 
 def scan_sleeves(bundle):
-    return call("POST", "/scans", {"operation_id": HEM, "tickets": tickets(bundle)[:1]})
+    return hall.scan(HEM, bundle["parts"][:1])
 
 
 def check_lost_bundle():
@@ -112,20 +79,14 @@ def check_any_history(rng):
             restore()
 
     for bundle, scan in made:
-        answers = [call("POST", f"/scans/{scan['id']}/withdrawal")[0], scan_sleeves(bundle)[0]]
+        answers = [hall.withdraw(scan)[0], scan_sleeves(bundle)[0]]
         assert answers == ([201, 201] if (bundle, scan) in kept else [404, 404]), (scan, answers)
 
 
-try:
-    start()
+with hall.Server() as server:
     ok("POST", "/lines", {"name": "shirts", "parts": ["sleeve", "body"], "operations": [
         {"name": "hem", "seconds": 60, "takes": ["sleeve"]},
         {"name": "set sleeves", "seconds": 30, "takes": ["hem", "body"]}]})
     check_lost_bundle()
     check_accounts_come_back()
     check_any_history(random.Random(1))
-except BaseException:
-    print("".join(line for line in open("server.log") if "audit:" not in line)[-4000:])
-    raise
-finally:
-    stop()
