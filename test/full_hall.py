@@ -6,6 +6,14 @@ import hall
 from hall import call, ok, withdraw
 
 PARTS, OPERATIONS, BUNDLES, SIZE = 50, 150, 100, 200
+PAGE = 100
+EVERY_PIECE = list(range(1, SIZE + 1))
+
+# Operations go by their index in the line. Those before JOIN each take the part with that index.
+JOIN = PARTS
+
+# A piece's number fits in this many bits. `make_garments_differ` uses an operation for each.
+BITS = SIZE.bit_length()
 
 
 def timed(path):
@@ -41,12 +49,60 @@ def add_line():
     return ok("POST", "/lines", {"name": "coats", "parts": list(map(name, range(PARTS))), "operations": operations})
 
 
-def scan(bundle, operation, parts, **more):
-    return hall.scan(bundle["operations"][operation]["id"], bundle["parts"][parts], **more)
+def scan(bundle, operation, **more):
+    """Shows the ticket of each part that goes through the operation."""
+    parts = [bundle["parts"][operation]] if operation < JOIN else bundle["parts"]
+    return hall.scan(bundle["operations"][operation]["id"], parts, **more)
+
+
+def fill_line():
+    """More bundles are cut at once than fit, and just those that fit are taken."""
+    cuts = at_once(lambda _: call("POST", "/lines/1/bundles", {"size": SIZE}), range(BUNDLES + 8))
+    refusals = [(status, reply.get("code")) for status, reply in cuts if status != 201]
+    assert refusals == [(409, "line_full")] * 8, refusals
+    return [bundle for status, bundle in cuts if status == 201]
+
+
+def with_bit(bit):
+    return [piece for piece in EVERY_PIECE if piece >> bit & 1]
+
+
+def make_garments_differ(bundles):
+    """Operation n sews the pieces that have bit n, so no two of a bundle are alike. A bundle's scans race."""
+    def sew(turn):
+        n, bit = divmod(turn, BITS)
+        return scan(bundles[n], bit, pieces=with_bit(bit))
+
+    replies = at_once(sew, range(len(bundles) * BITS))
+    assert all(status == 201 for status, _ in replies), [r for r in replies if r[0] != 201]
+
+
+def add_trainees(operations):
+    """Each operation gets two, who are approved for one of the parts' operations."""
+    def add_trainee(n):
+        trainee = ok("POST", "/accounts", {"name": f"trainee {n}", "role": "trainee"})["id"]
+        ok("PUT", f"/trainees/{trainee}/place", {"operation_id": operations[n % OPERATIONS]})
+        ok("PUT", f"/trainees/{trainee}/approvals/{operations[n % PARTS]}")
+        return trainee
+
+    return at_once(add_trainee, range(2 * OPERATIONS))
+
+
+def check_piles():
+    piles = timed("/lines/1/piles")
+    assert piles["cut"] == BUNDLES * SIZE and piles["operations"][JOIN]["ready"] == 0
+    for bit in range(BITS):
+        assert piles["operations"][bit]["output"] == BUNDLES * len(with_bit(bit))
+
+
+def check_outlook(operations):
+    outlook = timed("/lines/1/outlook")
+    assert len(outlook["stations"]) == OPERATIONS and outlook["moves"]
+    assert outlook["next_to_run_out"]["id"] == operations[0]  # It has 100 a bundle left, at 10 s each.
 
 
 def check_plan(trainees, operations):
-    """Everyone is freed, so the plan has a move for each of them."""
+    """Everyone is freed, so the plan has a move for each of them. Returns those, once they're made."""
     def free(n):
         ok("PUT", f"/trainees/{trainees[n]}/place", {})
         for step in range(0, OPERATIONS, 15):
@@ -60,10 +116,16 @@ def check_plan(trainees, operations):
     assert within_two_seconds("POST", "/lines/1/moves", {"moves": moves})[0] == 204
     _, after = within_two_seconds("GET", "/lines/1/plan")
     assert not after["moves"] and after["as_placed"] == plan["as_planned"]
+    return moves
 
-    # Each trainee at a part's operation is sent on by a list of their own, and all the lists race.
+
+def check_racing_lists(moves, operations):
+    """Each trainee at a part's operation is sent on by a list of their own, and all the lists race."""
+    # They go to the join or past it, so that none takes over from those who leave another part's operation.
+    later = operations[JOIN:]
+
     def sent_on(move):
-        to_id = operations[(operations.index(move["to_id"]) + 60) % OPERATIONS]
+        to_id = later[operations.index(move["to_id"])]
         return {"trainee_id": move["trainee_id"], "from_id": move["to_id"], "to_id": to_id}
 
     leaving = sorted((sent_on(move) for move in moves if move["to_id"] in operations[:PARTS]), key=lambda move: move["from_id"])
@@ -76,8 +138,10 @@ def check_plan(trainees, operations):
 
 def check_withdrawals(bundles):
     """Each bundle is scanned whole and withdrawn. The second time, that races with a scan of its last piece."""
+    first, second = BITS, BITS + 1  # the first two operations that have sewn nothing yet
+
     before = ok("GET", "/lines/1/piles")
-    scans = at_once(lambda bundle: scan(bundle, 8, slice(8, 9))[1], bundles)
+    scans = at_once(lambda bundle: scan(bundle, first)[1], bundles)
     began = time.monotonic()
     assert all(status == 201 and len(reply["pieces"]) == SIZE for status, reply in at_once(withdraw, scans))
     print(f"{len(scans)} withdrawals: {time.monotonic() - began:.2f} s")
@@ -86,80 +150,65 @@ def check_withdrawals(bundles):
     def race(turn):
         n, withdraws = divmod(turn, 2)
         time.sleep(random.random() / 10)  # Otherwise the scan nearly always wins.
-        return withdraw(scans[n]) if withdraws else scan(bundles[n], 9, slice(9, 10), pieces=[SIZE])
+        return withdraw(scans[n]) if withdraws else scan(bundles[n], second, pieces=[SIZE])
 
-    scans = at_once(lambda bundle: scan(bundle, 8, slice(8, 9))[1], bundles)
+    scans = at_once(lambda bundle: scan(bundle, first)[1], bundles)
     answers = at_once(race, range(2 * len(bundles)))
     for bundle, (scanned, other), (status, reply) in zip(bundles, answers[::2], answers[1::2]):
         assert scanned == 201, other
-        done = [operation["done"] for operation in ok("GET", f"/bundles/{bundle['id']}")["operations"][8:10]]
+        shown = ok("GET", f"/bundles/{bundle['id']}")["operations"]
+        done = [shown[first]["done"], shown[second]["done"]]
         if status == 201:
             assert reply["id"] < other["id"] and done == [[], [SIZE]], (reply, other, done)
         else:
             assert (status, reply.get("code")) == (409, "too_late"), reply
-            assert done == [list(range(1, SIZE + 1)), [SIZE]], done
+            assert done == [EVERY_PIECE, [SIZE]], done
     print("withdrawals that won their race:", sum(status == 201 for status, _ in answers[1::2]))
 
 
-def check_hall():
-    line = add_line()
-    operations = [operation["id"] for operation in line["operations"]]
-
-    # More bundles are cut at once than fit, and just those that fit are taken.
-    cuts = at_once(lambda _: call("POST", "/lines/1/bundles", {"size": SIZE}), range(BUNDLES + 8))
-    refusals = [(status, reply.get("code")) for status, reply in cuts if status != 201]
-    assert refusals == [(409, "line_full")] * 8, refusals
-    bundles = [bundle for status, bundle in cuts if status == 201]
-
-    # No two garments of a bundle are left alike, and eight scanners race on each bundle.
-    def with_bit(bit):
-        return [piece for piece in range(1, SIZE + 1) if piece >> bit & 1]
-
-    scans = [(bundle, bit) for bundle in bundles for bit in range(8)]
-    replies = at_once(lambda s: scan(s[0], s[1], slice(s[1], s[1] + 1), pieces=with_bit(s[1])), scans)
-    assert all(status == 201 for status, _ in replies), [r for r in replies if r[0] != 201]
-
-    def add_trainee(n):
-        trainee = ok("POST", "/accounts", {"name": f"trainee {n}", "role": "trainee"})["id"]
-        ok("PUT", f"/trainees/{trainee}/place", {"operation_id": operations[n % OPERATIONS]})
-        ok("PUT", f"/trainees/{trainee}/approvals/{operations[n % PARTS]}")
-        return trainee
-
-    trainees = at_once(add_trainee, range(2 * OPERATIONS))
-
-    piles = timed("/lines/1/piles")
-    assert piles["cut"] == BUNDLES * SIZE and piles["operations"][PARTS]["ready"] == 0
-    for bit in range(8):
-        assert piles["operations"][bit]["output"] == BUNDLES * len(with_bit(bit))
-
-    outlook = timed("/lines/1/outlook")
-    assert len(outlook["stations"]) == OPERATIONS and outlook["moves"]
-    assert outlook["next_to_run_out"]["id"] == operations[0]  # It has 100 a bundle left, at 10 s each.
-
-    check_plan(trainees, operations)
-    check_withdrawals(bundles[1:])
-
-    # One bundle goes all the way, and then has a whole part recut.
-    first = bundles[0]
-    for n in range(OPERATIONS):
-        assert scan(first, n, slice(n, n + 1) if n < PARTS else slice(None))[0] == 201
-    assert len(timed(f"/bundles/{first['id']}")["finished"]) == SIZE
-    every_piece = list(range(1, SIZE + 1))
-    ok("POST", f"/bundles/{first['id']}/rework", {"operation_id": operations[PARTS], "pieces": every_piece})
-    assert scan(first, PARTS, slice(None), repair=True, pieces=every_piece)[0] == 201
+def check_finishing(bundle):
+    """The bundle goes all the way, and then is sent back whole and repaired."""
+    for operation in range(OPERATIONS):
+        assert scan(bundle, operation)[0] == 201
+    assert len(timed(f"/bundles/{bundle['id']}")["finished"]) == SIZE
+    ok("POST", f"/bundles/{bundle['id']}/rework", {"operation_id": bundle["operations"][JOIN]["id"], "pieces": EVERY_PIECE})
+    assert scan(bundle, JOIN, repair=True, pieces=EVERY_PIECE)[0] == 201
     assert ok("GET", "/lines/1/piles")["finished"] == SIZE
-    recut = {"part_id": line["parts"][0]["id"], "pieces": every_piece}
+
+
+def check_recuts(bundles):
+    """A whole part of every bundle is recut."""
+    recut = {"part_id": bundles[0]["parts"][0]["id"], "pieces": EVERY_PIECE}
     at_once(lambda bundle: ok("POST", f"/bundles/{bundle['id']}/recuts", recut), bundles)
     assert ok("GET", "/lines/1/piles")["finished"] == 0
-    assert len(timed("/lines/1/faults")["items"]) == 100
+    assert len(timed("/lines/1/faults")["items"]) == PAGE
     assert len(timed("/lines/1/bundles")["items"]) == BUNDLES
 
-    # The course ends, and all of its trainees' accounts are closed at once.
+
+def check_closing(trainees):
+    """The course ends, and all of its trainees' accounts are closed at once."""
     at_once(lambda trainee: ok("DELETE", f"/accounts/{trainee}"), trainees)
     outlook = ok("GET", "/lines/1/outlook")
     assert not outlook["stations"] and not outlook["moves"] and not timed("/trainees")["items"]
-    assert [account["is_closed"] for account in timed("/accounts")["items"]] == [False] + [True] * 99
+    assert [account["is_closed"] for account in timed("/accounts")["items"]] == [False] + [True] * (PAGE - 1)
+
+
+def main():
+    """Filling the line is slow, so the scenes share it. Each starts from what the last one left."""
+    operations = [operation["id"] for operation in add_line()["operations"]]
+    bundles = fill_line()
+    make_garments_differ(bundles)
+    trainees = add_trainees(operations)
+
+    check_piles()
+    check_outlook(operations)
+    moves = check_plan(trainees, operations)
+    check_racing_lists(moves, operations)
+    check_withdrawals(bundles[1:])
+    check_finishing(bundles[0])
+    check_recuts(bundles)
+    check_closing(trainees)
 
 
 with hall.Server():
-    check_hall()
+    main()
