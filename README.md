@@ -1,17 +1,33 @@
 # Bundles Along the Sewing Line
 
-An HTTP service on Postgres for a garment training hall. It derives the piles between sewing operations from bundle scans, allows for rework, missing pieces and mistaken scans, and tells supervisors which station will run out next and which approved trainee could relieve the holdup. It also plans the whole line, and makes a plan's moves together. NOTES.md has the detailed rules.
+This is an HTTP service for a garment training hall, which keeps its data in Postgres. Trainees scan their work as they finish it, and inspectors send faulty pieces back or order them recut. From that, the service works out what is waiting at each step of the sewing, and tells supervisors where to move trainees.
+
+## What it's for
+A **line** makes one style of garment out of cut parts, such as sleeves and bodies. An **operation** is one step of the sewing, such as hemming the sleeves. It takes a part, or the work of an earlier operation, and one that takes several is a **join**. A **station** is an operation together with the trainees who are placed at it. A trainee who is in the hall but at no station is **free**.
+
+A **bundle** is a batch of garments that were cut together, and its pieces are numbered from 1. Each of its parts travels separately with a **ticket**, such as `12-3` for part 3 of bundle 12. A trainee who finishes an operation scans the tickets of what went into it. Pieces are only joined within a bundle and by number, so sleeve 3 waits for body 3. The **piles** count what is waiting at each operation.
+
+A station runs out when it has nothing to sew, and its **holdup** is what it's then waiting for. That's usually a slow or unstaffed operation earlier in the line, but it can be a missing part.
+
+A supervisor has two kinds of advice. Both suggest a trainee only for an operation that they've been approved to do, and neither moves anybody by itself.
+- **Use the outlook to see what's about to go wrong.** It says when each station will run out, what holds it up, and who could be spared to relieve that. It only relieves holdups, so following it alone can finish an order later than moving nobody.
+- **Use the plan to finish the order.** It spreads the trainees over all the work that's left, and says how many garments get finished and when, without its moves and with them. It has moves only if they finish more garments, or as many sooner.
+
+Their times suppose that a station's trainees can share any piece, so that two sew one in half the time. Neither sends anyone to an operation that already has a trainee for each piece that's left. NOTES.md has the detailed rules.
 
 ## Running it
-Build it with `stet build`, which writes tmp/main. Give it an empty Postgres database, version 14 or later, and it makes its own tables. It listens on `HOST` and `PORT`, or 127.0.0.1:8080.
+Build it with `stet build`, which writes tmp/main. Give it an empty Postgres database, version 14 or later, and it makes its own tables. It listens on `HOST` and `PORT`, or 127.0.0.1:8080. Once it's ready, `/healthz` answers `ok`, and the last command here waits for that.
 
     export DATABASE_URL=postgres://user:password@localhost/hall
     export ADMIN_TOKEN=$(openssl rand -hex 16)
     tmp/main &
+    curl -sf -o /dev/null --retry 60 --retry-delay 1 --retry-all-errors 127.0.0.1:8080/healthz
 
-`ADMIN_TOKEN` signs in the first supervisor, who is account 1. To replace it, restart with another. This sets up a line, cuts a bundle, and scans all but one of its sleeves:
+`ADMIN_TOKEN` signs in the first supervisor, who is account 1. To replace it, restart with another. The rest of this example calls the server as that supervisor, from bash:
 
     hall() { curl -s -X "$1" "127.0.0.1:8080$2" -H "Authorization: Bearer $ADMIN_TOKEN" ${3:+--json "$3"} "${@:4}"; echo; }
+
+Set up a line of shirts, whose reply gives the sleeve the id 1, the body 2, "hem" 3 and "set sleeves" 4. Then cut a bundle of ten, report sleeve 7 missing, and scan the other sleeves as hemmed:
 
     hall POST /lines '{"name": "shirts", "parts": ["sleeve", "body"], "operations": [
       {"name": "hem", "seconds": 60, "takes": ["sleeve"]},
@@ -21,7 +37,20 @@ Build it with `stet build`, which writes tmp/main. Give it an empty Postgres dat
     hall POST /scans '{"operation_id": 3, "tickets": ["1-1"]}' -H "Idempotency-Key: $(openssl rand -hex 16)"
     hall GET /lines/1/piles
 
-Nine sets are ready at "set sleeves", and one body is unmatched. Now cut another bundle, put Ann at the join, and leave Bo free:
+The piles show that nine sets are ready at "set sleeves", and that one body has no sleeve to match it:
+
+```json
+{"cut": 10, "finished": 0,
+ "parts": [
+  {"id": 1, "name": "sleeve", "in_hand": 9, "missing": 1, "recutting": 0},
+  {"id": 2, "name": "body", "in_hand": 10, "missing": 0, "recutting": 0}],
+ "operations": [
+  {"id": 3, "name": "hem", "ready": 0, "sent_back": 0, "unmatched": [], "output": 9},
+  {"id": 4, "name": "set sleeves", "ready": 9, "sent_back": 0,
+   "unmatched": [{"id": 2, "name": "body", "pieces": 1}], "output": 0}]}
+```
+
+Now cut another bundle, and add Ann and Bo, who become accounts 2 and 3. Put Ann at "set sleeves", leave Bo free, and approve Bo for "hem":
 
     hall POST /lines/1/bundles '{"size": 10}'
     hall POST /accounts '{"name": "Ann", "role": "trainee"}'
@@ -31,47 +60,48 @@ Nine sets are ready at "set sleeves", and one body is unmatched. Now cut another
     hall PUT /trainees/3/approvals/3
     hall GET /lines/1/outlook
 
-Ann runs out in 270 seconds, held up by "hem", and the suggested move is to send Bo there. The plan looks at the whole line, and its moves are made with one request:
+The outlook says that Ann runs out in 270 seconds, held up by "hem", and suggests sending Bo there:
+
+```json
+{"next_to_run_out": {"id": 4, "name": "set sleeves"},
+ "stations": [
+  {"operation": {"id": 4, "name": "set sleeves"}, "trainees": 1,
+   "runs_out_in_seconds": 270, "held_up_by": {"id": 3, "name": "hem"}}],
+ "unattended": [{"id": 3, "name": "hem"}],
+ "moves": [
+  {"trainee": {"id": 3, "name": "Bo"}, "from": null, "to": {"id": 3, "name": "hem"}, "reason": "free"}]}
+```
+
+Ask for the plan too:
 
     hall GET /lines/1/plan
+
+It also sends Bo to "hem". As placed, 9 garments are finished in 270 seconds, and as planned, 19 in 900:
+
+```json
+{"operations": [
+  {"id": 3, "name": "hem", "pieces_left": 10, "trainees": 0, "planned_trainees": 1},
+  {"id": 4, "name": "set sleeves", "pieces_left": 19, "trainees": 1, "planned_trainees": 1}],
+ "moves": [{"trainee": {"id": 3, "name": "Bo"}, "from": null, "to": {"id": 3, "name": "hem"}}],
+ "as_placed": {"garments": 9, "seconds": 270},
+ "as_planned": {"garments": 19, "seconds": 900}}
+```
+
+One request makes all of a plan's moves, and its reply is empty:
+
     hall POST /lines/1/moves '{"moves": [{"trainee_id": 3, "from_id": null, "to_id": 3}]}'
 
-It sends Bo to "hem" too. As placed, 9 garments are finished in 270 seconds, and as planned, 19 in 900.
+## Faults and mistakes
+An inspector sends a faulty piece back to the operation that has to repair it. Keep every ticket with its bundle after a join, since a repair needs the same tickets as sewing did. Anyone may report a piece missing, and an inspector then reports it found or orders it recut.
 
-The times in the outlook and the plan suppose that a station's trainees can share any piece, so that two sew one in half the time. Neither sends anyone to an operation that already has a trainee for each piece that's left.
-
-Keep every ticket with its bundle after a join, since a repair needs the same tickets as sewing did.
-
-A scan that was made by mistake can be withdrawn, by the `id` in its reply, until a later event of that bundle names one of its pieces. Once any scan has been withdrawn, don't go back to a build from before withdrawals, since it can't list that bundle's events.
-
-A line refuses a bundle that would give it over 20,000 unfinished garments, but inspectors can take it past that by finding fault with finished ones or withdrawing their scans. On the largest line, of 50 parts and 150 operations, the outlook and the plan can run out of memory and fail with 507 from about 120,000 unfinished garments, if no two in a bundle are alike.
-
-## Backing up and restoring
-All that the hall has saved is in the database. Back it up at any time, even while the server runs:
-
-    pg_dump --format=custom --file=hall.dump "$DATABASE_URL"
-
-To restore it, stop every copy of the server, point `DATABASE_URL` at a new, empty database, and run:
-
-    pg_restore --single-transaction --no-owner --dbname="$DATABASE_URL" hall.dump
-
-**Then take this step, and only after it start the server.** Without it, new bundles get the tickets of those that were cut since the backup, so that parts of two bundles can be joined, and new scans get the ids of lost ones.
-
-    psql "$DATABASE_URL" -c "select setval(ids, greatest(nextval(ids), (extract(epoch from now()) * 1000)::bigint))
-      from unnest('{bundle_id_seq, event_id_seq}'::regclass[]) as ids"
-
-It moves the ids of bundles and events on to the time in milliseconds, so a new ticket looks like `1799486441780-1`, and a lost bundle's gets 404. Take it after every restore, even of a backup that was restored before.
-
-The step's limit is that it only skips the ids that the database's clock has passed. That's all of them if the clock is right, was right at each earlier restore, and the hall has since averaged under 1,000 bundles and 1,000 events a second. If the server was started first, a bundle that it cut may already have a lost one's tickets, and the step doesn't change those.
-
-A restore puts the whole hall back as it was at the backup:
-- **It loses** every later bundle, scan, report, line, account, token, approval, place and change of time. Enter a lost bundle again, and replace its tickets. Lost lines' and accounts' ids are given out again, so look those up afresh. Later keys are lost too, so a retry of a lost write is made as a new one.
-- **It brings back** what was ended since. Closed accounts are open again, and their tokens and replaced ones work, so close or replace those again at once. Deleted bundles, withdrawn scans and withdrawn approvals are back too.
+A scan that was made by mistake can be withdrawn, by the `id` in its reply, until a later event of that bundle names one of its pieces. A bundle's **events** are all of its scans, reports and withdrawals.
 
 ## Routes
-A supervisor may do all that an inspector may, and an inspector all that a trainee may. A list comes in pages: pass its `next` as `?after=`. A refusal is `{"error": …}`, often with a `code`.
+Every route but `/healthz` needs an account's token, as in the example. A supervisor may do all that an inspector may, and an inspector all that a trainee may. A list comes in pages of up to 100, so pass its `next` as `?after=`. A refusal is `{"error": …}`, often with a `code`.
 
 A write that takes no body gets 400 if it's sent one, and changes nothing. Those are a withdrawal, a request for a token, giving an approval and every `DELETE`. An empty body or `{}` counts as none.
+
+A query string on a write is ignored, so `DELETE /bundles/2?pieces=1` deletes the whole bundle.
 
 A write that's sent again within a day, with the same `Idempotency-Key` header, changes nothing and gets the first reply. There are two exceptions to that reply, which get 409 `already_done` in its place: a request for a token, since tokens aren't stored, and the cutting of a bundle that has since been deleted. If the reply with a token was lost, ask again with a new key.
 
@@ -103,6 +133,40 @@ Every scan needs an `Idempotency-Key`, or it gets 400 `key_required`, and other 
 | `GET /trainees` | supervisor | Each trainee's place and approvals |
 | `PUT`, `DELETE /trainees/:id/approvals/:operation_id` | supervisor | Gives or withdraws an approval |
 | `PUT`, `DELETE /trainees/:id/place` | supervisor | Puts a trainee at an `operation_id`, or leaves them free without one. `DELETE` says that they've left the hall |
+| `GET /healthz` | anyone | Answers `ok` while the server is taking requests. It doesn't check the database |
+
+## Limits
+- A line has at most 50 parts and 150 operations, and a bundle has 1 to 200 garments.
+- A piece takes from 1 second to a day. A name has up to 100 characters, and a note 500.
+- A request's body may have 64 KiB, or 1 MiB to set up a line. A larger one gets 413.
+- A line refuses a bundle that would give it over 20,000 unfinished garments, with 409 `line_full`. Inspectors can take it past that, by finding fault with finished garments or withdrawing their scans.
+- On the largest line, with 300 trainees, a plan and a list of moves are each answered within two seconds, and a whole plan fits in one list.
+- On that line, the outlook and the plan can run out of memory and fail with 507 from about 120,000 unfinished garments, if no two in a bundle are alike.
+
+## Changing to another build
+A new build brings the tables up to date as it starts. Once any scan has been withdrawn, don't go back to a build from before withdrawals, since it can't list that bundle's events.
+
+## Backing up and restoring
+All that the hall has saved is in the database. Back it up at any time, even while the server runs:
+
+    pg_dump --format=custom --file=hall.dump "$DATABASE_URL"
+
+To restore it, stop every copy of the server, point `DATABASE_URL` at a new, empty database, and run:
+
+    pg_restore --single-transaction --no-owner --dbname="$DATABASE_URL" hall.dump
+
+**Then take this step, and only after it start the server.** Without it, new bundles get the tickets of those that were cut since the backup, so that parts of two bundles can be joined, and new scans get the ids of lost ones.
+
+    psql "$DATABASE_URL" -c "select setval(ids, greatest(nextval(ids), (extract(epoch from now()) * 1000)::bigint))
+      from unnest('{bundle_id_seq, event_id_seq}'::regclass[]) as ids"
+
+It moves the ids of bundles and events on to the time in milliseconds, so a new ticket looks like `1799486441780-1`, and a lost bundle's gets 404. Take it after every restore, even of a backup that was restored before.
+
+The step's limit is that it only skips the ids that the database's clock has passed. That's all of them if the clock is right, was right at each earlier restore, and the hall has since averaged under 1,000 bundles and 1,000 events a second. If the server was started first, a bundle that it cut may already have a lost one's tickets, and the step doesn't change those.
+
+A restore puts the whole hall back as it was at the backup:
+- **It loses** every later bundle, scan, report, line, account, token, approval, place and change of time. Enter a lost bundle again, and replace its tickets. Lost lines' and accounts' ids are given out again, so look those up afresh. Later keys are lost too, so a retry of a lost write is made as a new one.
+- **It brings back** what was ended since. Closed accounts are open again, and their tokens and replaced ones work, so close or replace those again at once. Deleted bundles, withdrawn scans and withdrawn approvals are back too.
 
 ## What's proved, and what's tested
 ### Proved
