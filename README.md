@@ -208,18 +208,26 @@ It refuses any change that would break one of these, whichever route or program 
 - Account 1 is never marked closed, and no update reopens one that is.
 
 ### Only tested
-- Loading and saving rows, and writing replies. Random shifts run on both the server and a plain model, with the shirt line beside a drawn one of up to four parts and six operations. They have scans with right and wrong tickets, late repeats of earlier scans, withdrawals, faults, approvals, places, lists of moves and trainees whose accounts are closed. After each step, the whole of the piles, the faults, each bundle's view, its count of finished garments, the outlook and the plan are compared.
-- The forecast's times, holdups and finished garments, which are compared with running drawn lines second by second, from any state of their pieces.
-- Which holdup is served first, who is picked and the reason that's given, on examples and against the model.
-- Which operation a plan serves next and who it sends, on examples and against a plain model.
-- That a list of moves is made whole or not at all, through crashes, and when it races with another or with a trainee leaving.
-- Setting up a line and the history of events, on examples.
-- That each account has just its latest token, with every kind of account asking for every other's.
-- That a closed account is refused by every route and never suggested, and what becomes of requests that race with closing it.
-- That every write refuses a body that it doesn't understand, and changes nothing.
-- That no write changes anything when it's repeated with its key.
-- That a scan needs a key, and counts once for a day.
-- That a withdrawal never undoes a later scan or report, when it races with one or with another withdrawal, and that it's made once and whole through crashes. The order of its refusals, and withdrawing scans that an earlier build saved.
-- Roles, scans that race with each other or with a recut or a deletion, and retries through crashes and lost replies.
-- The commands for backing up and restoring, on the built server, through a drawn history of restores. No ticket or scan's id is given out twice, and a closed account and a replaced token come back.
-- The largest line on the built server, whose outlook takes about 0.3 s, and the example above. With 300 trainees, its plan and a list that moves them all each have to take under two seconds. Withdrawals race with scans there too.
+The whole server:
+- **Against a model.** Random shifts run on both the server and a plain model, which is what tests loading and saving rows, and writing replies. A line of shirts runs beside a drawn one of up to four parts and six operations. The shifts have scans with right and wrong tickets, late repeats of earlier scans, withdrawals, faults, approvals, places, lists of moves and trainees whose accounts are closed. After each step, the whole of the piles, the faults, each bundle's view, its count of finished garments, the outlook and the plan are compared.
+- **Every write.** Each one is tested to refuse a body that it doesn't understand, and to change nothing then, or when it's repeated with its key.
+
+Lines, scans and reports:
+- **Lines and events.** Setting up a line, its limit of unfinished garments, the history of events and the paging of lists are tested on examples.
+- **Scans.** Tests show that a scan needs a key, and counts once for a day. They race scans with each other, with a recut and with a deletion, and retry them through crashes and lost replies.
+- **Withdrawals.** Tests show that a withdrawal never undoes a later scan or report, when it races with one or with another withdrawal, and that it's made once and whole through crashes. They also cover the order of its refusals, and scans that an earlier build saved.
+
+The outlook, the plan and moves:
+- **The forecast.** Its times, holdups and finished garments are compared with running drawn lines second by second, from any state of their pieces.
+- **The outlook's choices.** Which holdup is served first, who is picked and the reason that's given are tested on examples and against the model.
+- **The plan's choices.** Which operation it serves next and who it sends are tested on examples and against a plain model.
+- **A list of moves.** Tests show that it's made whole or not at all, through crashes, and when it races with another or with a trainee leaving.
+
+Accounts:
+- **Roles and tokens.** Tests cover what each role may do. They show that each account has just its latest token, with every kind of account asking for every other's.
+- **Closed accounts.** Tests show that one is refused by every route and never suggested, and what becomes of requests that race with closing it.
+
+The built server, through the scripts in test/:
+- **The example.** The commands under "Running it" are run, and the replies that it shows are compared.
+- **Backing up and restoring.** Those commands are run through a drawn history of restores. No ticket or scan's id is given out twice, and a closed account and a replaced token come back.
+- **The largest line.** Its outlook takes about 0.3 s. With 300 trainees, its plan and a list that moves them all each have to take under two seconds. Withdrawals race with scans there too.
