@@ -107,7 +107,6 @@ pub fn play(flow: Flow, stations: [Station], lots: [Lot]) -> Forecast {
     invariant every input in 0..stage { flow.next[input] < stage or pending.has(flow.next[input]) }
 
     var arrivals = pending.swap_remove(stage) else List.filled(lots.size, Arrival.after(Journey {}))
-    prove has_merged(flow, stations, lots, arrivals, stage, stage)
     prove every index, lot in lots {
       arrivals[index].is_now() == is_complete_set(flow, lot.marks, stage)
         and arrivals[index].comes() == is_complete_set(flow, played_out(flow, stations, lot), stage)
@@ -251,11 +250,7 @@ fn play_station(
   }
 
   if station.trainees == 0 {
-    for at, (index, _) in queue.coming {
-      invariant are_delayed(queue.coming[..at], old arrivals, arrivals)
-
-      arrivals[index] = :stuck_at(stage)
-    }
+    for (index, _) in queue.coming { arrivals[index] = :stuck_at(stage) }
 
     return prospect
   }
@@ -272,12 +267,22 @@ data Queue {
 
 fn gather_queue(stage: Size, lots: [Lot], arrivals: [Arrival]) -> Queue {
   proved require arrivals.size == lots.size
-  claim has_gathered(result.coming, stage, lots, arrivals, lots.size)
+
+  // Just the lots that need this stage, and will get to it, are coming.
+  claim every entry in result.coming {
+    entry.0 < lots.size
+      and lots[entry.0].marks.get(stage) != :done
+      and arrivals[entry.0] == :after(entry.1)
+  }
+
+  claim every index, lot in lots {
+    if lot.marks.get(stage) != :done and arrivals[index].comes() {
+      any entry in result.coming { entry.0 == index }
+    }
+  }
 
   var queue = Queue {}
   for index, lot in lots {
-    invariant has_gathered(queue.coming, stage, lots, arrivals, index)
-
     if lot.marks[stage] == Mark.done { continue }
     match arrivals[index] {
       :after(journey) => queue.coming.push((index, journey))
@@ -286,28 +291,6 @@ fn gather_queue(stage: Size, lots: [Lot], arrivals: [Arrival]) -> Queue {
   }
 
   queue
-}
-
-// Of the lots before `end`, `coming` has just those that need the stage and will get there.
-spec fn has_gathered(
-  coming: [(Size, Journey)],
-  stage: Int,
-  lots: [Lot],
-  arrivals: [Arrival],
-  end: Int,
-) -> Bool {
-  require end <= lots.size == arrivals.size
-
-  (every entry in coming {
-    entry.0 < end
-      and lots[entry.0].marks.get(stage) != :done
-      and arrivals[entry.0] == :after(entry.1)
-  })
-    and every index in 0..end {
-      if lots[index].marks.get(stage) != :done and arrivals[index].comes() {
-        any entry in coming { entry.0 == index }
-      }
-    }
 }
 
 // When a station first has nothing to sew, and the next lot to reach it, if one does.

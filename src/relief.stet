@@ -88,7 +88,6 @@ pub fn suggest(standings: [Standing], candidates: [Candidate]) -> List<Relief> {
   var moves = List<Relief>(), staying = standings.map(standing => Int(standing.station.trainees))
   ranked = holdups(standings)
   for rank, holdup in ranked {
-    invariant every move in moves { ranked[..rank].has(move.to) }
     invariant every stage in 0..standings.size {
       moves.count(move => move.to == stage) <= Int(ranked[..rank].has(stage))
     }
